@@ -1,0 +1,20 @@
+# Notes
+
+## Open questions about the spec
+- **Do unlinked fields move in the same swap?** A row is swapped only once, so it has one partner.
+  We take the fields to swap as bundles of linked fields, and a pair exchanges one bundle. To move
+  every field together, put them all in one bundle.
+- **What is a rank when numbers tie?** We count the different numbers in the row's protected group,
+  so equal numbers share a rank, and the answer doesn't depend on the order of the rows.
+- **Is a risky row safe once it's swapped?** Not always, so we take the cautious reading. It's still
+  listed if its identifying values stay together, on its own row or on its partner's. So is a row
+  that only became rare because its look-alikes were swapped.
+
+## Rules that must always hold
+1. Every column keeps exactly the same values within each protected group.
+2. Linked fields move together, and nothing else in the table moves.
+3. No row is swapped twice.
+4. No number moves further than its rank limit.
+5. A risky row with no suitable partner is always listed.
+6. A risky row is never left unswapped while a suitable partner is free.
+7. The damage that's reported is the real difference between the two tables.
