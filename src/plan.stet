@@ -1,0 +1,70 @@
+// What the caller asks for, and the check that it makes sense for their table.
+import ./problem { Problem }
+import ./table { Table }
+
+// How many ranks a number may move. A rank is a place among the different numbers in a group.
+pub type RankLimit = Int where it >= 1
+
+// A column to swap. It holds numbers if it has a rank limit.
+pub data Field { column: Text, rank_limit: RankLimit? }
+
+// A field whose values have no order, so that any of them may replace any other.
+pub fn Field.category(column: Str) -> Field { Field { column, rank_limit: none } }
+
+// A field whose numbers may only be replaced by those within `rank_limit` ranks.
+pub fn Field.number(column: Str, rank_limit: RankLimit) -> Field { Field { column, rank_limit } }
+
+pub type CrowdSize = Int where it >= 1
+
+pub data Plan {
+  // The columns that an outsider could know about a respondent.
+  identifying: List<Text>,
+  // The fields to swap, in bundles of linked fields. A pair of rows exchanges one whole bundle.
+  bundles: List<List<Field>>,
+  // Rows that agree on all these columns form a protected group. With none, the table is one group.
+  groups: List<Text>,
+  // Columns that hold numbers and aren't swapped. Any other column is taken as a category.
+  numbers: List<Text> = [],
+  // A row is risky if fewer rows than this, itself included, have its identifying values.
+  min_crowd: CrowdSize = 3,
+}
+
+// Fails unless the table is well formed and the plan can be carried out on it.
+pub fn Plan.check(self, table: Table) fails Problem {
+  claim if succeeds { table.is_rectangular() }
+
+  if first_repeat(table.columns) is some(name) { fail :repeated_column(name) }
+  if table.rows.find_where(row => row.size != table.columns.size) is some(row) {
+    fail :wrong_cell_count(row)
+  }
+
+  if @identifying.is_empty() { fail :no_identifying_columns }
+  if @bundles.is_empty() or @bundles.any(bundle => bundle.is_empty()) { fail :no_fields_to_swap }
+
+  swapped = @fields().map(field => field.column)
+  for name in @identifying + swapped + @groups + @numbers {
+    if not table.columns.has(name) { fail :unknown_column(name) }
+  }
+
+  if first_repeat(swapped) is some(name) { fail :repeated_field(name) }
+  for field in @fields() {
+    // Partners agree on their group's columns, so such a field would silently never change.
+    if @groups.has(field.column) { fail :swaps_group_column(field.column) }
+    if @numbers.has(field.column) and field.rank_limit is none {
+      fail :number_without_limit(field.column)
+    }
+  }
+}
+
+// The fields of all the bundles.
+fn Plan.fields(self) -> List<Field> { @bundles.flat_map(bundle => bundle) }
+
+fn first_repeat(names: [Text]) -> Text? {
+  var seen = Set<Text>()
+  for name in names {
+    if seen.has(name) { return name }
+    seen.add(name)
+  }
+
+  none
+}

@@ -1,0 +1,26 @@
+// Why a table or a plan is refused. Rows count from 0. A problem never holds a cell's value, since
+// that's confidential and problems end up in logs.
+pub type Problem =
+  | repeated_column(Text)
+  | wrong_cell_count(row: Int)
+  | no_identifying_columns
+  | no_fields_to_swap
+  | unknown_column(Text)
+  | repeated_field(Text)
+  | swaps_group_column(Text)
+  | number_without_limit(Text)
+
+pub Problem is Shown {
+  fn text(self) -> Text {
+    match self {
+      :repeated_column(name) => "the table has two columns called {name}"
+      :wrong_cell_count(row) => "the row at index {row} doesn't have one cell for each column"
+      :no_identifying_columns => "the plan has no identifying columns"
+      :no_fields_to_swap => "the plan needs at least one bundle, and a field in each"
+      :unknown_column(name) => "the table has no column called {name}"
+      :repeated_field(name) => "{name} is in the plan's bundles twice"
+      :swaps_group_column(name) => "{name} defines the protected groups, so it can't be swapped"
+      :number_without_limit(name) => "{name} holds numbers, so it needs a rank limit to be swapped"
+    }
+  }
+}
