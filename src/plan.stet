@@ -56,6 +56,11 @@ pub fn Plan.check(self, table: Table) fails Problem {
   }
 }
 
+pub fn Plan.holds_numbers(self, column: Text) -> Bool {
+  @numbers.has(column)
+    or @fields().any(field => field.column == column and field.rank_limit is not none)
+}
+
 // The fields of all the bundles.
 fn Plan.fields(self) -> List<Field> { @bundles.flat_map(bundle => bundle) }
 

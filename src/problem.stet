@@ -9,6 +9,7 @@ pub type Problem =
   | repeated_field(Text)
   | swaps_group_column(Text)
   | number_without_limit(Text)
+  | not_a_number(row: Int, column: Text)
 
 pub Problem is Shown {
   fn text(self) -> Text {
@@ -21,6 +22,7 @@ pub Problem is Shown {
       :repeated_field(name) => "{name} is in the plan's bundles twice"
       :swaps_group_column(name) => "{name} defines the protected groups, so it can't be swapped"
       :number_without_limit(name) => "{name} holds numbers, so it needs a rank limit to be swapped"
+      :not_a_number(row, name) => "{name} is neither a number nor blank in the row at index {row}"
     }
   }
 }

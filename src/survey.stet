@@ -1,0 +1,63 @@
+// A table as its plan reads it: with numbers parsed, and rows sorted into classes.
+import ./classes { Classes }
+import ./plan { Plan }
+import ./problem { Problem }
+import ./table { Table }
+
+pub data Column {
+  name: Text,
+  // In a column of numbers, 1 and 1.0 are the same value, and so are all blanks.
+  values: Classes,
+  // Each row's number, or none for a blank. A column of categories has no such list.
+  numbers: List<F64?>?,
+}
+
+pub data Survey { row_count: Size, columns: List<Column>, groups: Classes }
+
+pub fn Survey.read(table: Table, plan: Plan) -> Survey fails Problem {
+  claim if succeeds { table.is_rectangular() }
+
+  plan.check(table)
+  var columns = List<Column>(), group_parts = List<Classes>()
+  for at, name in table.columns {
+    columns.push(
+      if plan.holds_numbers(name) {
+        read_numbers(table, at)
+      } else {
+        Column { name, values: by_spelling(table, at), numbers: none }
+      }
+    )
+
+    // Groups go by spelling even for numbers, so totals survive whichever way a reader groups them.
+    if plan.groups.has(name) { group_parts.push(by_spelling(table, at)) }
+  }
+
+  row_count = table.rows.size
+  Survey { row_count, columns, groups: Classes.combined(row_count, group_parts) }
+}
+
+// Rows are in the same class if they have the same values in all the named columns.
+pub fn Survey.classes_by(self, names: [Text]) -> Classes {
+  parts = @columns.filter_map(column => if names.has(column.name) { column.values } else { none })
+  Classes.combined(@row_count, parts)
+}
+
+fn by_spelling(table: Table, column: Int) -> Classes {
+  Classes.by_key(table.rows.size, row => table.rows[row][column][..])
+}
+
+fn read_numbers(table: Table, column: Int) -> Column fails Problem {
+  name = table.columns[column]
+  var numbers = List<F64?>()
+  for row, cells in table.rows {
+    if cells[column].is_blank() {
+      numbers.push(none)
+    } else {
+      number = cells[column].trim().to_float() else fail :not_a_number(row, name)
+      numbers.push(number + 0.0)  // This turns -0 into 0, so that equal numbers have equal bits.
+    }
+  }
+
+  values = Classes.by_key(numbers.size, row => numbers[row].map(number => number.bits()))
+  Column { name, values, numbers }
+}
