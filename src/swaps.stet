@@ -1,0 +1,127 @@
+// Carries out swaps. This is the only code that writes to a table. It works from the cells and the
+// column names as the caller gave them, so its claims don't depend on how partners were found.
+import ./plan { Field, Plan }
+import ./table { Table }
+
+// Two rows that exchange the fields in `plan.bundles[bundle]`. Rows count from 0.
+pub data Swap { first: Int, second: Int, bundle: Int }
+
+// Returns a copy of the table with the swaps made.
+pub fn exchange(table: Table, plan: Plan, swaps: [Swap]) -> Table {
+  proved require table.is_rectangular()
+  proved require every swap in swaps { swap.fits(table, plan) }
+  proved require no_row_is_swapped_twice(swaps)
+  claim differs_only_by(swaps, plan, table, result)
+  claim keeps_values_in_groups(plan, table, result)
+
+  var released = table
+  for done, swap in swaps {
+    invariant differs_only_by(swaps[..done], plan, table, released)
+    invariant keeps_values_in_groups(plan, table, released)
+
+    released.rows.edit_two(swap.first, swap.second, (edit first, edit second) => {
+      exchange_cells(edit first, edit second, table.columns, plan.bundles[swap.bundle])
+    })
+  }
+
+  released
+}
+
+fn exchange_cells(
+  edit first: List<Text>,
+  edit second: List<Text>,
+  columns: [Text],
+  bundle: [Field],
+) {
+  require first.size == columns.size, second.size == columns.size
+  claim has_bundle_from(first, old first, old second, columns, bundle)
+  claim has_bundle_from(second, old second, old first, columns, bundle)
+
+  for at, name in columns {
+    if bundle.any(field => field.column == name) { swap(edit first[at], edit second[at]) }
+  }
+}
+
+// The swap names a real bundle, and two different rows of one protected group.
+pub spec fn Swap.fits(self, table: Table, plan: Plan) -> Bool {
+  0 <= @first < table.rows.size
+    and 0 <= @second < table.rows.size
+    and @first != @second
+    and 0 <= @bundle < plan.bundles.size
+    and in_same_group(table.rows[@first], table.rows[@second], table.columns, plan)
+}
+
+pub spec fn Swap.involves(self, row: Int) -> Bool { row == @first or row == @second }
+
+pub spec fn in_same_group(a: [Text], b: [Text], columns: [Text], plan: Plan) -> Bool {
+  a.size == columns.size and b.size == columns.size and every at, name in columns {
+    if plan.groups.has(name) { a[at] == b[at] }
+  }
+}
+
+pub spec fn no_row_is_swapped_twice(swaps: [Swap]) -> Bool {
+  every i, swap in swaps {
+    swap.first != swap.second and every j in 0..i {
+      not swaps[j].involves(swap.first) and not swaps[j].involves(swap.second)
+    }
+  }
+}
+
+// Each swapped row has its partner's cells for the whole bundle. Every other cell is as it was.
+pub spec fn differs_only_by(swaps: [Swap], plan: Plan, before: Table, after: Table) -> Bool {
+  after.columns == before.columns
+    and after.rows.size == before.rows.size
+    and (every swap in swaps {
+      swap.fits(before, plan)
+        and has_bundle_from(
+          after.rows[swap.first],
+          before.rows[swap.first],
+          before.rows[swap.second],
+          before.columns,
+          plan.bundles[swap.bundle],
+        )
+        and has_bundle_from(
+          after.rows[swap.second],
+          before.rows[swap.second],
+          before.rows[swap.first],
+          before.columns,
+          plan.bundles[swap.bundle],
+        )
+    })
+    and every row, cells in before.rows {
+      swaps.any(swap => swap.involves(row)) or after.rows[row] == cells
+    }
+}
+
+spec fn has_bundle_from(
+  row: [Text],
+  own: [Text],
+  partner: [Text],
+  columns: [Text],
+  bundle: [Field],
+) -> Bool {
+  row.size == columns.size
+    and own.size == columns.size
+    and partner.size == columns.size
+    and every at, name in columns {
+      row[at] == if bundle.any(field => field.column == name) { partner[at] } else { own[at] }
+    }
+}
+
+// In every protected group, each column has each value as many times after as before.
+pub spec fn keeps_values_in_groups(plan: Plan, before: Table, after: Table) -> Bool {
+  every member in before.rows {
+    every column in 0..before.columns.size {
+      every value: Text {
+        tally(after, plan, member, column, value) == tally(before, plan, member, column, value)
+      }
+    }
+  }
+}
+
+// The number of rows in `member`'s group that have this value in this column.
+spec fn tally(table: Table, plan: Plan, member: [Text], column: Int, value: Text) -> Int {
+  table.rows.count(
+    row => in_same_group(row, member, table.columns, plan) and row.get(column) == value
+  )
+}
