@@ -3,9 +3,11 @@
 
 pub module
 
+import ./src/pairing { draw_swaps }
 import ./src/plan as plans
 import ./src/problem
 import ./src/survey { Survey }
+import ./src/swaps as swapping
 import ./src/table as tables
 
 pub type RankLimit = plans.RankLimit
@@ -16,6 +18,40 @@ pub type Table = tables.Table
 pub type Plan = plans.Plan
 pub type Field = plans.Field
 pub type Problem = problem.Problem
+pub type Swap = swapping.Swap
+
+// Only `table` is for release. The rest is confidential, since it says which rows to trust.
+pub data Outcome {
+  // The altered table, with its rows and columns in their original order.
+  table: Table,
+  // Each row's score in the original table, as `crowds` gives it.
+  crowds: List<Int>,
+  swaps: List<Swap>,
+}
+
+// Swaps the plan's fields between risky rows and random partners in their groups.
+//
+// The same table, plan and seed give the same outcome. Whoever knows the seed may be able to undo
+// the swaps, so use `Random.bytes(32)`, and keep it secret.
+pub fn protect(table: Table, plan: Plan, seed: [u8]) -> Outcome fails Problem {
+  // Every column keeps exactly the same values within each protected group.
+  claim if succeeds { swapping.keeps_values_in_groups(plan, table, result.table) }
+
+  // Linked fields move together between two rows of one group, and nothing else moves.
+  claim if succeeds {
+    swapping.differs_only_by(result.swaps, plan, table, result.table)
+  }
+
+  // This one holds because the swaps are checked before they're made.
+  claim if succeeds { swapping.no_row_is_swapped_twice(result.swaps) }
+
+  survey = Survey.read(table, plan)
+  scores = survey.classes_by(plan.identifying).crowds()
+  swaps = draw_swaps(survey, plan, scores, seed)
+  if not swapping.are_sound(table, plan, swaps) { panic("partners are free, and share a group") }
+
+  Outcome { table: swapping.exchange(table, plan, swaps), crowds: scores, swaps }
+}
 
 // Scores how unusual each row is, by its crowd: the number of rows in the whole table that have its
 // identifying values. A row that's unique scores 1, and one below `plan.min_crowd` is risky.

@@ -30,3 +30,85 @@ test "a column of numbers refuses anything else" {
 
   expect crowds(table, plan) fails :not_a_number(1, "age")
 }
+
+fn age_plan(rank_limit: RankLimit) -> Plan {
+  Plan { identifying: ["age"], bundles: [[Field.number("age", rank_limit)]], groups: [] }
+}
+
+// The partners that a row gets over many seeds, in order. It's -1 for going without.
+fn partners_of(row: Int, table: Table, plan: Plan) -> List<Int> {
+  partners = List.filled_by(100, seed => {
+    swap = protect(table, plan, "{seed}").swaps
+        .first_where(each_swap => each_swap.first == row or each_swap.second == row)
+      else return -1
+    swap.first + swap.second - row
+  })
+
+  Set.of(partners).keys().sorted()
+}
+
+test "a rare row trades its linked fields with a row of its own group" {
+  table = table_of([
+    "region,town,code,pet", "north,Ayr,A1,cat", "south,Oban,O1,dog", "south,Oban,O1,eel",
+    "north,Oban,O2,hen",
+  ])
+  plan = Plan {
+    identifying: ["town"],
+    bundles: [[Field.category("town"), Field.category("code")]],
+    groups: ["region"],
+  }
+
+  outcome = protect(table, plan, "seed")
+  expect outcome.crowds == [1, 3, 3, 3]
+  expect outcome.swaps == [Swap { first: 0, second: 3, bundle: 0 }]
+  expect outcome.table == table_of([
+    "region,town,code,pet", "north,Oban,O2,cat", "south,Oban,O1,dog", "south,Oban,O1,eel",
+    "north,Ayr,A1,hen",
+  ])
+}
+
+test "a number goes to any row within the rank limit, and no further" {
+  table = table_of(["age", "9", "9", "20", "20", "30", "100", "100", "200", "200", "", ""])
+  expect partners_of(4, table, Plan { ..age_plan(1), min_crowd: 2 }) == [2, 3, 5, 6]
+  unlimited = Plan { ..age_plan(Int.max_value()), min_crowd: 2 }
+  expect partners_of(4, table, unlimited) == [0, 1, 2, 3, 5, 6, 7, 8]
+}
+
+test "the rarest row gets the only partner" {
+  table = table_of([
+    "region,town,job", "north,Ayr,vet", "north,Ayr,vet", "north,Ayr,cook", "north,Rye,vet",
+    "south,Rye,vet", "south,Rye,vet",
+  ])
+  expect partners_of(2, table, Plan { ..town_plan(["town", "job"]), groups: ["region"] }) == [3]
+}
+
+test "a partner has to change an identifying value, if the bundle has one" {
+  table = table_of([
+    "town,code,job", "Ayr,A1,vet", "Ayr,A2,cook", "Ayr,A3,cook", "Rye,R1,vet", "Rye,R1,vet",
+  ])
+  plan = Plan {
+    identifying: ["town", "job"],
+    bundles: [[Field.category("code"), Field.category("town")]],
+    groups: [],
+    min_crowd: 2,
+  }
+
+  expect partners_of(0, table, plan) == [3, 4]
+}
+
+test "a bundle with no identifying column is a risky row's last resort" (seed: u8) {
+  plan = Plan {
+    ..town_plan(["town", "job"]),
+    bundles: [[Field.category("pet")], [Field.category("town")]],
+  }
+
+  two_towns = table_of(["town,job,pet", "Ayr,vet,cat", "Rye,cook,dog"])
+  expect protect(two_towns, plan, [seed]).swaps.map(swap => swap.bundle) == [1]
+  one_town = table_of(["town,job,pet", "Ayr,vet,cat", "Ayr,cook,dog"])
+  expect protect(one_town, plan, [seed]).swaps.map(swap => swap.bundle) == [0]
+}
+
+test "a table with no rows, or no risky ones, comes back as it was" {
+  table = each(table_of(["town"]), table_of(["town", "Ayr", "Rye", "Ayr", "Rye", "Ayr", "Rye"]))
+  expect protect(table, town_plan(["town"]), "seed").table == table
+}

@@ -56,6 +56,8 @@ pub fn Plan.check(self, table: Table) fails Problem {
   }
 }
 
+pub fn Plan.is_risky(self, crowd: Int) -> Bool { crowd < @min_crowd }
+
 pub fn Plan.holds_numbers(self, column: Text) -> Bool {
   @numbers.has(column)
     or @fields().any(field => field.column == column and field.rank_limit is not none)

@@ -65,17 +65,22 @@ pub fn Pool.remove(edit self, row: Int) {
 
 // Returns a free row that meets every demand, each equally likely, or none if there is no such row.
 pub fn Pool.draw(self, row: Int, edit dice: Dice) -> Int? {
+  own = @axes.map(axis => axis.values[row])
   var finds = List<Find>()
-  @search(0, @axes.map(axis => axis.values[row]), edit finds)
+  @search(0, own, edit finds)
   if finds.is_empty() { return none }
 
   var skip = dice.below(finds.sum(find => @size_of(find)))
   for find in finds {
     if skip < @size_of(find) {
-      return match find {
-        :row(partner) => partner
+      partner = match find {
+        :row(other) => other
         :node(node) => @free_row(node, skip)
       }
+
+      // A mistake in the tree mustn't reach a released table.
+      if not @suits(partner, own) { panic("the tree only finds suitable rows") }
+      return partner
     }
 
     skip -= @size_of(find)

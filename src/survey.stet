@@ -36,6 +36,10 @@ pub fn Survey.read(table: Table, plan: Plan) -> Survey fails Problem {
   Survey { row_count, columns, groups: Classes.combined(row_count, group_parts) }
 }
 
+pub fn Survey.column(self, name: Text) -> read Column {
+  @columns.first_where(column => column.name == name) else panic("the plan's names were checked")
+}
+
 // Rows are in the same class if they have the same values in all the named columns.
 pub fn Survey.classes_by(self, names: [Text]) -> Classes {
   parts = @columns.filter_map(column => if names.has(column.name) { column.values } else { none })

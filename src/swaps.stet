@@ -6,6 +6,35 @@ import ./table { Table }
 // Two rows that exchange the fields in `plan.bundles[bundle]`. Rows count from 0.
 pub data Swap { first: Int, second: Int, bundle: Int }
 
+// Whether `exchange` may be given these swaps.
+pub fn are_sound(table: Table, plan: Plan, swaps: [Swap]) -> Bool {
+  proved require table.is_rectangular()
+  claim result
+    == ((every swap in swaps { swap.fits(table, plan) }) and no_row_is_swapped_twice(swaps))
+
+  var swapped = Set<Int>()
+  for done, swap in swaps {
+    invariant every earlier in swaps[..done] { earlier.fits(table, plan) }
+    invariant no_row_is_swapped_twice(swaps[..done])
+    invariant every row: Int {
+      swapped.has(row) == swaps[..done].any(earlier => earlier.involves(row))
+    }
+
+    first = table.rows.get(swap.first) else return false
+    second = table.rows.get(swap.second) else return false
+    if swap.first == swap.second or plan.bundles.get(swap.bundle) is none { return false }
+    if swapped.has(swap.first) or swapped.has(swap.second) { return false }
+    for at, name in table.columns {
+      if plan.groups.has(name) and first[at] != second[at] { return false }
+    }
+
+    swapped.add(swap.first)
+    swapped.add(swap.second)
+  }
+
+  true
+}
+
 // Returns a copy of the table with the swaps made.
 pub fn exchange(table: Table, plan: Plan, swaps: [Swap]) -> Table {
   proved require table.is_rectangular()

@@ -18,3 +18,13 @@ test "each pair exchanges its own bundle, and nothing else moves" {
   ])
   expect exchange(table, plan, []) == table
 }
+
+test "the check refuses a swap across groups, a row that's used twice and a bad index" {
+  table = table_of(["region,town", "north,Ayr", "north,Oban", "north,Wick", "south,Rye"])
+  plan = Plan { identifying: ["town"], bundles: [[Field.category("town")]], groups: ["region"] }
+  good = Swap { first: 0, second: 1, bundle: 0 }
+  expect are_sound(table, plan, [good])
+  expect not are_sound(table, plan, [good, Swap { ..good, first: 2 }])
+  expect not are_sound(table, plan, [Swap { ..good, second: each(3, 0, 4, -1) }])
+  expect not are_sound(table, plan, [Swap { ..good, bundle: 1 }])
+}

@@ -1,0 +1,82 @@
+// Decides which rows are swapped, and with whom.
+import ./dice { Dice }
+import ./plan { Field, Plan }
+import ./pool { Axis, Pool }
+import ./ranks { ranks_in_groups }
+import ./survey { Survey }
+import ./swaps { Swap }
+
+// There's a pool for each bundle, and a row that's swapped leaves them all.
+type Pairing { pools: List<Pool>, is_swapped: List<Bool>, swaps: List<Swap> = [], dice: Dice }
+
+// Draws a partner for each risky row that has one. `crowds` has each row's score.
+pub fn draw_swaps(survey: Survey, plan: Plan, crowds: [Int], seed: [u8]) -> List<Swap> {
+  var pairing = Pairing {
+    pools: plan.bundles.map(bundle => Pool.new(survey.row_count, demands(survey, plan, bundle))),
+    is_swapped: List.filled(survey.row_count, false),
+    dice: Dice.new(seed),
+  }
+
+  // The rarest rows choose first, while there's most choice. Ties go in a random order.
+  var rows = List.filled_by(survey.row_count, row => row)
+  pairing.dice.shuffle(edit rows)
+  var risky = rows.filter(row => plan.is_risky(crowds[row]))
+  risky.sort_by_int(row => crowds[row])
+
+  // Only a bundle with an identifying column can break up a rare combination, so every risky row
+  // gets to try those before any is used up as a partner for another bundle.
+  bundles = List.filled_by(plan.bundles.size, bundle => bundle)
+  identifying = bundles.filter(bundle => not traits_in(plan.bundles[bundle], plan).is_empty())
+  others = bundles.filter(bundle => not identifying.has(bundle))
+  for row in risky { pairing.find_partner(row, identifying) }
+  for row in risky { pairing.find_partner(row, others) }
+
+  pairing.swaps
+}
+
+// Tries the bundles in a random order, and pairs the row by the first that offers a partner.
+fn Pairing.find_partner(edit self, row: Int, bundles: [Int]) {
+  if @is_swapped[row] { return }
+
+  var shuffled = copy bundles
+  @dice.shuffle(edit shuffled)
+  for bundle in shuffled {
+    partner = @pools[bundle].draw(row, edit @dice) else continue
+    @swaps.push(Swap { first: row, second: partner, bundle })
+    for taken in [row, partner] {
+      @is_swapped[taken] = true
+      for edit pool in @pools { pool.remove(taken) }
+    }
+
+    return
+  }
+}
+
+// What makes a partner suitable for this bundle.
+fn demands(survey: Survey, plan: Plan, bundle: [Field]) -> List<Axis> {
+  // A swap of equal values would protect nobody. If the bundle has identifying columns, one of
+  // those has to change.
+  traits = traits_in(bundle, plan)
+  to_change = if traits.is_empty() { bundle.map(field => field.column) } else { traits }
+  var axes: List<Axis> = [
+    Axis { values: survey.groups.of_row, demand: :within(0) },
+    Axis { values: survey.classes_by(to_change).of_row, demand: :different },
+  ]
+
+  for field in bundle {
+    limit = field.rank_limit else continue
+    numbers = survey.column(field.column).numbers else panic("a field with a limit holds numbers")
+    ranks = ranks_in_groups(numbers, survey.groups)
+
+    // A blank is near no number, so it only pairs with another blank.
+    axes.push(Axis { values: ranks.map(rank => Int(rank is none)), demand: :within(0) })
+    axes.push(Axis { values: ranks.map(rank => rank else 0), demand: :within(limit) })
+  }
+
+  axes
+}
+
+// The bundle's identifying columns.
+fn traits_in(bundle: [Field], plan: Plan) -> List<Text> {
+  bundle.map(field => field.column).filter(name => plan.identifying.has(name))
+}
