@@ -6,6 +6,7 @@ pub module
 import ./src/pairing { draw_swaps }
 import ./src/plan as plans
 import ./src/problem
+import ./src/risk
 import ./src/survey { Survey }
 import ./src/swaps as swapping
 import ./src/table as tables
@@ -19,6 +20,8 @@ pub type Plan = plans.Plan
 pub type Field = plans.Field
 pub type Problem = problem.Problem
 pub type Swap = swapping.Swap
+pub type RiskyRow = risk.RiskyRow
+pub type Reason = risk.Reason
 
 // Only `table` is for release. The rest is confidential, since it says which rows to trust.
 pub data Outcome {
@@ -27,6 +30,8 @@ pub data Outcome {
   // Each row's score in the original table, as `crowds` gives it.
   crowds: List<Int>,
   swaps: List<Swap>,
+  // The rows that could still point to their respondents, in order.
+  risky: List<RiskyRow>,
 }
 
 // Swaps the plan's fields between risky rows and random partners in their groups.
@@ -45,12 +50,20 @@ pub fn protect(table: Table, plan: Plan, seed: [u8]) -> Outcome fails Problem {
   // This one holds because the swaps are checked before they're made.
   claim if succeeds { swapping.no_row_is_swapped_twice(result.swaps) }
 
+  // A row whose score makes it risky is either swapped or listed.
+  claim if succeeds {
+    result.crowds.size == table.rows.size
+      and risk.lists_unswapped_risky_rows(result.risky, result.crowds, plan, result.swaps)
+  }
+
   survey = Survey.read(table, plan)
   scores = survey.classes_by(plan.identifying).crowds()
   swaps = draw_swaps(survey, plan, scores, seed)
   if not swapping.are_sound(table, plan, swaps) { panic("partners are free, and share a group") }
 
-  Outcome { table: swapping.exchange(table, plan, swaps), crowds: scores, swaps }
+  released = survey.after(plan, swaps)
+  risky = risk.remaining_risks(survey, released, plan, scores, swaps)
+  Outcome { table: swapping.exchange(table, plan, swaps), crowds: scores, swaps, risky }
 }
 
 // Scores how unusual each row is, by its crowd: the number of rows in the whole table that have its

@@ -112,3 +112,37 @@ test "a table with no rows, or no risky ones, comes back as it was" {
   table = each(table_of(["town"]), table_of(["town", "Ayr", "Rye", "Ayr", "Rye", "Ayr", "Rye"]))
   expect protect(table, town_plan(["town"]), "seed").table == table
 }
+
+fn risks_of(table: Table, plan: Plan) -> List<(Int, Reason)> {
+  protect(table, plan, "seed").risky.map(risky => (risky.row, risky.reason))
+}
+
+test "a risky row is listed if it's alone in its group, or the others have its value" {
+  table = table_of(["region,town,job", "isles,Uig,vet", "north,Ayr,cook", "north,Ayr,vet"])
+  plan = Plan { ..town_plan(["town", "job"]), groups: ["region"] }
+  expect risks_of(table, plan) == [(0, :no_partner), (1, :no_partner), (2, :no_partner)]
+}
+
+test "a blank isn't given a number, and is listed" {
+  table = table_of(["age", "1", "1", "1", ""])
+  expect risks_of(table, age_plan(Int.max_value())) == [(3, :no_partner)]
+}
+
+test "a risky row is listed if its only partner was taken" {
+  table = table_of(["town,job", "Ayr,vet", "Rye,cook", "Ely,nun"])
+  expect risks_of(table, town_plan(["town", "job"])).map(listed => listed.1) == [:no_partner]
+}
+
+test "a swapped row is listed unless its identifying values were split up" {
+  table = table_of(["town,job", "Ayr,vet", "Rye,cook"])
+  expect risks_of(table, town_plan(["town", "job"])).is_empty()
+  expect risks_of(table, town_plan(["job"])) == [(0, :traits_kept), (1, :traits_kept)]
+  expect risks_of(table, town_plan(["town"])) == [(0, :traits_moved), (1, :traits_moved)]
+}
+
+test "a common row is listed if the swaps leave it too few look-alikes" {
+  table = table_of(["region,town,job", "a,Ayr,vet", "a,Rye,cook", "b,Rye,cook", "b,Rye,cook"])
+  plan = Plan { ..town_plan(["town", "job"]), groups: ["region"] }
+  expect risks_of(table, plan) == [(2, :crowd_shrank), (3, :crowd_shrank)]
+  expect risks_of(table, Plan { ..plan, min_crowd: 2 }).is_empty()
+}

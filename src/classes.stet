@@ -5,6 +5,8 @@ pub data Classes { of_row: List<Int>, count: Size }
 
 // Rows are in the same class if they have the same key.
 pub fn Classes.by_key<K: Key + Copy>(row_count: Size, key_of: fn(Int) -> K) -> Classes {
+  claim result.of_row.size == row_count
+
   var class_of_key = Map<K, Int>()
   of_row = List.filled_by(row_count, row => {
     next_class = class_of_key.size
@@ -16,6 +18,8 @@ pub fn Classes.by_key<K: Key + Copy>(row_count: Size, key_of: fn(Int) -> K) -> C
 
 // Rows are in the same class if they are in each of `parts`. With no parts, all rows are.
 pub fn Classes.combined(row_count: Size, parts: [Classes]) -> Classes {
+  claim result.of_row.size == row_count
+
   var classes = Classes.by_key(row_count, _ => 0)
   for part in parts {
     classes = Classes.by_key(row_count, row => (classes.of_row[row], part.of_row[row]))
@@ -33,6 +37,8 @@ pub fn Classes.sizes(self) -> List<Int> {
 
 // For each row, how many rows are in its class, itself included.
 pub fn Classes.crowds(self) -> List<Int> {
+  claim result.size == @of_row.size
+
   sizes = @sizes()
   @of_row.map(class => sizes[class])
 }

@@ -58,6 +58,11 @@ pub fn Plan.check(self, table: Table) fails Problem {
 
 pub fn Plan.is_risky(self, crowd: Int) -> Bool { crowd < @min_crowd }
 
+// The position of the bundle that has this column, or none if it isn't swapped.
+pub fn Plan.bundle_of(self, column: Text) -> Int? {
+  @bundles.find_where(bundle => bundle.any(field => field.column == column))
+}
+
 pub fn Plan.holds_numbers(self, column: Text) -> Bool {
   @numbers.has(column)
     or @fields().any(field => field.column == column and field.rank_limit is not none)

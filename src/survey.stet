@@ -2,6 +2,7 @@
 import ./classes { Classes }
 import ./plan { Plan }
 import ./problem { Problem }
+import ./swaps { Swap }
 import ./table { Table }
 
 pub data Column {
@@ -15,7 +16,9 @@ pub data Column {
 pub data Survey { row_count: Size, columns: List<Column>, groups: Classes }
 
 pub fn Survey.read(table: Table, plan: Plan) -> Survey fails Problem {
-  claim if succeeds { table.is_rectangular() }
+  claim if succeeds {
+    table.is_rectangular() and result.row_count == table.rows.size
+  }
 
   plan.check(table)
   var columns = List<Column>(), group_parts = List<Classes>()
@@ -34,6 +37,21 @@ pub fn Survey.read(table: Table, plan: Plan) -> Survey fails Problem {
 
   row_count = table.rows.size
   Survey { row_count, columns, groups: Classes.combined(row_count, group_parts) }
+}
+
+// The survey with these swaps made. Each value keeps its class, so the two can be compared.
+pub fn Survey.after(self, plan: Plan, swaps: [Swap]) -> Survey {
+  var released = self
+  for edit column in released.columns {
+    bundle = plan.bundle_of(column.name) else continue
+    for swap in swaps {
+      if swap.bundle != bundle { continue }
+      column.values.of_row.swap(swap.first, swap.second)
+      if edit column.numbers is some(numbers) { numbers.swap(swap.first, swap.second) }
+    }
+  }
+
+  released
 }
 
 pub fn Survey.column(self, name: Text) -> read Column {
