@@ -1,0 +1,113 @@
+// Holds the outcomes of random surveys to the rules in NOTES.md.
+import random
+import recordswap { Field, Outcome, Plan, Reason, Table, protect }
+import ./model { cell, cells, random_plan, random_table, row_numbers, rows_with }
+
+data Run { table: Table, plan: Plan, outcome: Outcome }
+
+fn random_run(seed: u32) -> Run {
+  var rng = random.new(seed)
+  table = random_table(edit rng)
+  plan = random_plan(edit rng)
+  Run { table, plan, outcome: protect(table, plan, "{seed}") }
+}
+
+fn Run.group_of(self, row: Int) -> List<Int> {
+  rows_with(@table, @plan.groups, cells(@table, row, @plan.groups))
+}
+
+fn Run.partner_of(self, row: Int) -> Int? {
+  swap = try @outcome.swaps.first_where(swap => swap.first == row or swap.second == row)
+  if swap.first == row { swap.second } else { swap.first }
+}
+
+// How many rows of `table` have the identifying values that this respondent really has.
+fn Run.crowd_in(self, table: Table, row: Int) -> Int {
+  rows_with(table, @plan.identifying, cells(@table, row, @plan.identifying)).size
+}
+
+// Whether the row may be given this value in this field.
+fn Run.is_near(self, row: Int, field: Field, value: Str) -> Bool {
+  limit = field.rank_limit else return true
+  own = cell(@table, row, field.column).to_int() else return value == ""
+  other = value.to_int() else return false
+  in_group = @group_of(row).filter_map(member => cell(@table, member, field.column).to_int())
+  Set.of(in_group).count(number => min(own, other) < number <= max(own, other)) <= limit
+}
+
+fn Run.is_suitable(self, row: Int, partner: Int, bundle: [Field]) -> Bool {
+  names = bundle.map(field => field.column)
+  traits = names.filter(name => @plan.identifying.has(name))
+  to_change = if traits.is_empty() { names } else { traits }
+  cells(@table, row, @plan.groups) == cells(@table, partner, @plan.groups)
+    and cells(@table, row, to_change) != cells(@table, partner, to_change)
+    and bundle.all(field => @is_near(row, field, cell(@table, partner, field.column)))
+}
+
+fn Run.expected_reason(self, row: Int) -> Reason? {
+  traits = cells(@table, row, @plan.identifying)
+  is_kept = cells(@outcome.table, row, @plan.identifying) == traits
+  partner = @partner_of(row)
+  is_moved = partner is some(other) and cells(@outcome.table, other, @plan.identifying) == traits
+  if not is_kept and not is_moved { return none }
+  if @crowd_in(@table, row) >= @plan.min_crowd {
+    return if @crowd_in(@outcome.table, row) < @plan.min_crowd { :crowd_shrank } else { none }
+  }
+
+  if partner is none { :no_partner } else if is_kept { :traits_kept } else { :traits_moved }
+}
+
+test "each group keeps every column's values, and every bundle's combinations" (seed: u32) {
+  run = random_run(seed)
+  bundles = run.plan.bundles.map(bundle => bundle.map(field => field.column))
+  for names in bundles + run.table.columns.map(name => List.filled(1, name)) {
+    with_group = run.plan.groups + names
+    before = row_numbers(run.table).map(row => cells(run.table, row, with_group))
+    after = row_numbers(run.table).map(row => cells(run.outcome.table, row, with_group))
+    expect before.sorted() == after.sorted()
+  }
+}
+
+test "no released number is beyond the rank limit of the true one" (seed: u32) {
+  run = random_run(seed)
+  for field in run.plan.bundles.flat_map(bundle => bundle) {
+    for row in row_numbers(run.table) {
+      expect run.is_near(row, field, cell(run.outcome.table, row, field.column))
+    }
+  }
+}
+
+test "every swap is suitable, and is made for a risky row" (seed: u32) {
+  run = random_run(seed)
+  for swap in run.outcome.swaps {
+    expect run.is_suitable(swap.first, swap.second, run.plan.bundles[swap.bundle])
+    expect run.crowd_in(run.table, swap.first) < run.plan.min_crowd
+  }
+}
+
+test "no risky row is left unswapped while a suitable partner is free" (seed: u32) {
+  run = random_run(seed)
+  free = row_numbers(run.table).filter(row => run.partner_of(row) is none)
+  for row in free.filter(row => run.crowd_in(run.table, row) < run.plan.min_crowd) {
+    for bundle in run.plan.bundles {
+      expect not free.any(partner => run.is_suitable(row, partner, bundle))
+    }
+  }
+}
+
+test "the scores and the risky rows are those that a plain count gives" (seed: u32) {
+  run = random_run(seed)
+  rows = row_numbers(run.table)
+  expect run.outcome.crowds == rows.map(row => run.crowd_in(run.table, row))
+  expect run.outcome.risky.map(listed => (listed.row, listed.reason))
+    == rows.filter_map(row => run.expected_reason(row).map(reason => (row, reason)))
+}
+
+test "the random surveys reach every reason, and swaps of several bundles" {
+  outcomes = List.filled_by(60, seed => random_run(u32(seed)).outcome)
+  for reason in Reason.all {
+    expect outcomes.count(outcome => outcome.risky.any(listed => listed.reason == reason)) >= 5
+  }
+
+  expect outcomes.count(outcome => outcome.swaps.any(swap => swap.bundle > 0)) >= 5
+}
