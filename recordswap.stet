@@ -11,6 +11,8 @@ import ./src/survey { Survey }
 import ./src/swaps as swapping
 import ./src/table as tables
 
+pub type Probability = plans.Probability
+
 pub type RankLimit = plans.RankLimit
 
 pub type CrowdSize = plans.CrowdSize

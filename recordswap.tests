@@ -146,3 +146,14 @@ test "a common row is listed if the swaps leave it too few look-alikes" {
   expect risks_of(table, plan) == [(2, :crowd_shrank), (3, :crowd_shrank)]
   expect risks_of(table, Plan { ..plan, min_crowd: 2 }).is_empty()
 }
+
+test "the extra rate swaps common rows too, once the risky ones have chosen" {
+  var table = table_of(["town", "Uig"])
+  for row in 0..2000 { table.rows.push(["town {row % 20}"]) }
+  plan = town_plan(["town"])
+  expect protect(table, plan, "seed").swaps.size == 1
+
+  // A tenth of the rows are picked, but about a tenth of those have been taken as partners by then.
+  swaps = protect(table, Plan { ..plan, extra_rate: 0.1 }, "seed").swaps
+  expect swaps[0].first == 0 and 140 < swaps.size < 220
+}

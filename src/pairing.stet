@@ -9,7 +9,8 @@ import ./swaps { Swap }
 // There's a pool for each bundle, and a row that's swapped leaves them all.
 type Pairing { pools: List<Pool>, is_swapped: List<Bool>, swaps: List<Swap> = [], dice: Dice }
 
-// Draws a partner for each risky row that has one. `crowds` has each row's score.
+// Draws a partner for each risky row that has one, and then for the plan's share of the others.
+// `crowds` has each row's score.
 pub fn draw_swaps(survey: Survey, plan: Plan, crowds: [Int], seed: [u8]) -> List<Swap> {
   var pairing = Pairing {
     pools: plan.bundles.map(bundle => Pool.new(survey.row_count, demands(survey, plan, bundle))),
@@ -30,6 +31,12 @@ pub fn draw_swaps(survey: Survey, plan: Plan, crowds: [Int], seed: [u8]) -> List
   others = bundles.filter(bundle => not identifying.has(bundle))
   for row in risky { pairing.find_partner(row, identifying) }
   for row in risky { pairing.find_partner(row, others) }
+
+  for row in rows {
+    if not plan.is_risky(crowds[row]) and pairing.dice.chance(plan.extra_rate) {
+      pairing.find_partner(row, bundles)
+    }
+  }
 
   pairing.swaps
 }

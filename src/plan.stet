@@ -16,6 +16,8 @@ pub fn Field.number(column: Str, rank_limit: RankLimit) -> Field { Field { colum
 
 pub type CrowdSize = Int where it >= 1
 
+pub type Probability = F64 where 0.0 <= it <= 1.0
+
 pub data Plan {
   // The columns that an outsider could know about a respondent.
   identifying: List<Text>,
@@ -27,6 +29,9 @@ pub data Plan {
   numbers: List<Text> = [],
   // A row is risky if fewer rows than this, itself included, have its identifying values.
   min_crowd: CrowdSize = 3,
+  // The chance that a row which isn't risky looks for a partner too, so that a reader can't be sure
+  // of a common row either.
+  extra_rate: Probability = 0.0,
 }
 
 // Fails unless the table is well formed and the plan can be carried out on it.

@@ -33,6 +33,7 @@ pub fn random_plan(edit rng: random.Rng) -> Plan {
     groups: rng.sample(group_names, rng.below(3)),
     numbers: ["age", "income", "hours"],
     min_crowd: 1 + rng.below(4),
+    extra_rate: [0.0, 0.0, 0.2, 1.0][rng.below(4)],
   }
 }
 

@@ -77,11 +77,11 @@ test "no released number is beyond the rank limit of the true one" (seed: u32) {
   }
 }
 
-test "every swap is suitable, and is made for a risky row" (seed: u32) {
+test "every swap is suitable, and is for a risky row unless extras were asked for" (seed: u32) {
   run = random_run(seed)
   for swap in run.outcome.swaps {
     expect run.is_suitable(swap.first, swap.second, run.plan.bundles[swap.bundle])
-    expect run.crowd_in(run.table, swap.first) < run.plan.min_crowd
+    expect run.crowd_in(run.table, swap.first) < run.plan.min_crowd or run.plan.extra_rate > 0.0
   }
 }
 
