@@ -3,6 +3,7 @@
 
 pub module
 
+import ./src/damage as damages
 import ./src/pairing { draw_swaps }
 import ./src/plan as plans
 import ./src/problem
@@ -11,19 +12,25 @@ import ./src/survey { Survey }
 import ./src/swaps as swapping
 import ./src/table as tables
 
-pub type Probability = plans.Probability
-
-pub type RankLimit = plans.RankLimit
-
-pub type CrowdSize = plans.CrowdSize
-
+// What a caller supplies.
 pub type Table = tables.Table
 pub type Plan = plans.Plan
 pub type Field = plans.Field
+pub type RankLimit = plans.RankLimit
+pub type CrowdSize = plans.CrowdSize
+pub type Probability = plans.Probability
+
+// What it gets back.
 pub type Problem = problem.Problem
 pub type Swap = swapping.Swap
 pub type RiskyRow = risk.RiskyRow
 pub type Reason = risk.Reason
+pub type Damage = damages.Damage
+pub type ChangedCells = damages.ChangedCells
+pub type CountShift = damages.CountShift
+pub type MeanShift = damages.MeanShift
+pub type MovedMean = damages.MovedMean
+pub type CorrelationShift = damages.CorrelationShift
 
 // Only `table` is for release. The rest is confidential, since it says which rows to trust.
 pub data Outcome {
@@ -34,6 +41,7 @@ pub data Outcome {
   swaps: List<Swap>,
   // The rows that could still point to their respondents, in order.
   risky: List<RiskyRow>,
+  damage: Damage,
 }
 
 // Swaps the plan's fields between risky rows and random partners in their groups.
@@ -65,7 +73,8 @@ pub fn protect(table: Table, plan: Plan, seed: [u8]) -> Outcome fails Problem {
 
   released = survey.after(plan, swaps)
   risky = risk.remaining_risks(survey, released, plan, scores, swaps)
-  Outcome { table: swapping.exchange(table, plan, swaps), crowds: scores, swaps, risky }
+  damage = damages.measure(table, plan, survey, released)
+  Outcome { table: swapping.exchange(table, plan, swaps), crowds: scores, swaps, risky, damage }
 }
 
 // Scores how unusual each row is, by its crowd: the number of rows in the whole table that have its

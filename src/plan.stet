@@ -35,7 +35,7 @@ pub data Plan {
 }
 
 // Fails unless the table is well formed and the plan can be carried out on it.
-pub fn Plan.check(self, table: Table) fails Problem {
+internal fn Plan.check(self, table: Table) fails Problem {
   claim if succeeds { table.is_rectangular() }
 
   if first_repeat(table.columns) is some(name) { fail :repeated_column(name) }
@@ -61,14 +61,14 @@ pub fn Plan.check(self, table: Table) fails Problem {
   }
 }
 
-pub fn Plan.is_risky(self, crowd: Int) -> Bool { crowd < @min_crowd }
+internal fn Plan.is_risky(self, crowd: Int) -> Bool { crowd < @min_crowd }
 
 // The position of the bundle that has this column, or none if it isn't swapped.
-pub fn Plan.bundle_of(self, column: Text) -> Int? {
+internal fn Plan.bundle_of(self, column: Text) -> Int? {
   @bundles.find_where(bundle => bundle.any(field => field.column == column))
 }
 
-pub fn Plan.holds_numbers(self, column: Text) -> Bool {
+internal fn Plan.holds_numbers(self, column: Text) -> Bool {
   @numbers.has(column)
     or @fields().any(field => field.column == column and field.rank_limit is not none)
 }

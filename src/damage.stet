@@ -1,0 +1,198 @@
+// Measures what the swaps did to the statistics that weren't protected.
+import math
+import ./plan { Plan }
+import ./survey { Column, Survey }
+import ./table { Table }
+
+// There's an entry for every two columns that the swaps could pull apart. The others are exact: two
+// that aren't swapped, two in one bundle, and any column against one that defines the groups.
+pub data Damage {
+  changed_cells: List<ChangedCells> = [],
+  counts: List<CountShift> = [],
+  means: List<MeanShift> = [],
+  correlations: List<CorrelationShift> = [],
+}
+
+// How many rows have another value in a swapped column.
+pub data ChangedCells { column: Text, count: Int }
+
+// The damage to the table of counts of one category by another.
+pub data CountShift {
+  first: Text,
+  second: Text,
+  // How many rows would have to move to another cell to restore the true counts.
+  rows_misplaced: Int,
+  // The most that any one count is off by.
+  largest_shift: Int,
+}
+
+// The damage to a number's mean within each value of a category. Blank numbers are left out.
+pub data MeanShift {
+  number: Text,
+  category: Text,
+  // How far the means moved, weighted by how many numbers were behind each true mean.
+  average_shift: F64,
+  // The mean that moved furthest, if any did.
+  worst: MovedMean?,
+  // How many values have a mean in only one of the two tables. The shifts leave those out.
+  incomparable: Int,
+}
+
+pub data MovedMean { value: Text, before: F64, after: F64 }
+
+// Pearson's correlation, over the rows that have both numbers. It's none if either never varies.
+pub data CorrelationShift { first: Text, second: Text, before: F64?, after: F64? }
+
+// One column, before and after the swaps.
+data Versions { before: read Column, after: read Column, position: Int }
+
+// The mean of some numbers, and how many there are.
+data Mean { value: F64 = 0.0, count: Int = 0 }
+
+// `table` is the original, which `before` was read from.
+pub fn measure(table: Table, plan: Plan, before: Survey, after: Survey) -> Damage {
+  var damage = Damage {}
+  for at, name in table.columns {
+    first = Versions { before: before.columns[at], after: after.columns[at], position: at }
+    if plan.bundle_of(name) is not none { damage.changed_cells.push(changed_cells(first)) }
+
+    for other in at + 1..table.columns.size {
+      if not can_come_apart(name, table.columns[other], plan) { continue }
+      second = Versions {
+        before: before.columns[other],
+        after: after.columns[other],
+        position: other,
+      }
+
+      match (first.before.numbers is none, second.before.numbers is none) {
+        (true, true) => damage.counts.push(count_shift(first, second))
+        (true, false) => damage.means.push(mean_shift(second, first, table))
+        (false, true) => damage.means.push(mean_shift(first, second, table))
+        (false, false) => damage.correlations.push(correlation_shift(first, second))
+      }
+    }
+  }
+
+  damage
+}
+
+fn can_come_apart(first: Text, second: Text, plan: Plan) -> Bool {
+  plan.bundle_of(first) != plan.bundle_of(second)
+    and not plan.groups.has(first)
+    and not plan.groups.has(second)
+}
+
+fn changed_cells(column: Versions) -> ChangedCells {
+  var count = 0
+  for row, value in column.before.values.of_row {
+    if column.after.values.of_row[row] != value { count += 1 }
+  }
+
+  ChangedCells { column: column.before.name, count }
+}
+
+fn count_shift(first: Versions, second: Versions) -> CountShift {
+  var shifts = Map<(Int, Int), Int>()
+  for row in 0..first.before.values.of_row.size {
+    old_cell = (first.before.values.of_row[row], second.before.values.of_row[row])
+    new_cell = (first.after.values.of_row[row], second.after.values.of_row[row])
+    if old_cell == new_cell { continue }
+    shifts.get_or_insert(old_cell, 0) -= 1
+    shifts.get_or_insert(new_cell, 0) += 1
+  }
+
+  var rows_misplaced = 0, largest_shift = 0
+  for _, shift in shifts {
+    if shift > 0 { rows_misplaced += shift }
+    largest_shift = max(largest_shift, shift.abs())
+  }
+
+  CountShift { first: first.before.name, second: second.before.name, rows_misplaced, largest_shift }
+}
+
+fn mean_shift(number: Versions, category: Versions, table: Table) -> MeanShift {
+  before = means_by(number.before, category.before)
+  after = means_by(number.after, category.after)
+  classes = List.filled_by(before.size, class => class)
+  comparable = classes.filter(class => before[class].count > 0 and after[class].count > 0)
+  total = comparable.sum(class => before[class].count)
+
+  var average_shift = 0.0, largest_shift = 0.0, worst_class: Int? = none
+  for class in comparable {
+    shift = (after[class].value - before[class].value).abs()
+    average_shift += shift * (F64(before[class].count) / F64(total))
+    if shift > largest_shift {
+      largest_shift = shift
+      worst_class = class
+    }
+  }
+
+  MeanShift {
+    number: number.before.name,
+    category: category.before.name,
+    average_shift,
+    worst: worst_class.map(class => {
+      row = category.before.values.of_row.find(class) else panic("every class has a row")
+      MovedMean {
+        value: table.rows[row][category.position],
+        before: before[class].value,
+        after: after[class].value,
+      }
+    }),
+    incomparable: classes.count(class => (before[class].count > 0) != (after[class].count > 0)),
+  }
+}
+
+// The number's mean for each class of the category.
+fn means_by(number: Column, category: Column) -> List<Mean> {
+  numbers = number.numbers else panic("only a column of numbers has means")
+  var means = List.filled(category.values.count, Mean {})
+  for row, class in category.values.of_row {
+    if numbers[row] is not none { means[class].count += 1 }
+  }
+
+  // Each number is divided first, since their plain sum could overflow.
+  for row, class in category.values.of_row {
+    if numbers[row] is some(value) { means[class].value += value / F64(means[class].count) }
+  }
+
+  means
+}
+
+fn correlation_shift(first: Versions, second: Versions) -> CorrelationShift {
+  CorrelationShift {
+    first: first.before.name,
+    second: second.before.name,
+    before: correlation(first.before, second.before),
+    after: correlation(first.after, second.after),
+  }
+}
+
+fn correlation(first: Column, second: Column) -> F64? {
+  first_numbers = first.numbers else panic("only columns of numbers are correlated")
+  second_numbers = second.numbers else panic("only columns of numbers are correlated")
+  var xs = List<F64>(), ys = List<F64>()
+  for row, number in first_numbers {
+    if number is some(x) and second_numbers[row] is some(y) {
+      xs.push(x)
+      ys.push(y)
+    }
+  }
+
+  if xs.all(x => x == xs[0]) or ys.all(y => y == ys[0]) { return none }
+  center(edit xs)
+  center(edit ys)
+
+  // Rounding can take a perfect correlation just past 1.
+  (math.dot(xs, ys) / (math.dot(xs, xs) * math.dot(ys, ys)).sqrt()).clamp(-1.0, 1.0)
+}
+
+// Gives the numbers a mean of 0. They're scaled first, so that no square is too large or too small
+// for a float. They mustn't all be 0.
+fn center(edit numbers: [F64]) {
+  var scale = 0.0
+  for number in numbers { scale = max(scale, number.abs()) }
+  for edit number in numbers { number /= scale }
+  mean = math.sum(numbers) / F64(numbers.size)
+  for edit number in numbers { number -= mean }
+}

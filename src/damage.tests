@@ -1,0 +1,48 @@
+import ./plan { Field }
+import ./samples { table_of }
+import ./swaps { Swap }
+
+// The damage from swapping the towns of the first two rows.
+fn damage_to(lines: [Str], numbers: [Text]) -> Damage {
+  table = table_of(lines)
+  town = if numbers.has("town") { Field.number("town", 9) } else { Field.category("town") }
+  plan = Plan { identifying: ["town"], bundles: [[town]], groups: [], numbers }
+  survey = Survey.read(table, plan)
+  measure(table, plan, survey, survey.after(plan, [Swap { first: 0, second: 1, bundle: 0 }]))
+}
+
+test "a swap misplaces two rows in a table of counts, unless they match" {
+  damage = damage_to(["town,job,pet", "Ayr,vet,cat", "Rye,cook,cat", "Rye,vet,dog"], [])
+  expect damage.changed_cells == [ChangedCells { column: "town", count: 2 }]
+  expect damage.counts == [
+    CountShift { first: "town", second: "job", rows_misplaced: 2, largest_shift: 1 },
+    CountShift { first: "town", second: "pet", rows_misplaced: 0, largest_shift: 0 },
+  ]
+}
+
+test "the mean that moved furthest is named" {
+  [shift] = damage_to(["pay,town", "10,Rye", "40,Ayr", "20,Rye", "7,Ely", ",Ely"], ["pay"]).means
+    else panic("there's one pair of columns")
+  expect shift.number == "pay" and shift.category == "town" and shift.incomparable == 0
+  expect shift.worst == MovedMean { value: "Ayr", before: 40.0, after: 10.0 }
+  expect shift.average_shift == (2.0 * 15.0 + 30.0) / 4.0
+}
+
+test "a mean that appears or vanishes is counted apart" {
+  shift = damage_to(["town,pay", "Ayr,10", "Rye,"], ["pay"]).means[0]
+  expect shift.incomparable == 2 and shift.worst is none and shift.average_shift == 0.0
+}
+
+test "a correlation is right for huge and tiny numbers too" {
+  unit = each("", "e307", "e-307")
+  lines = ["town,pay", "4{unit},4{unit}", "8{unit},8{unit}", "12{unit},12{unit}"]
+  shift = damage_to(lines.map(line => line[..]), ["town", "pay"]).correlations[0]
+  expect shift.before is some(before) and (before - 1.0).abs() < 1e-12
+  expect shift.after is some(after) and (after - 0.5).abs() < 1e-12
+}
+
+test "a number that never varies, or is always blank, has no correlation" {
+  lines = each(["town,pay", "1,0.1", "2,0.1", "3,0.1"], ["town,pay", "1,", "2,", "3,"])
+  shift = damage_to(lines, ["town", "pay"]).correlations[0]
+  expect shift.before is none and shift.after is none
+}
