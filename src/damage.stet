@@ -46,8 +46,8 @@ pub data CorrelationShift { first: Text, second: Text, before: F64?, after: F64?
 // One column, before and after the swaps.
 data Versions { before: read Column, after: read Column, position: Int }
 
-// The mean of some numbers, and how many there are.
-data Mean { value: F64 = 0.0, count: Int = 0 }
+// How many numbers there are, and their mean, which is NaN if there are none.
+data Mean { value: F64, count: Int }
 
 // `table` is the original, which `before` was read from.
 pub fn measure(table: Table, plan: Plan, before: Survey, after: Survey) -> Damage {
@@ -146,17 +146,19 @@ fn mean_shift(number: Versions, category: Versions, table: Table) -> MeanShift {
 // The number's mean for each class of the category.
 fn means_by(number: Column, category: Column) -> List<Mean> {
   numbers = number.numbers else panic("only a column of numbers has means")
-  var means = List.filled(category.values.count, Mean {})
+  var by_class = List.filled(category.values.count, List<F64>())
   for row, class in category.values.of_row {
-    if numbers[row] is not none { means[class].count += 1 }
+    if numbers[row] is some(value) { by_class[class].push(value) }
   }
 
-  // Each number is divided first, since their plain sum could overflow.
-  for row, class in category.values.of_row {
-    if numbers[row] is some(value) { means[class].value += value / F64(means[class].count) }
-  }
+  by_class.map(values => Mean { value: mean_of(values), count: values.size })
+}
 
-  means
+// The sum is exact, so that a mean doesn't seem to move when its numbers only change places.
+fn mean_of(numbers: [F64]) -> F64 {
+  count = F64(numbers.size)
+  total = math.exact_sum(numbers)
+  if total.is_finite() { total / count } else { math.exact_sum(numbers.map(x => x / count)) }
 }
 
 fn correlation_shift(first: Versions, second: Versions) -> CorrelationShift {

@@ -46,3 +46,11 @@ test "a number that never varies, or is always blank, has no correlation" {
   shift = damage_to(lines, ["town", "pay"]).correlations[0]
   expect shift.before is none and shift.after is none
 }
+
+test "a mean doesn't move when its numbers only change places" {
+  lines = ["town,job", "0.7,vet", "0.1,vet", "{each("0.2", "1e17", "-0.8")},vet", "0.3,vet"]
+  expect damage_to(lines.map(line => line[..]), ["town"]).means[0].worst is none
+  expect mean_of([0.1, 1e17, -1e17]) == mean_of([1e17, -1e17, 0.1])
+}
+
+expect mean_of([1.5e308, 1.5e308]) == 1.5e308
