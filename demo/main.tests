@@ -1,0 +1,12 @@
+import system { FakeLog, FakeStdout }
+
+test "the demo releases every row, and reports the doctor who has no partner" {
+  var stdout = FakeStdout.new(), log = FakeLog.new()
+  code = with Console = edit stdout, Log = edit log { main() }
+  expect code == 0
+  released = stdout.out.utf8_lossy()
+  expect released.lines().size == 17
+  expect released.contains("north,Wick,KW1,judge,61,120000")
+  expect released.contains("isles,Uig,IV51,doctor,50,91000")
+  expect log.lines.any(line => line.contains("row 15 is still risky"))
+}
