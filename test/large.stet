@@ -1,0 +1,80 @@
+// Protects large tables, in the shapes that would make a search for partners take quadratic time.
+// It takes the number of rows as an optional argument, and prints how long each shape took.
+import random
+import recordswap { Field, Outcome, Plan, Table }
+
+fn main() {
+  row_count = match Env.args() {
+    [count] => count.to_int() else panic("the argument is a number of rows")
+    else => 200_000
+  }
+
+  table = large_table(row_count)
+  town = Field.category("town")
+  usual = Plan {
+    identifying: ["region", "town", "job", "age"],
+    bundles: [[town], [Field.number("age", 2), Field.number("income", 500)]],
+    groups: ["region"],
+    numbers: ["hours"],
+    extra_rate: 0.05,
+  }
+
+  outcome = timed("a usual plan", table, usual)
+  ensure(unpaired(outcome) < row_count / 100, "nearly every risky row finds a partner")
+
+  // From here on, every row is unique, and they're all in one group.
+  unique = Plan { identifying: ["id", "town"], bundles: [[town]], groups: [] }
+  ensure(unpaired(timed("any partner will do", table, unique)) < row_count / 100, "most are paired")
+
+  lopsided = Plan {
+    identifying: ["id", "abroad"],
+    bundles: [[Field.category("abroad"), Field.number("income", row_count / 4)]],
+    groups: [],
+  }
+
+  abroad = table.rows.count(row => row[7] == "yes")
+  swaps = timed("few rows differ, in a wide window", table, lopsided).swaps
+  ensure(swaps.size == abroad, "each swap uses up one row that's abroad")
+}
+
+fn timed(shape: Str, table: Table, plan: Plan) -> Outcome {
+  start = Clock.monotonic()
+  outcome = recordswap.protect(table, plan, "a seed for a test")
+  took = Clock.monotonic() - start
+  Console.print("{shape}: {outcome.swaps.size} swaps, {unpaired(outcome)} unpaired, in {took}")
+  ensure(income_totals(outcome.table, plan) == income_totals(table, plan), "the totals survive")
+  outcome
+}
+
+fn unpaired(outcome: Outcome) -> Int { outcome.risky.count(risky => risky.reason is :no_partner) }
+
+fn income_totals(table: Table, plan: Plan) -> Map<Text, Int> {
+  var totals = Map<Text, Int>()
+  for row in table.rows {
+    income = row[5].to_int() else panic("every income is a whole number")
+    totals.get_or_insert(if plan.groups.is_empty() { "all" } else { row[1] }, 0) += income
+  }
+
+  totals
+}
+
+fn ensure(holds: Bool, rule: Str) {
+  if not holds { panic("expected that {rule}") }
+}
+
+fn large_table(row_count: Int) -> Table {
+  var rng = random.new(1)
+  Table {
+    columns: ["id", "region", "town", "job", "age", "income", "hours", "abroad"],
+    rows: List.filled_by(row_count, id => [
+      "{id}",
+      "region {rng.below(12)}",
+      "town {rng.below(200)}",
+      "job {rng.below(1 + rng.below(40))}",
+      "{18 + rng.below(70)}",
+      "{rng.below(200_000)}",
+      "{rng.below(60)}",
+      if rng.below(100) == 0 { "yes" } else { "no" },
+    ]),
+  }
+}
