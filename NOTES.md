@@ -18,3 +18,17 @@
 5. A risky row with no suitable partner is always listed.
 6. A risky row is never left unswapped while a suitable partner is free.
 7. The damage that's reported is the real difference between the two tables.
+
+## Other rules that a user would notice
+- Pairing is greedy. A row can be listed because an earlier row took its only partner, even if
+  another pairing would have served both.
+- A risky row may be another risky row's partner, and is no likelier to be drawn than a common one.
+- Categories and groups go by exact spelling, and a blank category is a value like any other.
+- Numbers are compared by value, as 64-bit floats, so 30 and 30.0 are the same, as are two numbers
+  that only differ past about 16 digits. Spaces around one are ignored, and it keeps its spelling
+  when it moves.
+- A column of numbers may have blanks, but any other text, such as NA, is refused. A code for a
+  missing answer, such as -9, is ranked like any other number.
+- A plan is refused if it has no identifying column or no field to swap, swaps a field twice, swaps a
+  column that defines the groups, or swaps one of its `numbers` as a category.
+- A refusal names the row and the column, and never a cell's value.
