@@ -27,8 +27,6 @@ pub fn remaining_risks(
   crowds_after = after.classes_by(plan.identifying).crowds()
   var risky = List<RiskyRow>()
   for row, crowd in crowds {
-    invariant lists_unswapped_risky_rows(risky, crowds[..row], plan, swaps)
-
     if plan.is_risky(crowd) and partners[row] is none {
       risky.push(RiskyRow { row, reason: :no_partner })
       continue

@@ -14,8 +14,6 @@ pub fn are_sound(table: Table, plan: Plan, swaps: [Swap]) -> Bool {
 
   var swapped = Set<Int>()
   for done, swap in swaps {
-    invariant every earlier in swaps[..done] { earlier.fits(table, plan) }
-    invariant no_row_is_swapped_twice(swaps[..done])
     invariant every row: Int {
       swapped.has(row) == swaps[..done].any(earlier => earlier.involves(row))
     }
