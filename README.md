@@ -73,6 +73,10 @@ have an identifying column, and draws evenly among its *suitable* partners. Thos
 - differ from it in one of the bundle's identifying columns, or in any of its columns if it has none
   of those.
 
+So a bundle with no identifying column is a risky row's last resort. The rows that `extra_rate` picks
+go afterward, and try all the bundles alike. To move a field in every swap, put it in one bundle with
+the rest.
+
 ## What comes back
 `outcome.risky` lists each row that could still point to its respondent. Rows count from 0.
 
