@@ -11,6 +11,7 @@ import ./src/risk
 import ./src/survey { Survey }
 import ./src/swaps as swapping
 import ./src/table as tables
+import ./src/terms
 
 // What a caller supplies.
 pub type Table = tables.Table
@@ -60,14 +61,16 @@ pub fn protect(table: Table, plan: Plan, seed: [u8]) -> Outcome fails Problem {
   // This one holds because the swaps are checked before they're made.
   claim if succeeds { swapping.no_row_is_swapped_twice(result.swaps) }
 
+  // A row's score is the number of rows in the table that have its identifying values.
+  claim if succeeds { terms.are_crowds_of(result.crowds, table, plan) }
+
   // A row whose score makes it risky is either swapped or listed.
   claim if succeeds {
-    result.crowds.size == table.rows.size
-      and risk.lists_unswapped_risky_rows(result.risky, result.crowds, plan, result.swaps)
+    risk.lists_unswapped_risky_rows(result.risky, result.crowds, plan, result.swaps)
   }
 
   survey = Survey.read(table, plan)
-  scores = survey.classes_by(plan.identifying).crowds()
+  scores = survey.crowds(plan, proof_only(table))
   swaps = draw_swaps(survey, plan, scores, seed)
   if not swapping.are_sound(table, plan, swaps) { panic("partners are free, and share a group") }
 
@@ -80,5 +83,7 @@ pub fn protect(table: Table, plan: Plan, seed: [u8]) -> Outcome fails Problem {
 // Scores how unusual each row is, by its crowd: the number of rows in the whole table that have its
 // identifying values. A row that's unique scores 1, and one below `plan.min_crowd` is risky.
 pub fn crowds(table: Table, plan: Plan) -> List<Int> fails Problem {
-  Survey.read(table, plan).classes_by(plan.identifying).crowds()
+  claim if succeeds { terms.are_crowds_of(result, table, plan) }
+
+  Survey.read(table, plan).crowds(plan, proof_only(table))
 }

@@ -1,6 +1,7 @@
 // What the caller asks for, and the check that it makes sense for their table.
 import ./problem { Problem }
 import ./table { Table }
+import ./terms { is_numeric }
 
 // How many ranks a number may move. A rank is a place among the different numbers in a group.
 pub type RankLimit = Int where it >= 1
@@ -69,6 +70,8 @@ internal fn Plan.bundle_of(self, column: Text) -> Int? {
 }
 
 internal fn Plan.holds_numbers(self, column: Text) -> Bool {
+  claim result == is_numeric(column, self)
+
   @numbers.has(column)
     or @fields().any(field => field.column == column and field.rank_limit is not none)
 }

@@ -4,6 +4,9 @@ import ./plan { Plan }
 import ./problem { Problem }
 import ./swaps { Swap }
 import ./table { Table }
+import ./terms {
+  agree_on, are_crowds_of, crowd_of, in_same_group, is_numeric, number_in, same_value,
+}
 
 pub data Column {
   name: Text,
@@ -15,17 +18,57 @@ pub data Column {
 
 pub data Survey { row_count: Size, columns: List<Column>, groups: Classes }
 
+// The survey has the table's columns and groups.
+pub spec fn Survey.describes(self, table: Table, plan: Plan) -> Bool {
+  table.is_rectangular()
+    and @row_count == table.rows.size
+    and @columns.size == table.columns.size
+    and (every at, column in @columns { column.describes(table, at, plan) })
+    and @groups.of_row.size == table.rows.size
+    and every a, first in table.rows {
+      every b, second in table.rows {
+        @groups.has_together(a, b) == in_same_group(first, second, table.columns, plan)
+      }
+    }
+}
+
+// The column has the name, the values and the numbers of the table's column at `at`.
+pub spec fn Column.describes(self, table: Table, at: Int, plan: Plan) -> Bool {
+  table.is_rectangular()
+    and table.columns.get(at) == @name
+    and @values.of_row.size == table.rows.size
+    and (every a, first in table.rows {
+      every b, second in table.rows {
+        @values.has_together(a, b) == same_value(first[at], second[at], @name, plan)
+      }
+    })
+    and (@numbers is not none) == is_numeric(@name, plan)
+    and if @numbers is some(numbers) {
+      numbers.size == table.rows.size
+        and every row, cells in table.rows { numbers[row] == number_in(cells[at]) }
+    }
+}
+
 pub fn Survey.read(table: Table, plan: Plan) -> Survey fails Problem {
-  claim if succeeds {
-    table.is_rectangular() and result.row_count == table.rows.size
-  }
+  claim if succeeds { result.describes(table, plan) }
 
   plan.check(table)
   var columns = List<Column>(), group_parts = List<Classes>()
   for at, name in table.columns {
+    invariant columns.size == at
+      and every done, column in columns { column.describes(table, done, plan) }
+    invariant every a, first in table.rows {
+      every b, second in table.rows {
+        (every part in group_parts { part.has_together(a, b) }) == every done in 0..at {
+          if plan.groups.has(table.columns[done]) { first[done] == second[done] }
+        }
+      }
+    }
+
     columns.push(
       if plan.holds_numbers(name) {
-        read_numbers(table, at)
+        numbers = read_numbers(table, at)
+        Column { name, values: by_value(numbers), numbers }
       } else {
         Column { name, values: by_spelling(table, at), numbers: none }
       }
@@ -60,26 +103,96 @@ pub fn Survey.column(self, name: Text) -> read Column {
 
 // Rows are in the same class if they have the same values in all the named columns.
 pub fn Survey.classes_by(self, names: [Text]) -> Classes {
+  claim result.of_row.size == @row_count
+  claim every a in 0..@row_count {
+    every b in 0..@row_count {
+      result.has_together(a, b) == every column in @columns {
+        if names.has(column.name) { column.values.has_together(a, b) }
+      }
+    }
+  }
+
   parts = @columns.filter_map(column => if names.has(column.name) { column.values } else { none })
   Classes.combined(@row_count, parts)
 }
 
-fn by_spelling(table: Table, column: Int) -> Classes {
-  Classes.by_key(table.rows.size, row => table.rows[row][column][..])
-}
+// Each row's score: how many rows have its identifying values.
+pub fn Survey.crowds(self, plan: Plan, table: ProofOnly<Table>) -> List<Int> {
+  proved require @describes(table, plan)
+  claim are_crowds_of(result, table, plan)
 
-fn read_numbers(table: Table, column: Int) -> Column fails Problem {
-  name = table.columns[column]
-  var numbers = List<F64?>()
-  for row, cells in table.rows {
-    if cells[column].is_blank() {
-      numbers.push(none)
-    } else {
-      number = cells[column].trim().to_float() else fail :not_a_number(row, name)
-      numbers.push(number + 0.0)  // This turns -0 into 0, so that equal numbers have equal bits.
+  classes = @classes_by(plan.identifying)
+  prove every a, first in table.rows {
+    every b, second in table.rows {
+      classes.has_together(a, b) == agree_on(plan.identifying, first, second, table.columns, plan)
     }
   }
 
-  values = Classes.by_key(numbers.size, row => numbers[row].map(number => number.bits()))
-  Column { name, values, numbers }
+  prove every row, cells in table.rows {
+    classes.of_row.count(class => class == classes.of_row[row]) == crowd_of(cells, table, plan)
+  }
+
+  classes.crowds()
+}
+
+fn by_spelling(table: Table, column: Int) -> Classes {
+  proved require table.is_rectangular(), 0 <= column < table.columns.size
+  claim result.of_row.size == table.rows.size
+  claim every a, first in table.rows {
+    every b, second in table.rows {
+      result.has_together(a, b) == (first[column] == second[column])
+    }
+  }
+
+  Classes.by_key(table.rows.size, row => table.rows[row][column][..])
+}
+
+// Rows are in the same class if their numbers are equal, or both blank.
+fn by_value(numbers: [F64?]) -> Classes {
+  proved require every number in numbers { number == number }  // None is NaN.
+  claim result.of_row.size == numbers.size
+  claim every a, first in numbers {
+    every b, second in numbers { result.has_together(a, b) == (first == second) }
+  }
+
+  prove every a in numbers {
+    every b in numbers { (key_of(a) == key_of(b)) == (a == b) }
+  } by {
+    keys_tell_numbers_apart(a, b)
+  }
+
+  Classes.by_key(numbers.size, row => key_of(numbers[row]))
+}
+
+// Adding 0 turns -0 into 0, so that equal numbers have equal bits.
+fn key_of(number: F64?) -> u64? { number.map(value => (value + 0.0).bits()) }
+
+proof fn keys_tell_numbers_apart(a: F64?, b: F64?) {
+  require a == a, b == b
+  claim (key_of(a) == key_of(b)) == (a == b)
+
+  if a is some(x) and b is some(y) { prove ((x + 0.0).bits() == (y + 0.0).bits()) == (x == y) }
+}
+
+fn read_numbers(table: Table, column: Int) -> List<F64?> fails Problem {
+  proved require table.is_rectangular(), 0 <= column < table.columns.size
+  claim if succeeds {
+    result.size == table.rows.size
+      and every row, cells in table.rows { result[row] == number_in(cells[column]) }
+  }
+
+  var numbers = List<F64?>()
+  for row, cells in table.rows {
+    invariant numbers.size == row
+      and every done, number in numbers { number == number_in(table.rows[done][column]) }
+
+    if cells[column].is_blank() {
+      numbers.push(none)
+    } else {
+      number = cells[column].trim().to_float() else fail :not_a_number(row, table.columns[column])
+      numbers.push(number)
+    }
+  }
+
+  numbers
 }

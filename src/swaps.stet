@@ -2,6 +2,7 @@
 // column names as the caller gave them, so its claims don't depend on how partners were found.
 import ./plan { Field, Plan }
 import ./table { Table }
+import ./terms { in_same_group }
 
 // Two rows that exchange the fields in `plan.bundles[bundle]`. Rows count from 0.
 pub data Swap { first: Int, second: Int, bundle: Int }
@@ -79,12 +80,6 @@ pub spec fn Swap.fits(self, table: Table, plan: Plan) -> Bool {
 }
 
 pub spec fn Swap.involves(self, row: Int) -> Bool { row == @first or row == @second }
-
-pub spec fn in_same_group(a: [Text], b: [Text], columns: [Text], plan: Plan) -> Bool {
-  a.size == columns.size and b.size == columns.size and every at, name in columns {
-    if plan.groups.has(name) { a[at] == b[at] }
-  }
-}
 
 pub spec fn no_row_is_swapped_twice(swaps: [Swap]) -> Bool {
   every i, swap in swaps {

@@ -1,0 +1,45 @@
+// The words that the claims use, defined on the caller's own cells and plan. Nothing here is built,
+// and nothing here calls the package's code, so a slip in that code can't change what they mean.
+import ./plan { Plan }
+import ./table { Table }
+
+// The number that a cell spells, if it does.
+pub spec fn number_in(cell: Text) -> F64? {
+  if cell.is_blank() { none } else { cell.trim().to_float() }
+}
+
+pub spec fn is_numeric(column: Text, plan: Plan) -> Bool {
+  plan.numbers.has(column) or any bundle in plan.bundles {
+    any field in bundle { field.column == column and field.rank_limit is not none }
+  }
+}
+
+// Numbers are compared by value, and categories by spelling.
+pub spec fn same_value(a: Text, b: Text, column: Text, plan: Plan) -> Bool {
+  if is_numeric(column, plan) { number_in(a) == number_in(b) } else { a == b }
+}
+
+// Two rows have the same values in all the named columns.
+pub spec fn agree_on(names: [Text], a: [Text], b: [Text], columns: [Text], plan: Plan) -> Bool {
+  a.size == columns.size and b.size == columns.size and every at, name in columns {
+    if names.has(name) { same_value(a[at], b[at], name, plan) }
+  }
+}
+
+// Groups go by spelling, even in a column of numbers.
+pub spec fn in_same_group(a: [Text], b: [Text], columns: [Text], plan: Plan) -> Bool {
+  a.size == columns.size and b.size == columns.size and every at, name in columns {
+    if plan.groups.has(name) { a[at] == b[at] }
+  }
+}
+
+// How many of the table's rows have the identifying values that `cells` has.
+pub spec fn crowd_of(cells: [Text], table: Table, plan: Plan) -> Int {
+  table.rows.count(other => agree_on(plan.identifying, other, cells, table.columns, plan))
+}
+
+// Each row's score is its crowd.
+pub spec fn are_crowds_of(scores: [Int], table: Table, plan: Plan) -> Bool {
+  scores.size == table.rows.size
+    and every row, cells in table.rows { scores[row] == crowd_of(cells, table, plan) }
+}
