@@ -71,7 +71,7 @@ pub fn protect(table: Table, plan: Plan, seed: [u8]) -> Outcome fails Problem {
 
   survey = Survey.read(table, plan)
   scores = survey.crowds(plan, proof_only(table))
-  swaps = draw_swaps(survey, plan, scores, seed)
+  swaps = draw_swaps(survey, plan, scores, seed, proof_only(table))
   if not swapping.are_sound(table, plan, swaps) { panic("partners are free, and share a group") }
 
   released = survey.after(plan, swaps)

@@ -2,18 +2,28 @@
 import ./dice { Dice }
 import ./plan { Field, Plan }
 import ./pool { Axis, Pool }
-import ./ranks { ranks_in_groups }
 import ./survey { Survey }
 import ./swaps { Swap }
+import ./table { Table }
 
 // There's a pool for each bundle, and a row that's swapped leaves them all.
 type Pairing { pools: List<Pool>, is_swapped: List<Bool>, swaps: List<Swap> = [], dice: Dice }
 
 // Draws a partner for each risky row that has one, and then for the plan's share of the others.
 // `crowds` has each row's score.
-pub fn draw_swaps(survey: Survey, plan: Plan, crowds: [Int], seed: [u8]) -> List<Swap> {
+pub fn draw_swaps(
+  survey: Survey,
+  plan: Plan,
+  crowds: [Int],
+  seed: [u8],
+  table: ProofOnly<Table>,
+) -> List<Swap> {
+  proved require survey.describes(table, plan)
+
   var pairing = Pairing {
-    pools: plan.bundles.map(bundle => Pool.new(survey.row_count, demands(survey, plan, bundle))),
+    pools: plan.bundles.map(
+      bundle => Pool.new(survey.row_count, demands(survey, plan, bundle, table))
+    ),
     is_swapped: List.filled(survey.row_count, false),
     dice: Dice.new(seed),
   }
@@ -60,7 +70,9 @@ fn Pairing.find_partner(edit self, row: Int, bundles: [Int]) {
 }
 
 // What makes a partner suitable for this bundle.
-fn demands(survey: Survey, plan: Plan, bundle: [Field]) -> List<Axis> {
+fn demands(survey: Survey, plan: Plan, bundle: [Field], table: ProofOnly<Table>) -> List<Axis> {
+  proved require survey.describes(table, plan)
+
   // A swap of equal values would protect nobody. If the bundle has identifying columns, one of
   // those has to change.
   traits = traits_in(bundle, plan)
@@ -72,8 +84,7 @@ fn demands(survey: Survey, plan: Plan, bundle: [Field]) -> List<Axis> {
 
   for field in bundle {
     limit = field.rank_limit else continue
-    numbers = survey.column(field.column).numbers else panic("a field with a limit holds numbers")
-    ranks = ranks_in_groups(numbers, survey.groups)
+    ranks = survey.ranks(field.column, proof_only(plan), table)
 
     // A blank is near no number, so it only pairs with another blank.
     axes.push(Axis { values: ranks.map(rank => Int(rank is none)), demand: :within(0) })

@@ -37,7 +37,7 @@ pub data Plan {
 
 // Fails unless the table is well formed and the plan can be carried out on it.
 internal fn Plan.check(self, table: Table) fails Problem {
-  claim if succeeds { table.is_rectangular() }
+  claim if succeeds { table.is_rectangular() and table.has_distinct_columns() }
 
   if first_repeat(table.columns) is some(name) { fail :repeated_column(name) }
   if table.rows.find_where(row => row.size != table.columns.size) is some(row) {
@@ -80,8 +80,16 @@ internal fn Plan.holds_numbers(self, column: Text) -> Bool {
 fn Plan.fields(self) -> List<Field> { @bundles.flat_map(bundle => bundle) }
 
 fn first_repeat(names: [Text]) -> Text? {
+  claim (result is none) == every at, name in names {
+    every before in 0..at { names[before] != name }
+  }
+
   var seen = Set<Text>()
-  for name in names {
+  for at, name in names {
+    invariant every other: Text {
+      seen.has(other) == any before in 0..at { names[before] == other }
+    }
+
     if seen.has(name) { return name }
     seen.add(name)
   }

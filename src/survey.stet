@@ -2,10 +2,12 @@
 import ./classes { Classes }
 import ./plan { Plan }
 import ./problem { Problem }
+import ./ranks { count_below, is_first_below, ranks_in_groups }
 import ./swaps { Swap }
 import ./table { Table }
 import ./terms {
-  agree_on, are_crowds_of, crowd_of, in_same_group, is_numeric, number_in, same_value,
+  adds_to_rank, rank_of, agree_on, are_crowds_of, crowd_of, in_same_group, is_numeric, number_in,
+  same_value,
 }
 
 pub data Column {
@@ -21,6 +23,7 @@ pub data Survey { row_count: Size, columns: List<Column>, groups: Classes }
 // The survey has the table's columns and groups.
 pub spec fn Survey.describes(self, table: Table, plan: Plan) -> Bool {
   table.is_rectangular()
+    and table.has_distinct_columns()
     and @row_count == table.rows.size
     and @columns.size == table.columns.size
     and (every at, column in @columns { column.describes(table, at, plan) })
@@ -97,8 +100,45 @@ pub fn Survey.after(self, plan: Plan, swaps: [Swap]) -> Survey {
   released
 }
 
-pub fn Survey.column(self, name: Text) -> read Column {
-  @columns.first_where(column => column.name == name) else panic("the plan's names were checked")
+// Each row's rank in a column of numbers, or none for a blank.
+pub fn Survey.ranks(
+  self,
+  name: Text,
+  plan: ProofOnly<Plan>,
+  table: ProofOnly<Table>,
+) -> List<Int?> {
+  proved require @describes(table, plan)
+  claim table.columns.has(name) and result.size == table.rows.size
+  claim every at, column in table.columns {
+    if column == name {
+      every row, cells in table.rows {
+        if number_in(cells[at]) is none {
+          result[row] is none
+        } else {
+          result[row] is some(rank) and rank == rank_of(cells, at, table, plan)
+        }
+      }
+    }
+  }
+
+  at = @columns.find_where(column => column.name == name)
+    else panic("the plan's names were checked")
+  numbers = @columns[at].numbers else panic("a field with a limit holds numbers")
+  prove @columns[at].describes(table, at, plan)
+  prove every row in 0..table.rows.size {
+    if numbers[row] is some(value) {
+      count_below(value, @groups.of_row[row], numbers, @groups)
+        == rank_of(table.rows[row], at, table, plan)
+    }
+  } by {
+    count_same(
+      range_list(0, numbers.size),
+      other => is_first_below(other, numbers[row] else 0.0, @groups.of_row[row], numbers, @groups),
+      other => adds_to_rank(other, table.rows[row], at, table, plan),
+    )
+  }
+
+  ranks_in_groups(numbers, @groups)
 }
 
 // Rows are in the same class if they have the same values in all the named columns.

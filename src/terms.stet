@@ -43,3 +43,23 @@ pub spec fn are_crowds_of(scores: [Int], table: Table, plan: Plan) -> Bool {
   scores.size == table.rows.size
     and every row, cells in table.rows { scores[row] == crowd_of(cells, table, plan) }
 }
+
+// A row's rank in the column at `at`: how many different numbers in its group are less than its
+// own. Each number is counted at the first row of the group that has it.
+pub spec fn rank_of(cells: [Text], at: Int, table: Table, plan: Plan) -> Int {
+  range_list(0, table.rows.size).count(row => adds_to_rank(row, cells, at, table, plan))
+}
+
+pub spec fn adds_to_rank(row: Int, cells: [Text], at: Int, table: Table, plan: Plan) -> Bool {
+  table.is_rectangular()
+    and 0 <= row < table.rows.size
+    and 0 <= at < table.columns.size
+    and in_same_group(table.rows[row], cells, table.columns, plan)
+    and number_in(cells[at]) is some(own)
+    and number_in(table.rows[row][at]) is some(number)
+    and number < own
+    and not any earlier in 0..row {
+      in_same_group(table.rows[earlier], cells, table.columns, plan)
+        and number_in(table.rows[earlier][at]) == number
+    }
+}
