@@ -30,6 +30,8 @@ pub fn Dice.chance(edit self, probability: F64) -> Bool {
 }
 
 pub fn Dice.shuffle(edit self, edit items: [Int]) {
+  claim is_permutation(items, old items)
+
   for at in 1..items.size { items.swap(at, @below(at + 1)) }
 }
 

@@ -5,6 +5,8 @@
 // knows its bounds and how many of its rows are free, so a draw takes or skips most nodes whole.
 import ./dice { Dice }
 
+part pool_proofs
+
 const max_leaf_size = 16
 
 // How a partner's value has to compare with the row's own.
@@ -21,7 +23,7 @@ data Span { low: Size, high: Size }
 data Node { from: Int, to: Int, free: Int, right: Int? }
 
 pub type Pool {
-  axes: List<Axis>,
+  pub readonly axes: List<Axis>,
   order: List<Int>,
   position_of: List<Int>,  // Where each row is in `order`.
   is_free_at: List<Bool>,  // By position in `order`.
@@ -35,8 +37,32 @@ type Fit = no_row | some_rows | every_row
 // One suitable row, or a node whose free rows are all suitable.
 type Find = row(Int) | node(Int)
 
+// The second row meets every demand that the first makes of a partner.
+pub spec fn are_matched(row: Int, other: Int, axes: [Axis]) -> Bool {
+  every axis in axes {
+    0 <= row < axis.values.size
+      and 0 <= other < axis.values.size
+      and axis.demand.is_met(axis.values[row], axis.values[other])
+  }
+}
+
+pub spec fn Demand.is_met(self, own: Int, other: Int) -> Bool {
+  match self {
+    :within(limit) => own - limit <= other <= own + limit
+    :different => own != other
+  }
+}
+
+pub spec fn Pool.is_free(self, row: Int) -> Bool {
+  @position_of.get(row) is some(position) and @is_free_at.get(position) == true
+}
+
 // Returns a pool in which every row is free.
 pub fn Pool.new(row_count: Size, take axes: List<Axis>) -> Pool {
+  proved require every axis in axes { axis.values.size == row_count }
+  claim result.is_valid(row_count) and result.axes == old axes
+  claim every row in 0..row_count { result.is_free(row) }
+
   var pool = Pool {
     axes,
     order: List.filled_by(row_count, row => row),
@@ -45,18 +71,43 @@ pub fn Pool.new(row_count: Size, take axes: List<Axis>) -> Pool {
   }
 
   if row_count > 0 { pool.add_node(0, row_count, 0) }
-  for position, row in pool.order { pool.position_of[row] = position }
+  prove is_ordering(pool.order)
+  spec built = pool
+  for position, row in pool.order {
+    invariant pool.position_of.size == row_count
+    invariant every done in 0..position { pool.position_of[pool.order[done]] == done }
+
+    pool.position_of[row] = position
+  }
+
   pool
 }
 
 // Takes a free row out of the pool.
 pub fn Pool.remove(edit self, row: Int) {
   require @is_free_at[@position_of[row]]
+  proved require @is_valid(@size())
+  claim @is_valid((old self).size()) and @axes == old @axes
+  claim every other in 0..@size() {
+    @is_free(other) == (other != row and (old self).is_free(other))
+  }
 
   position = @position_of[row]
   @is_free_at[position] = false
   var node = 0
   loop {
+    invariant 0 <= node < @nodes.size and @nodes[node].from <= position < @nodes[node].to
+    invariant @nodes.size == old @nodes.size
+    invariant every at, now in @nodes {
+      now.from == (old @nodes)[at].from
+        and now.to == (old @nodes)[at].to
+        and now.right == (old @nodes)[at].right
+        and (now.free == (old @nodes)[at].free
+          or (at < node
+            and now.from <= position < now.to
+            and now.free == (old @nodes)[at].free - 1))
+    }
+
     @nodes[node].free -= 1
     right = @nodes[node].right else return
     node = if position < @nodes[right].from { node + 1 } else { right }
@@ -65,7 +116,14 @@ pub fn Pool.remove(edit self, row: Int) {
 
 // Returns a free row that meets every demand, each equally likely, or none if there is no such row.
 pub fn Pool.draw(self, row: Int, edit dice: Dice) -> Int? {
+  proved require @is_valid(@size()), 0 <= row < @size()
+  claim if result is some(partner) { @is_free(partner) and are_matched(row, partner, @axes) }
+  claim if result is none {
+    every other in 0..@size() { not (@is_free(other) and are_matched(row, other, @axes)) }
+  }
+
   own = @axes.map(axis => axis.values[row])
+  prove every other in 0..@size() { @meets(other, own) == are_matched(row, other, @axes) }
   var finds = List<Find>()
   @search(0, own, edit finds)
   if finds.is_empty() { return none }
@@ -73,14 +131,10 @@ pub fn Pool.draw(self, row: Int, edit dice: Dice) -> Int? {
   var skip = dice.below(finds.sum(find => @size_of(find)))
   for find in finds {
     if skip < @size_of(find) {
-      partner = match find {
+      return match find {
         :row(other) => other
         :node(node) => @free_row(node, skip)
       }
-
-      // A mistake in the tree mustn't reach a released table.
-      if not @suits(partner, own) { panic("the tree only finds suitable rows") }
-      return partner
     }
 
     skip -= @size_of(find)
@@ -90,7 +144,17 @@ pub fn Pool.draw(self, row: Int, edit dice: Dice) -> Int? {
 }
 
 fn Pool.add_node(edit self, from: Int, to: Int, depth: Int) {
+  proved require 0 <= from < to <= @order.size, @spans.size == @nodes.size * @axes.size
+  proved require @is_free_at.size == @order.size
   decreases to - from
+  claim @axes == old @axes and @position_of == old @position_of and @is_free_at == old @is_free_at
+  claim is_reordered_within(from, to, old @order, @order)
+  claim @nodes.size > old @nodes.size and @spans.size == @nodes.size * @axes.size
+  claim (old @nodes).is_prefix_of(@nodes) and (old @spans).is_prefix_of(@spans)
+  claim @nodes[old @nodes.size].from == from and @nodes[old @nodes.size].to == to
+  claim every added in old @nodes.size..@nodes.size {
+    from <= @nodes[added].from and @nodes[added].to <= to and @is_sound(added)
+  }
 
   node = @nodes.size
   @nodes.push(Node { from, to, free: to - from, right: none })
@@ -122,6 +186,18 @@ fn Pool.axis_to_split(self, node: Int, depth: Int) -> Int? {
 
 // Adds the node's free rows that suit a row whose values are `own`.
 fn Pool.search(self, node: Int, own: [Int], edit finds: List<Find>) {
+  proved require @is_valid(@size()), 0 <= node < @nodes.size, own.size == @axes.size
+  claim finds.size >= old finds.size
+  claim if every find in old finds { @is_good(find, own) } {
+    every find in finds { @is_good(find, own) }
+  }
+
+  claim if finds.size == old finds.size {
+    every position in @nodes[node].from..@nodes[node].to {
+      not (@is_free_at[position] and @meets(@order[position], own))
+    }
+  }
+
   Node { from, to, free, right } = @nodes[node]
   if free == 0 { return }
 
@@ -142,8 +218,23 @@ fn Pool.search(self, node: Int, own: [Int], edit finds: List<Find>) {
 }
 
 fn Pool.fit_of(self, node: Int, own: [Int]) -> Fit {
+  proved require @is_sound(node), own.size == @axes.size
+  claim every position in @nodes[node].from..@nodes[node].to {
+    if @meets(@order[position], own) { result is not :no_row } else { result is not :every_row }
+  }
+
   var fit = Fit.every_row
   for at, span in @spans_of(node) {
+    invariant fit is not :no_row
+    invariant if fit is :every_row {
+      every position in @nodes[node].from..@nodes[node].to {
+        every done in 0..at {
+          @axes[done].values.get(@order[position]) is some(value)
+            and @axes[done].demand.is_met(own[done], value)
+        }
+      }
+    }
+
     match @axes[at].demand.fit(own[at], span) {
       :no_row => return :no_row
       :some_rows => fit = :some_rows
@@ -155,6 +246,9 @@ fn Pool.fit_of(self, node: Int, own: [Int]) -> Fit {
 }
 
 fn Pool.suits(self, row: Int, own: [Int]) -> Bool {
+  proved require own.size == @axes.size
+  claim result == @meets(row, own)
+
   for at, axis in @axes {
     if not axis.demand.allows(own[at], axis.values[row]) { return false }
   }
@@ -164,8 +258,16 @@ fn Pool.suits(self, row: Int, own: [Int]) -> Bool {
 
 // Returns the node's free row that has `skipped` other free rows before it.
 fn Pool.free_row(self, top: Int, skipped: Int) -> Int {
+  proved require @is_valid(@size()), 0 <= top < @nodes.size
+  claim any position in @nodes[top].from..@nodes[top].to {
+    @is_free_at[position] and @order[position] == result
+  }
+
   var node = top, skip = skipped
   while @nodes[node].right is some(right) {
+    invariant 0 <= node < @nodes.size
+    invariant @nodes[top].from <= @nodes[node].from and @nodes[node].to <= @nodes[top].to
+
     free_in_left = @nodes[node + 1].free
     if skip < free_in_left {
       node += 1
@@ -194,6 +296,8 @@ fn Pool.size_of(self, find: Find) -> Int {
 fn Pool.spans_of(self, node: Int) -> [Span] { @spans[node * @axes.size..(node + 1) * @axes.size] }
 
 fn Axis.span_of(self, rows: [Int]) -> Span {
+  claim every row in rows { result.holds(@values.get(row)) }
+
   var low = @values[rows[0]], high = @values[rows[0]]
   for row in rows {
     low = min(low, @values[row])
@@ -213,7 +317,7 @@ fn Demand.allows(self, own: Size, other: Size) -> Bool {
 fn Demand.fit(self, own: Size, span: Span) -> Fit {
   // A node is only taken or skipped whole if that's right for every value within its bounds.
   claim every other in span.low..=span.high {
-    if @allows(own, other) { result is not :no_row } else { result is not :every_row }
+    if @is_met(own, other) { result is not :no_row } else { result is not :every_row }
   }
 
   match self {

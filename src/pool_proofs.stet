@@ -1,0 +1,92 @@
+// What keeps a pool's tree true to its rows. Nothing here is built.
+part of pool
+
+pub spec fn Pool.size(self) -> Int { @order.size }
+
+// Each of the rows has one position, the root has them all, and every node is sound.
+pub spec fn Pool.is_valid(self, row_count: Int) -> Bool {
+  @order.size == row_count
+    and @position_of.size == row_count
+    and @is_free_at.size == row_count
+    and (every axis in @axes { axis.values.size == row_count })
+    and (every position, row in @order { @position_of.get(row) == position })
+    and (every row, position in @position_of { @order.get(position) == row })
+    and (row_count == 0 or (@nodes.size > 0 and @nodes[0].from == 0 and @nodes[0].to == row_count))
+    and every node in 0..@nodes.size { @is_sound(node) }
+}
+
+// The node's children share out its rows, its spans hold their values, and its count misses none
+// that are free. A count that was too high could only cause a panic or an uneven draw.
+spec fn Pool.is_sound(self, node: Int) -> Bool {
+  0 <= node < @nodes.size
+    and 0 <= @nodes[node].from < @nodes[node].to <= @order.size
+    and @is_free_at.size == @order.size
+    and @nodes[node].free
+      >= @is_free_at[@nodes[node].from..@nodes[node].to].count(is_free => is_free)
+    and is_split(node, @nodes)
+    and is_bounded(node, @nodes[node].from, @nodes[node].to, @order, @spans, @axes)
+}
+
+spec fn is_split(node: Int, nodes: [Node]) -> Bool {
+  0 <= node < nodes.size
+    and if nodes[node].right is some(right) {
+      node + 1 < right < nodes.size
+        and nodes[node + 1].from == nodes[node].from
+        and nodes[node + 1].to == nodes[right].from
+        and nodes[right].to == nodes[node].to
+    }
+}
+
+spec fn is_bounded(
+  node: Int,
+  from: Int,
+  to: Int,
+  order: [Int],
+  spans: [Span],
+  axes: [Axis],
+) -> Bool {
+  0 <= node
+    and (node + 1) * axes.size <= spans.size
+    and 0 <= from
+    and to <= order.size
+    and every at, axis in axes {
+      every position in from..to {
+        spans[node * axes.size + at].holds(axis.values.get(order[position]))
+      }
+    }
+}
+
+spec fn Span.holds(self, value: Int?) -> Bool { value is some(it) and @low <= it <= @high }
+
+// The row meets the demands of one whose values are `own`.
+spec fn Pool.meets(self, row: Int, own: [Int]) -> Bool {
+  own.size == @axes.size and every at, axis in @axes {
+    axis.values.get(row) is some(value) and axis.demand.is_met(own[at], value)
+  }
+}
+
+// Any row that's drawn from this find is free and suitable.
+spec fn Pool.is_good(self, find: Find, own: [Int]) -> Bool {
+  match find {
+    :row(row) => @is_free(row) and @meets(row, own)
+    :node(node) => 0 <= node < @nodes.size
+      and every position in @nodes[node].from..@nodes[node].to {
+        @order.get(position) is some(row) and @meets(row, own)
+      }
+  }
+}
+
+// The list has each of its own indexes once.
+spec fn is_ordering(order: [Int]) -> Bool {
+  (every position, row in order {
+    0 <= row < order.size and every before in 0..position { order[before] != row }
+  }) and every row in 0..order.size { order.has(row) }
+}
+
+// Only the rows in `from..to` changed places, and only with each other.
+spec fn is_reordered_within(from: Int, to: Int, before: [Int], after: [Int]) -> Bool {
+  0 <= from <= to <= before.size
+    and after.size == before.size
+    and (every position, row in after { from <= position < to or row == before[position] })
+    and is_permutation(after[from..to], before[from..to])
+}
