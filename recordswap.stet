@@ -4,7 +4,7 @@
 pub module
 
 import ./src/damage as damages
-import ./src/pairing { draw_swaps }
+import ./src/pairing
 import ./src/plan as plans
 import ./src/problem
 import ./src/risk
@@ -58,8 +58,16 @@ pub fn protect(table: Table, plan: Plan, seed: [u8]) -> Outcome fails Problem {
     swapping.differs_only_by(result.swaps, plan, table, result.table)
   }
 
-  // This one holds because the swaps are checked before they're made.
+  // No row is swapped twice.
   claim if succeeds { swapping.no_row_is_swapped_twice(result.swaps) }
+
+  // Partners share a group, differ where it matters, and are within every rank limit.
+  claim if succeeds { pairing.are_suitable(result.swaps, table, plan) }
+
+  // A risky row is never left unswapped while a suitable partner is free.
+  claim if succeeds {
+    pairing.leave_no_partner_unused(result.swaps, result.crowds, table, plan)
+  }
 
   // A row's score is the number of rows in the table that have its identifying values.
   claim if succeeds { terms.are_crowds_of(result.crowds, table, plan) }
@@ -69,10 +77,27 @@ pub fn protect(table: Table, plan: Plan, seed: [u8]) -> Outcome fails Problem {
     risk.lists_unswapped_risky_rows(result.risky, result.crowds, plan, result.swaps)
   }
 
+  // A risky row with no suitable partner is always listed.
+  claim if succeeds {
+    every row, cells in table.rows {
+      if terms.crowd_of(cells, table, plan) < plan.min_crowd
+          and not terms.has_suitable_partner(row, table, plan) {
+        result.risky.any(listed => listed.row == row and listed.reason is :no_partner)
+      }
+    }
+  }
+
   survey = Survey.read(table, plan)
   scores = survey.crowds(plan, proof_only(table))
-  swaps = draw_swaps(survey, plan, scores, seed, proof_only(table))
+  swaps = pairing.draw_swaps(survey, plan, scores, seed, proof_only(table))
   if not swapping.are_sound(table, plan, swaps) { panic("partners are free, and share a group") }
+
+  prove every swap in swaps {
+    terms.has_suitable_partner(swap.first, table, plan)
+      and terms.has_suitable_partner(swap.second, table, plan)
+  } by {
+    terms.suiting_is_mutual(swap.first, swap.second, plan.bundles[swap.bundle], table, plan)
+  }
 
   released = survey.after(plan, swaps)
   risky = risk.remaining_risks(survey, released, plan, scores, swaps)

@@ -3,8 +3,9 @@ import ./dice { Dice }
 import ./plan { Field, Plan }
 import ./pool { Axis, Pool, are_matched }
 import ./survey { Survey }
-import ./swaps { Swap }
+import ./swaps { Swap, no_row_is_swapped_twice }
 import ./table { Table }
+import ./terms { agree_on, are_near, are_suited, counts_as_change, in_same_group }
 
 // There's a pool for each bundle, and a row that's swapped leaves them all.
 type Pairing { pools: List<Pool>, is_swapped: List<Bool>, swaps: List<Swap> = [], dice: Dice }
@@ -21,6 +22,48 @@ type Pairing { pools: List<Pool>, is_swapped: List<Bool>, swaps: List<Swap> = []
       and 0 <= swap.bundle < @pools.size
       and are_matched(swap.first, swap.second, @pools[swap.bundle].axes)
   }
+  claim no_row_is_swapped_twice(@swaps)
+  claim every pool in @pools {
+    every row in 0..@is_swapped.size { not are_matched(row, row, pool.axes) }
+  }
+
+// Each pair suits each other for the bundle that they exchange.
+pub spec fn are_suitable(swaps: [Swap], table: Table, plan: Plan) -> Bool {
+  every swap in swaps {
+    plan.bundles.get(swap.bundle) is some(bundle)
+      and are_suited(swap.first, swap.second, bundle, table, plan)
+  }
+}
+
+// If a row is risky and wasn't swapped, every row that would suit it was taken.
+pub spec fn leave_no_partner_unused(
+  swaps: [Swap],
+  crowds: [Int],
+  table: Table,
+  plan: Plan,
+) -> Bool {
+  every row, crowd in crowds {
+    if crowd < plan.min_crowd and not swaps.any(swap => swap.involves(row)) {
+      every partner in 0..table.rows.size {
+        every bundle in plan.bundles {
+          if are_suited(row, partner, bundle, table, plan) {
+            swaps.any(swap => swap.involves(partner))
+          }
+        }
+      }
+    }
+  }
+}
+
+// The demands are as they were, and a row that was swapped still is.
+spec fn Pairing.follows(self, earlier: Pairing) -> Bool {
+  @pools.size == earlier.pools.size
+    and (every at, pool in @pools { pool.axes == earlier.pools[at].axes })
+    and @is_swapped.size == earlier.is_swapped.size
+    and every row, was_swapped in earlier.is_swapped {
+      if was_swapped { @is_swapped[row] }
+    }
+}
 
 // The row is swapped, or none of these bundles has a free partner for it.
 spec fn Pairing.is_settled(self, row: Int, bundles: [Int]) -> Bool {
@@ -41,7 +84,10 @@ pub fn draw_swaps(
   seed: [u8],
   table: ProofOnly<Table>,
 ) -> List<Swap> {
-  proved require survey.describes(table, plan)
+  proved require survey.describes(table, plan), crowds.size == table.rows.size
+  claim no_row_is_swapped_twice(result)
+  claim are_suitable(result, table, plan)
+  claim leave_no_partner_unused(result, crowds, table, plan)
 
   var pairing = Pairing {
     pools: plan.bundles.map(
@@ -50,6 +96,9 @@ pub fn draw_swaps(
     is_swapped: List.filled(survey.row_count, false),
     dice: Dice.new(seed),
   }
+
+  spec start = pairing
+  prove every at, pool in start.pools { are_demands_of(pool.axes, plan.bundles[at], table, plan) }
 
   // The rarest rows choose first, while there's most choice. Ties go in a random order.
   var rows = List.filled_by(survey.row_count, row => row)
@@ -62,27 +111,65 @@ pub fn draw_swaps(
   bundles = List.filled_by(plan.bundles.size, bundle => bundle)
   identifying = bundles.filter(bundle => not traits_in(plan.bundles[bundle], plan).is_empty())
   others = bundles.filter(bundle => not identifying.has(bundle))
-  for row in risky { pairing.find_partner(row, identifying) }
-  for row in risky { pairing.find_partner(row, others) }
+  prove every row, crowd in crowds {
+    if crowd < plan.min_crowd { rows.has(row) and risky.has(row) }
+  }
+
+  prove every bundle in 0..plan.bundles.size {
+    bundles[bundle] == bundle and (identifying.has(bundle) or others.has(bundle))
+  }
+
+  pairing.find_partners(risky, identifying)
+  pairing.find_partners(risky, others)
+
+  spec settled = pairing
+  prove every row in risky {
+    settled.is_settled(row, identifying) and settled.is_settled(row, others)
+  }
 
   for row in rows {
+    invariant pairing.follows(settled)
+
     if not plan.is_risky(crowds[row]) and pairing.dice.chance(plan.extra_rate) {
       pairing.find_partner(row, bundles)
     }
   }
 
+  prove pairing.follows(start)
+  prove every row in risky {
+    pairing.is_settled(row, identifying) and pairing.is_settled(row, others)
+  }
+
+  prove every row, crowd in crowds {
+    every bundle in 0..plan.bundles.size {
+      every partner in 0..table.rows.size {
+        if crowd < plan.min_crowd and are_matched(row, partner, pairing.pools[bundle].axes) {
+          pairing.is_swapped[row] or pairing.is_swapped[partner]
+        }
+      }
+    }
+  }
+
+  prove every at, pool in pairing.pools { are_demands_of(pool.axes, plan.bundles[at], table, plan) }
   pairing.swaps
+}
+
+fn Pairing.find_partners(edit self, rows: [Int], bundles: [Int]) {
+  claim @follows(old self)
+  claim every row in rows { @is_settled(row, bundles) }
+
+  for done, row in rows {
+    invariant @follows(old self)
+    invariant every earlier in rows[..done] { @is_settled(earlier, bundles) }
+
+    @find_partner(row, bundles)
+  }
 }
 
 // Tries the bundles in a random order, and pairs the row by the first that offers a partner.
 fn Pairing.find_partner(edit self, row: Int, bundles: [Int]) {
   claim @is_settled(row, bundles)
-  claim @pools.size == old @pools.size
-    and every at, pool in @pools { pool.axes == (old @pools)[at].axes }
-  claim @is_swapped.size == old @is_swapped.size
-  claim every other, was_swapped in old @is_swapped {
-    if was_swapped { @is_swapped[other] }
-  }
+  claim @follows(old self)
 
   if @is_swapped[row] { return }
 
@@ -114,10 +201,19 @@ fn Pairing.find_partner(edit self, row: Int, bundles: [Int]) {
   }
 }
 
+// Two rows match on these axes exactly if they suit each other for the bundle.
+spec fn are_demands_of(axes: [Axis], bundle: [Field], table: Table, plan: Plan) -> Bool {
+  (every axis in axes { axis.values.size == table.rows.size }) and every row in 0..table.rows.size {
+    every other in 0..table.rows.size {
+      are_matched(row, other, axes) == are_suited(row, other, bundle, table, plan)
+    }
+  }
+}
+
 // What makes a partner suitable for this bundle.
 fn demands(survey: Survey, plan: Plan, bundle: [Field], table: ProofOnly<Table>) -> List<Axis> {
   proved require survey.describes(table, plan)
-  claim every axis in result { axis.values.size == survey.row_count }
+  claim are_demands_of(result, bundle, table, plan)
 
   // A swap of equal values would protect nobody. If the bundle has identifying columns, one of
   // those has to change.
@@ -128,7 +224,18 @@ fn demands(survey: Survey, plan: Plan, bundle: [Field], table: ProofOnly<Table>)
     Axis { values: survey.classes_by(to_change).of_row, demand: :different },
   ]
 
-  for field in bundle {
+  prove every name: Text { to_change.has(name) == counts_as_change(name, bundle, plan) }
+  for done, field in bundle {
+    invariant every axis in axes { axis.values.size == table.rows.size }
+    invariant every row, a in table.rows {
+      every other, b in table.rows {
+        are_matched(row, other, axes)
+          == (in_same_group(a, b, table.columns, plan)
+            and not agree_on(to_change, a, b, table.columns, plan)
+            and every earlier in bundle[..done] { are_near(a, b, earlier, table, plan) })
+      }
+    }
+
     limit = field.rank_limit else continue
     ranks = survey.ranks(field.column, proof_only(plan), table)
 

@@ -1,6 +1,6 @@
 // The words that the claims use, defined on the caller's own cells and plan. Nothing here is built,
 // and nothing here calls the package's code, so a slip in that code can't change what they mean.
-import ./plan { Plan }
+import ./plan { Field, Plan }
 import ./table { Table }
 
 // The number that a cell spells, if it does.
@@ -61,5 +61,48 @@ pub spec fn adds_to_rank(row: Int, cells: [Text], at: Int, table: Table, plan: P
     and not any earlier in 0..row {
       in_same_group(table.rows[earlier], cells, table.columns, plan)
         and number_in(table.rows[earlier][at]) == number
+    }
+}
+
+// Two rows may exchange this bundle: they share a group, the exchange would change them, and no
+// number would move too far.
+pub spec fn are_suited(row: Int, partner: Int, bundle: [Field], table: Table, plan: Plan) -> Bool {
+  table.rows.get(row) is some(a)
+    and table.rows.get(partner) is some(b)
+    and in_same_group(a, b, table.columns, plan)
+    and (any at, name in table.columns {
+      counts_as_change(name, bundle, plan) and not same_value(a[at], b[at], name, plan)
+    })
+    and every field in bundle { are_near(a, b, field, table, plan) }
+}
+
+pub spec fn has_suitable_partner(row: Int, table: Table, plan: Plan) -> Bool {
+  any partner in 0..table.rows.size {
+    any bundle in plan.bundles { are_suited(row, partner, bundle, table, plan) }
+  }
+}
+
+pub proof fn suiting_is_mutual(row: Int, partner: Int, bundle: [Field], table: Table, plan: Plan) {
+  require are_suited(row, partner, bundle, table, plan)
+  claim are_suited(partner, row, bundle, table, plan)
+}
+
+// A swap has to change one of the bundle's identifying columns, or if it has none, any of its
+// columns.
+pub spec fn counts_as_change(column: Text, bundle: [Field], plan: Plan) -> Bool {
+  (any field in bundle { field.column == column })
+    and (plan.identifying.has(column)
+      or not any field in bundle { plan.identifying.has(field.column) })
+}
+
+// If the field has a rank limit, then both rows are blank there, or both have numbers within it.
+pub spec fn are_near(a: [Text], b: [Text], field: Field, table: Table, plan: Plan) -> Bool {
+  a.size == table.columns.size
+    and b.size == table.columns.size
+    and every at, name in table.columns {
+      if name == field.column and field.rank_limit is some(limit) {
+        (number_in(a[at]) is none) == (number_in(b[at]) is none)
+          and -limit <= rank_of(a, at, table, plan) - rank_of(b, at, table, plan) <= limit
+      }
     }
 }
