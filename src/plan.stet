@@ -1,7 +1,7 @@
 // What the caller asks for, and the check that it makes sense for their table.
 import ./problem { Problem }
 import ./table { Table }
-import ./terms { is_numeric }
+import ./terms { are_distinct, is_numeric, makes_sense }
 
 // How many ranks a number may move. A rank is a place among the different numbers in a group.
 pub type RankLimit = Int where it >= 1
@@ -37,7 +37,7 @@ pub data Plan {
 
 // Fails unless the table is well formed and the plan can be carried out on it.
 internal fn Plan.check(self, table: Table) fails Problem {
-  claim if succeeds { table.is_rectangular() and table.has_distinct_columns() }
+  claim succeeds == makes_sense(self, table)
 
   if first_repeat(table.columns) is some(name) { fail :repeated_column(name) }
   if table.rows.find_where(row => row.size != table.columns.size) is some(row) {
@@ -80,9 +80,7 @@ internal fn Plan.holds_numbers(self, column: Text) -> Bool {
 fn Plan.fields(self) -> List<Field> { @bundles.flat_map(bundle => bundle) }
 
 fn first_repeat(names: [Text]) -> Text? {
-  claim (result is none) == every at, name in names {
-    every before in 0..at { names[before] != name }
-  }
+  claim (result is none) == are_distinct(names)
 
   var seen = Set<Text>()
   for at, name in names {

@@ -6,8 +6,8 @@ import ./ranks { count_below, is_first_below, ranks_in_groups }
 import ./swaps { Swap }
 import ./table { Table }
 import ./terms {
-  adds_to_rank, rank_of, agree_on, are_crowds_of, crowd_of, in_same_group, is_numeric, number_in,
-  same_value,
+  adds_to_rank, rank_of, agree_on, are_distinct, has_readable_numbers, is_readable, makes_sense,
+  are_crowds_of, crowd_of, in_same_group, is_numeric, number_in, same_value,
 }
 
 pub data Column {
@@ -23,7 +23,7 @@ pub data Survey { row_count: Size, columns: List<Column>, groups: Classes }
 // The survey has the table's columns and groups.
 pub spec fn Survey.describes(self, table: Table, plan: Plan) -> Bool {
   table.is_rectangular()
-    and table.has_distinct_columns()
+    and are_distinct(table.columns)
     and @row_count == table.rows.size
     and @columns.size == table.columns.size
     and (every at, column in @columns { column.describes(table, at, plan) })
@@ -53,11 +53,16 @@ pub spec fn Column.describes(self, table: Table, at: Int, plan: Plan) -> Bool {
 }
 
 pub fn Survey.read(table: Table, plan: Plan) -> Survey fails Problem {
+  claim succeeds == (makes_sense(plan, table) and has_readable_numbers(table, plan))
   claim if succeeds { result.describes(table, plan) }
 
   plan.check(table)
   var columns = List<Column>(), group_parts = List<Classes>()
   for at, name in table.columns {
+    invariant every done in 0..at {
+      if is_numeric(table.columns[done], plan) { is_readable(done, table) }
+    }
+
     invariant columns.size == at
       and every done, column in columns { column.describes(table, done, plan) }
     invariant every a, first in table.rows {
@@ -216,6 +221,7 @@ proof fn keys_tell_numbers_apart(a: F64?, b: F64?) {
 
 fn read_numbers(table: Table, column: Int) -> List<F64?> fails Problem {
   proved require table.is_rectangular(), 0 <= column < table.columns.size
+  claim succeeds == is_readable(column, table)
   claim if succeeds {
     result.size == table.rows.size
       and every row, cells in table.rows { result[row] == number_in(cells[column]) }
@@ -223,6 +229,10 @@ fn read_numbers(table: Table, column: Int) -> List<F64?> fails Problem {
 
   var numbers = List<F64?>()
   for row, cells in table.rows {
+    invariant every done in 0..row {
+      table.rows[done][column].is_blank() or number_in(table.rows[done][column]) is not none
+    }
+
     invariant numbers.size == row
       and every done, number in numbers { number == number_in(table.rows[done][column]) }
 

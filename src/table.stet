@@ -6,9 +6,3 @@ pub data Table { columns: List<Text>, rows: List<List<Text>> }
 pub spec fn Table.is_rectangular(self) -> Bool {
   every row in @rows { row.size == @columns.size }
 }
-
-pub spec fn Table.has_distinct_columns(self) -> Bool {
-  every at, name in @columns {
-    every before in 0..at { @columns[before] != name }
-  }
-}

@@ -14,6 +14,43 @@ pub spec fn is_numeric(column: Text, plan: Plan) -> Bool {
   }
 }
 
+// The table is well formed, and the plan can be carried out on it.
+pub spec fn makes_sense(plan: Plan, table: Table) -> Bool {
+  table.is_rectangular()
+    and are_distinct(table.columns)
+    and plan.identifying.size > 0
+    and plan.bundles.size > 0
+    and (every bundle in plan.bundles { bundle.size > 0 })
+    and (every name in plan.identifying + plan.groups + plan.numbers { table.columns.has(name) })
+    and are_distinct(plan.bundles.flat_map(bundle => bundle).map(field => field.column))
+    and every bundle in plan.bundles {
+      every field in bundle {
+        table.columns.has(field.column)
+          and not plan.groups.has(field.column)
+          and if plan.numbers.has(field.column) { field.rank_limit is not none }
+      }
+    }
+}
+
+pub spec fn are_distinct(names: [Text]) -> Bool {
+  every at, name in names {
+    every before in 0..at { names[before] != name }
+  }
+}
+
+// Each cell in a column of numbers is a number or a blank.
+pub spec fn has_readable_numbers(table: Table, plan: Plan) -> Bool {
+  every at, name in table.columns {
+    if is_numeric(name, plan) { is_readable(at, table) }
+  }
+}
+
+pub spec fn is_readable(at: Int, table: Table) -> Bool {
+  every cells in table.rows {
+    cells.get(at) is some(cell) and (cell.is_blank() or number_in(cell) is not none)
+  }
+}
+
 // Numbers are compared by value, and categories by spelling.
 pub spec fn same_value(a: Text, b: Text, column: Text, plan: Plan) -> Bool {
   if is_numeric(column, plan) { number_in(a) == number_in(b) } else { a == b }
