@@ -102,10 +102,11 @@ pub fn protect(table: Table, plan: Plan, seed: [u8]) -> Outcome fails Problem {
     terms.suiting_is_mutual(swap.first, swap.second, plan.bundles[swap.bundle], table, plan)
   }
 
-  released = survey.after(plan, swaps)
-  risky = risk.remaining_risks(survey, released, plan, scores, swaps)
-  damage = damages.measure(table, plan, survey, released)
-  Outcome { table: swapping.exchange(table, plan, swaps), crowds: scores, swaps, risky, damage }
+  released = swapping.exchange(table, plan, swaps)
+  after = survey.after(plan, swaps, proof_only(table), proof_only(released))
+  risky = risk.remaining_risks(survey, after, plan, scores, swaps)
+  damage = damages.measure(table, plan, survey, after)
+  Outcome { table: released, crowds: scores, swaps, risky, damage }
 }
 
 // Scores how unusual each row is, by its crowd: the number of rows in the whole table that have its

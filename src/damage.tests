@@ -1,6 +1,6 @@
 import ./plan { Field }
 import ./samples { table_of }
-import ./swaps { Swap }
+import ./swaps { Swap, exchange }
 
 // The damage from swapping the towns of the first two rows.
 fn damage_to(lines: [Str], numbers: [Text]) -> Damage {
@@ -8,7 +8,9 @@ fn damage_to(lines: [Str], numbers: [Text]) -> Damage {
   town = if numbers.has("town") { Field.number("town", 9) } else { Field.category("town") }
   plan = Plan { identifying: ["town"], bundles: [[town]], groups: [], numbers }
   survey = Survey.read(table, plan)
-  measure(table, plan, survey, survey.after(plan, [Swap { first: 0, second: 1, bundle: 0 }]))
+  swaps = [Swap { first: 0, second: 1, bundle: 0 }]
+  released = exchange(table, plan, swaps)
+  measure(table, plan, survey, survey.after(plan, swaps, proof_only(table), proof_only(released)))
 }
 
 test "a swap misplaces two rows in a table of counts, unless they match" {

@@ -3,11 +3,12 @@ import ./classes { Classes }
 import ./plan { Plan }
 import ./problem { Problem }
 import ./ranks { count_below, is_first_below, ranks_in_groups }
-import ./swaps { Swap }
+import ./swaps { Swap, differs_only_by, no_row_is_swapped_twice, source_is_the_partner, source_of }
 import ./table { Table }
 import ./terms {
-  adds_to_rank, rank_of, agree_on, are_distinct, has_readable_numbers, is_readable, makes_sense,
-  are_crowds_of, crowd_of, in_same_group, is_numeric, number_in, same_value,
+  adds_to_rank, rank_of, agree_on, is_in_one_bundle, are_distinct, has_readable_numbers,
+  is_readable, makes_sense, are_crowds_of, crowd_of, in_same_group, is_numeric, number_in,
+  same_value,
 }
 
 pub data Column {
@@ -90,19 +91,150 @@ pub fn Survey.read(table: Table, plan: Plan) -> Survey fails Problem {
   Survey { row_count, columns, groups: Classes.combined(row_count, group_parts) }
 }
 
-// The survey with these swaps made. Each value keeps its class, so the two can be compared.
-pub fn Survey.after(self, plan: Plan, swaps: [Swap]) -> Survey {
-  var released = self
-  for edit column in released.columns {
-    bundle = plan.bundle_of(column.name) else continue
-    for swap in swaps {
-      if swap.bundle != bundle { continue }
-      column.values.of_row.swap(swap.first, swap.second)
-      if edit column.numbers is some(numbers) { numbers.swap(swap.first, swap.second) }
+// `after` describes the released table, and a value has the same class in both surveys.
+pub spec fn are_comparable(
+  before: Survey,
+  after: Survey,
+  table: Table,
+  released: Table,
+  plan: Plan,
+) -> Bool {
+  before.describes(table, plan)
+    and after.describes(released, plan)
+    and released.columns == table.columns
+    and released.rows.size == table.rows.size
+    and every at, column in after.columns {
+      column.shares_classes(before.columns[at], at, released, table, plan)
     }
+}
+
+// A row of this column has the class of a row of `other` exactly if their cells have the same
+// value.
+pub spec fn Column.shares_classes(
+  self,
+  other: Column,
+  at: Int,
+  table: Table,
+  other_table: Table,
+  plan: Plan,
+) -> Bool {
+  @values.count == other.values.count
+    and @values.of_row.size == table.rows.size
+    and other.values.of_row.size == other_table.rows.size
+    and every a, first in table.rows {
+      every b, second in other_table.rows {
+        0 <= at < first.size
+          and at < second.size
+          and (@values.of_row[a] == other.values.of_row[b])
+            == same_value(first[at], second[at], @name, plan)
+      }
+    }
+}
+
+// The survey of `released`, which is `table` with these swaps made. That's much faster than reading
+// it again, and each value keeps its class, so the two surveys can be compared.
+pub fn Survey.after(
+  self,
+  plan: Plan,
+  swaps: [Swap],
+  table: ProofOnly<Table>,
+  released: ProofOnly<Table>,
+) -> Survey {
+  proved require @describes(table, plan), makes_sense(plan, table)
+  proved require no_row_is_swapped_twice(swaps), differs_only_by(swaps, plan, table, released)
+  claim are_comparable(self, result, table, released, plan)
+
+  prove released.is_rectangular()
+  var columns = List<Column>()
+  for at, column in @columns {
+    invariant columns.size == at and every done, moved in columns {
+      moved.describes(released, done, plan)
+        and moved.shares_classes(@columns[done], done, released, table, plan)
+    }
+
+    bundle = plan.bundle_of(column.name)
+    moved = column.after(bundle, swaps)
+    prove column.describes(table, at, plan)
+    prove every row in 0..table.rows.size {
+      0 <= source_of(row, bundle, swaps) < table.rows.size
+        and released.rows[row][at] == table.rows[source_of(row, bundle, swaps)][at]
+    } by {
+      cell_comes_from_source(row, at, bundle, swaps, plan, table, released)
+    }
+
+    prove moved.describes(released, at, plan)
+    prove moved.shares_classes(column, at, released, table, plan)
+    columns.push(moved)
   }
 
-  released
+  prove every row, cells in table.rows {
+    in_same_group(released.rows[row], cells, table.columns, plan)
+  }
+
+  Survey { row_count: @row_count, columns, groups: @groups }
+}
+
+proof fn cell_comes_from_source(
+  row: Int,
+  at: Int,
+  bundle: Int?,
+  swaps: [Swap],
+  plan: Plan,
+  table: Table,
+  released: Table,
+) {
+  require makes_sense(plan, table),
+    no_row_is_swapped_twice(swaps),
+    differs_only_by(swaps, plan, table, released)
+  require 0 <= row < table.rows.size, 0 <= at < table.columns.size
+  require bundle
+    == plan.bundles.find_where(fields => fields.any(field => field.column == table.columns[at]))
+  claim 0 <= source_of(row, bundle, swaps) < table.rows.size
+    and at < released.rows[row].size
+    and released.rows[row][at] == table.rows[source_of(row, bundle, swaps)][at]
+
+  source_is_the_partner(row, bundle, swaps)
+  if swaps.first_where(swap => swap.involves(row)) is some(swap)
+      and bundle is some(first)
+      and first < swap.bundle {
+    is_in_one_bundle(table.columns[at], plan.bundles, first, swap.bundle)
+  }
+}
+
+// A column of this bundle, with the swaps made.
+fn Column.after(self, bundle: Int?, swaps: [Swap]) -> Column {
+  proved require no_row_is_swapped_twice(swaps)
+  proved require if @numbers is some(numbers) { numbers.size == @values.of_row.size }
+  claim result.is_moved_from(self, bundle, swaps)
+
+  var moved = self
+  for done, swap in swaps {
+    invariant moved.is_moved_from(self, bundle, swaps[..done])
+
+    if swap.bundle != bundle { continue }
+    proof source_is_the_partner(swap.first, bundle, swaps[..done])
+    proof source_is_the_partner(swap.second, bundle, swaps[..done])
+    moved.values.of_row.swap(swap.first, swap.second)
+    if edit moved.numbers is some(numbers) { numbers.swap(swap.first, swap.second) }
+  }
+
+  moved
+}
+
+spec fn Column.is_moved_from(self, original: Column, bundle: Int?, swaps: [Swap]) -> Bool {
+  @name == original.name
+    and @values.count == original.values.count
+    and @values.of_row.size == original.values.of_row.size
+    and (every row, class in @values.of_row {
+      original.values.of_row.get(source_of(row, bundle, swaps)) == class
+    })
+    and (@numbers is none) == (original.numbers is none)
+    and if @numbers is some(numbers) and original.numbers is some(originals) {
+      numbers.size == originals.size and every row, number in numbers {
+        0 <= source_of(row, bundle, swaps) < originals.size
+          and identical(number, originals[source_of(row, bundle, swaps)])
+      }
+    }
 }
 
 // Each row's rank in a column of numbers, or none for a blank.

@@ -130,6 +130,27 @@ spec fn has_bundle_from(
     }
 }
 
+// The row whose cell ends up in `row`, in a column of this bundle.
+pub spec fn source_of(row: Int, bundle: Int?, swaps: [Swap]) -> Int {
+  swap = swaps.last() else return row
+  if swap.bundle == bundle and swap.involves(row) { return swap.first + swap.second - row }
+  source_of(row, bundle, swaps[..swaps.size - 1])
+}
+
+pub proof fn source_is_the_partner(row: Int, bundle: Int?, swaps: [Swap]) {
+  require no_row_is_swapped_twice(swaps)
+  claim every swap in swaps {
+    if swap.involves(row) {
+      source_of(row, bundle, swaps)
+        == if swap.bundle == bundle { swap.first + swap.second - row } else { row }
+    }
+  }
+
+  claim swaps.any(swap => swap.involves(row)) or source_of(row, bundle, swaps) == row
+
+  if swaps.size > 0 { source_is_the_partner(row, bundle, swaps[..swaps.size - 1]) }
+}
+
 // In every protected group, each column has each value as many times after as before.
 pub spec fn keeps_values_in_groups(plan: Plan, before: Table, after: Table) -> Bool {
   every member in before.rows {
