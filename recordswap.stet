@@ -90,6 +90,11 @@ pub fn protect(table: Table, plan: Plan, seed: [u8]) -> Outcome fails Problem {
     }
   }
 
+  // The rows that are listed are those that the returned table could still point to.
+  claim if succeeds {
+    risk.lists_every_risk(result.risky, result.swaps, plan, table, result.table)
+  }
+
   survey = Survey.read(table, plan)
   scores = survey.crowds(plan, proof_only(table))
   swaps = pairing.draw_swaps(survey, plan, scores, seed, proof_only(table))
@@ -104,7 +109,15 @@ pub fn protect(table: Table, plan: Plan, seed: [u8]) -> Outcome fails Problem {
 
   released = swapping.exchange(table, plan, swaps)
   after = survey.after(plan, swaps, proof_only(table), proof_only(released))
-  risky = risk.remaining_risks(survey, after, plan, scores, swaps)
+  risky = risk.remaining_risks(
+    survey,
+    after,
+    plan,
+    scores,
+    swaps,
+    proof_only(table),
+    proof_only(released),
+  )
   damage = damages.measure(table, plan, survey, after)
   Outcome { table: released, crowds: scores, swaps, risky, damage }
 }

@@ -1,7 +1,9 @@
 // Finds the rows that could still point to their respondents after the swaps.
 import ./plan { Plan }
-import ./survey { Survey }
-import ./swaps { Swap }
+import ./survey { Survey, are_comparable }
+import ./swaps { Swap, differs_only_by, no_row_is_swapped_twice }
+import ./table { Table }
+import ./terms { agree_on, are_crowds_of, crowd_of, same_value, same_traits_same_crowd }
 
 pub table Reason | explanation: Str {
   no_partner     | "no suitable partner was left, so it's unchanged"
@@ -20,19 +22,35 @@ pub fn remaining_risks(
   plan: Plan,
   crowds: [Int],
   swaps: [Swap],
+  table: ProofOnly<Table>,
+  released: ProofOnly<Table>,
 ) -> List<RiskyRow> {
+  proved require are_comparable(before, after, table, released, plan),
+    are_crowds_of(crowds, table, plan)
+  proved require no_row_is_swapped_twice(swaps), differs_only_by(swaps, plan, table, released)
   claim lists_unswapped_risky_rows(result, crowds, plan, swaps)
+  claim lists_every_risk(result, swaps, plan, table, released)
 
   partners = partners_in(swaps, crowds.size)
-  crowds_after = after.classes_by(plan.identifying).crowds()
+  crowds_after = after.crowds(plan, released)
   var risky = List<RiskyRow>()
   for row, crowd in crowds {
+    invariant lists_risks_before(row, risky, swaps, plan, table, released)
+
+    spec expected = risk_to(row, partners[row], plan, table, released)
+    prove expected == risk_to(row, partner_of(row, swaps), plan, table, released)
     if plan.is_risky(crowd) and partners[row] is none {
       risky.push(RiskyRow { row, reason: :no_partner })
       continue
     }
 
-    holder = holder_of_traits(row, partners[row], before, after, plan) else continue
+    prove if partners[row] is none { has_traits(row, table.rows[row], released, plan) }
+    holder =
+      holder_of_traits(row, partners[row], before, after, plan, table, released) else continue
+    prove crowds_after[holder] == crowd_of(table.rows[row], released, plan) by {
+      same_traits_same_crowd(released.rows[holder], table.rows[row], released, plan)
+    }
+
     if plan.is_risky(crowd) {
       risky.push(RiskyRow { row, reason: if holder == row { :traits_kept } else { :traits_moved } })
     } else if plan.is_risky(crowds_after[holder]) {
@@ -41,6 +59,62 @@ pub fn remaining_risks(
   }
 
   risky
+}
+
+// The list has each row that's still at risk, once, in order and with its reason.
+pub spec fn lists_every_risk(
+  risky: [RiskyRow],
+  swaps: [Swap],
+  plan: Plan,
+  table: Table,
+  released: Table,
+) -> Bool {
+  lists_risks_before(table.rows.size, risky, swaps, plan, table, released)
+}
+
+spec fn lists_risks_before(
+  end: Int,
+  risky: [RiskyRow],
+  swaps: [Swap],
+  plan: Plan,
+  table: Table,
+  released: Table,
+) -> Bool {
+  (every at, listed in risky {
+    0 <= listed.row < end
+      and listed.reason == risk_to(listed.row, partner_of(listed.row, swaps), plan, table, released)
+      and every earlier in 0..at { risky[earlier].row < listed.row }
+  })
+    and every row in 0..end {
+      risk_to(row, partner_of(row, swaps), plan, table, released) is none
+        or risky.any(listed => listed.row == row)
+    }
+}
+
+// Why the released table could still point to this row's respondent, if it could.
+spec fn risk_to(row: Int, partner: Int?, plan: Plan, table: Table, released: Table) -> Reason? {
+  traits = table.rows.get(row) else return none
+  was_rare = crowd_of(traits, table, plan) < plan.min_crowd
+  if was_rare and partner is none { return :no_partner }
+
+  are_kept = has_traits(row, traits, released, plan)
+  are_moved = partner is some(other) and has_traits(other, traits, released, plan)
+  if not are_kept and not are_moved { return none }
+  if was_rare {
+    return if are_kept { :traits_kept } else { :traits_moved }
+  }
+
+  if crowd_of(traits, released, plan) < plan.min_crowd { :crowd_shrank } else { none }
+}
+
+spec fn has_traits(row: Int, traits: [Text], table: Table, plan: Plan) -> Bool {
+  table.rows.get(row) is some(cells)
+    and agree_on(plan.identifying, cells, traits, table.columns, plan)
+}
+
+spec fn partner_of(row: Int, swaps: [Swap]) -> Int? {
+  swap = swaps.first_where(swap => swap.involves(row)) else return none
+  if swap.first == row { swap.second } else { swap.first }
 }
 
 // A row is listed as having no partner exactly if its crowd is too small and it's in no swap.
@@ -58,13 +132,21 @@ pub spec fn lists_unswapped_risky_rows(
 
 // Each row's partner, if it has one.
 fn partners_in(swaps: [Swap], row_count: Size) -> List<Int?> {
+  proved require no_row_is_swapped_twice(swaps)
   claim result.size == row_count
-  claim every row, partner in result {
-    (partner is not none) == swaps.any(swap => swap.involves(row))
-  }
+  claim every row, partner in result { partner == partner_of(row, swaps) }
 
   var partners = List<Int?>.filled(row_count, none)
-  for swap in swaps {
+  for done, swap in swaps {
+    invariant partners.size == row_count
+    invariant every row, partner in partners {
+      if swaps[..done].any(earlier => earlier.involves(row)) {
+        partner == partner_of(row, swaps)
+      } else {
+        partner is none
+      }
+    }
+
     partners[swap.first] = swap.second
     partners[swap.second] = swap.first
   }
@@ -74,14 +156,45 @@ fn partners_in(swaps: [Swap], row_count: Size) -> List<Int?> {
 
 // The released row that has all of this respondent's identifying values. It's none if they were
 // split between two rows.
-fn holder_of_traits(row: Int, partner: Int?, before: Survey, after: Survey, plan: Plan) -> Int? {
+fn holder_of_traits(
+  row: Int,
+  partner: Int?,
+  before: Survey,
+  after: Survey,
+  plan: Plan,
+  table: ProofOnly<Table>,
+  released: ProofOnly<Table>,
+) -> Int? {
+  proved require are_comparable(before, after, table, released, plan), 0 <= row < table.rows.size
+  proved require if partner is some(other) { 0 <= other < table.rows.size }
+  claim result
+    == if partner is none or has_traits(row, table.rows[row], released, plan) {
+      row
+    } else if partner is some(other) and has_traits(other, table.rows[row], released, plan) {
+      other
+    } else {
+      none
+    }
+
   other = partner else return row
   var are_on_own_row = true, are_on_partner = true
   for at, column in before.columns {
+    invariant are_on_own_row == every done in 0..at {
+      if plan.identifying.has(table.columns[done]) {
+        same_value(released.rows[row][done], table.rows[row][done], table.columns[done], plan)
+      }
+    }
+
+    invariant are_on_partner == every done in 0..at {
+      if plan.identifying.has(table.columns[done]) {
+        same_value(released.rows[other][done], table.rows[row][done], table.columns[done], plan)
+      }
+    }
+
     if not plan.identifying.has(column.name) { continue }
-    released = after.columns[at].values.of_row
-    if released[row] != column.values.of_row[row] { are_on_own_row = false }
-    if released[other] != column.values.of_row[row] { are_on_partner = false }
+    values = after.columns[at].values.of_row
+    if values[row] != column.values.of_row[row] { are_on_own_row = false }
+    if values[other] != column.values.of_row[row] { are_on_partner = false }
   }
 
   if are_on_own_row { row } else if are_on_partner { other } else { none }

@@ -75,6 +75,11 @@ pub spec fn crowd_of(cells: [Text], table: Table, plan: Plan) -> Int {
   table.rows.count(other => agree_on(plan.identifying, other, cells, table.columns, plan))
 }
 
+pub proof fn same_traits_same_crowd(a: [Text], b: [Text], table: Table, plan: Plan) {
+  require agree_on(plan.identifying, a, b, table.columns, plan)
+  claim crowd_of(a, table, plan) == crowd_of(b, table, plan)
+}
+
 // Each row's score is its crowd.
 pub spec fn are_crowds_of(scores: [Int], table: Table, plan: Plan) -> Bool {
   scores.size == table.rows.size
