@@ -95,6 +95,12 @@ pub fn protect(table: Table, plan: Plan, seed: [u8]) -> Outcome fails Problem {
     risk.lists_every_risk(result.risky, result.swaps, plan, table, result.table)
   }
 
+  // The changed cells are those in which the returned table differs. The rest of the damage is
+  // measured on the same two tables, but its arithmetic is only tested.
+  claim if succeeds {
+    damages.counts_changed_cells(result.damage.changed_cells, plan, table, result.table)
+  }
+
   survey = Survey.read(table, plan)
   scores = survey.crowds(plan, proof_only(table))
   swaps = pairing.draw_swaps(survey, plan, scores, seed, proof_only(table))
@@ -118,7 +124,7 @@ pub fn protect(table: Table, plan: Plan, seed: [u8]) -> Outcome fails Problem {
     proof_only(table),
     proof_only(released),
   )
-  damage = damages.measure(table, plan, survey, after)
+  damage = damages.measure(table, plan, survey, after, proof_only(released))
   Outcome { table: released, crowds: scores, swaps, risky, damage }
 }
 

@@ -1,8 +1,9 @@
 // Measures what the swaps did to the statistics that weren't protected.
 import math
 import ./plan { Plan }
-import ./survey { Column, Survey }
+import ./survey { Column, Survey, are_comparable }
 import ./table { Table }
+import ./terms { same_value }
 
 // There's an entry for every two columns that the swaps could pull apart. The others are exact: two
 // that aren't swapped, two in one bundle, and any column against one that defines the groups.
@@ -49,13 +50,23 @@ data Versions { before: read Column, after: read Column, position: Int }
 // How many numbers there are, and their mean, which is NaN if there are none.
 data Mean { value: F64, count: Int }
 
-// `table` is the original, which `before` was read from.
-pub fn measure(table: Table, plan: Plan, before: Survey, after: Survey) -> Damage {
-  var damage = Damage {}
+// `before` and `after` are the surveys of the original `table` and the `released` one.
+pub fn measure(
+  table: Table,
+  plan: Plan,
+  before: Survey,
+  after: Survey,
+  released: ProofOnly<Table>,
+) -> Damage {
+  proved require are_comparable(before, after, table, released, plan)
+  claim counts_changed_cells(result.changed_cells, plan, table, released)
+
+  var damage = Damage {
+    changed_cells: changed_cells(plan, before, after, proof_only(table), released),
+  }
+
   for at, name in table.columns {
     first = Versions { before: before.columns[at], after: after.columns[at], position: at }
-    if plan.bundle_of(name) is not none { damage.changed_cells.push(changed_cells(first)) }
-
     for other in at + 1..table.columns.size {
       if not can_come_apart(name, table.columns[other], plan) { continue }
       second = Versions {
@@ -82,13 +93,75 @@ fn can_come_apart(first: Text, second: Text, plan: Plan) -> Bool {
     and not plan.groups.has(second)
 }
 
-fn changed_cells(column: Versions) -> ChangedCells {
-  var count = 0
-  for row, value in column.before.values.of_row {
-    if column.after.values.of_row[row] != value { count += 1 }
+// Each swapped column is listed, with the number of rows that have another value there.
+pub spec fn counts_changed_cells(
+  listed: [ChangedCells],
+  plan: Plan,
+  table: Table,
+  released: Table,
+) -> Bool {
+  (every entry in listed {
+    is_swapped(entry.column, plan) and any at, name in table.columns {
+      entry.column == name and entry.count == changes_in(at, plan, table, released)
+    }
+  })
+    and every name in table.columns {
+      if is_swapped(name, plan) { listed.any(entry => entry.column == name) }
+    }
+}
+
+spec fn is_swapped(column: Text, plan: Plan) -> Bool {
+  plan.bundles.any(bundle => bundle.any(field => field.column == column))
+}
+
+spec fn changes_in(at: Int, plan: Plan, table: Table, released: Table) -> Int {
+  range_list(0, table.rows.size).count(row => has_changed(row, at, plan, table, released))
+}
+
+spec fn has_changed(row: Int, at: Int, plan: Plan, table: Table, released: Table) -> Bool {
+  table.columns.get(at) is some(name)
+    and table.rows.get(row)?.get(at) is some(before)
+    and released.rows.get(row)?.get(at) is some(after)
+    and not same_value(after, before, name, plan)
+}
+
+fn changed_cells(
+  plan: Plan,
+  before: Survey,
+  after: Survey,
+  table: ProofOnly<Table>,
+  released: ProofOnly<Table>,
+) -> List<ChangedCells> {
+  proved require are_comparable(before, after, table, released, plan)
+  claim counts_changed_cells(result, plan, table, released)
+
+  var listed = List<ChangedCells>()
+  for at, column in before.columns {
+    invariant every entry in listed {
+      is_swapped(entry.column, plan) and any done, name in table.columns {
+        entry.column == name and entry.count == changes_in(done, plan, table, released)
+      }
+    }
+
+    invariant every done in 0..at {
+      if is_swapped(table.columns[done], plan) {
+        listed.any(entry => entry.column == table.columns[done])
+      }
+    }
+
+    if plan.bundle_of(column.name) is none { continue }
+    var count = 0
+    for row, value in column.values.of_row {
+      invariant count
+        == range_list(0, row).count(done => has_changed(done, at, plan, table, released))
+
+      if after.columns[at].values.of_row[row] != value { count += 1 }
+    }
+
+    listed.push(ChangedCells { column: column.name, count })
   }
 
-  ChangedCells { column: column.before.name, count }
+  listed
 }
 
 fn count_shift(first: Versions, second: Versions) -> CountShift {

@@ -10,7 +10,8 @@ fn damage_to(lines: [Str], numbers: [Text]) -> Damage {
   survey = Survey.read(table, plan)
   swaps = [Swap { first: 0, second: 1, bundle: 0 }]
   released = exchange(table, plan, swaps)
-  measure(table, plan, survey, survey.after(plan, swaps, proof_only(table), proof_only(released)))
+  after = survey.after(plan, swaps, proof_only(table), proof_only(released))
+  measure(table, plan, survey, after, proof_only(released))
 }
 
 test "a swap misplaces two rows in a table of counts, unless they match" {
