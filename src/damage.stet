@@ -190,12 +190,13 @@ fn mean_shift(number: Versions, category: Versions, table: Table) -> MeanShift {
   comparable = classes.filter(class => before[class].count > 0 and after[class].count > 0)
   total = comparable.sum(class => before[class].count)
 
-  var average_shift = 0.0, largest_shift = 0.0, worst_class: Int? = none
+  // The shifts are halved, since one between huge means of opposite signs wouldn't fit in a float.
+  var half_average = 0.0, half_largest = 0.0, worst_class: Int? = none
   for class in comparable {
-    shift = (after[class].value - before[class].value).abs()
-    average_shift += shift * (F64(before[class].count) / F64(total))
-    if shift > largest_shift {
-      largest_shift = shift
+    half_shift = (after[class].value / 2.0 - before[class].value / 2.0).abs()
+    half_average += half_shift * (F64(before[class].count) / F64(total))
+    if half_shift > half_largest {
+      half_largest = half_shift
       worst_class = class
     }
   }
@@ -203,7 +204,7 @@ fn mean_shift(number: Versions, category: Versions, table: Table) -> MeanShift {
   MeanShift {
     number: number.before.name,
     category: category.before.name,
-    average_shift,
+    average_shift: 2.0 * half_average,
     worst: worst_class.map(class => {
       row = category.before.values.of_row.find(class) else panic("every class has a row")
       MovedMean {
@@ -262,9 +263,19 @@ fn correlation(first: Column, second: Column) -> F64? {
   (math.dot(xs, ys) / (math.dot(xs, xs) * math.dot(ys, ys)).sqrt()).clamp(-1.0, 1.0)
 }
 
-// Gives the numbers a mean of 0. They're scaled first, so that no square is too large or too small
-// for a float. They mustn't all be 0.
+// Gives the numbers a mean of 0. They're scaled too, so that no square is too large or too small
+// for a float. They mustn't all be equal.
 fn center(edit numbers: [F64]) {
+  // Scaling rounds, so any large part that the numbers share has to go first.
+  var low = numbers[0], high = numbers[0]
+  for number in numbers {
+    low = min(low, number)
+    high = max(high, number)
+  }
+
+  middle = low / 2.0 + high / 2.0
+  for edit number in numbers { number -= middle }
+
   var scale = 0.0
   for number in numbers { scale = max(scale, number.abs()) }
   for edit number in numbers { number /= scale }

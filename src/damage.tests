@@ -57,3 +57,24 @@ test "a mean doesn't move when its numbers only change places" {
 }
 
 expect mean_of([1.5e308, 1.5e308]) == 1.5e308
+
+test "a correlation is right for numbers that are large and close together" {
+  start = each(1_000_000_000, 1_700_000_000_000_000, -9_000_000_000_000_000)
+  lines = ["town,pay", "{start},1", "{start + 1},2", "{start + 3},4"]
+  shift = damage_to(lines.map(line => line[..]), ["town", "pay"]).correlations[0]
+  expect shift.before is some(before) and (before - 1.0).abs() < 1e-12
+  expect shift.after is some(after) and (after - 11.0 / 14.0).abs() < 1e-12
+}
+
+test "a shift between huge means is still a number" {
+  lines = ["town,pay", "Ayr,1e308", "Rye,-1e308", "Ely,1", "Ely,1"]
+  shift = damage_to(lines, ["pay"]).means[0]
+  expect shift.average_shift == 1e308
+}
+
+test "the numbers at the ends of a float's range have a correlation" {
+  largest = "1.7976931348623157e308"
+  lines = each(["town,pay", "0,1", "5e-324,2"], ["town,pay", "-{largest},1", "{largest},2"])
+  shift = damage_to(lines.map(line => line[..]), ["town", "pay"]).correlations[0]
+  expect shift.before == 1.0 and shift.after == -1.0
+}
