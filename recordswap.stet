@@ -65,7 +65,10 @@ pub fn protect(table: Table, plan: Plan, seed: [u8]) -> Outcome fails Problem {
   claim if succeeds { swapping.no_row_is_swapped_twice(result.swaps) }
 
   // Partners share a group, differ where it matters, and are within every rank limit.
-  claim if succeeds { pairing.are_suitable(result.swaps, table, plan) }
+  claim if succeeds { swapping.are_suitable(result.swaps, table, plan) }
+
+  // No number in the returned table is beyond the rank limit of the true one.
+  claim if succeeds { terms.keeps_rank_limits(plan, table, result.table) }
 
   // A risky row is never left unswapped while a suitable partner is free.
   claim if succeeds {
@@ -114,6 +117,7 @@ pub fn protect(table: Table, plan: Plan, seed: [u8]) -> Outcome fails Problem {
   }
 
   released = swapping.exchange(table, plan, swaps)
+  proof swapping.suitable_swaps_keep_rank_limits(swaps, plan, table, released)
   after = survey.after(plan, swaps, proof_only(table), proof_only(released))
   risky = risk.remaining_risks(
     survey,

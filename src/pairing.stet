@@ -3,7 +3,7 @@ import ./dice { Dice }
 import ./plan { Field, Plan }
 import ./pool { Axis, Pool, are_matched }
 import ./survey { Survey }
-import ./swaps { Swap, no_row_is_swapped_twice }
+import ./swaps { Swap, are_suitable, no_row_is_swapped_twice }
 import ./table { Table }
 import ./terms { agree_on, are_near, are_suited, counts_as_change, in_same_group }
 
@@ -26,14 +26,6 @@ type Pairing { pools: List<Pool>, is_swapped: List<Bool>, swaps: List<Swap> = []
   claim every pool in @pools {
     every row in 0..@is_swapped.size { not are_matched(row, row, pool.axes) }
   }
-
-// Each pair suits each other for the bundle that they exchange.
-pub spec fn are_suitable(swaps: [Swap], table: Table, plan: Plan) -> Bool {
-  every swap in swaps {
-    plan.bundles.get(swap.bundle) is some(bundle)
-      and are_suited(swap.first, swap.second, bundle, table, plan)
-  }
-}
 
 // If a row is risky and wasn't swapped, every row that would suit it was taken.
 pub spec fn leave_no_partner_unused(

@@ -168,3 +168,12 @@ pub proof fn is_in_one_bundle(column: Text, bundles: [List<Field>], first: Int, 
     prove names[i] == column and names[front.size + j] == column
   }
 }
+
+// Each number in `released` is within its field's rank limit of the one that the row really has.
+pub spec fn keeps_rank_limits(plan: Plan, table: Table, released: Table) -> Bool {
+  released.rows.size == table.rows.size and every row, cells in table.rows {
+    every bundle in plan.bundles {
+      every field in bundle { are_near(cells, released.rows[row], field, table, plan) }
+    }
+  }
+}
