@@ -75,6 +75,11 @@ pub fn protect(table: Table, plan: Plan, seed: [u8]) -> Outcome fails Problem {
     pairing.leave_no_partner_unused(result.swaps, result.crowds, table, plan)
   }
 
+  // Unless the plan asks for extra swaps, every swap is for a risky row.
+  claim if succeeds and plan.extra_rate == 0.0 {
+    pairing.are_for_risky_rows(result.swaps, result.crowds, plan)
+  }
+
   // A row's score is the number of rows in the table that have its identifying values.
   claim if succeeds { terms.are_crowds_of(result.crowds, table, plan) }
 

@@ -26,6 +26,8 @@ pub fn Dice.below(edit self, n: Int) -> Int {
 
 // Returns true with this probability.
 pub fn Dice.chance(edit self, probability: F64) -> Bool {
+  claim if probability == 0.0 { not result }
+
   F64(@throw() >> 11) < probability * F64(1 << 53)
 }
 

@@ -27,6 +27,13 @@ type Pairing { pools: List<Pool>, is_swapped: List<Bool>, swaps: List<Swap> = []
     every row in 0..@is_swapped.size { not are_matched(row, row, pool.axes) }
   }
 
+// In each pair, the row that chose is risky.
+pub spec fn are_for_risky_rows(swaps: [Swap], crowds: [Int], plan: Plan) -> Bool {
+  every swap in swaps {
+    crowds.get(swap.first) is some(crowd) and crowd < plan.min_crowd
+  }
+}
+
 // If a row is risky and wasn't swapped, every row that would suit it was taken.
 pub spec fn leave_no_partner_unused(
   swaps: [Swap],
@@ -80,6 +87,7 @@ pub fn draw_swaps(
   claim no_row_is_swapped_twice(result)
   claim are_suitable(result, table, plan)
   claim leave_no_partner_unused(result, crowds, table, plan)
+  claim plan.extra_rate > 0.0 or are_for_risky_rows(result, crowds, plan)
 
   var pairing = Pairing {
     pools: plan.bundles.map(
@@ -121,6 +129,7 @@ pub fn draw_swaps(
 
   for row in rows {
     invariant pairing.follows(settled)
+    invariant plan.extra_rate > 0.0 or are_for_risky_rows(pairing.swaps, crowds, plan)
 
     if not plan.is_risky(crowds[row]) and pairing.dice.chance(plan.extra_rate) {
       pairing.find_partner(row, bundles)
@@ -149,9 +158,11 @@ pub fn draw_swaps(
 fn Pairing.find_partners(edit self, rows: [Int], bundles: [Int]) {
   claim @follows(old self)
   claim every row in rows { @is_settled(row, bundles) }
+  claim every swap in @swaps { (old @swaps).has(swap) or rows.has(swap.first) }
 
   for done, row in rows {
     invariant @follows(old self)
+    invariant every swap in @swaps { (old @swaps).has(swap) or rows.has(swap.first) }
     invariant every earlier in rows[..done] { @is_settled(earlier, bundles) }
 
     @find_partner(row, bundles)
@@ -161,6 +172,7 @@ fn Pairing.find_partners(edit self, rows: [Int], bundles: [Int]) {
 // Tries the bundles in a random order, and pairs the row by the first that offers a partner.
 fn Pairing.find_partner(edit self, row: Int, bundles: [Int]) {
   claim @is_settled(row, bundles)
+  claim every swap in @swaps { (old @swaps).has(swap) or swap.first == row }
   claim @follows(old self)
 
   if @is_swapped[row] { return }
