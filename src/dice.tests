@@ -26,3 +26,11 @@ test "a chance comes up as often as it says" {
   expect not List.filled_by(1000, _ => dice.chance(1.0)).has(false)
   expect 900 < List.filled_by(4000, _ => dice.chance(0.25)).count(hit => hit) < 1100
 }
+
+test "low numbers aren't favored when the range doesn't divide 2^64" {
+  // Two thirds of this range is below 2^62, but three quarters of all remainders are.
+  var dice = Dice.new("wide")
+  expect 1900
+    < List.filled_by(3000, _ => dice.below(3 << 61)).count(drawn => drawn < 1 << 62)
+    < 2100
+}

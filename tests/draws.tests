@@ -1,0 +1,78 @@
+// The claims hold however partners are drawn. These test that the draw is as random as README.md
+// says, since a reader who could predict it could undo it.
+import recordswap { Field, Outcome, Plan, Swap, Table, protect }
+import /src/samples { table_of }
+
+fn plan_swapping(columns: [Text], identifying: [Text]) -> Plan {
+  Plan {
+    identifying,
+    bundles: columns.map(name => List.filled(1, Field.category(name))),
+    groups: [],
+  }
+}
+
+// Expects `pick` to give just these answers over many seeds, each about as often.
+fn expect_even(answers: [Int], table: Table, plan: Plan, pick: fn(Outcome) -> Int) {
+  picks = List.filled_by(100 * answers.size, seed => pick(protect(table, plan, "{seed}")))
+  expect Set.of(picks).keys().sorted() == answers
+  for answer in answers { expect 70 < picks.count(picked => picked == answer) < 130 }
+}
+
+test "equally rare rows are equally likely to go without a partner" {
+  table = table_of(["town,job", "Ayr,vet", "Rye,cook", "Ely,nun"])
+  plan = plan_swapping(["town"], identifying: ["town", "job"])
+  expect_even([0, 1, 2], table, plan, outcome => outcome.risky[0].row)
+}
+
+test "a risky partner is no likelier than a common one" {
+  table = table_of(["town", "Uig", "Ayr", "Ayr", "Rye", "Rye", "Rye"])
+  plan = plan_swapping(["town"], identifying: ["town"])
+  expect_even([1, 2, 3, 4, 5], table, plan, outcome => outcome.swaps[0].second)
+}
+
+test "a risky row tries the identifying bundles in a random order" {
+  table = table_of(["town,pet,job", "Ayr,cat,vet", "Rye,dog,cook"])
+  plan = plan_swapping(["town", "pet", "job"], identifying: ["town", "job"])
+  expect_even([0, 2], table, plan, outcome => outcome.swaps[0].bundle)
+}
+
+test "a row that the extra rate picks tries all the bundles alike" {
+  table = table_of(["town,pet", "Ayr,cat", "Rye,dog"])
+  plan = Plan {
+    ..plan_swapping(["town", "pet"], identifying: ["town"]),
+    min_crowd: 1,
+    extra_rate: 1.0,
+  }
+
+  expect_even([0, 1], table, plan, outcome => outcome.swaps[0].bundle)
+}
+
+test "a last resort doesn't use up a row that could change an identifying value" {
+  // The blank has no partner for its age, and could swap pets with either of the others.
+  table = table_of(["age,pet", ",cat", "30,dog", "31,eel"])
+  plan = Plan {
+    identifying: ["age"],
+    bundles: [[Field.number("age", 1)], [Field.category("pet")]],
+    groups: [],
+  }
+
+  expect protect(table, plan, "{each(0..30)}").swaps.map(swap => swap.bundle) == [0]
+}
+
+// There are far too many ways to pair these rows for two seeds to agree by chance.
+fn swaps_by(seed: [u8]) -> List<Swap> {
+  table = Table { columns: ["town"], rows: List.filled_by(24, row => ["town {row}"]) }
+  protect(table, plan_swapping(["town"], identifying: ["town"]), seed).swaps
+}
+
+test "a seed repeats its draw, and each of its bytes matters" {
+  var seed = [u8(7); 32]
+  first = swaps_by(seed)
+  expect swaps_by(seed) == first
+  seed[each(0..32)] = 8
+  expect swaps_by(seed) != first
+}
+
+test "different seeds give different draws" {
+  expect Set.of(List.filled_by(300, seed => "{swaps_by("{seed}")}")).size == 300
+}
