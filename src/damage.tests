@@ -78,3 +78,22 @@ test "the numbers at the ends of a float's range have a correlation" {
   shift = damage_to(lines.map(line => line[..]), ["town", "pay"]).correlations[0]
   expect shift.before == 1.0 and shift.after == -1.0
 }
+
+test "only columns that could come apart are reported, each pair once" {
+  table =
+    table_of(["pet,town,region,code,age,pay", "cat,Ayr,north,A1,30,10", "dog,Rye,north,R1,31,20"])
+  plan = Plan {
+    identifying: ["town"],
+    bundles: [[Field.category("town"), Field.category("code")], [Field.number("age", 1)]],
+    groups: ["region"],
+    numbers: ["pay"],
+  }
+
+  survey = Survey.read(table, plan)
+  damage = measure(table, plan, survey, survey, proof_only(table))
+  expect damage.changed_cells.map(changed => changed.column) == ["town", "code", "age"]
+  expect damage.counts.map(shift => "{shift.first} {shift.second}") == ["pet town", "pet code"]
+  expect damage.means.map(shift => "{shift.number} {shift.category}")
+    == ["age pet", "age town", "pay town", "age code", "pay code"]
+  expect damage.correlations.map(shift => "{shift.first} {shift.second}") == ["age pay"]
+}

@@ -46,3 +46,5 @@ test "a plan that contradicts itself is refused" {
 }
 
 expect "{Problem.unknown_column("Town")}" == "the table has no column called Town"
+
+expect town_plan().min_crowd == 3 and town_plan().extra_rate == 0.0

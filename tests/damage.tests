@@ -111,3 +111,24 @@ test "any two columns that the report leaves out are undamaged" (seed: u32) {
     }
   }
 }
+
+test "how numbers are spelled changes neither the swaps nor the damage" (seed: u32) {
+  (table, plan) = random_survey(seed)
+  var rng = random.new(seed), respelled = copy table
+  for at, name in table.columns {
+    if not plan.numbers.has(name) { continue }
+    for edit row in respelled.rows {
+      number = row[at]
+      row[at] = if number == "" {
+        " "
+      } else {
+        [number, " {number}.0", "{number}0e-1"][rng.below(3)]
+      }
+    }
+  }
+
+  plain = protect(table, plan, "{seed}")
+  outcome = protect(respelled, plan, "{seed}")
+  expect outcome.swaps == plain.swaps and outcome.risky == plain.risky
+  expect outcome.damage == plain.damage
+}
