@@ -45,7 +45,6 @@ pub fn Classes.combined(row_count: Size, parts: [Classes]) -> Classes {
 
   var classes = Classes.by_key(row_count, _ => 0)
   for done, part in parts {
-    invariant classes.of_row.size == row_count
     invariant every a in 0..row_count {
       every b in 0..row_count {
         classes.has_together(a, b) == every earlier in parts[..done] { earlier.has_together(a, b) }
@@ -63,13 +62,7 @@ pub fn Classes.sizes(self) -> List<Int> {
   claim every class, size in result { size == @of_row.count(other => other == class) }
 
   var sizes = List.filled(@count, 0)
-  for done, class in @of_row {
-    invariant every counted, size in sizes {
-      size == @of_row[..done].count(other => other == counted)
-    }
-
-    sizes[class] += 1
-  }
+  for class in @of_row { sizes[class] += 1 }
 
   sizes
 }

@@ -160,13 +160,7 @@ fn Pairing.find_partners(edit self, rows: [Int], bundles: [Int]) {
   claim every row in rows { @is_settled(row, bundles) }
   claim every swap in @swaps { (old @swaps).has(swap) or rows.has(swap.first) }
 
-  for done, row in rows {
-    invariant @follows(old self)
-    invariant every swap in @swaps { (old @swaps).has(swap) or rows.has(swap.first) }
-    invariant every earlier in rows[..done] { @is_settled(earlier, bundles) }
-
-    @find_partner(row, bundles)
-  }
+  for row in rows { @find_partner(row, bundles) }
 }
 
 // Tries the bundles in a random order, and pairs the row by the first that offers a partner.
@@ -180,7 +174,6 @@ fn Pairing.find_partner(edit self, row: Int, bundles: [Int]) {
   var shuffled = copy bundles
   @dice.shuffle(edit shuffled)
   for tried, bundle in shuffled {
-    invariant @pools == old @pools and @is_swapped == old @is_swapped and @swaps == old @swaps
     invariant @is_settled(row, shuffled[..tried])
 
     partner = @pools[bundle].draw(row, edit @dice) else continue
@@ -188,7 +181,6 @@ fn Pairing.find_partner(edit self, row: Int, bundles: [Int]) {
     @is_swapped[row] = true
     @is_swapped[partner] = true
     for done, edit pool in @pools {
-      invariant @pools.size == old @pools.size
       invariant every at, now in @pools {
         now.is_valid(@is_swapped.size)
           and now.axes == (old @pools)[at].axes

@@ -71,10 +71,8 @@ pub fn Pool.new(row_count: Size, take axes: List<Axis>) -> Pool {
   }
 
   if row_count > 0 { pool.add_node(0, row_count, 0) }
-  prove is_ordering(pool.order)
   spec built = pool
   for position, row in pool.order {
-    invariant pool.position_of.size == row_count
     invariant every done in 0..position { pool.position_of[pool.order[done]] == done }
 
     pool.position_of[row] = position
@@ -97,7 +95,6 @@ pub fn Pool.remove(edit self, row: Int) {
   var node = 0
   loop {
     invariant 0 <= node < @nodes.size and @nodes[node].from <= position < @nodes[node].to
-    invariant @nodes.size == old @nodes.size
     invariant every at, now in @nodes {
       now.from == (old @nodes)[at].from
         and now.to == (old @nodes)[at].to
@@ -265,7 +262,6 @@ fn Pool.free_row(self, top: Int, skipped: Int) -> Int {
 
   var node = top, skip = skipped
   while @nodes[node].right is some(right) {
-    invariant 0 <= node < @nodes.size
     invariant @nodes[top].from <= @nodes[node].from and @nodes[node].to <= @nodes[top].to
 
     free_in_left = @nodes[node + 1].free

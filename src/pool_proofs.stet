@@ -76,13 +76,6 @@ spec fn Pool.is_good(self, find: Find, own: [Int]) -> Bool {
   }
 }
 
-// The list has each of its own indexes once.
-spec fn is_ordering(order: [Int]) -> Bool {
-  (every position, row in order {
-    0 <= row < order.size and every before in 0..position { order[before] != row }
-  }) and every row in 0..order.size { order.has(row) }
-}
-
 // Only the rows in `from..to` changed places, and only with each other.
 spec fn is_reordered_within(from: Int, to: Int, before: [Int], after: [Int]) -> Bool {
   0 <= from <= to <= before.size

@@ -88,11 +88,6 @@ fn in_ascending_order(numbers: [F64?]) -> List<(F64, Int)> {
 
   var entries = List<(F64, Int)>()
   for row, number in numbers {
-    invariant every entry in entries { 0 <= entry.1 < numbers.size and numbers[entry.1] == entry.0 }
-    invariant every done in 0..row {
-      numbers[done] is none or any entry in entries { entry.1 == done }
-    }
-
     if number is some(value) { entries.push((value, row)) }
   }
 

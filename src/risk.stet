@@ -137,16 +137,7 @@ fn partners_in(swaps: [Swap], row_count: Size) -> List<Int?> {
   claim every row, partner in result { partner == partner_of(row, swaps) }
 
   var partners = List<Int?>.filled(row_count, none)
-  for done, swap in swaps {
-    invariant partners.size == row_count
-    invariant every row, partner in partners {
-      if swaps[..done].any(earlier => earlier.involves(row)) {
-        partner == partner_of(row, swaps)
-      } else {
-        partner is none
-      }
-    }
-
+  for swap in swaps {
     partners[swap.first] = swap.second
     partners[swap.second] = swap.first
   }

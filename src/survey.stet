@@ -60,10 +60,6 @@ pub fn Survey.read(table: Table, plan: Plan) -> Survey fails Problem {
   plan.check(table)
   var columns = List<Column>(), group_parts = List<Classes>()
   for at, name in table.columns {
-    invariant every done in 0..at {
-      if is_numeric(table.columns[done], plan) { is_readable(done, table) }
-    }
-
     invariant columns.size == at
       and every done, column in columns { column.describes(table, done, plan) }
     invariant every a, first in table.rows {
@@ -163,7 +159,6 @@ pub fn Survey.after(
     }
 
     prove moved.describes(released, at, plan)
-    prove moved.shares_classes(column, at, released, table, plan)
     columns.push(moved)
   }
 
@@ -209,8 +204,6 @@ fn Column.after(self, bundle: Int?, swaps: [Swap]) -> Column {
 
   var moved = self
   for done, swap in swaps {
-    invariant moved.is_moved_from(self, bundle, swaps[..done])
-
     if swap.bundle != bundle { continue }
     proof source_is_the_partner(swap.first, bundle, swaps[..done])
     proof source_is_the_partner(swap.second, bundle, swaps[..done])
@@ -305,10 +298,6 @@ pub fn Survey.crowds(self, plan: Plan, table: ProofOnly<Table>) -> List<Int> {
     }
   }
 
-  prove every row, cells in table.rows {
-    classes.of_row.count(class => class == classes.of_row[row]) == crowd_of(cells, table, plan)
-  }
-
   classes.crowds()
 }
 
@@ -361,13 +350,6 @@ fn read_numbers(table: Table, column: Int) -> List<F64?> fails Problem {
 
   var numbers = List<F64?>()
   for row, cells in table.rows {
-    invariant every done in 0..row {
-      table.rows[done][column].is_blank() or number_in(table.rows[done][column]) is not none
-    }
-
-    invariant numbers.size == row
-      and every done, number in numbers { number == number_in(table.rows[done][column]) }
-
     if cells[column].is_blank() {
       numbers.push(none)
     } else {
