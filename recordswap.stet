@@ -121,7 +121,8 @@ pub fn protect(table: Table, plan: Plan, seed: [u8]) -> Outcome fails Problem {
     terms.suiting_is_mutual(swap.first, swap.second, plan.bundles[swap.bundle], table, plan)
   }
 
-  released = swapping.exchange(table, plan, swaps)
+  // The code makes this table last, when the rest has stopped needing memory.
+  spec released = swapping.exchange(table, plan, swaps)
   proof swapping.suitable_swaps_keep_rank_limits(swaps, plan, table, released)
   after = survey.after(plan, swaps, proof_only(table), proof_only(released))
   risky = risk.remaining_risks(
@@ -134,7 +135,7 @@ pub fn protect(table: Table, plan: Plan, seed: [u8]) -> Outcome fails Problem {
     proof_only(released),
   )
   damage = damages.measure(table, plan, survey, after, proof_only(released))
-  Outcome { table: released, crowds: scores, swaps, risky, damage }
+  Outcome { table: swapping.exchange(table, plan, swaps), crowds: scores, swaps, risky, damage }
 }
 
 // Scores how unusual each row is, by its crowd: the number of rows in the whole table that have its
