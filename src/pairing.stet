@@ -7,8 +7,11 @@ import ./swaps { Swap, are_suitable, no_row_is_swapped_twice }
 import ./table { Table }
 import ./terms { agree_on, are_near, are_suited, counts_as_change, in_same_group }
 
+part proofs/pairing
+
 // There's a pool for each bundle, and a row that's swapped leaves them all.
 type Pairing { pools: List<Pool>, is_swapped: List<Bool>, swaps: List<Swap> = [], dice: Dice }
+  // The pools, the flags and the swaps agree on which rows are free.
   claim every pool in @pools {
     pool.is_valid(@is_swapped.size)
       and every row, is_swapped in @is_swapped { pool.is_free(row) != is_swapped }
@@ -16,63 +19,18 @@ type Pairing { pools: List<Pool>, is_swapped: List<Bool>, swaps: List<Swap> = []
   claim every row, is_swapped in @is_swapped {
     is_swapped == @swaps.any(swap => swap.involves(row))
   }
+  // Each pair met the demands of its bundle.
   claim every swap in @swaps {
     0 <= swap.first < @is_swapped.size
       and 0 <= swap.second < @is_swapped.size
       and 0 <= swap.bundle < @pools.size
       and are_matched(swap.first, swap.second, @pools[swap.bundle].axes)
   }
+  // No row is in two swaps, or can be drawn as its own partner.
   claim no_row_is_swapped_twice(@swaps)
   claim every pool in @pools {
     every row in 0..@is_swapped.size { not are_matched(row, row, pool.axes) }
   }
-
-// In each pair, the row that chose is risky.
-pub spec fn are_for_risky_rows(swaps: [Swap], crowds: [Int], plan: Plan) -> Bool {
-  every swap in swaps {
-    crowds.get(swap.first) is some(crowd) and crowd < plan.min_crowd
-  }
-}
-
-// If a row is risky and wasn't swapped, every row that would suit it was taken.
-pub spec fn leave_no_partner_unused(
-  swaps: [Swap],
-  crowds: [Int],
-  table: Table,
-  plan: Plan,
-) -> Bool {
-  every row, crowd in crowds {
-    if crowd < plan.min_crowd and not swaps.any(swap => swap.involves(row)) {
-      every partner in 0..table.rows.size {
-        every bundle in plan.bundles {
-          if are_suited(row, partner, bundle, table, plan) {
-            swaps.any(swap => swap.involves(partner))
-          }
-        }
-      }
-    }
-  }
-}
-
-// The demands are as they were, and a row that was swapped still is.
-spec fn Pairing.follows(self, earlier: Pairing) -> Bool {
-  @pools.size == earlier.pools.size
-    and (every at, pool in @pools { pool.axes == earlier.pools[at].axes })
-    and @is_swapped.size == earlier.is_swapped.size
-    and every row, was_swapped in earlier.is_swapped {
-      if was_swapped { @is_swapped[row] }
-    }
-}
-
-// The row is swapped, or none of these bundles has a free partner for it.
-spec fn Pairing.is_settled(self, row: Int, bundles: [Int]) -> Bool {
-  0 <= row < @is_swapped.size
-    and (@is_swapped[row] or every bundle in bundles {
-      0 <= bundle < @pools.size and every other, is_swapped in @is_swapped {
-        is_swapped or not are_matched(row, other, @pools[bundle].axes)
-      }
-    })
-}
 
 // Draws a partner for each risky row that has one, and then for the plan's share of the others.
 // `crowds` has each row's score.
@@ -136,6 +94,7 @@ pub fn draw_swaps(
     }
   }
 
+  // Rows only ever leave the pools, so one that found no partner earlier would find none now.
   prove pairing.follows(start)
   prove every row in risky {
     pairing.is_settled(row, identifying) and pairing.is_settled(row, others)
@@ -197,15 +156,6 @@ fn Pairing.find_partner(edit self, row: Int, bundles: [Int]) {
   }
 }
 
-// Two rows match on these axes exactly if they suit each other for the bundle.
-spec fn are_demands_of(axes: [Axis], bundle: [Field], table: Table, plan: Plan) -> Bool {
-  (every axis in axes { axis.values.size == table.rows.size }) and every row in 0..table.rows.size {
-    every other in 0..table.rows.size {
-      are_matched(row, other, axes) == are_suited(row, other, bundle, table, plan)
-    }
-  }
-}
-
 // What makes a partner suitable for this bundle.
 fn demands(survey: Survey, plan: Plan, bundle: [Field], table: ProofOnly<Table>) -> List<Axis> {
   proved require survey.describes(table, plan)
@@ -246,4 +196,31 @@ fn demands(survey: Survey, plan: Plan, bundle: [Field], table: ProofOnly<Table>)
 // The bundle's identifying columns.
 fn traits_in(bundle: [Field], plan: Plan) -> List<Text> {
   bundle.map(field => field.column).filter(name => plan.identifying.has(name))
+}
+
+// If a row is risky and wasn't swapped, every row that would suit it was taken.
+pub spec fn leave_no_partner_unused(
+  swaps: [Swap],
+  crowds: [Int],
+  table: Table,
+  plan: Plan,
+) -> Bool {
+  every row, crowd in crowds {
+    if crowd < plan.min_crowd and not swaps.any(swap => swap.involves(row)) {
+      every partner in 0..table.rows.size {
+        every bundle in plan.bundles {
+          if are_suited(row, partner, bundle, table, plan) {
+            swaps.any(swap => swap.involves(partner))
+          }
+        }
+      }
+    }
+  }
+}
+
+// In each pair, the row that chose is risky.
+pub spec fn are_for_risky_rows(swaps: [Swap], crowds: [Int], plan: Plan) -> Bool {
+  every swap in swaps {
+    crowds.get(swap.first) is some(crowd) and crowd < plan.min_crowd
+  }
 }

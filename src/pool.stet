@@ -5,7 +5,7 @@
 // knows its bounds and how many of its rows are free, so a draw takes or skips most nodes whole.
 import ./dice { Dice }
 
-part pool_proofs
+part proofs/pool
 
 const max_leaf_size = 16
 
@@ -71,7 +71,6 @@ pub fn Pool.new(row_count: Size, take axes: List<Axis>) -> Pool {
   }
 
   if row_count > 0 { pool.add_node(0, row_count, 0) }
-  spec built = pool
   for position, row in pool.order {
     invariant every done in 0..position { pool.position_of[pool.order[done]] == done }
 
@@ -95,6 +94,8 @@ pub fn Pool.remove(edit self, row: Int) {
   var node = 0
   loop {
     invariant 0 <= node < @nodes.size and @nodes[node].from <= position < @nodes[node].to
+
+    // Only the counts change, and only in nodes that have this row.
     invariant every at, now in @nodes {
       now.from == (old @nodes)[at].from
         and now.to == (old @nodes)[at].to
@@ -140,6 +141,7 @@ pub fn Pool.draw(self, row: Int, edit dice: Dice) -> Int? {
   panic("the draw is less than the number of rows that were found")
 }
 
+// Adds a node for the rows in `order[from..to]`, and then all the nodes below it.
 fn Pool.add_node(edit self, from: Int, to: Int, depth: Int) {
   proved require 0 <= from < to <= @order.size, @spans.size == @nodes.size * @axes.size
   proved require @is_free_at.size == @order.size

@@ -4,7 +4,7 @@ import ./classes { Classes }
 // blank has no rank.
 pub fn ranks_in_groups(numbers: [F64?], groups: Classes) -> List<Int?> {
   proved require groups.of_row.size == numbers.size
-  proved require every number in numbers { number == number }  // None is NaN.
+  proved require every number in numbers { number == number }  // No number is NaN.
   claim result.size == numbers.size
   claim every row, number in numbers {
     if number is some(value) {
@@ -24,11 +24,13 @@ pub fn ranks_in_groups(numbers: [F64?], groups: Classes) -> List<Int?> {
       if number is none { ranks[at] is none }
     }
 
+    // The rows that are done have their ranks.
     invariant every at in 0..done {
       ranks[entries[at].1] is some(rank)
         and rank == count_below(entries[at].0, groups.of_row[entries[at].1], numbers, groups)
     }
 
+    // Each group knows its largest number so far, and how many different ones go up to that.
     invariant every at in 0..done {
       largest_seen.get(groups.of_row[entries[at].1]) is some(some(largest))
         and entries[at].0 <= largest
@@ -48,6 +50,9 @@ pub fn ranks_in_groups(numbers: [F64?], groups: Classes) -> List<Int?> {
 
     group = groups.of_row[row]
     previous = largest_seen[group]
+
+    // The group has no number between the previous one and this, so the rank goes up by one at
+    // most.
     prove every other, number in numbers {
       if number is some(smaller) and smaller < value and groups.of_row[other] == group {
         previous is some(largest) and smaller <= largest

@@ -3,7 +3,7 @@ import ./plan { Plan }
 import ./survey { Survey, are_comparable }
 import ./swaps { Swap, differs_only_by, no_row_is_swapped_twice }
 import ./table { Table }
-import ./terms { agree_on, are_crowds_of, crowd_of, same_value, same_traits_same_crowd }
+import ./terms { agree_on, are_crowds_of, crowd_of, same_traits_same_crowd, same_value }
 
 pub table Reason | explanation: Str {
   no_partner     | "no suitable partner was left, so it's unchanged"
@@ -37,8 +37,6 @@ pub fn remaining_risks(
   for row, crowd in crowds {
     invariant lists_risks_before(row, risky, swaps, plan, table, released)
 
-    spec expected = risk_to(row, partners[row], plan, table, released)
-    prove expected == risk_to(row, partner_of(row, swaps), plan, table, released)
     if plan.is_risky(crowd) and partners[row] is none {
       risky.push(RiskyRow { row, reason: :no_partner })
       continue

@@ -6,10 +6,11 @@ import ./ranks { count_below, is_first_below, ranks_in_groups }
 import ./swaps { Swap, differs_only_by, no_row_is_swapped_twice, source_is_the_partner, source_of }
 import ./table { Table }
 import ./terms {
-  adds_to_rank, rank_of, agree_on, is_in_one_bundle, are_distinct, has_readable_numbers,
-  is_readable, makes_sense, are_crowds_of, crowd_of, in_same_group, is_numeric, number_in,
-  same_value,
+  adds_to_rank, agree_on, are_crowds_of, are_distinct, has_readable_numbers, in_same_group,
+  is_in_one_bundle, is_numeric, is_readable, makes_sense, number_in, rank_of, same_value,
 }
+
+part proofs/survey
 
 pub data Column {
   name: Text,
@@ -169,33 +170,6 @@ pub fn Survey.after(
   Survey { row_count: @row_count, columns, groups: @groups }
 }
 
-proof fn cell_comes_from_source(
-  row: Int,
-  at: Int,
-  bundle: Int?,
-  swaps: [Swap],
-  plan: Plan,
-  table: Table,
-  released: Table,
-) {
-  require makes_sense(plan, table),
-    no_row_is_swapped_twice(swaps),
-    differs_only_by(swaps, plan, table, released)
-  require 0 <= row < table.rows.size, 0 <= at < table.columns.size
-  require bundle
-    == plan.bundles.find_where(fields => fields.any(field => field.column == table.columns[at]))
-  claim 0 <= source_of(row, bundle, swaps) < table.rows.size
-    and at < released.rows[row].size
-    and released.rows[row][at] == table.rows[source_of(row, bundle, swaps)][at]
-
-  source_is_the_partner(row, bundle, swaps)
-  if swaps.first_where(swap => swap.involves(row)) is some(swap)
-      and bundle is some(first)
-      and first < swap.bundle {
-    is_in_one_bundle(table.columns[at], plan.bundles, first, swap.bundle)
-  }
-}
-
 // A column of this bundle, with the swaps made.
 fn Column.after(self, bundle: Int?, swaps: [Swap]) -> Column {
   proved require no_row_is_swapped_twice(swaps)
@@ -212,22 +186,6 @@ fn Column.after(self, bundle: Int?, swaps: [Swap]) -> Column {
   }
 
   moved
-}
-
-spec fn Column.is_moved_from(self, original: Column, bundle: Int?, swaps: [Swap]) -> Bool {
-  @name == original.name
-    and @values.count == original.values.count
-    and @values.of_row.size == original.values.of_row.size
-    and (every row, class in @values.of_row {
-      original.values.of_row.get(source_of(row, bundle, swaps)) == class
-    })
-    and (@numbers is none) == (original.numbers is none)
-    and if @numbers is some(numbers) and original.numbers is some(originals) {
-      numbers.size == originals.size and every row, number in numbers {
-        0 <= source_of(row, bundle, swaps) < originals.size
-          and identical(number, originals[source_of(row, bundle, swaps)])
-      }
-    }
 }
 
 // Each row's rank in a column of numbers, or none for a blank.
@@ -315,30 +273,23 @@ fn by_spelling(table: Table, column: Int) -> Classes {
 
 // Rows are in the same class if their numbers are equal, or both blank.
 fn by_value(numbers: [F64?]) -> Classes {
-  proved require every number in numbers { number == number }  // None is NaN.
+  proved require every number in numbers { number == number }  // No number is NaN.
   claim result.of_row.size == numbers.size
   claim every a, first in numbers {
     every b, second in numbers { result.has_together(a, b) == (first == second) }
   }
 
   prove every a in numbers {
-    every b in numbers { (key_of(a) == key_of(b)) == (a == b) }
+    every b in numbers { (bits_of(a) == bits_of(b)) == (a == b) }
   } by {
-    keys_tell_numbers_apart(a, b)
+    bits_tell_numbers_apart(a, b)
   }
 
-  Classes.by_key(numbers.size, row => key_of(numbers[row]))
+  Classes.by_key(numbers.size, row => bits_of(numbers[row]))
 }
 
 // Adding 0 turns -0 into 0, so that equal numbers have equal bits.
-fn key_of(number: F64?) -> u64? { number.map(value => (value + 0.0).bits()) }
-
-proof fn keys_tell_numbers_apart(a: F64?, b: F64?) {
-  require a == a, b == b
-  claim (key_of(a) == key_of(b)) == (a == b)
-
-  if a is some(x) and b is some(y) { prove ((x + 0.0).bits() == (y + 0.0).bits()) == (x == y) }
-}
+fn bits_of(number: F64?) -> u64? { number.map(value => (value + 0.0).bits()) }
 
 fn read_numbers(table: Table, column: Int) -> List<F64?> fails Problem {
   proved require table.is_rectangular(), 0 <= column < table.columns.size

@@ -3,6 +3,8 @@
 import ./plan { Field, Plan }
 import ./table { Table }
 
+part proofs/terms
+
 // The number that a cell spells, if it does.
 pub spec fn number_in(cell: Text) -> F64? {
   if cell.is_blank() { none } else { cell.trim().to_float() }
@@ -75,11 +77,6 @@ pub spec fn crowd_of(cells: [Text], table: Table, plan: Plan) -> Int {
   table.rows.count(other => agree_on(plan.identifying, other, cells, table.columns, plan))
 }
 
-pub proof fn same_traits_same_crowd(a: [Text], b: [Text], table: Table, plan: Plan) {
-  require agree_on(plan.identifying, a, b, table.columns, plan)
-  claim crowd_of(a, table, plan) == crowd_of(b, table, plan)
-}
-
 // Each row's score is its crowd.
 pub spec fn are_crowds_of(scores: [Int], table: Table, plan: Plan) -> Bool {
   scores.size == table.rows.size
@@ -92,6 +89,7 @@ pub spec fn rank_of(cells: [Text], at: Int, table: Table, plan: Plan) -> Int {
   range_list(0, table.rows.size).count(row => adds_to_rank(row, cells, at, table, plan))
 }
 
+// The row at `row` is the first in the group of `cells` to have some smaller number.
 pub spec fn adds_to_rank(row: Int, cells: [Text], at: Int, table: Table, plan: Plan) -> Bool {
   table.is_rectangular()
     and 0 <= row < table.rows.size
@@ -118,15 +116,11 @@ pub spec fn are_suited(row: Int, partner: Int, bundle: [Field], table: Table, pl
     and every field in bundle { are_near(a, b, field, table, plan) }
 }
 
+// Some row would suit this one, whether or not it's free.
 pub spec fn has_suitable_partner(row: Int, table: Table, plan: Plan) -> Bool {
   any partner in 0..table.rows.size {
     any bundle in plan.bundles { are_suited(row, partner, bundle, table, plan) }
   }
-}
-
-pub proof fn suiting_is_mutual(row: Int, partner: Int, bundle: [Field], table: Table, plan: Plan) {
-  require are_suited(row, partner, bundle, table, plan)
-  claim are_suited(partner, row, bundle, table, plan)
 }
 
 // A swap has to change one of the bundle's identifying columns, or if it has none, any of its
@@ -147,26 +141,6 @@ pub spec fn are_near(a: [Text], b: [Text], field: Field, table: Table, plan: Pla
           and -limit <= rank_of(a, at, table, plan) - rank_of(b, at, table, plan) <= limit
       }
     }
-}
-
-// Since no field is in the plan twice, a column is in at most one bundle.
-pub proof fn is_in_one_bundle(column: Text, bundles: [List<Field>], first: Int, second: Int) {
-  require are_distinct(bundles.flat_map(bundle => bundle).map(field => field.column))
-  require 0 <= first < second < bundles.size
-  require bundles[first].any(field => field.column == column)
-  claim not bundles[second].any(field => field.column == column)
-
-  front = bundles[..second].flat_map(bundle => bundle)
-  back = bundles[second..].flat_map(bundle => bundle)
-  prove bundles == bundles[..second] + bundles[second..]
-  prove bundles.flat_map(bundle => bundle) == front + back
-  prove bundles[..second][first] == bundles[first] and bundles[second..][0] == bundles[second]
-  prove front.any(field => field.column == column)
-  names = (front + back).map(field => field.column)
-  if front.find_where(field => field.column == column) is some(i)
-      and back.find_where(field => field.column == column) is some(j) {
-    prove names[i] == column and names[front.size + j] == column
-  }
 }
 
 // Each number in `released` is within its field's rank limit of the one that the row really has.

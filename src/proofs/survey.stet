@@ -1,0 +1,54 @@
+// Why a survey still matches its table after the swaps, and why bits can stand for numbers. Nothing
+// here is built.
+part of survey
+
+spec fn Column.is_moved_from(self, original: Column, bundle: Int?, swaps: [Swap]) -> Bool {
+  @name == original.name
+    and @values.count == original.values.count
+    and @values.of_row.size == original.values.of_row.size
+    and (every row, class in @values.of_row {
+      original.values.of_row.get(source_of(row, bundle, swaps)) == class
+    })
+    and (@numbers is none) == (original.numbers is none)
+    and if @numbers is some(numbers) and original.numbers is some(originals) {
+      numbers.size == originals.size and every row, number in numbers {
+        0 <= source_of(row, bundle, swaps) < originals.size
+          and identical(number, originals[source_of(row, bundle, swaps)])
+      }
+    }
+}
+
+// `source_of` agrees with the released table, if it's given the bundle that has the column.
+proof fn cell_comes_from_source(
+  row: Int,
+  at: Int,
+  bundle: Int?,
+  swaps: [Swap],
+  plan: Plan,
+  table: Table,
+  released: Table,
+) {
+  require makes_sense(plan, table),
+    no_row_is_swapped_twice(swaps),
+    differs_only_by(swaps, plan, table, released)
+  require 0 <= row < table.rows.size, 0 <= at < table.columns.size
+  require bundle
+    == plan.bundles.find_where(fields => fields.any(field => field.column == table.columns[at]))
+  claim 0 <= source_of(row, bundle, swaps) < table.rows.size
+    and at < released.rows[row].size
+    and released.rows[row][at] == table.rows[source_of(row, bundle, swaps)][at]
+
+  source_is_the_partner(row, bundle, swaps)
+  if swaps.first_where(swap => swap.involves(row)) is some(swap)
+      and bundle is some(first)
+      and first < swap.bundle {
+    is_in_one_bundle(table.columns[at], plan.bundles, first, swap.bundle)
+  }
+}
+
+proof fn bits_tell_numbers_apart(a: F64?, b: F64?) {
+  require a == a, b == b
+  claim (bits_of(a) == bits_of(b)) == (a == b)
+
+  if a is some(x) and b is some(y) { prove ((x + 0.0).bits() == (y + 0.0).bits()) == (x == y) }
+}

@@ -1,0 +1,99 @@
+// Where each cell of a released table came from. Nothing here is built.
+part of swaps
+
+// The row whose cell ends up in `row`, in a column of this bundle.
+pub spec fn source_of(row: Int, bundle: Int?, swaps: [Swap]) -> Int {
+  swap = swaps.last() else return row
+  if swap.bundle == bundle and swap.involves(row) { return swap.first + swap.second - row }
+  source_of(row, bundle, swaps[..swaps.size - 1])
+}
+
+// With no row in two swaps, that is the partner if they exchanged this bundle, and else the row.
+pub proof fn source_is_the_partner(row: Int, bundle: Int?, swaps: [Swap]) {
+  require no_row_is_swapped_twice(swaps)
+  claim every swap in swaps {
+    if swap.involves(row) {
+      source_of(row, bundle, swaps)
+        == if swap.bundle == bundle { swap.first + swap.second - row } else { row }
+    }
+  }
+
+  claim swaps.any(swap => swap.involves(row)) or source_of(row, bundle, swaps) == row
+
+  if swaps.size > 0 { source_is_the_partner(row, bundle, swaps[..swaps.size - 1]) }
+}
+
+// A number only moves with its own bundle, and partners are near each other for that one.
+pub proof fn suitable_swaps_keep_rank_limits(
+  swaps: [Swap],
+  plan: Plan,
+  table: Table,
+  released: Table,
+) {
+  require makes_sense(plan, table),
+    are_suitable(swaps, table, plan),
+    differs_only_by(swaps, plan, table, released)
+  claim keeps_rank_limits(plan, table, released)
+
+  prove every row, cells in table.rows {
+    every bundle in 0..plan.bundles.size {
+      every field in plan.bundles[bundle] {
+        are_near(cells, released.rows[row], field, table, plan)
+      }
+    }
+  } by {
+    row_keeps_rank_limit(row, bundle, field, swaps, plan, table, released)
+  }
+}
+
+proof fn row_keeps_rank_limit(
+  row: Int,
+  bundle: Int,
+  field: Field,
+  swaps: [Swap],
+  plan: Plan,
+  table: Table,
+  released: Table,
+) {
+  require makes_sense(plan, table),
+    are_suitable(swaps, table, plan),
+    differs_only_by(swaps, plan, table, released)
+  require 0 <= row < table.rows.size,
+    0 <= bundle < plan.bundles.size,
+    plan.bundles[bundle].has(field)
+  claim are_near(table.rows[row], released.rows[row], field, table, plan)
+
+  swap = swaps.first_where(swap => swap.involves(row)) else return
+  partner = if swap.first == row { swap.second } else { swap.first }
+  suiting_is_mutual(swap.first, swap.second, plan.bundles[swap.bundle], table, plan)
+  if swap.bundle < bundle and plan.bundles[swap.bundle].any(other => other.column == field.column) {
+    is_in_one_bundle(field.column, plan.bundles, swap.bundle, bundle)
+  }
+
+  if bundle < swap.bundle {
+    is_in_one_bundle(field.column, plan.bundles, bundle, swap.bundle)
+  }
+
+  source = table.rows[if swap.bundle == bundle { partner } else { row }]
+  prove are_near(table.rows[row], source, field, table, plan)
+  prove in_same_group(released.rows[row], source, table.columns, plan)
+  prove every at, name in table.columns {
+    if name == field.column {
+      released.rows[row][at] == source[at]
+        and rank_of(released.rows[row], at, table, plan) == rank_of(source, at, table, plan)
+    }
+  } by {
+    same_cell_same_rank(released.rows[row], source, at, table, plan)
+  }
+}
+
+proof fn same_cell_same_rank(a: [Text], b: [Text], at: Int, table: Table, plan: Plan) {
+  require in_same_group(a, b, table.columns, plan), 0 <= at < a.size, a[at] == b[at]
+  claim rank_of(a, at, table, plan) == rank_of(b, at, table, plan)
+
+  count_same(
+    range_list(0, table.rows.size),
+    row => adds_to_rank(row, a, at, table, plan),
+    row => adds_to_rank(row, b, at, table, plan),
+  )
+}
