@@ -92,20 +92,42 @@ that the swaps could pull apart, it has the shift in their `counts` (two categor
 number by a category) or `correlations` (two numbers). [src/damage.stet](src/damage.stet) defines
 each measure. `outcome.swaps` has the pairs, and `outcome.crowds` the scores.
 
-A million rows of eight columns, nearly all of them risky, took 4 to 15 seconds and under 1 GB.
+A million rows of eight columns, nearly all of them risky, took 4 to 24 seconds and under 1 GB.
 
 ## What's proved, and what isn't
-**Proved,** for every call of `protect` that returns an outcome:
+The claims are on `protect` and `crowds`, in [recordswap.stet](recordswap.stet). They speak of your
+own cells and plan, in words that [src/terms.stet](src/terms.stet) defines without any of the
+package's code.
+
+**Proved,** for every table, plan and seed:
+- A call is refused exactly if the table is malformed, the plan doesn't fit it, or a column of
+  numbers has a cell that's neither a number nor blank.
 - Every column keeps exactly the same values within each protected group.
 - A swapped row has its partner's cells for one whole bundle, and every other cell is unchanged.
-- A row whose score is below `min_crowd` is either swapped or listed as `:no_partner`, and no other
-  row is listed for that reason. Working out the scores is only tested.
+- No row is swapped twice, and every pair is suitable, as it's defined above.
+- Each number in the returned table is within its rank limit of the true one, and blanks in a column
+  of numbers stay blank.
+- A row's score is the number of rows that have its identifying values.
+- A risky row is never left unswapped while a suitable partner is free. If `extra_rate` is 0, every
+  pair has a risky row in it.
+- `outcome.risky` has just the rows that the four reasons describe, judged by the returned table,
+  each once, in order and with its reason. So a risky row with no suitable partner is always listed.
+- `changed_cells` has every swapped column, with the number of rows whose value there changed.
 
-**Checked on every call,** which panics rather than return a table that breaks them:
-- No row is swapped twice, and partners are in the same group. The check itself is proved, and the
-  first two proofs above rest on it.
-- Partners are within the rank limit. Working out the ranks is only tested.
+**Where the proofs stop:**
+- They cover the calls that return or fail. It's only tested that a call ends, and doesn't panic.
+- The `counts`, `means` and `correlations` are measured on values that are proved to be those of
+  your table and the returned one. The measuring is only tested.
+- They rely on Stet's library to say which cells are blank, and what number a cell spells.
 
-**Only tested,** mostly on random surveys against a plain model: the scores and ranks, that a valid
-plan is accepted, that no risky row is left while a suitable partner is free, that draws are even,
-the other three reasons, and the damage.
+**Checked on every call,** as well as proved: no row is swapped twice, and partners share a group.
+`protect` would panic rather than return a table that broke either.
+
+**Only tested:**
+- The `counts`, `means` and `correlations`, and which pairs of columns get them, mostly on random
+  surveys against a plain model.
+- The order of choosing: the rarest rows first, ties at random, and identifying bundles before the
+  others.
+- That draws are even and depend on the whole seed, and how many rows `extra_rate` picks. Nothing
+  shows that a draw can't be predicted without the seed. That rests on SHA-256 and SipHash.
+- Which `Problem` a refusal gives, and its words.
