@@ -3,11 +3,17 @@
 // Testing every free row would take quadratic time when most are unsuitable. So each row is a
 // point, with one axis for each demand on a partner, and the points are kept in a k-d tree. A node
 // knows its bounds and how many of its rows are free, so a draw takes or skips most nodes whole.
+//
+// A wide rank limit still cuts through many nodes, but then many rows suit. So a draw starts with
+// guesses among a few large nodes, and only searches more finely while those miss.
 import ./dice { Dice }
 
 part proofs/pool
 
 const max_leaf_size = 16
+
+// How much finer each search is than the last. Any step above 1 gives a fair draw.
+const grain_step = 16
 
 // How a partner's value has to compare with the row's own.
 pub type Demand = within(Int) | different
@@ -34,8 +40,11 @@ pub type Pool {
 // How many of some rows meet a demand, as far as their bounds can tell.
 type Fit = no_row | some_rows | every_row
 
-// One suitable row, or a node whose free rows are all suitable.
+// One row, or all the free rows of a node.
 type Find = row(Int) | node(Int)
+
+// What a search found. `ends` counts the rows up to the end of each find.
+data Shortlist { finds: List<Find>, ends: List<Int> }
 
 // The second row meets every demand that the first makes of a partner.
 pub spec fn are_matched(row: Int, other: Int, axes: [Axis]) -> Bool {
@@ -122,23 +131,47 @@ pub fn Pool.draw(self, row: Int, edit dice: Dice) -> Int? {
 
   own = @axes.map(axis => axis.values[row])
   prove every other in 0..@size() { @meets(other, own) == are_matched(row, other, @axes) }
-  var finds = List<Find>()
-  @search(0, own, edit finds)
-  if finds.is_empty() { return none }
 
-  var skip = dice.below(finds.sum(find => @size_of(find)))
-  for find in finds {
-    if skip < @size_of(find) {
-      return match find {
-        :row(other) => other
-        :node(node) => @free_row(node, skip)
-      }
+  // Every suitable row is once among a rough search's rows, so a guess that suits is a fair draw.
+  // Making one guess for each find costs about as much as the search did.
+  var grain = @order.size / grain_step
+  while grain > max_leaf_size {
+    rough = @shortlist(own, grain)
+    if rough.finds.is_empty() { return none }
+    for _ in rough.finds {
+      guess = @pick(rough, edit dice)
+      if @suits(guess, own) { return guess }
     }
 
-    skip -= @size_of(find)
+    grain /= grain_step
   }
 
-  panic("the draw is less than the number of rows that were found")
+  exact = @shortlist(own, 0)
+  if exact.finds.is_empty() { none } else { @pick(exact, edit dice) }
+}
+
+// The free rows that suit a row whose values are `own`. Unless `grain` is 0, it may have others.
+fn Pool.shortlist(self, own: [Int], grain: Int) -> Shortlist {
+  var finds = List<Find>()
+  @search(0, own, grain, edit finds)
+
+  var ends = List<Int>(), total = 0
+  for find in finds {
+    total += @size_of(find)
+    ends.push(total)
+  }
+
+  Shortlist { finds, ends }
+}
+
+// Returns one of the list's rows, each equally likely.
+fn Pool.pick(self, list: Shortlist, edit dice: Dice) -> Int {
+  drawn = dice.below(list.ends[list.ends.size - 1])
+  at = list.ends.partition_point(end => end <= drawn)
+  match list.finds[at] {
+    :row(row) => row
+    :node(node) => @free_row(node, list.ends[at] - 1 - drawn)
+  }
 }
 
 // Adds a node for the rows in `order[from..to]`, and then all the nodes below it.
@@ -183,8 +216,9 @@ fn Pool.axis_to_split(self, node: Int, depth: Int) -> Int? {
   if varying.is_empty() { none } else { varying[depth % varying.size] }
 }
 
-// Adds the node's free rows that suit a row whose values are `own`.
-fn Pool.search(self, node: Int, own: [Int], edit finds: List<Find>) {
+// Adds the node's free rows that suit a row whose values are `own`. Where a node has no more than
+// `grain` free rows and some may suit, it adds them all.
+fn Pool.search(self, node: Int, own: [Int], grain: Int, edit finds: List<Find>) {
   proved require @is_valid(@size()), 0 <= node < @nodes.size, own.size == @axes.size
   claim finds.size >= old finds.size
   claim if every find in old finds { @is_good(find, own) } {
@@ -203,10 +237,11 @@ fn Pool.search(self, node: Int, own: [Int], edit finds: List<Find>) {
   match @fit_of(node, own) {
     :no_row => {}
     :every_row => finds.push(:node(node))
+    :some_rows if free <= grain => finds.push(:node(node))
     :some_rows => if right is some(second_half) {
       // allow(may-not-terminate): each level halves the rows, so the tree is under 64 levels deep.
-      @search(node + 1, own, edit finds)
-      @search(second_half, own, edit finds)
+      @search(node + 1, own, grain, edit finds)
+      @search(second_half, own, grain, edit finds)
     } else {
       for position in from..to {
         row = @order[position]

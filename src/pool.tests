@@ -8,11 +8,10 @@ fn suitable_rows(axes: [Axis], is_free: [Bool], row: Int) -> List<Int> {
   })
 }
 
-// Every row that a draw could return, once for each way of drawing it.
-fn Pool.drawable_rows(self, row: Int) -> List<Int> {
-  var finds = List<Find>(), rows = List<Int>()
-  @search(0, @axes.map(axis => axis.values[row]), edit finds)
-  for find in finds {
+// Every row that could be picked after a search at this grain, once for each way of picking it.
+fn Pool.drawable_rows(self, row: Int, grain: Int) -> List<Int> {
+  var rows = List<Int>()
+  for find in @shortlist(@axes.map(axis => axis.values[row]), grain).finds {
     match find {
       :row(other) => rows.push(other)
       :node(node) => for skip in 0..@size_of(find) { rows.push(@free_row(node, skip)) }
@@ -34,7 +33,10 @@ test "the tree finds just the rows that a scan does, as the pool empties" (seed:
   dice.shuffle(edit rows)
   for row in rows {
     expected = suitable_rows(axes, is_free, row)
-    expect pool.drawable_rows(row) == expected
+    expect pool.drawable_rows(row, 0) == expected
+    rough = pool.drawable_rows(row, dice.below(100))
+    expect rough.filter(other => expected.has(other)) == expected
+    expect rough.all(other => is_free[other])
     drawn = pool.draw(row, edit dice)
     expect if drawn is some(partner) { expected.has(partner) } else { expected.is_empty() }
     pool.remove(row)
@@ -48,4 +50,25 @@ test "each suitable row is drawn about as often, across several nodes" {
   var dice = Dice.new("fair"), times_drawn = Map<Int?, Int>()
   for _ in 0..24_000 { times_drawn.increment(pool.draw(90, edit dice)) }
   expect times_drawn.size == 60 and times_drawn.all((_, times) => 320 < times < 480)
+}
+
+test "each suitable row is drawn about as often, when the pool is large enough for guesses" {
+  // With the narrow window most guesses miss, so the draws end at every grain.
+  limit = each(4, 150)
+  values = List.filled_by(5000, row => row)
+  axes = [Axis { values, demand: :within(limit) }, Axis { values, demand: :different }]
+  var pool = Pool.new(5000, axes), is_free = List.filled(5000, true)
+
+  // Below the row that draws, only one row in four is left.
+  for row in 0..2500 {
+    if row % 4 == 0 { continue }
+    pool.remove(row)
+    is_free[row] = false
+  }
+
+  expected = suitable_rows(axes, is_free, 2500)
+  var dice = Dice.new("fair"), times_drawn = Map<Int, Int>()
+  for _ in 0..200 * expected.size { times_drawn.increment(pool.draw(2500, edit dice) else -1) }
+  expect times_drawn.keys().sorted() == expected
+  expect times_drawn.all((_, times) => 145 < times < 255)
 }
