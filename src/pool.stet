@@ -21,8 +21,11 @@ pub type Demand = within(Int) | different
 // A value for each row. None is negative.
 pub data Axis { values: List<Int>, demand: Demand }
 
-// The least and the greatest value that some rows have on an axis.
+// Bounds on the values that some rows have on an axis.
 data Span { low: Size, high: Size }
+
+// The span of no rows.
+const empty_span = Span { low: Size.max_items(), high: 0 }
 
 // A node has the rows in `order[from..to]`. Unless it's a leaf, the next node has the first half of
 // them, and the node at `right` has the rest. The root is node 0.
@@ -100,7 +103,7 @@ pub fn Pool.remove(edit self, row: Int) {
 
   position = @position_of[row]
   @is_free_at[position] = false
-  var node = 0
+  var node = 0, path = List<Int>()
   loop {
     invariant 0 <= node < @nodes.size and @nodes[node].from <= position < @nodes[node].to
 
@@ -116,9 +119,40 @@ pub fn Pool.remove(edit self, row: Int) {
     }
 
     @nodes[node].free -= 1
-    right = @nodes[node].right else return
+    path.push(node)
+    right = @nodes[node].right else break
     node = if position < @nodes[right].from { node + 1 } else { right }
   }
+
+  // The rows that are left over tend to be alike, and a search can only skip those that it knows
+  // are. The other axes gain too little from this to pay for it.
+  for at in 0..@axes.size {
+    if @axes[at].demand is :different { @tighten(path, at) }
+  }
+}
+
+// Fits the spans on one axis to the rows that are still free, from the end of `path` up.
+fn Pool.tighten(edit self, path: [Int], at: Int) {
+  for node in reverse path {
+    span = @free_span(node, at)
+    if span == @spans_of(node)[at] { return }
+    @spans[node * @axes.size + at] = span
+  }
+}
+
+fn Pool.free_span(self, node: Int, at: Int) -> Span {
+  Node { from, to, right, .. } = @nodes[node]
+  if right is some(second_half) {
+    return @spans_of(node + 1)[at].joined(@spans_of(second_half)[at])
+  }
+
+  var span = empty_span
+  for position in from..to {
+    value = @axes[at].values[@order[position]]
+    if @is_free_at[position] { span = span.joined(Span { low: value, high: value }) }
+  }
+
+  span
 }
 
 // Returns a free row that meets every demand, each equally likely, or none if there is no such row.
@@ -338,6 +372,10 @@ fn Axis.span_of(self, rows: [Int]) -> Span {
   }
 
   Span { low, high }
+}
+
+fn Span.joined(self, other: Span) -> Span {
+  Span { low: min(@low, other.low), high: max(@high, other.high) }
 }
 
 fn Demand.allows(self, own: Size, other: Size) -> Bool {

@@ -72,3 +72,14 @@ test "each suitable row is drawn about as often, when the pool is large enough f
   expect times_drawn.keys().sorted() == expected
   expect times_drawn.all((_, times) => 145 < times < 255)
 }
+
+test "once the free rows are all alike, even the roughest search finds nothing" {
+  values = List.filled_by(1000, row => Int(row % 10 == 0))
+  var pool = Pool.new(1000, [Axis { values, demand: :different }])
+  for row in 0..1000 by 10 {
+    expect pool.drawable_rows(1, 1000).has(row)
+    pool.remove(row)
+  }
+
+  expect pool.drawable_rows(1, 1000).is_empty()
+}
