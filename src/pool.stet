@@ -133,7 +133,13 @@ pub fn Pool.remove(edit self, row: Int) {
 
 // Fits the spans on one axis to the rows that are still free, from the end of `path` up.
 fn Pool.tighten(edit self, path: [Int], at: Int) {
+  proved require @is_valid(@size()), 0 <= at < @axes.size
+  proved require every node in path { 0 <= node < @nodes.size }
+  claim @is_valid(@size()) and identical(self, Pool { ..old self, spans: @spans })
+
   for node in reverse path {
+    invariant @is_valid(@size())
+
     span = @free_span(node, at)
     if span == @spans_of(node)[at] { return }
     @spans[node * @axes.size + at] = span
@@ -141,6 +147,11 @@ fn Pool.tighten(edit self, path: [Int], at: Int) {
 }
 
 fn Pool.free_span(self, node: Int, at: Int) -> Span {
+  proved require @is_valid(@size()), 0 <= node < @nodes.size, 0 <= at < @axes.size
+  claim every position in @nodes[node].from..@nodes[node].to {
+    if @is_free_at[position] { result.holds(@axes[at].values.get(@order[position])) }
+  }
+
   Node { from, to, right, .. } = @nodes[node]
   if right is some(second_half) {
     return @spans_of(node + 1)[at].joined(@spans_of(second_half)[at])
@@ -186,6 +197,12 @@ pub fn Pool.draw(self, row: Int, edit dice: Dice) -> Int? {
 
 // The free rows that suit a row whose values are `own`. Unless `grain` is 0, it may have others.
 fn Pool.shortlist(self, own: [Int], grain: Int) -> Shortlist {
+  proved require @is_valid(@size()), @size() > 0, own.size == @axes.size
+  claim every find in result.finds { @is_good(find, own, grain) }
+  claim if result.finds.is_empty() {
+    every other in 0..@size() { not (@is_free(other) and @meets(other, own)) }
+  }
+
   var finds = List<Find>()
   @search(0, own, grain, edit finds)
 
@@ -200,6 +217,13 @@ fn Pool.shortlist(self, own: [Int], grain: Int) -> Shortlist {
 
 // Returns one of the list's rows, each equally likely.
 fn Pool.pick(self, list: Shortlist, edit dice: Dice) -> Int {
+  proved require @is_valid(@size())
+  proved require every find in list.finds {
+    if find is :node(node) { 0 <= node < @nodes.size }
+  }
+
+  claim any find in list.finds { @offers(find, result) }
+
   drawn = dice.below(list.ends[list.ends.size - 1])
   at = list.ends.partition_point(end => end <= drawn)
   match list.finds[at] {
@@ -255,8 +279,8 @@ fn Pool.axis_to_split(self, node: Int, depth: Int) -> Int? {
 fn Pool.search(self, node: Int, own: [Int], grain: Int, edit finds: List<Find>) {
   proved require @is_valid(@size()), 0 <= node < @nodes.size, own.size == @axes.size
   claim finds.size >= old finds.size
-  claim if every find in old finds { @is_good(find, own) } {
-    every find in finds { @is_good(find, own) }
+  claim if every find in old finds { @is_good(find, own, grain) } {
+    every find in finds { @is_good(find, own, grain) }
   }
 
   claim if finds.size == old finds.size {
@@ -288,7 +312,9 @@ fn Pool.search(self, node: Int, own: [Int], grain: Int, edit finds: List<Find>) 
 fn Pool.fit_of(self, node: Int, own: [Int]) -> Fit {
   proved require @is_sound(node), own.size == @axes.size
   claim every position in @nodes[node].from..@nodes[node].to {
-    if @meets(@order[position], own) { result is not :no_row } else { result is not :every_row }
+    if @is_free_at[position] {
+      if @meets(@order[position], own) { result is not :no_row } else { result is not :every_row }
+    }
   }
 
   var fit = Fit.every_row
@@ -296,7 +322,7 @@ fn Pool.fit_of(self, node: Int, own: [Int]) -> Fit {
     invariant fit is not :no_row
     invariant if fit is :every_row {
       every position in @nodes[node].from..@nodes[node].to {
-        every done in 0..at {
+        not @is_free_at[position] or every done in 0..at {
           @axes[done].values.get(@order[position]) is some(value)
             and @axes[done].demand.is_met(own[done], value)
         }

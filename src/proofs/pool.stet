@@ -15,8 +15,8 @@ pub spec fn Pool.is_valid(self, row_count: Int) -> Bool {
     and every node in 0..@nodes.size { @is_sound(node) }
 }
 
-// The node's children share out its rows, its spans hold their values, and its count misses none
-// that are free. A count that was too high could only cause a panic or an uneven draw.
+// The node's children share out its rows, and its spans and its count miss none that are free.
+// A count that was too high could only cause a panic or an uneven draw.
 spec fn Pool.is_sound(self, node: Int) -> Bool {
   0 <= node < @nodes.size
     and 0 <= @nodes[node].from < @nodes[node].to <= @order.size
@@ -24,7 +24,7 @@ spec fn Pool.is_sound(self, node: Int) -> Bool {
     and @nodes[node].free
       >= @is_free_at[@nodes[node].from..@nodes[node].to].count(is_free => is_free)
     and is_split(node, @nodes)
-    and is_bounded(node, @nodes[node].from, @nodes[node].to, @order, @spans, @axes)
+    and is_bounded(node, @nodes[node].from, @nodes[node].to, @order, @is_free_at, @spans, @axes)
 }
 
 spec fn is_split(node: Int, nodes: [Node]) -> Bool {
@@ -42,6 +42,7 @@ spec fn is_bounded(
   from: Int,
   to: Int,
   order: [Int],
+  is_free_at: [Bool],
   spans: [Span],
   axes: [Axis],
 ) -> Bool {
@@ -49,9 +50,12 @@ spec fn is_bounded(
     and (node + 1) * axes.size <= spans.size
     and 0 <= from
     and to <= order.size
+    and to <= is_free_at.size
     and every at, axis in axes {
       every position in from..to {
-        spans[node * axes.size + at].holds(axis.values.get(order[position]))
+        if is_free_at[position] {
+          spans[node * axes.size + at].holds(axis.values.get(order[position]))
+        }
       }
     }
 }
@@ -65,14 +69,24 @@ spec fn Pool.meets(self, row: Int, own: [Int]) -> Bool {
   }
 }
 
-// Any row that's drawn from this find is free and suitable.
-spec fn Pool.is_good(self, find: Find, own: [Int]) -> Bool {
+// The row could be picked from this find.
+spec fn Pool.offers(self, find: Find, row: Int) -> Bool {
+  match find {
+    :row(found) => row == found
+    :node(node) => 0 <= node < @nodes.size and any position in @nodes[node].from..@nodes[node].to {
+      @is_free_at.get(position) == true and @order.get(position) == row
+    }
+  }
+}
+
+// Any row that's picked from this find is free, and if the search was exact, suitable.
+spec fn Pool.is_good(self, find: Find, own: [Int], grain: Int) -> Bool {
   match find {
     :row(row) => @is_free(row) and @meets(row, own)
     :node(node) => 0 <= node < @nodes.size
-      and every position in @nodes[node].from..@nodes[node].to {
-        @order.get(position) is some(row) and @meets(row, own)
-      }
+      and (grain > 0 or every position in @nodes[node].from..@nodes[node].to {
+        @order.get(position) is some(row) and if @is_free(row) { @meets(row, own) }
+      })
   }
 }
 
