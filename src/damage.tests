@@ -97,3 +97,11 @@ test "only columns that could come apart are reported, each pair once" {
     == ["age pet", "age town", "pay town", "age code", "pay code"]
   expect damage.correlations.map(shift => "{shift.first} {shift.second}") == ["age pay"]
 }
+
+test "a number that every row shares has means that don't move" {
+  // The swap leaves Ayr with two numbers in place of three.
+  pay = each("0.1", "1.7976931348623157e308")
+  lines = ["town,pay", "Ayr,{pay}", "Rye,", "Ayr,{pay}", "Ayr,{pay}"]
+  shift = damage_to(lines.map(line => line[..]), ["pay"]).means[0]
+  expect shift.worst is none and shift.average_shift == 0.0
+}
