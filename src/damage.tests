@@ -105,3 +105,12 @@ test "a number that every row shares has means that don't move" {
   shift = damage_to(lines.map(line => line[..]), ["pay"]).means[0]
   expect shift.worst is none and shift.average_shift == 0.0
 }
+
+test "a mean lies among its numbers, however often they're repeated" (drawn: List<F64>, more: u8) {
+  numbers = drawn.filter(number => number.is_finite())
+  if numbers.is_empty() { return }
+
+  mean = mean_of(numbers)
+  expect numbers.any(number => number <= mean) and numbers.any(number => number >= mean)
+  expect mean_of(List.filled(Int(more) + 1, numbers).flat_map(same => same)) == mean
+}
