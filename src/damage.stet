@@ -232,7 +232,23 @@ fn means_by(number: Column, category: Column) -> List<Mean> {
 fn mean_of(numbers: [F64]) -> F64 {
   count = F64(numbers.size)
   total = math.exact_sum(numbers)
-  if total.is_finite() { total / count } else { math.exact_sum(numbers.map(x => x / count)) }
+  mean = if total.is_finite() { total / count } else { math.exact_sum(numbers.map(x => x / count)) }
+  if numbers.is_empty() { return mean }
+
+  // Rounding can take the mean just past all the numbers, even to infinity.
+  (low, high) = range_of(numbers)
+  mean.clamp(low, high)
+}
+
+// The least and the greatest of at least one number.
+fn range_of(numbers: [F64]) -> (F64, F64) {
+  var low = numbers[0], high = numbers[0]
+  for number in numbers {
+    low = min(low, number)
+    high = max(high, number)
+  }
+
+  (low, high)
 }
 
 fn correlation_shift(first: Versions, second: Versions) -> CorrelationShift {
@@ -267,12 +283,7 @@ fn correlation(first: Column, second: Column) -> F64? {
 // for a float. They mustn't all be equal.
 fn center(edit numbers: [F64]) {
   // Scaling rounds, so any large part that the numbers share has to go first.
-  var low = numbers[0], high = numbers[0]
-  for number in numbers {
-    low = min(low, number)
-    high = max(high, number)
-  }
-
+  (low, high) = range_of(numbers)
   middle = low / 2.0 + high / 2.0
   for edit number in numbers { number -= middle }
 

@@ -110,7 +110,16 @@ test "a mean lies among its numbers, however often they're repeated" (drawn: Lis
   numbers = drawn.filter(number => number.is_finite())
   if numbers.is_empty() { return }
 
-  mean = mean_of(numbers)
-  expect numbers.any(number => number <= mean) and numbers.any(number => number >= mean)
-  expect mean_of(List.filled(Int(more) + 1, numbers).flat_map(same => same)) == mean
+  once = mean_of(numbers)
+  repeated = mean_of(List.filled(Int(more) + 1, numbers).flat_map(same => same))
+  for mean in [once, repeated] {
+    expect numbers.any(number => number <= mean) and numbers.any(number => number >= mean)
+  }
+
+  // They only differ by rounding.
+  expect numbers.any(
+    number => (repeated - once).abs() <= 4.0 * F64.epsilon() * number.abs() + 5e-324
+  )
 }
+
+expect mean_of(List.filled(53, -172925292933369.0)) == -172925292933369.0
