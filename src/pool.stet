@@ -140,12 +140,14 @@ fn Pool.tighten(edit self, path: [Int], at: Int) {
   for node in reverse path {
     invariant @is_valid(@size())
 
+    // If a node's span stays as it is, so do those above it.
     span = @free_span(node, at)
     if span == @spans_of(node)[at] { return }
     @spans[node * @axes.size + at] = span
   }
 }
 
+// The span of the node's free rows on one axis, given that its children's are up to date.
 fn Pool.free_span(self, node: Int, at: Int) -> Span {
   proved require @is_valid(@size()), 0 <= node < @nodes.size, 0 <= at < @axes.size
   claim every position in @nodes[node].from..@nodes[node].to {
