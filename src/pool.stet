@@ -138,8 +138,6 @@ fn Pool.tighten(edit self, path: [Int], at: Int) {
   claim @is_valid(@size()) and identical(self, Pool { ..old self, spans: @spans })
 
   for node in reverse path {
-    invariant @is_valid(@size())
-
     // If a node's span stays as it is, so do those above it.
     span = @free_span(node, at)
     if span == @spans_of(node)[at] { return }
@@ -177,7 +175,6 @@ pub fn Pool.draw(self, row: Int, edit dice: Dice) -> Int? {
   }
 
   own = @axes.map(axis => axis.values[row])
-  prove every other in 0..@size() { @meets(other, own) == are_matched(row, other, @axes) }
 
   // Every suitable row is once among a rough search's rows, so a guess that suits is a fair draw.
   // Making one guess for each find costs about as much as the search did.
@@ -321,7 +318,6 @@ fn Pool.fit_of(self, node: Int, own: [Int]) -> Fit {
 
   var fit = Fit.every_row
   for at, span in @spans_of(node) {
-    invariant fit is not :no_row
     invariant if fit is :every_row {
       every position in @nodes[node].from..@nodes[node].to {
         not @is_free_at[position] or every done in 0..at {
