@@ -9,6 +9,19 @@
 - **Is a risky row safe once it's swapped?** Not always, so we take the cautious reading. It's still
   listed if its identifying values stay together, on its own row or on its partner's. So is a row
   that only became rare because its look-alikes were swapped.
+- **Should a row be listed if the traits that it kept are rare by themselves?** It isn't. The only
+  judge is unlisted once her town is swapped, though her job still points to her. Listing such rows
+  would be safer, but with many identifying columns it would list most swapped rows.
+- **Should a partner have to split up a rare combination?** It only has to differ in the bundle. If
+  the two agree on the other identifying columns, they trade whole identities, and are listed as
+  `:traits_moved`. That's half the risky rows when the other column has two values. Asking for more
+  would shorten the list, but leave fewer partners to draw from.
+- **Should numbers that a float can't tell apart be refused?** They count as one number. So three
+  different 17-digit numbers can make a crowd of 3 and go unlisted, and can move further than their
+  rank limit. Refusing them would also refuse one float that's printed to two lengths.
+- **Should a plan name its codes for a missing answer?** It can't, so -9 is ranked like any other
+  number. It can be swapped with the lowest real answer, and it counts in the means. Callers have to
+  blank such codes first.
 
 ## Rules that must always hold
 1. Every column keeps exactly the same values within each protected group.
@@ -24,11 +37,10 @@
   another pairing would have served both.
 - A risky row may be another risky row's partner, and is no likelier to be drawn than a common one.
 - Categories and groups go by exact spelling, and a blank category is a value like any other.
-- Numbers are compared by value, as 64-bit floats, so 30 and 30.0 are the same, as are two numbers
-  that only differ past about 16 digits. Spaces around one are ignored, and it keeps its spelling
-  when it moves.
-- A column of numbers may have blanks, but any other text, such as NA, is refused. A code for a
-  missing answer, such as -9, is ranked like any other number.
+- Numbers are compared by value, so 30 and 30.0 are the same. Spaces around one are ignored, and it
+  keeps its spelling when it moves.
+- A column of numbers may have blanks, but any other text, such as NA, is refused.
+- A seed repeats its draw within one version of the package, and may give another in the next.
 - A plan is refused if it has no identifying column or no field to swap, swaps a field twice, swaps a
   column that defines the groups, or swaps one of its `numbers` as a category.
 - A refusal names the row and the column, and never a cell's value.

@@ -78,7 +78,7 @@ go afterward, and try all the bundles alike. To move a field in every swap, put 
 the rest.
 
 ## What comes back
-`outcome.risky` lists each row that could still point to its respondent. Rows count from 0.
+`outcome.risky` lists the rows that are still risky for one of these reasons. Rows count from 0.
 
 | Reason | What happened |
 |-|-|
@@ -87,17 +87,23 @@ the rest.
 | `:traits_moved` | It's risky and was swapped, but its identifying values are all together on its partner's row. |
 | `:crowd_shrank` | It wasn't risky, but its identifying values are still together, and are now rare. |
 
+**A row that isn't listed may still be recognized.** The list only looks at all the identifying
+values together. The judge above has another town and isn't listed, but is still the only judge,
+with the true income. Any change counts, even from `Oban ` to `Oban`, so tidy the spellings first.
+
 `outcome.damage` has the number of `changed_cells` in each swapped column. For every two columns
 that the swaps could pull apart, it has the shift in their `counts` (two categories), `means` (a
 number by a category) or `correlations` (two numbers). [src/damage.stet](src/damage.stet) defines
 each measure. `outcome.swaps` has the pairs, and `outcome.crowds` the scores.
 
-A million rows of eight columns, nearly all of them risky, took 4 to 24 seconds and under 1 GB.
+A million rows of eight columns, nearly all of them risky, took 3 to 20 seconds and under 1 GB. Many
+numbers in one bundle are slower: six took up to 50 seconds, and ten unrelated ones with wide limits
+took minutes.
 
 ## What's proved, and what isn't
 The claims are on `protect` and `crowds`, in [recordswap.stet](recordswap.stet). They speak of your
-own cells and plan, in words that [src/terms.stet](src/terms.stet) defines without any of the
-package's code.
+own cells and plan, in words that are defined without any of the package's code, mostly in
+[src/terms.stet](src/terms.stet).
 
 **Proved,** for every table, plan and seed:
 - A call is refused exactly if the table is malformed, the plan doesn't fit it, or a column of
@@ -119,6 +125,8 @@ package's code.
 - The `counts`, `means` and `correlations` are measured on values that are proved to be those of
   your table and the returned one. The measuring is only tested.
 - They rely on Stet's library to say which cells are blank, and what number a cell spells.
+- They take numbers as 64-bit floats. Two that only differ past about 16 digits count as one number,
+  in scores and in ranks.
 
 **Checked on every call,** as well as proved: no row is swapped twice, and partners share a group.
 `protect` would panic rather than return a table that broke either.
@@ -130,4 +138,5 @@ package's code.
   others.
 - That draws are even and depend on the whole seed, and how many rows `extra_rate` picks. Nothing
   shows that a draw can't be predicted without the seed. That rests on SHA-256 and SipHash.
+- The speed, for bundles of up to four numbers.
 - Which `Problem` a refusal gives, and its words.

@@ -40,7 +40,7 @@ pub data Outcome {
   // Each row's score in the original table, as `crowds` gives it.
   crowds: List<Int>,
   swaps: List<Swap>,
-  // The rows that could still point to their respondents, in order.
+  // The rows that still have a `Reason` to be risky, in order. Others may be recognized too.
   risky: List<RiskyRow>,
   damage: Damage,
 }
@@ -98,7 +98,7 @@ pub fn protect(table: Table, plan: Plan, seed: [u8]) -> Outcome fails Problem {
     }
   }
 
-  // The rows that are listed are those that the returned table could still point to.
+  // The rows that are listed are those that a `Reason` describes, judged by the returned table.
   claim if succeeds {
     risk.lists_every_risk(result.risky, result.swaps, plan, table, result.table)
   }
