@@ -103,6 +103,20 @@ pub fn protect(table: Table, plan: Plan, seed: [u8]) -> Outcome fails Problem {
     risk.lists_every_risk(result.risky, result.swaps, plan, table, result.table)
   }
 
+  // A risky row is only off the list if it was split into two parts that are both common. So no one
+  // identifying value, such as being the only judge, can point to its respondent.
+  claim if succeeds {
+    every row, cells in table.rows {
+      if terms.crowd_of(cells, table, plan) < plan.min_crowd
+          and not result.risky.any(listed => listed.row == row) {
+        risk.is_hidden(row, result.swaps, plan, table, result.table)
+          and every name in plan.identifying {
+            terms.crowd_by([name], cells, result.table, plan) >= plan.min_crowd
+          }
+      }
+    }
+  }
+
   // The changed cells are those in which the returned table differs. The rest of the damage is
   // measured on the same two tables, but its arithmetic is only tested.
   claim if succeeds {

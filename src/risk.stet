@@ -3,7 +3,10 @@ import ./plan { Plan }
 import ./survey { Survey, are_comparable }
 import ./swaps { Swap, differs_only_by, no_row_is_swapped_twice }
 import ./table { Table }
-import ./terms { agree_on, are_crowds_of, crowd_of, same_traits_same_crowd, same_value }
+import ./terms {
+  agree_on, are_crowds_of, crowd_by, crowd_of, exchanged_part, kept_part, same_traits_same_crowd,
+  same_value,
+}
 
 pub table Reason | explanation: Str {
   no_partner     | "no suitable partner was left, so it's unchanged"
@@ -125,6 +128,19 @@ pub spec fn lists_unswapped_risky_rows(
   (every listed in risky { 0 <= listed.row < crowds.size }) and every row, crowd in crowds {
     risky.any(listed => listed.row == row and listed.reason is :no_partner)
       == (crowd < plan.min_crowd and not swaps.any(swap => swap.involves(row)))
+  }
+}
+
+// The row was swapped, its identifying values were split between it and its partner, and neither
+// part of them is rare in the released table.
+pub spec fn is_hidden(row: Int, swaps: [Swap], plan: Plan, table: Table, released: Table) -> Bool {
+  table.rows.get(row) is some(traits) and any swap in swaps {
+    swap.involves(row)
+      and not has_traits(swap.first, traits, released, plan)
+      and not has_traits(swap.second, traits, released, plan)
+      and plan.bundles.get(swap.bundle) is some(bundle)
+      and crowd_by(exchanged_part(bundle, plan), traits, released, plan) >= plan.min_crowd
+      and crowd_by(kept_part(bundle, plan), traits, released, plan) >= plan.min_crowd
   }
 }
 

@@ -72,9 +72,23 @@ pub spec fn in_same_group(a: [Text], b: [Text], columns: [Text], plan: Plan) -> 
   }
 }
 
+// How many of the table's rows have the values that `cells` has in all the named columns.
+pub spec fn crowd_by(names: [Text], cells: [Text], table: Table, plan: Plan) -> Int {
+  table.rows.count(other => agree_on(names, other, cells, table.columns, plan))
+}
+
 // How many of the table's rows have the identifying values that `cells` has.
 pub spec fn crowd_of(cells: [Text], table: Table, plan: Plan) -> Int {
-  table.rows.count(other => agree_on(plan.identifying, other, cells, table.columns, plan))
+  crowd_by(plan.identifying, cells, table, plan)
+}
+
+// A swap divides the identifying columns into two parts: those in its bundle, and the rest.
+pub spec fn exchanged_part(bundle: [Field], plan: Plan) -> [Text] {
+  plan.identifying.filter(name => bundle.any(field => field.column == name))
+}
+
+pub spec fn kept_part(bundle: [Field], plan: Plan) -> [Text] {
+  plan.identifying.filter(name => not bundle.any(field => field.column == name))
 }
 
 // Each row's score is its crowd.

@@ -103,6 +103,26 @@ test "the scores and the risky rows are those that a plain count gives" (seed: u
     == rows.filter_map(row => run.expected_reason(row).map(reason => (row, reason)))
 }
 
+test "what still travels together of an unlisted risky row is common" (seed: u32) {
+  run = random_run(seed)
+  released = run.outcome.table
+  for row in row_numbers(run.table) {
+    if run.crowd_in(run.table, row) >= run.plan.min_crowd { continue }
+    if run.outcome.risky.any(listed => listed.row == row) { continue }
+
+    swap = run.outcome.swaps.first_where(swap => swap.first == row or swap.second == row)
+      else panic("a risky row is swapped or listed")
+    parts = run.plan.identifying.group_by(
+      name => run.plan.bundles[swap.bundle].any(field => field.column == name)
+    )
+
+    expect parts.size == 2
+    for _, names in parts {
+      expect rows_with(released, names, cells(run.table, row, names)).size >= run.plan.min_crowd
+    }
+  }
+}
+
 test "the random surveys reach every reason, and swaps of several bundles" {
   outcomes = List.filled_by(60, seed => random_run(u32(seed)).outcome)
   for reason in Reason.all {
