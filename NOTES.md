@@ -6,16 +6,6 @@
   every field together, put them all in one bundle.
 - **What is a rank when numbers tie?** We count the different numbers in the row's protected group,
   so equal numbers share a rank, and the answer doesn't depend on the order of the rows.
-- **Is a risky row safe once it's swapped?** Not always, so we take the cautious reading. It's still
-  listed if its identifying values stay together, on its own row or on its partner's. So is a row
-  that only became rare because its look-alikes were swapped.
-- **Should a row be listed if the traits that it kept are rare by themselves?** It isn't. The only
-  judge is unlisted once her town is swapped, though her job still points to her. Listing such rows
-  would be safer, but with many identifying columns it would list most swapped rows.
-- **Should a partner have to split up a rare combination?** It only has to differ in the bundle. If
-  the two agree on the other identifying columns, they trade whole identities, and are listed as
-  `:traits_moved`. That's half the risky rows when the other column has two values. Asking for more
-  would shorten the list, but leave fewer partners to draw from.
 - **Should numbers that a float can't tell apart be refused?** They count as one number. So three
   different 17-digit numbers can make a crowd of 3 and go unlisted, and can move further than their
   rank limit. Refusing them would also refuse one float that's printed to two lengths.
@@ -31,11 +21,17 @@
 5. A risky row with no suitable partner is always listed.
 6. A risky row is never left unswapped while a suitable partner is free.
 7. The damage that's reported is the real difference between the two tables.
+8. A risky row is off the list only if it was swapped, its identifying values were split, and each
+   part is shared by at least `min_crowd` rows of the returned table.
+9. The list has just the rows that the five reasons describe, each once and in order.
 
 ## Other rules that a user would notice
 - Pairing is greedy. A row can be listed because an earlier row took its only partner, even if
   another pairing would have served both.
 - A risky row may be another risky row's partner, and is no likelier to be drawn than a common one.
+- A partner needn't split a rare combination. If it doesn't, the row is listed.
+- A swapped row is judged alike whether it chose or was chosen. One that wasn't risky is never listed
+  for a rare part.
 - Categories and groups go by exact spelling, and a blank category is a value like any other.
 - Numbers are compared by value, so 30 and 30.0 are the same. Spaces around one are ignored, and it
   keeps its spelling when it moves.

@@ -39,6 +39,8 @@ fn main() {
 north,Wick,KW1,judge,120000
 north,Oban,PA34,fisher,27000
 isles,Uig,IV51,doctor,91000
+row 0: some of its identifying values are still together, and are rare by themselves
+row 1: some of its identifying values are still together, and are rare by themselves
 row 2: no suitable partner was left, so it's unchanged
 ```
 
@@ -86,10 +88,21 @@ the rest.
 | `:traits_kept` | It's risky and was swapped, but none of its identifying values changed. |
 | `:traits_moved` | It's risky and was swapped, but its identifying values are all together on its partner's row. |
 | `:crowd_shrank` | It wasn't risky, but its identifying values are still together, and are now rare. |
+| `:part_rare` | It's risky and was swapped, which split its identifying values, but one part of them is rare by itself. |
 
-**A row that isn't listed may still be recognized.** The list only looks at all the identifying
-values together. The judge above has another town and isn't listed, but is still the only judge,
-with the true income. Any change counts, even from `Oban ` to `Oban`, so tidy the spellings first.
+A swap divides the identifying columns into two parts: those in the exchanged bundle, and the rest.
+A part is rare if fewer than `min_crowd` rows of the whole returned table have the respondent's true
+values in all its columns. The judge above has another town, but is listed as the only judge. With
+many identifying columns, expect most risky rows to stay listed.
+
+**A row that isn't listed may still be recognized.** The list only counts the identifying values
+all together, and in those two parts. So it doesn't see:
+- A part that's rare within its group, or beside a column that you didn't call identifying. One of
+  three judges may be the only one in the north, and still has her true income.
+- A rare mix of the two parts. If a bundle links town and age, and partners are the same age, the
+  row keeps both its job and its age.
+- A crowd whose rows all have the same secret, or that an outsider can rule out one by one.
+- That a change is only one of spelling, as from `Oban ` to `Oban`. Tidy the spellings first.
 
 `outcome.damage` has the number of `changed_cells` in each swapped column. For every two columns
 that the swaps could pull apart, it has the shift in their `counts` (two categories), `means` (a
@@ -116,8 +129,10 @@ own cells and plan, in words that are defined without any of the package's code,
 - A row's score is the number of rows that have its identifying values.
 - A risky row is never left unswapped while a suitable partner is free. If `extra_rate` is 0, every
   pair has a risky row in it.
-- `outcome.risky` has just the rows that the four reasons describe, judged by the returned table,
+- `outcome.risky` has just the rows that the five reasons describe, judged by the returned table,
   each once, in order and with its reason. So a risky row with no suitable partner is always listed.
+- A risky row is off the list only if it was swapped, its identifying values were split, and each
+  part is shared by at least `min_crowd` rows of the returned table. So is each single value.
 - `changed_cells` has every swapped column, with the number of rows whose value there changed.
 
 **Where the proofs stop:**

@@ -106,15 +106,7 @@ pub fn protect(table: Table, plan: Plan, seed: [u8]) -> Outcome fails Problem {
   // A risky row is only off the list if it was split into two parts that are both common. So no one
   // identifying value, such as being the only judge, can point to its respondent.
   claim if succeeds {
-    every row, cells in table.rows {
-      if terms.crowd_of(cells, table, plan) < plan.min_crowd
-          and not result.risky.any(listed => listed.row == row) {
-        risk.is_hidden(row, result.swaps, plan, table, result.table)
-          and every name in plan.identifying {
-            terms.crowd_by([name], cells, result.table, plan) >= plan.min_crowd
-          }
-      }
-    }
+    risk.hides_unlisted_risky_rows(result.risky, result.swaps, plan, table, result.table)
   }
 
   // The changed cells are those in which the returned table differs. The rest of the damage is
@@ -148,6 +140,7 @@ pub fn protect(table: Table, plan: Plan, seed: [u8]) -> Outcome fails Problem {
     proof_only(table),
     proof_only(released),
   )
+  proof risk.unlisted_rows_are_hidden(risky, swaps, plan, table, released)
   damage = damages.measure(table, plan, survey, after, proof_only(released))
   Outcome { table: swapping.exchange(table, plan, swaps), crowds: scores, swaps, risky, damage }
 }

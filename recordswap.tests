@@ -130,21 +130,29 @@ test "a blank isn't given a number, and is listed" {
 
 test "a risky row is listed if its only partner was taken" {
   table = table_of(["town,job", "Ayr,vet", "Rye,cook", "Ely,nun"])
-  expect risks_of(table, town_plan(["town", "job"])).map(listed => listed.1) == [:no_partner]
+  reasons = risks_of(table, town_plan(["town", "job"])).map(listed => listed.1)
+  expect reasons.sorted_by(reason => Int(reason)) == [:no_partner, :part_rare, :part_rare]
 }
 
-test "a swapped row is listed unless its identifying values were split up" {
+test "a swapped row is listed unless its identifying values were split into common parts" {
   table = table_of(["town,job", "Ayr,vet", "Rye,cook"])
-  expect risks_of(table, town_plan(["town", "job"])).is_empty()
+  expect risks_of(table, town_plan(["town", "job"])) == [(0, :part_rare), (1, :part_rare)]
   expect risks_of(table, town_plan(["job"])) == [(0, :traits_kept), (1, :traits_kept)]
   expect risks_of(table, town_plan(["town"])) == [(0, :traits_moved), (1, :traits_moved)]
+
+  common = table_of([
+    "region,town,job", "a,Ayr,vet", "a,Rye,cook", "b,Ayr,cook", "b,Ayr,cook", "c,Rye,vet",
+    "c,Rye,vet",
+  ])
+  plan = Plan { ..town_plan(["town", "job"]), groups: ["region"], min_crowd: 2 }
+  expect risks_of(common, plan).is_empty()
 }
 
 test "a common row is listed if the swaps leave it too few look-alikes" {
   table = table_of(["region,town,job", "a,Ayr,vet", "a,Rye,cook", "b,Rye,cook", "b,Rye,cook"])
   plan = Plan { ..town_plan(["town", "job"]), groups: ["region"] }
-  expect risks_of(table, plan) == [(2, :crowd_shrank), (3, :crowd_shrank)]
-  expect risks_of(table, Plan { ..plan, min_crowd: 2 }).is_empty()
+  expect risks_of(table, plan) == [(0, :part_rare), (2, :crowd_shrank), (3, :crowd_shrank)]
+  expect risks_of(table, Plan { ..plan, min_crowd: 2 }) == [(0, :part_rare)]
 }
 
 test "the extra rate swaps common rows too, once the risky ones have chosen" {

@@ -1,18 +1,21 @@
 // Finds the rows that could still point to their respondents after the swaps.
-import ./plan { Plan }
+import ./plan { Field, Plan }
 import ./survey { Survey, are_comparable }
-import ./swaps { Swap, differs_only_by, no_row_is_swapped_twice }
+import ./swaps { Swap, differs_only_by, has_bundle_from, no_row_is_swapped_twice }
 import ./table { Table }
 import ./terms {
-  agree_on, are_crowds_of, crowd_by, crowd_of, exchanged_part, kept_part, same_traits_same_crowd,
-  same_value,
+  agree_on, are_crowds_of, crowd_by, crowd_of, exchanged_part, fewer_columns_larger_crowd,
+  kept_part, same_values_same_crowd, same_value,
 }
+
+part proofs/risk
 
 pub table Reason | explanation: Str {
   no_partner     | "no suitable partner was left, so it's unchanged"
   traits_kept    | "it was swapped, but none of its identifying values changed"
   traits_moved   | "its identifying values are all together on its partner's row"
   crowd_shrank   | "it became rare when the rows like it were swapped"
+  part_rare      | "some of its identifying values are still together, and are rare by themselves"
 }
 
 // `row` is the respondent's row in the original table.
@@ -36,6 +39,7 @@ pub fn remaining_risks(
 
   partners = partners_in(swaps, crowds.size)
   crowds_after = after.crowds(plan, released)
+  rare_parts = rare_parts_in(swaps, after, plan, table, released)
   var risky = List<RiskyRow>()
   for row, crowd in crowds {
     invariant lists_risks_before(row, risky, swaps, plan, table, released)
@@ -46,10 +50,22 @@ pub fn remaining_risks(
     }
 
     prove if partners[row] is none { has_traits(row, table.rows[row], released, plan) }
-    holder =
-      holder_of_traits(row, partners[row], before, after, plan, table, released) else continue
+    holder = holder_of_traits(row, partners[row], before, after, plan, table, released) else {
+      if plan.is_risky(crowd) and rare_parts[row] {
+        risky.push(RiskyRow { row, reason: :part_rare })
+      }
+
+      continue
+    }
+
     prove crowds_after[holder] == crowd_of(table.rows[row], released, plan) by {
-      same_traits_same_crowd(released.rows[holder], table.rows[row], released, plan)
+      same_values_same_crowd(
+        plan.identifying,
+        released.rows[holder],
+        table.rows[row],
+        released,
+        plan,
+      )
     }
 
     if plan.is_risky(crowd) {
@@ -83,24 +99,31 @@ spec fn lists_risks_before(
 ) -> Bool {
   (every at, listed in risky {
     0 <= listed.row < end
-      and listed.reason == risk_to(listed.row, partner_of(listed.row, swaps), plan, table, released)
+      and listed.reason == risk_to(listed.row, swaps, plan, table, released)
       and every earlier in 0..at { risky[earlier].row < listed.row }
   })
     and every row in 0..end {
-      risk_to(row, partner_of(row, swaps), plan, table, released) is none
-        or risky.any(listed => listed.row == row)
+      risk_to(row, swaps, plan, table, released) is none or risky.any(listed => listed.row == row)
     }
 }
 
 // Why the released table could still point to this row's respondent, if it could.
-spec fn risk_to(row: Int, partner: Int?, plan: Plan, table: Table, released: Table) -> Reason? {
+spec fn risk_to(row: Int, swaps: [Swap], plan: Plan, table: Table, released: Table) -> Reason? {
   traits = table.rows.get(row) else return none
+  partner = partner_of(row, swaps)
   was_rare = crowd_of(traits, table, plan) < plan.min_crowd
   if was_rare and partner is none { return :no_partner }
 
   are_kept = has_traits(row, traits, released, plan)
   are_moved = partner is some(other) and has_traits(other, traits, released, plan)
-  if not are_kept and not are_moved { return none }
+  if not are_kept and not are_moved {
+    is_part_rare = any swap in swaps {
+      swap.involves(row) and has_rare_part(row, swap, plan, table, released)
+    }
+
+    return if was_rare and is_part_rare { :part_rare } else { none }
+  }
+
   if was_rare {
     return if are_kept { :traits_kept } else { :traits_moved }
   }
@@ -111,6 +134,17 @@ spec fn risk_to(row: Int, partner: Int?, plan: Plan, table: Table, released: Tab
 spec fn has_traits(row: Int, traits: [Text], table: Table, plan: Plan) -> Bool {
   table.rows.get(row) is some(cells)
     and agree_on(plan.identifying, cells, traits, table.columns, plan)
+}
+
+// The row's swap divides the identifying columns, and few released rows have its true values in one
+// of the two parts.
+spec fn has_rare_part(row: Int, swap: Swap, plan: Plan, table: Table, released: Table) -> Bool {
+  table.rows.get(row) is some(traits)
+    and plan.bundles.get(swap.bundle) is some(bundle)
+    and exchanged_part(bundle, plan).size > 0
+    and kept_part(bundle, plan).size > 0
+    and (crowd_by(exchanged_part(bundle, plan), traits, released, plan) < plan.min_crowd
+      or crowd_by(kept_part(bundle, plan), traits, released, plan) < plan.min_crowd)
 }
 
 spec fn partner_of(row: Int, swaps: [Swap]) -> Int? {
@@ -131,9 +165,27 @@ pub spec fn lists_unswapped_risky_rows(
   }
 }
 
+// Each risky row is listed, or else it's hidden, and none of its identifying values is rare alone.
+pub spec fn hides_unlisted_risky_rows(
+  risky: [RiskyRow],
+  swaps: [Swap],
+  plan: Plan,
+  table: Table,
+  released: Table,
+) -> Bool {
+  every row, traits in table.rows {
+    if crowd_of(traits, table, plan) < plan.min_crowd
+        and not risky.any(listed => listed.row == row) {
+      is_hidden(row, swaps, plan, table, released) and every name in plan.identifying {
+        crowd_by([name], traits, released, plan) >= plan.min_crowd
+      }
+    }
+  }
+}
+
 // The row was swapped, its identifying values were split between it and its partner, and neither
 // part of them is rare in the released table.
-pub spec fn is_hidden(row: Int, swaps: [Swap], plan: Plan, table: Table, released: Table) -> Bool {
+spec fn is_hidden(row: Int, swaps: [Swap], plan: Plan, table: Table, released: Table) -> Bool {
   table.rows.get(row) is some(traits) and any swap in swaps {
     swap.involves(row)
       and not has_traits(swap.first, traits, released, plan)
@@ -157,6 +209,60 @@ fn partners_in(swaps: [Swap], row_count: Size) -> List<Int?> {
   }
 
   partners
+}
+
+// For each row, whether its swap divided its identifying values and left one part of them rare.
+fn rare_parts_in(
+  swaps: [Swap],
+  after: Survey,
+  plan: Plan,
+  table: ProofOnly<Table>,
+  released: ProofOnly<Table>,
+) -> List<Bool> {
+  proved require after.describes(released, plan)
+  proved require no_row_is_swapped_twice(swaps), differs_only_by(swaps, plan, table, released)
+  claim result.size == table.rows.size
+  claim every swap in swaps { marks_rare_parts(result, swap, plan, table, released) }
+
+  var is_rare = List.filled(after.row_count, false)
+  for at, bundle in plan.bundles {
+    invariant is_rare.size == table.rows.size
+    invariant every swap in swaps {
+      if swap.bundle < at {
+        marks_rare_parts(is_rare, swap, plan, table, released)
+      } else {
+        not is_rare[swap.first] and not is_rare[swap.second]
+      }
+    }
+
+    exchanged = plan.identifying.filter(name => bundle.any(field => field.column == name))
+    kept = plan.identifying.filter(name => not bundle.any(field => field.column == name))
+    if exchanged.is_empty() or kept.is_empty() { continue }
+
+    // A respondent's kept part is still on their own row, and the other is on their partner's.
+    kept_crowds = after.crowds_by(kept, proof_only(plan), released)
+    exchanged_crowds = after.crowds_by(exchanged, proof_only(plan), released)
+    for done, swap in swaps {
+      invariant is_rare.size == table.rows.size
+      invariant every i, other in swaps {
+        if other.bundle < at or (other.bundle == at and i < done) {
+          marks_rare_parts(is_rare, other, plan, table, released)
+        } else {
+          not is_rare[other.first] and not is_rare[other.second]
+        }
+      }
+
+      if swap.bundle != at { continue }
+      proof parts_stay_whole(swap.first, swap.second, bundle, plan, table, released)
+      proof parts_stay_whole(swap.second, swap.first, bundle, plan, table, released)
+      is_rare[swap.first] =
+        plan.is_risky(min(kept_crowds[swap.first], exchanged_crowds[swap.second]))
+      is_rare[swap.second] =
+        plan.is_risky(min(kept_crowds[swap.second], exchanged_crowds[swap.first]))
+    }
+  }
+
+  is_rare
 }
 
 // The released row that has all of this respondent's identifying values. It's none if they were

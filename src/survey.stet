@@ -6,8 +6,9 @@ import ./ranks { count_below, is_first_below, ranks_in_groups }
 import ./swaps { Swap, differs_only_by, no_row_is_swapped_twice, source_is_the_partner, source_of }
 import ./table { Table }
 import ./terms {
-  adds_to_rank, agree_on, are_crowds_of, are_distinct, has_readable_numbers, in_same_group,
-  is_in_one_bundle, is_numeric, is_readable, makes_sense, number_in, rank_of, same_value,
+  adds_to_rank, agree_on, are_crowds_of, are_distinct, crowd_by, has_readable_numbers,
+  in_same_group, is_in_one_bundle, is_numeric, is_readable, makes_sense, number_in, rank_of,
+  same_value,
 }
 
 part proofs/survey
@@ -249,10 +250,24 @@ pub fn Survey.crowds(self, plan: Plan, table: ProofOnly<Table>) -> List<Int> {
   proved require @describes(table, plan)
   claim are_crowds_of(result, table, plan)
 
-  classes = @classes_by(plan.identifying)
+  @crowds_by(plan.identifying, proof_only(plan), table)
+}
+
+// For each row, how many rows have its values in all the named columns.
+pub fn Survey.crowds_by(
+  self,
+  names: [Text],
+  plan: ProofOnly<Plan>,
+  table: ProofOnly<Table>,
+) -> List<Int> {
+  proved require @describes(table, plan)
+  claim result.size == table.rows.size
+  claim every row, cells in table.rows { result[row] == crowd_by(names, cells, table, plan) }
+
+  classes = @classes_by(names)
   prove every a, first in table.rows {
     every b, second in table.rows {
-      classes.has_together(a, b) == agree_on(plan.identifying, first, second, table.columns, plan)
+      classes.has_together(a, b) == agree_on(names, first, second, table.columns, plan)
     }
   }
 

@@ -128,7 +128,7 @@ pub spec fn differs_only_by(swaps: [Swap], plan: Plan, before: Table, after: Tab
     }
 }
 
-spec fn has_bundle_from(
+pub spec fn has_bundle_from(
   row: [Text],
   own: [Text],
   partner: [Text],

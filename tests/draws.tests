@@ -21,7 +21,9 @@ fn expect_even(answers: [Int], table: Table, plan: Plan, pick: fn(Outcome) -> In
 test "equally rare rows are equally likely to go without a partner" {
   table = table_of(["town,job", "Ayr,vet", "Rye,cook", "Ely,nun"])
   plan = plan_swapping(["town"], identifying: ["town", "job"])
-  expect_even([0, 1, 2], table, plan, outcome => outcome.risky[0].row)
+  expect_even([0, 1, 2], table, plan, outcome => {
+    outcome.risky.filter(listed => listed.reason is :no_partner)[0].row
+  })
 }
 
 test "a risky partner is no likelier than a common one" {

@@ -1,5 +1,5 @@
 // A swap divides a row's identifying values into two parts, and either may be rare by itself.
-import recordswap { Field, Plan, Table, protect }
+import recordswap { Field, Outcome, Plan, Reason, Table, protect }
 import /src/samples { table_of }
 
 fn town_plan() -> Plan {
@@ -14,8 +14,93 @@ fn judge_among_fishers() -> Table {
   ])
 }
 
+fn risks_in(outcome: Outcome) -> List<(Int, Reason)> {
+  outcome.risky.map(listed => (listed.row, listed.reason))
+}
+
 test "the only judge is listed, though her town was swapped" {
   outcome = protect(judge_among_fishers(), town_plan(), "{each(0..20)}")
   expect outcome.table.rows[0] == ["Wick", "judge", "120000"]
-  expect outcome.risky.map(listed => listed.row) == [0]
+  expect risks_in(outcome) == [(0, :part_rare)]
 }
+
+test "a part's crowd is counted in the whole table, and not just in its group" {
+  var table = judge_among_fishers()
+  table.columns.push("region")
+  for edit row in table.rows { row.push("north") }
+  plan = Plan { ..town_plan(), groups: ["region"] }
+  seed = "{each(0..20)}"
+
+  table.rows.push(["Rye", "judge", "110000", "south"])
+  expect risks_in(protect(table, plan, seed)) == [(0, :part_rare), (8, :no_partner)]
+  table.rows.push(["Rye", "judge", "110000", "south"])
+  expect risks_in(protect(table, plan, seed)) == [(8, :no_partner), (9, :no_partner)]
+}
+
+test "a row is listed if its rare part is now on its partner's row" {
+  table = table_of([
+    "region,sex,job", "north,F,judge", "north,M,fisher", "north,M,fisher", "north,M,fisher",
+    "north,M,fisher", "south,F,fisher", "south,F,fisher", "south,F,fisher",
+  ])
+  plan = Plan {
+    identifying: ["sex", "job"],
+    bundles: [[Field.category("job")]],
+    groups: ["region"],
+  }
+
+  outcome = protect(table, plan, "{each(0..20)}")
+  expect outcome.table.rows[0] == ["north", "F", "fisher"]
+  expect risks_in(outcome) == [(0, :part_rare)]
+}
+
+test "a row whose values all moved together is listed for that, though a part is rare too" {
+  table =
+    table_of(["town,job", "Oban,judge", "Wick,judge", "Wick,judge", "Wick,judge", "Wick,judge"])
+  expect risks_in(protect(table, town_plan(), "{each(0..20)}")) == [(0, :traits_moved)]
+}
+
+test "README's example lists both the row that chose and the one that was chosen" {
+  header = "region,town,postcode,job,income"
+  table = table_of([
+    header,
+    "north,Oban,PA34,judge,120000",
+    "north,Wick,KW1,fisher,27000",
+    "isles,Uig,IV51,doctor,91000",
+  ])
+  plan = Plan {
+    identifying: ["town", "job"],
+    bundles: [[Field.category("town"), Field.category("postcode")], [Field.number("income", 2)]],
+    groups: ["region"],
+  }
+
+  outcome = protect(table, plan, "{each(0..20)}")
+  expect outcome.table == table_of([
+    header,
+    "north,Wick,KW1,judge,120000",
+    "north,Oban,PA34,fisher,27000",
+    "isles,Uig,IV51,doctor,91000",
+  ])
+  expect risks_in(outcome) == [(0, :part_rare), (1, :part_rare), (2, :no_partner)]
+}
+
+test "a part is judged by all its columns together, and its numbers by value" {
+  // Each of row 0's values is common, but no other row has both its age and its job.
+  lines: List<Str> = [
+    "region,town,age,job", "north,Oban,30,vet", "north,Wick,41,cook", "south,Oban,30,cook",
+    "south,Oban,41,vet",
+  ]
+  plan = Plan {
+    ..town_plan(),
+    identifying: ["town", "age", "job"],
+    groups: ["region"],
+    numbers: ["age"],
+    min_crowd: 2,
+  }
+
+  expect risks_in(protect(table_of(lines), plan, "seed"))[0] == (0, :part_rare)
+  with_twin = table_of(lines + ["isles,Uig,30.0,vet"])
+  expect risks_in(protect(with_twin, plan, "seed"))[0] == (1, :part_rare)
+}
+
+expect Reason.part_rare.explanation
+  == "some of its identifying values are still together, and are rare by themselves"

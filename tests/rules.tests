@@ -1,6 +1,6 @@
 // Holds the outcomes of random surveys to the rules in NOTES.md.
 import random
-import recordswap { Field, Outcome, Plan, Reason, Table, protect }
+import recordswap { Field, Outcome, Plan, Reason, Swap, Table, protect }
 import ./model { cell, cells, random_plan, random_table, row_numbers, rows_with }
 
 data Run { table: Table, plan: Plan, outcome: Outcome }
@@ -16,8 +16,12 @@ fn Run.group_of(self, row: Int) -> List<Int> {
   rows_with(@table, @plan.groups, cells(@table, row, @plan.groups))
 }
 
+fn Run.swap_of(self, row: Int) -> Swap? {
+  @outcome.swaps.first_where(swap => swap.first == row or swap.second == row)
+}
+
 fn Run.partner_of(self, row: Int) -> Int? {
-  swap = try @outcome.swaps.first_where(swap => swap.first == row or swap.second == row)
+  swap = try @swap_of(row)
   if swap.first == row { swap.second } else { swap.first }
 }
 
@@ -44,12 +48,28 @@ fn Run.is_suitable(self, row: Int, partner: Int, bundle: [Field]) -> Bool {
     and bundle.all(field => @is_near(row, field, cell(@table, partner, field.column)))
 }
 
+// Whether few released rows have the respondent's true values in the bundle's identifying columns,
+// or in the other identifying columns.
+fn Run.has_rare_part(self, row: Int) -> Bool {
+  swap = @swap_of(row) else return false
+  in_bundle = @plan.bundles[swap.bundle].map(field => field.column)
+  [true, false].any(is_exchanged => {
+    names = @plan.identifying.filter(name => in_bundle.has(name) == is_exchanged)
+    not names.is_empty()
+      and rows_with(@outcome.table, names, cells(@table, row, names)).size < @plan.min_crowd
+  })
+}
+
 fn Run.expected_reason(self, row: Int) -> Reason? {
   traits = cells(@table, row, @plan.identifying)
   is_kept = cells(@outcome.table, row, @plan.identifying) == traits
   partner = @partner_of(row)
   is_moved = partner is some(other) and cells(@outcome.table, other, @plan.identifying) == traits
-  if not is_kept and not is_moved { return none }
+  if not is_kept and not is_moved {
+    was_risky = @crowd_in(@table, row) < @plan.min_crowd
+    return if was_risky and @has_rare_part(row) { :part_rare } else { none }
+  }
+
   if @crowd_in(@table, row) >= @plan.min_crowd {
     return if @crowd_in(@outcome.table, row) < @plan.min_crowd { :crowd_shrank } else { none }
   }
@@ -110,8 +130,7 @@ test "what still travels together of an unlisted risky row is common" (seed: u32
     if run.crowd_in(run.table, row) >= run.plan.min_crowd { continue }
     if run.outcome.risky.any(listed => listed.row == row) { continue }
 
-    swap = run.outcome.swaps.first_where(swap => swap.first == row or swap.second == row)
-      else panic("a risky row is swapped or listed")
+    swap = run.swap_of(row) else panic("a risky row is swapped or listed")
     parts = run.plan.identifying.group_by(
       name => run.plan.bundles[swap.bundle].any(field => field.column == name)
     )

@@ -1,9 +1,20 @@
 // Facts about the words that the claims use. Nothing here is built.
 part of terms
 
-pub proof fn same_traits_same_crowd(a: [Text], b: [Text], table: Table, plan: Plan) {
-  require agree_on(plan.identifying, a, b, table.columns, plan)
-  claim crowd_of(a, table, plan) == crowd_of(b, table, plan)
+pub proof fn same_values_same_crowd(names: [Text], a: [Text], b: [Text], table: Table, plan: Plan) {
+  require agree_on(names, a, b, table.columns, plan)
+  claim crowd_by(names, a, table, plan) == crowd_by(names, b, table, plan)
+}
+
+pub proof fn fewer_columns_larger_crowd(
+  few: [Text],
+  many: [Text],
+  cells: [Text],
+  table: Table,
+  plan: Plan,
+) {
+  require every name in few { many.has(name) }
+  claim crowd_by(few, cells, table, plan) >= crowd_by(many, cells, table, plan)
 }
 
 pub proof fn suiting_is_mutual(row: Int, partner: Int, bundle: [Field], table: Table, plan: Plan) {
