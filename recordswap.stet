@@ -50,8 +50,8 @@ pub data Outcome {
 // The same table, plan and seed give the same outcome. Whoever knows the seed may be able to undo
 // the swaps, so use `Random.bytes(32)`, and keep it secret.
 pub fn protect(table: Table, plan: Plan, seed: [u8]) -> Outcome fails Problem {
-  // It only fails for a malformed table, or a plan that doesn't fit it.
-  claim succeeds == (terms.makes_sense(plan, table) and terms.has_readable_numbers(table, plan))
+  // It only fails for a malformed table, a plan that doesn't fit it, or long numbers that clash.
+  claim succeeds == terms.is_acceptable(table, plan)
 
   // Every column keeps exactly the same values within each protected group.
   claim if succeeds { swapping.keeps_values_in_groups(plan, table, result.table) }
@@ -148,7 +148,7 @@ pub fn protect(table: Table, plan: Plan, seed: [u8]) -> Outcome fails Problem {
 // Scores how unusual each row is, by its crowd: the number of rows in the whole table that have its
 // identifying values. A row that's unique scores 1, and one below `plan.min_crowd` is risky.
 pub fn crowds(table: Table, plan: Plan) -> List<Int> fails Problem {
-  claim succeeds == (terms.makes_sense(plan, table) and terms.has_readable_numbers(table, plan))
+  claim succeeds == terms.is_acceptable(table, plan)
   claim if succeeds { terms.are_crowds_of(result, table, plan) }
 
   Survey.read(table, plan).crowds(plan, proof_only(table))

@@ -16,6 +16,13 @@ pub spec fn is_numeric(column: Text, plan: Plan) -> Bool {
   }
 }
 
+// There's no reason to refuse this table and plan.
+pub spec fn is_acceptable(table: Table, plan: Plan) -> Bool {
+  makes_sense(plan, table)
+    and has_readable_numbers(table, plan)
+    and tells_long_numbers_apart(table, plan)
+}
+
 // The table is well formed, and the plan can be carried out on it.
 pub spec fn makes_sense(plan: Plan, table: Table) -> Bool {
   table.is_rectangular()
@@ -51,6 +58,29 @@ pub spec fn is_readable(at: Int, table: Table) -> Bool {
   every cells in table.rows {
     cells.get(at) is some(cell) and (cell.is_blank() or number_in(cell) is not none)
   }
+}
+
+// In a column of numbers, long ones only count as the same if they're spelled the same.
+pub spec fn tells_long_numbers_apart(table: Table, plan: Plan) -> Bool {
+  every at, name in table.columns {
+    if is_numeric(name, plan) { has_no_clash(at, table) }
+  }
+}
+
+pub spec fn has_no_clash(at: Int, table: Table) -> Bool {
+  every first in table.rows {
+    every second in table.rows {
+      first.get(at) is some(a) and second.get(at) is some(b) and not do_clash(a, b)
+    }
+  }
+}
+
+// The cells count as one number of at least 2^53 in size, but they're spelled differently.
+spec fn do_clash(a: Text, b: Text) -> Bool {
+  number_in(a) is some(number)
+    and number_in(b) == number
+    and number.abs() >= 9_007_199_254_740_992.0
+    and a.trim() != b.trim()
 }
 
 // Numbers are compared by value, and categories by spelling.
