@@ -6,9 +6,6 @@
   every field together, put them all in one bundle.
 - **What is a rank when numbers tie?** We count the different numbers in the row's protected group,
   so equal numbers share a rank, and the answer doesn't depend on the order of the rows.
-- **Should numbers that a float can't tell apart be refused?** They count as one number. So three
-  different 17-digit numbers can make a crowd of 3 and go unlisted, and can move further than their
-  rank limit. Refusing them would also refuse one float that's printed to two lengths.
 - **Should a plan name its codes for a missing answer?** It can't, so -9 is ranked like any other
   number. It can be swapped with the lowest real answer, and it counts in the means. Callers have to
   blank such codes first.
@@ -24,6 +21,7 @@
 8. A risky row is off the list only if it was swapped, its identifying values were split, and each
    part is shared by at least `min_crowd` rows of the returned table.
 9. The list has just the rows that the five reasons describe, each once and in order.
+10. Two different whole numbers in one column, written as plain digits, never count as one.
 
 ## Other rules that a user would notice
 - Pairing is greedy. A row can be listed because an earlier row took its only partner, even if
@@ -36,6 +34,9 @@
 - Numbers are compared by value, so 30 and 30.0 are the same. Spaces around one are ignored, and it
   keeps its spelling when it moves.
 - A column of numbers may have blanks, but any other text, such as NA, is refused.
+- Long numbers clash even if they're in different groups, or are one number spelled two ways, such as
+  1e17 and 100000000000000000. The refusal names the leftmost column with a clash, and its first row
+  that clashes with an earlier one. Any other fault in the table or the plan is reported first.
 - A seed repeats its draw within one version of the package, and may give another in the next.
 - A plan is refused if it has no identifying column or no field to swap, swaps a field twice, swaps a
   column that defines the groups, or swaps one of its `numbers` as a category.

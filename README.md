@@ -60,7 +60,13 @@ with `stet build demo/main.stet -o tmp/demo`.
 | `min_crowd` | A row is risky if its crowd is smaller than this. It's 3 by default. |
 | `extra_rate` | The chance, from 0 to 1, that a row which isn't risky looks for a partner too. It's 0 by default. |
 
-`protect` fails with a `Problem` if the table is malformed, or the plan doesn't fit it.
+`protect` and `crowds` fail with a `Problem` if the table is malformed, or the plan doesn't fit it.
+
+Numbers are read as 64-bit floats, which hold about 16 digits. Two cells in a column of numbers
+*clash* if they count as the same number, it's 9,007,199,254,740,992 (2^53) or more in size, and
+they're spelled differently, apart from the spaces around them. Both calls refuse such a table. So
+two different whole numbers in plain digits never count as one, but smaller numbers that differ only
+past about 16 digits still do.
 
 ## How rows are paired
 A row's score is its *crowd*: how many rows in the table have its identifying values, itself
@@ -120,7 +126,7 @@ own cells and plan, in words that are defined without any of the package's code,
 
 **Proved,** for every table, plan and seed:
 - A call is refused exactly if the table is malformed, the plan doesn't fit it, or a column of
-  numbers has a cell that's neither a number nor blank.
+  numbers has two cells that clash, or one that's neither a number nor blank.
 - Every column keeps exactly the same values within each protected group.
 - A swapped row has its partner's cells for one whole bundle, and every other cell is unchanged.
 - No row is swapped twice, and every pair is suitable, as it's defined above.
@@ -140,8 +146,8 @@ own cells and plan, in words that are defined without any of the package's code,
 - The `counts`, `means` and `correlations` are measured on values that are proved to be those of
   your table and the returned one. The measuring is only tested.
 - They rely on Stet's library to say which cells are blank, and what number a cell spells.
-- They take numbers as 64-bit floats. Two that only differ past about 16 digits count as one number,
-  in scores and in ranks.
+- They take numbers as 64-bit floats. Below 2^53, two that only differ past about 16 digits count as
+  one number, in scores and in ranks.
 
 **Checked on every call,** as well as proved: no row is swapped twice, and partners share a group.
 `protect` would panic rather than return a table that broke either.
@@ -153,5 +159,7 @@ own cells and plan, in words that are defined without any of the package's code,
   others.
 - That draws are even and depend on the whole seed, and how many rows `extra_rate` picks. Nothing
   shows that a draw can't be predicted without the seed. That rests on SHA-256 and SipHash.
+- That different whole numbers in plain digits never count as one. From 2^53 on, that follows from
+  the proved refusal. Below it, it rests on how Stet's library reads a number.
 - The speed, for bundles of up to four numbers.
 - Which `Problem` a refusal gives, and its words.

@@ -10,6 +10,7 @@ pub type Problem =
   | swaps_group_column(Text)
   | number_without_limit(Text)
   | not_a_number(row: Int, column: Text)
+  | long_numbers_clash(row: Int, column: Text)
 
 pub Problem is Shown {
   fn text(self) -> Text {
@@ -23,6 +24,8 @@ pub Problem is Shown {
       :swaps_group_column(name) => "{name} defines the protected groups, so it can't be swapped"
       :number_without_limit(name) => "{name} holds numbers, so it needs a rank limit to be swapped"
       :not_a_number(row, name) => "{name} is neither a number nor blank in the row at index {row}"
+      :long_numbers_clash(row, name) =>
+        "{name} in the row at index {row} is too long to tell from an earlier number"
     }
   }
 }

@@ -6,12 +6,15 @@ import ./ranks { count_below, is_first_below, ranks_in_groups }
 import ./swaps { Swap, differs_only_by, no_row_is_swapped_twice, source_is_the_partner, source_of }
 import ./table { Table }
 import ./terms {
-  adds_to_rank, agree_on, are_crowds_of, are_distinct, crowd_by, has_readable_numbers,
+  adds_to_rank, agree_on, are_crowds_of, are_distinct, crowd_by, has_no_clash, is_acceptable,
   in_same_group, is_in_one_bundle, is_numeric, is_readable, makes_sense, number_in, rank_of,
   same_value,
 }
 
 part proofs/survey
+
+// This is 2^53, the first float that two whole numbers round to.
+const least_long_number = 9_007_199_254_740_992.0
 
 pub data Column {
   name: Text,
@@ -56,7 +59,7 @@ pub spec fn Column.describes(self, table: Table, at: Int, plan: Plan) -> Bool {
 }
 
 pub fn Survey.read(table: Table, plan: Plan) -> Survey fails Problem {
-  claim succeeds == (makes_sense(plan, table) and has_readable_numbers(table, plan))
+  claim succeeds == is_acceptable(table, plan)
   claim if succeeds { result.describes(table, plan) }
 
   plan.check(table)
@@ -85,8 +88,44 @@ pub fn Survey.read(table: Table, plan: Plan) -> Survey fails Problem {
     if plan.groups.has(name) { group_parts.push(by_spelling(table, at)) }
   }
 
+  for at, column in columns {
+    if column.first_clash(table, at, proof_only(plan)) is some(row) {
+      fail :long_numbers_clash(row, column.name)
+    }
+  }
+
   row_count = table.rows.size
   Survey { row_count, columns, groups: Classes.combined(row_count, group_parts) }
+}
+
+// The first row whose long number counts as an earlier row's, but is spelled differently. They may
+// really differ, and would then swell each other's crowd and share a rank.
+fn Column.first_clash(self, table: Table, at: Int, plan: ProofOnly<Plan>) -> Int? {
+  proved require @describes(table, at, plan)
+  claim (result is none) == (@numbers is none or has_no_clash(at, table))
+
+  numbers = try @numbers
+  var first_row_of = Map<Int, Int>()
+  for row, number in numbers {
+    // Each long number so far is spelled as it is in the first row that has it.
+    invariant every class, first in first_row_of {
+      0 <= first < row and @values.of_row[first] == class
+    }
+
+    invariant every done in 0..row {
+      if numbers[done] is some(value) and value.abs() >= least_long_number {
+        first_row_of.get(@values.of_row[done]) is some(first)
+          and table.rows[first][at].trim() == table.rows[done][at].trim()
+      }
+    }
+
+    if number is some(value) and value.abs() >= least_long_number {
+      first = first_row_of.get_or_insert(@values.of_row[row], row)
+      if table.rows[first][at].trim() != table.rows[row][at].trim() { return row }
+    }
+  }
+
+  none
 }
 
 // `after` describes the released table, and a value has the same class in both surveys.

@@ -1,6 +1,7 @@
 // From 2^53 on, a float can't tell every whole number from the next.
 import random
 import recordswap { Field, Plan, Table, crowds, protect }
+import /src/samples { table_of }
 
 fn column_of(cells: [Text]) -> Table {
   Table { columns: ["x"], rows: cells.map(cell => List.filled(1, cell)) }
@@ -11,9 +12,53 @@ fn x_plan() -> Plan {
 }
 
 test "long numbers that would count as one are refused" {
-  table = column_of(["100000000000000000", "100000000000000001", "100000000000000002"])
-  expect crowds(table, x_plan()) fails _
-  expect protect(table, x_plan(), "seed") fails _
+  table = each(
+    column_of(["100000000000000000", "100000000000000001", "100000000000000002"]),
+    column_of(["-9007199254740992", "-9007199254740993"]),
+    column_of(["9007199254740993", "9007199254740992"]),
+    column_of(["1e17", "100000000000000000"]),
+  )
+
+  expect crowds(table, x_plan()) fails :long_numbers_clash(1, "x")
+  expect protect(table, x_plan(), "seed") fails :long_numbers_clash(1, "x")
+}
+
+fn scores_of(cells: [Text]) -> List<Int> {
+  scores = crowds(column_of(cells), x_plan())
+  expect protect(column_of(cells), x_plan(), "seed").crowds == scores
+  scores
+}
+
+test "other numbers are accepted, however large" {
+  expect scores_of(["9007199254740990", "9007199254740991"]) == [1, 1]
+  expect scores_of(["9007199254740991", "9007199254740992", "9007199254740994"]) == [1, 1, 1]
+  expect scores_of(["1e17", " 1e17 ", "2e17"]) == [2, 2, 1]
+  expect scores_of(["1e17", "-100000000000000000"]) == [1, 1]
+  expect scores_of(["30", "30.0"]) == [2, 2]
+}
+
+test "smaller numbers that differ past about 16 digits still count as one" {
+  expect scores_of(["9007199254740991", "9007199254740991.2"]) == [2, 2]
+  expect scores_of(["0.1", "0.10000000000000000001"]) == [2, 2]
+}
+
+test "the refusal names the first row that clashes with an earlier one" {
+  table = column_of(["1e17", "2e17", "", "1e17 ", "20e16", "10e16"])
+  expect crowds(table, x_plan()) fails :long_numbers_clash(4, "x")
+}
+
+test "any column of numbers can clash, even across groups, but categories can't" {
+  table = table_of(["region,x,id", "north,1,1e17", "south,2,10e16"])
+  plan = Plan { ..x_plan(), groups: ["region"] }
+  expect crowds(table, Plan { ..plan, identifying: ["id"] }) == [1, 1]
+  expect crowds(table, Plan { ..plan, numbers: ["id"] }) fails :long_numbers_clash(1, "id")
+}
+
+test "a cell that isn't a number is reported before any clash, and then the leftmost clash" {
+  plan = Plan { ..x_plan(), numbers: ["y"] }
+  lines: List<Str> = ["x,y", "1e17,1e17", "1e17,10e16", "10e16,1"]
+  expect crowds(table_of(lines), plan) fails :long_numbers_clash(2, "x")
+  expect crowds(table_of(lines + ["1,NA"]), plan) fails :not_a_number(3, "y")
 }
 
 // Up to six whole numbers that only differ in their last digit, with no leading zeros. They're near
@@ -29,7 +74,7 @@ test "different whole numbers never count as one, and small ones are never refus
   var rng = random.new(seed)
   for _ in 0..20 {
     cells = neighbors(edit rng)
-    scores = crowds(column_of(cells), x_plan()) catch _ {
+    scores = crowds(column_of(cells), x_plan()) catch :long_numbers_clash(_, _) {
       large = cells.filter(cell => not (cell.to_int() is some(n) and -(1 << 53) < n < 1 << 53))
       expect Set.of(large).size >= 2
       continue
