@@ -78,3 +78,5 @@ test "a seed repeats its draw, and each of its bytes matters" {
 test "different seeds give different draws" {
   expect Set.of(List.filled_by(300, seed => "{swaps_by("{seed}")}")).size == 300
 }
+
+test "an empty seed is refused, since anyone could repeat its draw" { expect swaps_by([]) fails _ }
