@@ -50,8 +50,9 @@ pub data Outcome {
 // The same table, plan and seed give the same outcome. Whoever knows the seed may be able to undo
 // the swaps, so use `Random.bytes(32)`, and keep it secret.
 pub fn protect(table: Table, plan: Plan, seed: [u8]) -> Outcome fails Problem {
-  // It only fails for a malformed table, a plan that doesn't fit it, or long numbers that clash.
-  claim succeeds == terms.is_acceptable(table, plan)
+  // It only fails for a malformed table, a plan that doesn't fit it, long numbers that clash, or an
+  // empty seed.
+  claim succeeds == (terms.is_acceptable(table, plan) and seed.size > 0)
 
   // Every column keeps exactly the same values within each protected group.
   claim if succeeds { swapping.keeps_values_in_groups(plan, table, result.table) }

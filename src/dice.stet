@@ -6,6 +6,8 @@ import siphash
 pub type Dice { key: [u8; 16], throws: u64 = 0 }
 
 pub fn Dice.new(seed: [u8]) -> Dice {
+  proved require seed.size > 0  // Anyone could repeat the throws of an empty seed.
+
   var key = [u8(0); 16]
   key.copy_from(sha256.sha256(seed)[..16])
   Dice { key }

@@ -41,7 +41,7 @@ pub fn draw_swaps(
   seed: [u8],
   table: ProofOnly<Table>,
 ) -> List<Swap> {
-  proved require survey.describes(table, plan), crowds.size == table.rows.size
+  proved require survey.describes(table, plan), crowds.size == table.rows.size, seed.size > 0
   claim no_row_is_swapped_twice(result)
   claim are_suitable(result, table, plan)
   claim leave_no_partner_unused(result, crowds, table, plan)
