@@ -37,6 +37,8 @@
 - Long numbers clash even if they're in different groups, or are one number spelled two ways, such as
   1e17 and 100000000000000000. The refusal names the leftmost column with a clash, and its first row
   that clashes with an earlier one. Any other fault in the table or the plan is reported first.
+- An empty seed is refused even if no row needs a partner, but a fault in the table or the plan is
+  reported first.
 - A seed repeats its draw within one version of the package, and may give another in the next.
 - A plan is refused if it has no identifying column or no field to swap, swaps a field twice, swaps a
   column that defines the groups, or swaps one of its `numbers` as a category.

@@ -61,6 +61,7 @@ with `stet build demo/main.stet -o tmp/demo`.
 | `extra_rate` | The chance, from 0 to 1, that a row which isn't risky looks for a partner too. It's 0 by default. |
 
 `protect` and `crowds` fail with a `Problem` if the table is malformed, or the plan doesn't fit it.
+`protect` also refuses an empty seed. It accepts any other, however easy it is to guess.
 
 Numbers are read as 64-bit floats, which hold about 16 digits. Two cells in a column of numbers
 *clash* if they count as the same number, it's 9,007,199,254,740,992 (2^53) or more in size, and
@@ -125,8 +126,9 @@ own cells and plan, in words that are defined without any of the package's code,
 [src/terms.stet](src/terms.stet).
 
 **Proved,** for every table, plan and seed:
-- A call is refused exactly if the table is malformed, the plan doesn't fit it, or a column of
-  numbers has two cells that clash, or one that's neither a number nor blank.
+- A call is refused exactly if the table is malformed, the plan doesn't fit it, a column of
+  numbers has two cells that clash, or one that's neither a number nor blank, or `protect` is
+  given an empty seed.
 - Every column keeps exactly the same values within each protected group.
 - A swapped row has its partner's cells for one whole bundle, and every other cell is unchanged.
 - No row is swapped twice, and every pair is suitable, as it's defined above.

@@ -48,7 +48,7 @@ pub data Outcome {
 // Swaps the plan's fields between risky rows and random partners in their groups.
 //
 // The same table, plan and seed give the same outcome. Whoever knows the seed may be able to undo
-// the swaps, so use `Random.bytes(32)`, and keep it secret.
+// the swaps, so use `Random.bytes(32)`, and keep it secret. An empty seed is refused.
 pub fn protect(table: Table, plan: Plan, seed: [u8]) -> Outcome fails Problem {
   // It only fails for a malformed table, a plan that doesn't fit it, long numbers that clash, or an
   // empty seed.
@@ -117,6 +117,8 @@ pub fn protect(table: Table, plan: Plan, seed: [u8]) -> Outcome fails Problem {
   }
 
   survey = Survey.read(table, plan)
+  if seed.is_empty() { fail :empty_seed }
+
   scores = survey.crowds(plan, proof_only(table))
   swaps = pairing.draw_swaps(survey, plan, scores, seed, proof_only(table))
   if not swapping.are_sound(table, plan, swaps) { panic("partners are free, and share a group") }

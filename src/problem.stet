@@ -1,5 +1,5 @@
-// Why a table or a plan is refused. Rows count from 0. A problem never holds a cell's value, since
-// that's confidential and problems end up in logs.
+// Why a table, a plan or a seed is refused. Rows count from 0. A problem never holds a cell's
+// value, since that's confidential and problems end up in logs.
 pub type Problem =
   | repeated_column(Text)
   | wrong_cell_count(row: Int)
@@ -11,6 +11,7 @@ pub type Problem =
   | number_without_limit(Text)
   | not_a_number(row: Int, column: Text)
   | long_numbers_clash(row: Int, column: Text)
+  | empty_seed
 
 pub Problem is Shown {
   fn text(self) -> Text {
@@ -26,6 +27,7 @@ pub Problem is Shown {
       :not_a_number(row, name) => "{name} is neither a number nor blank in the row at index {row}"
       :long_numbers_clash(row, name) =>
         "{name} in the row at index {row} is too long to tell from an earlier number"
+      :empty_seed => "the seed is empty, so anyone could repeat the draw"
     }
   }
 }

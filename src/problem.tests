@@ -10,4 +10,5 @@ test message_for {
   :number_without_limit("age") => "age holds numbers, so it needs a rank limit to be swapped"
   :not_a_number(4, "age")      => "age is neither a number nor blank in the row at index 4"
   :long_numbers_clash(4, "id") => "id in the row at index 4 is too long to tell from an earlier number"
+  :empty_seed                  => "the seed is empty, so anyone could repeat the draw"
 }

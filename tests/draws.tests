@@ -79,4 +79,9 @@ test "different seeds give different draws" {
   expect Set.of(List.filled_by(300, seed => "{swaps_by("{seed}")}")).size == 300
 }
 
-test "an empty seed is refused, since anyone could repeat its draw" { expect swaps_by([]) fails _ }
+test "an empty seed is refused, since anyone could repeat its draw" {
+  expect swaps_by([]) fails :empty_seed
+  plan = plan_swapping(["town"], identifying: ["town"])
+  expect protect(table_of(["town"]), plan, []) fails :empty_seed
+  expect protect(table_of(["job"]), plan, []) fails :unknown_column("town")
+}

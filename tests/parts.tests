@@ -24,6 +24,15 @@ test "the only judge is listed, though her town was swapped" {
   expect risks_in(outcome) == [(0, :part_rare)]
 }
 
+test "the judge is listed for any seed but an empty one" (first: u8, rest: List<u8>) {
+  expect protect(judge_among_fishers(), town_plan(), []) fails :empty_seed
+  seed = each(List.filled(1, u8(0)), List.filled(1, first) + rest)
+  outcome = protect(judge_among_fishers(), town_plan(), seed)
+  [swap] = outcome.swaps else panic("only row 0 is risky")
+  expect swap.first == 0 and 1 <= swap.second <= 4
+  expect risks_in(outcome) == [(0, :part_rare)]
+}
+
 test "a part's crowd is counted in the whole table, and not just in its group" {
   var table = judge_among_fishers()
   table.columns.push("region")
