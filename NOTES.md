@@ -1,14 +1,7 @@
 # Notes
 
 ## Open questions about the spec
-- **Do unlinked fields move in the same swap?** A row is swapped only once, so it has one partner.
-  We take the fields to swap as bundles of linked fields, and a pair exchanges one bundle. To move
-  every field together, put them all in one bundle.
-- **What is a rank when numbers tie?** We count the different numbers in the row's protected group,
-  so equal numbers share a rank, and the answer doesn't depend on the order of the rows.
-- **Should a plan name its codes for a missing answer?** It can't, so -9 is ranked like any other
-  number. It can be swapped with the lowest real answer, and it counts in the means. Callers have to
-  blank such codes first.
+None.
 
 ## Rules that must always hold
 1. Every column keeps exactly the same values within each protected group.
@@ -24,6 +17,9 @@
 10. Two different whole numbers in one column, written as plain digits, never count as one.
 
 ## Other rules that a user would notice
+- A pair exchanges one bundle, so unlinked fields never move in the same swap.
+- Equal numbers share a rank, so ranks don't depend on the order of the rows. They ignore distance.
+- A code for a missing answer, such as -9, is a number like any other.
 - Pairing is greedy. A row can be listed because an earlier row took its only partner, even if
   another pairing would have served both.
 - A risky row may be another risky row's partner, and is no likelier to be drawn than a common one.

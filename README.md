@@ -63,6 +63,9 @@ with `stet build demo/main.stet -o tmp/demo`.
 `protect` and `crowds` fail with a `Problem` if the table is malformed, or the plan doesn't fit it.
 `protect` also refuses an empty seed. It accepts any other, however easy it is to guess.
 
+**Blank any codes for a missing answer first.** A code such as -9 is a number like any other, so it
+can be swapped with the lowest real answer, and it counts in the means and correlations.
+
 Numbers are read as 64-bit floats, which hold about 16 digits. Two cells in a column of numbers
 *clash* if they count as the same number, it's 9,007,199,254,740,992 (2^53) or more in size, and
 they're spelled differently, apart from the spaces around them. Both calls refuse such a table. So

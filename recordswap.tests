@@ -128,6 +128,11 @@ test "a blank isn't given a number, and is listed" {
   expect risks_of(table, age_plan(Int.max_value())) == [(3, :no_partner)]
 }
 
+test "a code for a missing answer is a number like any other" {
+  table = table_of(["age", "-9", "18", "18", "18", "19", "19", "19", "", "", ""])
+  expect partners_of(0, table, age_plan(1)) == [1, 2, 3]
+}
+
 test "a risky row is listed if its only partner was taken" {
   table = table_of(["town,job", "Ayr,vet", "Rye,cook", "Ely,nun"])
   reasons = risks_of(table, town_plan(["town", "job"])).map(listed => listed.1)
