@@ -24,7 +24,12 @@ fn main() {
 
   // From here on, every row is unique, and they're all in one group.
   unique = Plan { identifying: ["id", "town"], bundles: [[town]], groups: [] }
-  ensure(unpaired(timed("any partner will do", table, unique)) < row_count / 100, "most are paired")
+  anyone = timed("any partner will do", table, unique)
+  ensure(unpaired(anyone) < row_count / 100, "most are paired")
+  ensure(
+    anyone.risky.count(risky => risky.reason is :part_rare) == 2 * anyone.swaps.size,
+    "every swapped row is listed, since its id is still unique",
+  )
 
   lopsided = Plan {
     identifying: ["id", "abroad"],
@@ -35,6 +40,19 @@ fn main() {
   abroad = table.rows.count(row => row[7] == "yes")
   swaps = timed("few rows differ, in a wide window", table, lopsided).swaps
   ensure(swaps.size == abroad, "each swap uses up one row that's abroad")
+
+  var long_ids = table
+  for id, edit row in long_ids.rows { row[0] = "{id}e17" }
+  long_ids.rows[row_count - 1][0] = "10e16"
+  _ = recordswap.crowds(long_ids, Plan { ..unique, numbers: ["id"] }) catch problem {
+    ensure(
+      problem == :long_numbers_clash(row_count - 1, "id"),
+      "the last row is the first to clash",
+    )
+    return
+  }
+
+  panic("expected that long numbers which clash are refused")
 }
 
 fn timed(shape: Str, table: Table, plan: Plan) -> Outcome {
