@@ -119,9 +119,9 @@ that the swaps could pull apart, it has the shift in their `counts` (two categor
 number by a category) or `correlations` (two numbers). [src/damage.stet](src/damage.stet) defines
 each measure. `outcome.swaps` has the pairs, and `outcome.crowds` the scores.
 
-A million rows of eight columns, nearly all of them risky, took 3 to 20 seconds and under 1 GB. Many
-numbers in one bundle are slower: six took up to 50 seconds, and ten unrelated ones with wide limits
-took minutes.
+A million rows of eight columns, nearly all of them risky, took 3 to 20 seconds and under 1 GB. With
+each column identifying and in a bundle of its own, it took 30. Many numbers in one bundle are
+slower: six took up to 50 seconds, and ten unrelated ones with wide limits took minutes.
 
 ## What's proved, and what isn't
 The claims are on `protect` and `crowds`, in [recordswap.stet](recordswap.stet). They speak of your
@@ -129,9 +129,8 @@ own cells and plan, in words that are defined without any of the package's code,
 [src/terms.stet](src/terms.stet).
 
 **Proved,** for every table, plan and seed:
-- A call is refused exactly if the table is malformed, the plan doesn't fit it, a column of
-  numbers has two cells that clash, or one that's neither a number nor blank, or `protect` is
-  given an empty seed.
+- A call is refused exactly if the table is malformed, the plan doesn't fit it, a column of numbers
+  has a cell that's neither a number nor blank, two cells clash, or `protect` gets an empty seed.
 - Every column keeps exactly the same values within each protected group.
 - A swapped row has its partner's cells for one whole bundle, and every other cell is unchanged.
 - No row is swapped twice, and every pair is suitable, as it's defined above.
@@ -143,7 +142,8 @@ own cells and plan, in words that are defined without any of the package's code,
 - `outcome.risky` has just the rows that the five reasons describe, judged by the returned table,
   each once, in order and with its reason. So a risky row with no suitable partner is always listed.
 - A risky row is off the list only if it was swapped, its identifying values were split, and each
-  part is shared by at least `min_crowd` rows of the returned table. So is each single value.
+  part is shared by at least `min_crowd` rows of the returned table. Each of its identifying
+  values, taken alone, is then shared by at least as many.
 - `changed_cells` has every swapped column, with the number of rows whose value there changed.
 
 **Where the proofs stop:**

@@ -104,8 +104,8 @@ pub fn protect(table: Table, plan: Plan, seed: [u8]) -> Outcome fails Problem {
     risk.lists_every_risk(result.risky, result.swaps, plan, table, result.table)
   }
 
-  // A risky row is only off the list if it was split into two parts that are both common. So no one
-  // identifying value, such as being the only judge, can point to its respondent.
+  // A risky row is only off the list if it was split into two parts that are both common. So
+  // none of its identifying values is rare by itself, as the job of the table's only judge is.
   claim if succeeds {
     risk.hides_unlisted_risky_rows(result.risky, result.swaps, plan, table, result.table)
   }

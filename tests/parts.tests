@@ -107,6 +107,8 @@ test "a part is judged by all its columns together, and its numbers by value" {
   }
 
   expect risks_in(protect(table_of(lines), plan, "seed"))[0] == (0, :part_rare)
+
+  // A second 30-year-old vet takes row 0 off the list.
   with_twin = table_of(lines + ["isles,Uig,30.0,vet"])
   expect risks_in(protect(with_twin, plan, "seed"))[0] == (1, :part_rare)
 }
