@@ -9,24 +9,39 @@ None.
 3. No row is swapped twice.
 4. No number moves further than its rank limit.
 5. A risky row with no suitable partner is always listed.
-6. A risky row is never left unswapped while a suitable partner is free.
+6. A risky row is never left unswapped while a suitable household is free.
 7. The damage that's reported is the real difference between the two tables.
 8. A risky row is off the list only if it was swapped, its identifying values were split, and each
    part is shared by at least `min_crowd` rows of the returned table.
 9. The list has just the rows that the five reasons describe, each once and in order.
 10. Two different whole numbers in one column, written as plain digits, never count as one.
+11. A household is never split. Either all its members exchange one bundle with one other household,
+    or none is swapped.
+12. Within each group, each value of a swapped field keeps its number of households of each make-up,
+    and so its number of people.
+
+Without a `household` column, each row is a household of one. A suitable partner is another
+household that meets the conditions for a row, and has the same make-up: their members can be paired
+off so that each pair agrees in all the `matching` columns.
 
 ## Other rules that a user would notice
 - A pair exchanges one bundle, so unlinked fields never move in the same swap.
 - Equal numbers share a rank, so ranks don't depend on the order of the rows. They ignore distance.
 - A code for a missing answer, such as -9, is a number like any other.
-- Pairing is greedy. A row can be listed because an earlier row took its only partner, even if
+- Pairing is greedy. A row can be listed because an earlier household took its only partner, even if
   another pairing would have served both.
-- A risky row may be another risky row's partner, and is no likelier to be drawn than a common one.
+- A risky household may be another's partner, and is no likelier to be drawn than a common one.
+- A household's score is its rarest member's, and `extra_rate` picks households, whatever their size.
+- Members who agree in the matching columns are paired in the order of their rows.
+- A pair of households' swaps are next to each other, with the one that chose as `first`.
+- A respondent's identifying values count as together on any row of the partner household. The words
+  that explain `:traits_moved` still say "its partner's row".
+- The damage still has an entry for a matching column against a swapped one, though it can't shift.
 - A partner needn't split a rare combination. If it doesn't, the row is listed.
 - A swapped row is judged alike whether it chose or was chosen. One that wasn't risky is never listed
   for a rare part.
-- Categories and groups go by exact spelling, and a blank category is a value like any other.
+- Categories, groups and households go by exact spelling, and a blank category is a value like any
+  other. So does a group's or a household's column that's one of the plan's `numbers`.
 - Numbers are compared by value, so 30 and 30.0 are the same. Spaces around one are ignored, and it
   keeps its spelling when it moves.
 - A column of numbers may have blanks, but any other text, such as NA, is refused.
@@ -38,4 +53,8 @@ None.
 - A seed repeats its draw within one version of the package, and may give another in the next.
 - A plan is refused if it has no identifying column or no field to swap, swaps a field twice, swaps a
   column that defines the groups, or swaps one of its `numbers` as a category.
+- A plan is refused if its household column or a matching column is missing, or is in a bundle.
+- A table is refused if a household cell is blank, or if members differ in a swapped field or a
+  column that defines the groups. A cell that isn't a number is reported first, then the first blank,
+  and then the first row that differs from its household's first, with its leftmost such column.
 - A refusal names the row and the column, and never a cell's value.
