@@ -1,4 +1,5 @@
 // Decides which rows are swapped, and with whom.
+import ./classes { Classes }
 import ./dice { Dice }
 import ./plan { Field, Plan }
 import ./pool { Axis, Pool, are_matched }
@@ -165,8 +166,9 @@ fn demands(survey: Survey, plan: Plan, bundle: [Field], table: ProofOnly<Table>)
   // those has to change.
   traits = traits_in(bundle, plan)
   to_change = if traits.is_empty() { bundle.map(field => field.column) } else { traits }
+  peers = Classes.combined(survey.row_count, [survey.groups, survey.classes_by(plan.matching)])
   var axes: List<Axis> = [
-    Axis { values: survey.groups.of_row, demand: :within(0) },
+    Axis { values: peers.of_row, demand: :within(0) },
     Axis { values: survey.classes_by(to_change).of_row, demand: :different },
   ]
 

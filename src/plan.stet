@@ -33,6 +33,8 @@ pub data Plan {
   // The chance that a row which isn't risky looks for a partner too, so that a reader can't be sure
   // of a common row either.
   extra_rate: Probability = 0.0,
+  // Partners have to agree in all these columns. They don't change the groups or the ranks.
+  matching: List<Text> = [],
 }
 
 // Fails unless the table is well formed and the plan can be carried out on it.
@@ -48,7 +50,7 @@ internal fn Plan.check(self, table: Table) fails Problem {
   if @bundles.is_empty() or @bundles.any(bundle => bundle.is_empty()) { fail :no_fields_to_swap }
 
   swapped = @fields().map(field => field.column)
-  for name in @identifying + swapped + @groups + @numbers {
+  for name in @identifying + swapped + @groups + @numbers + @matching {
     if not table.columns.has(name) { fail :unknown_column(name) }
   }
 
@@ -59,6 +61,8 @@ internal fn Plan.check(self, table: Table) fails Problem {
     if @numbers.has(field.column) and field.rank_limit is none {
       fail :number_without_limit(field.column)
     }
+
+    if @matching.has(field.column) { fail :swaps_matching_column(field.column) }
   }
 }
 

@@ -31,6 +31,7 @@ test "a misspelled column is refused wherever the plan names it" {
     Plan { ..town_plan(), bundles: [[Field.category("Town")]] },
     Plan { ..town_plan(), groups: ["Town"] },
     Plan { ..town_plan(), numbers: ["Town"] },
+    Plan { ..town_plan(), matching: ["age", "Town"] },
   )
 
   expect plan.check(people()) fails :unknown_column("Town")
@@ -43,6 +44,8 @@ test "a plan that contradicts itself is refused" {
   expect Plan { ..town_plan(), groups: ["town"] }.check(people()) fails :swaps_group_column("town")
   unlimited = Plan { ..town_plan(), bundles: [[Field.category("age")]], numbers: ["age"] }
   expect unlimited.check(people()) fails :number_without_limit("age")
+  matched = Plan { ..town_plan(), matching: ["age", "town"] }
+  expect matched.check(people()) fails :swaps_matching_column("town")
 }
 
 expect "{Problem.unknown_column("Town")}" == "the table has no column called Town"

@@ -8,6 +8,7 @@ pub type Problem =
   | unknown_column(Text)
   | repeated_field(Text)
   | swaps_group_column(Text)
+  | swaps_matching_column(Text)
   | number_without_limit(Text)
   | not_a_number(row: Int, column: Text)
   | long_numbers_clash(row: Int, column: Text)
@@ -23,6 +24,7 @@ pub Problem is Shown {
       :unknown_column(name) => "the table has no column called {name}"
       :repeated_field(name) => "{name} is in the plan's bundles twice"
       :swaps_group_column(name) => "{name} defines the protected groups, so it can't be swapped"
+      :swaps_matching_column(name) => "{name} is a matching column, so it can't be swapped"
       :number_without_limit(name) => "{name} holds numbers, so it needs a rank limit to be swapped"
       :not_a_number(row, name) => "{name} is neither a number nor blank in the row at index {row}"
       :long_numbers_clash(row, name) =>

@@ -31,11 +31,13 @@ pub spec fn makes_sense(plan: Plan, table: Table) -> Bool {
     and plan.bundles.size > 0
     and (every bundle in plan.bundles { bundle.size > 0 })
     and (every name in plan.identifying + plan.groups + plan.numbers { table.columns.has(name) })
+    and (every name in plan.matching { table.columns.has(name) })
     and are_distinct(plan.bundles.flat_map(bundle => bundle).map(field => field.column))
     and every bundle in plan.bundles {
       every field in bundle {
         table.columns.has(field.column)
           and not plan.groups.has(field.column)
+          and not plan.matching.has(field.column)
           and if plan.numbers.has(field.column) { field.rank_limit is not none }
       }
     }
