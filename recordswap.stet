@@ -50,8 +50,8 @@ pub data Outcome {
 // The same table, plan and seed give the same outcome. Whoever knows the seed may be able to undo
 // the swaps, so use `Random.bytes(32)`, and keep it secret. An empty seed is refused.
 pub fn protect(table: Table, plan: Plan, seed: [u8]) -> Outcome fails Problem {
-  // It only fails for a malformed table, a plan that doesn't fit it, long numbers that clash, or an
-  // empty seed.
+  // It only fails for a malformed table, a plan that doesn't fit it, a household that's blank or
+  // whose members differ, long numbers that clash, or an empty seed.
   claim succeeds == (terms.is_acceptable(table, plan) and seed.size > 0)
 
   // Every column keeps exactly the same values within each protected group.

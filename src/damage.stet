@@ -3,7 +3,7 @@ import math
 import ./plan { Plan }
 import ./survey { Column, Survey, are_comparable }
 import ./table { Table }
-import ./terms { same_value }
+import ./terms { is_swapped, same_value }
 
 // There's an entry for every two columns that the swaps could pull apart. The others are exact: two
 // that aren't swapped, two in one bundle, and any column against one that defines the groups.
@@ -108,10 +108,6 @@ pub spec fn counts_changed_cells(
     and every name in table.columns {
       if is_swapped(name, plan) { listed.any(entry => entry.column == name) }
     }
-}
-
-spec fn is_swapped(column: Text, plan: Plan) -> Bool {
-  plan.bundles.any(bundle => bundle.any(field => field.column == column))
 }
 
 spec fn changes_in(at: Int, plan: Plan, table: Table, released: Table) -> Int {

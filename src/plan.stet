@@ -33,6 +33,8 @@ pub data Plan {
   // The chance that a row which isn't risky looks for a partner too, so that a reader can't be sure
   // of a common row either.
   extra_rate: Probability = 0.0,
+  // Rows with the same cell in this column form a household. Without it, each row is one.
+  household: Text? = none,
   // Partners have to agree in all these columns. They don't change the groups or the ranks.
   matching: List<Text> = [],
 }
@@ -54,6 +56,7 @@ internal fn Plan.check(self, table: Table) fails Problem {
     if not table.columns.has(name) { fail :unknown_column(name) }
   }
 
+  if @household is some(name) and not table.columns.has(name) { fail :unknown_column(name) }
   if first_repeat(swapped) is some(name) { fail :repeated_field(name) }
   for field in @fields() {
     // Partners agree on their group's columns, so such a field would silently never change.
@@ -62,6 +65,7 @@ internal fn Plan.check(self, table: Table) fails Problem {
       fail :number_without_limit(field.column)
     }
 
+    if @household == field.column { fail :swaps_household_column(field.column) }
     if @matching.has(field.column) { fail :swaps_matching_column(field.column) }
   }
 }

@@ -31,6 +31,7 @@ test "a misspelled column is refused wherever the plan names it" {
     Plan { ..town_plan(), bundles: [[Field.category("Town")]] },
     Plan { ..town_plan(), groups: ["Town"] },
     Plan { ..town_plan(), numbers: ["Town"] },
+    Plan { ..town_plan(), household: "Town" },
     Plan { ..town_plan(), matching: ["age", "Town"] },
   )
 

@@ -8,9 +8,12 @@ pub type Problem =
   | unknown_column(Text)
   | repeated_field(Text)
   | swaps_group_column(Text)
+  | swaps_household_column(Text)
   | swaps_matching_column(Text)
   | number_without_limit(Text)
   | not_a_number(row: Int, column: Text)
+  | blank_household(row: Int, column: Text)
+  | household_differs(row: Int, column: Text)
   | long_numbers_clash(row: Int, column: Text)
   | empty_seed
 
@@ -24,9 +27,14 @@ pub Problem is Shown {
       :unknown_column(name) => "the table has no column called {name}"
       :repeated_field(name) => "{name} is in the plan's bundles twice"
       :swaps_group_column(name) => "{name} defines the protected groups, so it can't be swapped"
+      :swaps_household_column(name) => "{name} defines the households, so it can't be swapped"
       :swaps_matching_column(name) => "{name} is a matching column, so it can't be swapped"
       :number_without_limit(name) => "{name} holds numbers, so it needs a rank limit to be swapped"
       :not_a_number(row, name) => "{name} is neither a number nor blank in the row at index {row}"
+      :blank_household(row, name) =>
+        "{name} defines the households, but is blank in the row at index {row}"
+      :household_differs(row, name) =>
+        "{name} in the row at index {row} differs from the first row of its household"
       :long_numbers_clash(row, name) =>
         "{name} in the row at index {row} is too long to tell from an earlier number"
       :empty_seed => "the seed is empty, so anyone could repeat the draw"

@@ -8,7 +8,7 @@ import ./table { Table }
 import ./terms {
   adds_to_rank, agree_on, are_crowds_of, are_distinct, crowd_by, has_no_clash, is_acceptable,
   in_same_group, is_in_one_bundle, is_numeric, is_readable, makes_sense, number_in, rank_of,
-  same_value,
+  same_value, can_live_together, has_whole_households, in_same_household, names_every_household,
 }
 
 part proofs/survey
@@ -24,7 +24,7 @@ pub data Column {
   numbers: List<F64?>?,
 }
 
-pub data Survey { row_count: Size, columns: List<Column>, groups: Classes }
+pub data Survey { row_count: Size, columns: List<Column>, groups: Classes, households: Classes }
 
 // The survey has the table's columns and groups.
 pub spec fn Survey.describes(self, table: Table, plan: Plan) -> Bool {
@@ -39,6 +39,15 @@ pub spec fn Survey.describes(self, table: Table, plan: Plan) -> Bool {
         @groups.has_together(a, b) == in_same_group(first, second, table.columns, plan)
       }
     }
+}
+
+// Rows are in the same class exactly if they're in the same household.
+pub spec fn are_households_of(households: Classes, table: Table, plan: Plan) -> Bool {
+  households.of_row.size == table.rows.size and every a in 0..table.rows.size {
+    every b in 0..table.rows.size {
+      households.has_together(a, b) == in_same_household(a, b, table, plan)
+    }
+  }
 }
 
 // The column has the name, the values and the numbers of the table's column at `at`.
@@ -61,6 +70,7 @@ pub spec fn Column.describes(self, table: Table, at: Int, plan: Plan) -> Bool {
 pub fn Survey.read(table: Table, plan: Plan) -> Survey fails Problem {
   claim succeeds == is_acceptable(table, plan)
   claim if succeeds { result.describes(table, plan) }
+  claim if succeeds { are_households_of(result.households, table, plan) }
 
   plan.check(table)
   var columns = List<Column>(), group_parts = List<Classes>()
@@ -88,14 +98,58 @@ pub fn Survey.read(table: Table, plan: Plan) -> Survey fails Problem {
     if plan.groups.has(name) { group_parts.push(by_spelling(table, at)) }
   }
 
-  for at, column in columns {
+  row_count = table.rows.size
+  groups = Classes.combined(row_count, group_parts)
+  survey = Survey { row_count, columns, groups, households: read_households(table, plan) }
+  survey.check_members_agree(table, plan)
+  for at, column in survey.columns {
     if column.first_clash(table, at, proof_only(plan)) is some(row) {
       fail :long_numbers_clash(row, column.name)
     }
   }
 
-  row_count = table.rows.size
-  Survey { row_count, columns, groups: Classes.combined(row_count, group_parts) }
+  survey
+}
+
+// Each row's household. Fails at the first row that doesn't say.
+fn read_households(table: Table, plan: Plan) -> Classes fails Problem {
+  proved require makes_sense(plan, table)
+  claim succeeds == names_every_household(table, plan)
+  claim if succeeds { are_households_of(result, table, plan) }
+
+  name = plan.household else return Classes {
+    of_row: List.filled_by(table.rows.size, row => row),
+    count: table.rows.size,
+  }
+
+  at = table.columns.find(name) else panic("the plan's names were checked")
+  if table.rows.find_where(cells => cells[at].is_blank()) is some(row) {
+    fail :blank_household(row, name)
+  }
+
+  by_spelling(table, at)
+}
+
+// Fails at the first row that differs from its household's first, in a swapped field or in a column
+// that defines the groups. Such a household couldn't trade as one.
+fn Survey.check_members_agree(self, table: Table, plan: Plan) fails Problem {
+  proved require @describes(table, plan), are_households_of(@households, table, plan)
+  claim succeeds == has_whole_households(table, plan)
+
+  if plan.household is none { return }
+
+  is_swapped = table.columns.map(name => plan.bundle_of(name) is not none)
+  is_grouping = table.columns.map(name => plan.groups.has(name))
+  var first_row_of = Map<Int, Int>()
+  for row, cells in table.rows {
+    first = first_row_of.get_or_insert(@households.of_row[row], row)
+    for at, column in @columns {
+      if (is_swapped[at] and column.values.of_row[row] != column.values.of_row[first])
+          or (is_grouping[at] and cells[at] != table.rows[first][at]) {
+        fail :household_differs(row, column.name)
+      }
+    }
+  }
 }
 
 // The first row whose long number counts as an earlier row's, but is spelled differently. They may
@@ -207,7 +261,7 @@ pub fn Survey.after(
     in_same_group(released.rows[row], cells, table.columns, plan)
   }
 
-  Survey { row_count: @row_count, columns, groups: @groups }
+  Survey { row_count: @row_count, columns, groups: @groups, households: @households }
 }
 
 // A column of this bundle, with the swaps made.

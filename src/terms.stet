@@ -16,10 +16,16 @@ pub spec fn is_numeric(column: Text, plan: Plan) -> Bool {
   }
 }
 
+pub spec fn is_swapped(column: Text, plan: Plan) -> Bool {
+  plan.bundles.any(bundle => bundle.any(field => field.column == column))
+}
+
 // There's no reason to refuse this table and plan.
 pub spec fn is_acceptable(table: Table, plan: Plan) -> Bool {
   makes_sense(plan, table)
     and has_readable_numbers(table, plan)
+    and names_every_household(table, plan)
+    and has_whole_households(table, plan)
     and tells_long_numbers_apart(table, plan)
 }
 
@@ -31,12 +37,14 @@ pub spec fn makes_sense(plan: Plan, table: Table) -> Bool {
     and plan.bundles.size > 0
     and (every bundle in plan.bundles { bundle.size > 0 })
     and (every name in plan.identifying + plan.groups + plan.numbers { table.columns.has(name) })
+    and (if plan.household is some(name) { table.columns.has(name) })
     and (every name in plan.matching { table.columns.has(name) })
     and are_distinct(plan.bundles.flat_map(bundle => bundle).map(field => field.column))
     and every bundle in plan.bundles {
       every field in bundle {
         table.columns.has(field.column)
           and not plan.groups.has(field.column)
+          and plan.household != field.column
           and not plan.matching.has(field.column)
           and if plan.numbers.has(field.column) { field.rank_limit is not none }
       }
@@ -59,6 +67,32 @@ pub spec fn has_readable_numbers(table: Table, plan: Plan) -> Bool {
 pub spec fn is_readable(at: Int, table: Table) -> Bool {
   every cells in table.rows {
     cells.get(at) is some(cell) and (cell.is_blank() or number_in(cell) is not none)
+  }
+}
+
+// No cell in the household column is blank.
+pub spec fn names_every_household(table: Table, plan: Plan) -> Bool {
+  every at, name in table.columns {
+    if plan.household == name {
+      every cells in table.rows { cells.get(at) is some(cell) and not cell.is_blank() }
+    }
+  }
+}
+
+// The members of each household are in one group, and agree in every swapped field.
+pub spec fn has_whole_households(table: Table, plan: Plan) -> Bool {
+  every a, first in table.rows {
+    every b, second in table.rows {
+      if in_same_household(a, b, table, plan) {
+        can_live_together(first, second, table.columns, plan)
+      }
+    }
+  }
+}
+
+pub spec fn can_live_together(a: [Text], b: [Text], columns: [Text], plan: Plan) -> Bool {
+  in_same_group(a, b, columns, plan) and every at, name in columns {
+    if is_swapped(name, plan) { same_value(a[at], b[at], name, plan) }
   }
 }
 
@@ -102,6 +136,19 @@ pub spec fn in_same_group(a: [Text], b: [Text], columns: [Text], plan: Plan) -> 
   a.size == columns.size and b.size == columns.size and every at, name in columns {
     if plan.groups.has(name) { a[at] == b[at] }
   }
+}
+
+// Households go by spelling too. Without a household column, each row is a household of one.
+pub spec fn in_same_household(a: Int, b: Int, table: Table, plan: Plan) -> Bool {
+  0 <= a < table.rows.size
+    and 0 <= b < table.rows.size
+    and if plan.household is none {
+      a == b
+    } else {
+      every at, name in table.columns {
+        if plan.household == name { table.rows[a].get(at) == table.rows[b].get(at) }
+      }
+    }
 }
 
 // How many of the table's rows have the values that `cells` has in all the named columns.
