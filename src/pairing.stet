@@ -1,6 +1,7 @@
-// Decides which rows are swapped, and with whom.
+// Decides which households are swapped, and with whom.
 import ./classes { Classes }
 import ./dice { Dice }
+import ./households { Households }
 import ./plan { Field, Plan }
 import ./pool { Axis, Pool, are_matched }
 import ./survey { Survey }
@@ -10,15 +11,16 @@ import ./terms { agree_on, are_near, are_suited, counts_as_change, in_same_group
 
 part proofs/pairing
 
-// There's a pool for each bundle, and a row that's swapped leaves them all.
+// There's a pool for each bundle, and a household that's swapped leaves them all. The pools and
+// the swaps here number households, and not rows.
 type Pairing { pools: List<Pool>, is_swapped: List<Bool>, swaps: List<Swap> = [], dice: Dice }
-  // The pools, the flags and the swaps agree on which rows are free.
+  // The pools, the flags and the swaps agree on which households are free.
   claim every pool in @pools {
     pool.is_valid(@is_swapped.size)
-      and every row, is_swapped in @is_swapped { pool.is_free(row) != is_swapped }
+      and every household, is_swapped in @is_swapped { pool.is_free(household) != is_swapped }
   }
-  claim every row, is_swapped in @is_swapped {
-    is_swapped == @swaps.any(swap => swap.involves(row))
+  claim every household, is_swapped in @is_swapped {
+    is_swapped == @swaps.any(swap => swap.involves(household))
   }
   // Each pair met the demands of its bundle.
   claim every swap in @swaps {
@@ -27,14 +29,14 @@ type Pairing { pools: List<Pool>, is_swapped: List<Bool>, swaps: List<Swap> = []
       and 0 <= swap.bundle < @pools.size
       and are_matched(swap.first, swap.second, @pools[swap.bundle].axes)
   }
-  // No row is in two swaps, or can be drawn as its own partner.
+  // No household is in two swaps, or can be drawn as its own partner.
   claim no_row_is_swapped_twice(@swaps)
   claim every pool in @pools {
-    every row in 0..@is_swapped.size { not are_matched(row, row, pool.axes) }
+    every household in 0..@is_swapped.size { not are_matched(household, household, pool.axes) }
   }
 
-// Draws a partner for each risky row that has one, and then for the plan's share of the others.
-// `crowds` has each row's score.
+// Draws a partner for each risky household that has one, and then for the plan's share of the
+// others. `crowds` has each row's score, and the result pairs the members' rows.
 pub fn draw_swaps(
   survey: Survey,
   plan: Plan,
@@ -48,30 +50,32 @@ pub fn draw_swaps(
   claim leave_no_partner_unused(result, crowds, table, plan)
   claim plan.extra_rate > 0.0 or are_for_risky_rows(result, crowds, plan)
 
+  households = Households.of(survey, plan)
+  scores = households.scores(crowds)
   var pairing = Pairing {
     pools: plan.bundles.map(
-      bundle => Pool.new(survey.row_count, demands(survey, plan, bundle, table))
+      bundle => Pool.new(scores.size, demands(survey, households, plan, bundle, table))
     ),
-    is_swapped: List.filled(survey.row_count, false),
+    is_swapped: List.filled(scores.size, false),
     dice: Dice.new(seed),
   }
 
   spec start = pairing
   prove every at, pool in start.pools { are_demands_of(pool.axes, plan.bundles[at], table, plan) }
 
-  // The rarest rows choose first, while there's most choice. Ties go in a random order.
-  var rows = List.filled_by(survey.row_count, row => row)
-  pairing.dice.shuffle(edit rows)
-  var risky = rows.filter(row => plan.is_risky(crowds[row]))
-  risky.sort_by_int(row => crowds[row])
+  // The rarest households choose first, while there's most choice. Ties go in a random order.
+  var choosers = List.filled_by(scores.size, household => household)
+  pairing.dice.shuffle(edit choosers)
+  var risky = choosers.filter(household => plan.is_risky(scores[household]))
+  risky.sort_by_int(household => scores[household])
 
-  // Only a bundle with an identifying column can break up a rare combination, so every risky row
-  // gets to try those before any is used up as a partner for another bundle.
+  // Only a bundle with an identifying column can break up a rare combination, so every risky
+  // household gets to try those before any is used up as a partner for another bundle.
   bundles = List.filled_by(plan.bundles.size, bundle => bundle)
   identifying = bundles.filter(bundle => not traits_in(plan.bundles[bundle], plan).is_empty())
   others = bundles.filter(bundle => not identifying.has(bundle))
-  prove every row, crowd in crowds {
-    if crowd < plan.min_crowd { rows.has(row) and risky.has(row) }
+  prove every household, score in scores {
+    if score < plan.min_crowd { choosers.has(household) and risky.has(household) }
   }
 
   prove every bundle in 0..plan.bundles.size {
@@ -82,63 +86,63 @@ pub fn draw_swaps(
   pairing.find_partners(risky, others)
 
   spec settled = pairing
-  prove every row in risky {
-    settled.is_settled(row, identifying) and settled.is_settled(row, others)
+  prove every household in risky {
+    settled.is_settled(household, identifying) and settled.is_settled(household, others)
   }
 
-  for row in rows {
+  for household in choosers {
     invariant pairing.follows(settled)
-    invariant plan.extra_rate > 0.0 or are_for_risky_rows(pairing.swaps, crowds, plan)
+    invariant plan.extra_rate > 0.0 or are_for_risky_rows(pairing.swaps, scores, plan)
 
-    if not plan.is_risky(crowds[row]) and pairing.dice.chance(plan.extra_rate) {
-      pairing.find_partner(row, bundles)
+    if not plan.is_risky(scores[household]) and pairing.dice.chance(plan.extra_rate) {
+      pairing.find_partner(household, bundles)
     }
   }
 
-  // Rows only ever leave the pools, so one that found no partner earlier would find none now.
+  // Households only ever leave the pools, so one that found no partner earlier would find none now.
   prove pairing.follows(start)
-  prove every row in risky {
-    pairing.is_settled(row, identifying) and pairing.is_settled(row, others)
+  prove every household in risky {
+    pairing.is_settled(household, identifying) and pairing.is_settled(household, others)
   }
 
-  prove every row, crowd in crowds {
+  prove every household, score in scores {
     every bundle in 0..plan.bundles.size {
-      every partner in 0..table.rows.size {
-        if crowd < plan.min_crowd and are_matched(row, partner, pairing.pools[bundle].axes) {
-          pairing.is_swapped[row] or pairing.is_swapped[partner]
+      every partner in 0..scores.size {
+        if score < plan.min_crowd and are_matched(household, partner, pairing.pools[bundle].axes) {
+          pairing.is_swapped[household] or pairing.is_swapped[partner]
         }
       }
     }
   }
 
   prove every at, pool in pairing.pools { are_demands_of(pool.axes, plan.bundles[at], table, plan) }
-  pairing.swaps
+  households.pair_off(pairing.swaps)
 }
 
-fn Pairing.find_partners(edit self, rows: [Int], bundles: [Int]) {
+fn Pairing.find_partners(edit self, choosers: [Int], bundles: [Int]) {
   claim @follows(old self)
-  claim every row in rows { @is_settled(row, bundles) }
-  claim every swap in @swaps { (old @swaps).has(swap) or rows.has(swap.first) }
+  claim every household in choosers { @is_settled(household, bundles) }
+  claim every swap in @swaps { (old @swaps).has(swap) or choosers.has(swap.first) }
 
-  for row in rows { @find_partner(row, bundles) }
+  for household in choosers { @find_partner(household, bundles) }
 }
 
-// Tries the bundles in a random order, and pairs the row by the first that offers a partner.
-fn Pairing.find_partner(edit self, row: Int, bundles: [Int]) {
-  claim @is_settled(row, bundles)
-  claim every swap in @swaps { (old @swaps).has(swap) or swap.first == row }
+// Tries the bundles in a random order, and pairs the household by the first that offers a partner.
+fn Pairing.find_partner(edit self, household: Int, bundles: [Int]) {
+  claim @is_settled(household, bundles)
+  claim every swap in @swaps { (old @swaps).has(swap) or swap.first == household }
   claim @follows(old self)
 
-  if @is_swapped[row] { return }
+  if @is_swapped[household] { return }
 
   var shuffled = copy bundles
   @dice.shuffle(edit shuffled)
   for tried, bundle in shuffled {
-    invariant @is_settled(row, shuffled[..tried])
+    invariant @is_settled(household, shuffled[..tried])
 
-    partner = @pools[bundle].draw(row, edit @dice) else continue
-    @swaps.push(Swap { first: row, second: partner, bundle })
-    @is_swapped[row] = true
+    partner = @pools[bundle].draw(household, edit @dice) else continue
+    @swaps.push(Swap { first: household, second: partner, bundle })
+    @is_swapped[household] = true
     @is_swapped[partner] = true
     for done, edit pool in @pools {
       invariant every at, now in @pools {
@@ -149,7 +153,7 @@ fn Pairing.find_partner(edit self, row: Int, bundles: [Int]) {
           }
       }
 
-      pool.remove(row)
+      pool.remove(household)
       pool.remove(partner)
     }
 
@@ -158,7 +162,13 @@ fn Pairing.find_partner(edit self, row: Int, bundles: [Int]) {
 }
 
 // What makes a partner suitable for this bundle.
-fn demands(survey: Survey, plan: Plan, bundle: [Field], table: ProofOnly<Table>) -> List<Axis> {
+fn demands(
+  survey: Survey,
+  households: Households,
+  plan: Plan,
+  bundle: [Field],
+  table: ProofOnly<Table>,
+) -> List<Axis> {
   proved require survey.describes(table, plan)
   claim are_demands_of(result, bundle, table, plan)
 
@@ -166,10 +176,11 @@ fn demands(survey: Survey, plan: Plan, bundle: [Field], table: ProofOnly<Table>)
   // those has to change.
   traits = traits_in(bundle, plan)
   to_change = if traits.is_empty() { bundle.map(field => field.column) } else { traits }
-  peers = Classes.combined(survey.row_count, [survey.groups, survey.classes_by(plan.matching)])
+  groups = Classes { of_row: households.shared(survey.groups.of_row), count: survey.groups.count }
+  peers = Classes.combined(households.members.size, [groups, households.make_ups])
   var axes: List<Axis> = [
     Axis { values: peers.of_row, demand: :within(0) },
-    Axis { values: survey.classes_by(to_change).of_row, demand: :different },
+    Axis { values: households.shared(survey.classes_by(to_change).of_row), demand: :different },
   ]
 
   prove every name: Text { to_change.has(name) == counts_as_change(name, bundle, plan) }
@@ -188,8 +199,15 @@ fn demands(survey: Survey, plan: Plan, bundle: [Field], table: ProofOnly<Table>)
     ranks = survey.ranks(field.column, proof_only(plan), table)
 
     // A blank is near no number, so it only pairs with another blank.
-    axes.push(Axis { values: ranks.map(rank => Int(rank is none)), demand: :within(0) })
-    axes.push(Axis { values: ranks.map(rank => rank else 0), demand: :within(limit) })
+    axes.push(Axis {
+      values: households.shared(ranks.map(rank => Int(rank is none))),
+      demand: :within(0),
+    })
+
+    axes.push(Axis {
+      values: households.shared(ranks.map(rank => rank else 0)),
+      demand: :within(limit),
+    })
   }
 
   axes

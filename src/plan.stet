@@ -22,7 +22,7 @@ pub type Probability = F64 where 0.0 <= it <= 1.0
 pub data Plan {
   // The columns that an outsider could know about a respondent.
   identifying: List<Text>,
-  // The fields to swap, in bundles of linked fields. A pair of rows exchanges one whole bundle.
+  // The fields to swap, in bundles of linked fields. Two households exchange one whole bundle.
   bundles: List<List<Field>>,
   // Rows that agree on all these columns form a protected group. With none, the table is one group.
   groups: List<Text>,
@@ -30,12 +30,13 @@ pub data Plan {
   numbers: List<Text> = [],
   // A row is risky if fewer rows than this, itself included, have its identifying values.
   min_crowd: CrowdSize = 3,
-  // The chance that a row which isn't risky looks for a partner too, so that a reader can't be sure
-  // of a common row either.
+  // The chance that a household with no risky row looks for a partner too, so that a reader can't
+  // be sure of a common row either.
   extra_rate: Probability = 0.0,
   // Rows with the same cell in this column form a household. Without it, each row is one.
   household: Text? = none,
-  // Partners have to agree in all these columns. They don't change the groups or the ranks.
+  // Two households only trade if their members can be paired off to agree in all these columns.
+  // They don't change the groups or the ranks.
   matching: List<Text> = [],
 }
 

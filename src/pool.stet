@@ -1,4 +1,5 @@
 // The rows that are still free to be swapped, and a fair draw among those that suit a given row.
+// To a pool, a whole household is one row.
 //
 // Testing every free row would take quadratic time when most are unsuitable. So each row is a
 // point, with one axis for each demand on a partner, and the points are kept in a k-d tree. A node

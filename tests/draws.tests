@@ -49,6 +49,31 @@ test "a row that the extra rate picks tries all the bundles alike" {
   expect_even([0, 1], table, plan, outcome => outcome.swaps[0].bundle)
 }
 
+test "a household draws evenly among those of its make-up" {
+  table = table_of([
+    "home,town", "A,Uig", "A,Uig", "B,Ayr", "C,Ayr", "B,Ayr", "C,Ayr", "D,Rye", "D,Rye", "E,Rye",
+  ])
+  plan = Plan { ..plan_swapping(["town"], identifying: ["town"]), household: "home" }
+  expect_even([2, 3, 6], table, plan, outcome => outcome.swaps[0].second)
+}
+
+test "the extra rate picks a large household as often as a small one" {
+  size = each(1, 5)
+  table = Table {
+    columns: ["home", "town"],
+    rows: List.filled_by(2000 * size, row => ["{row % 2000}", "town {row % 20}"]),
+  }
+
+  plan = Plan {
+    ..plan_swapping(["town"], identifying: ["town"]),
+    household: "home",
+    extra_rate: 0.1,
+  }
+
+  // A tenth are picked, but about a tenth of those have been taken as partners by then.
+  expect 140 < protect(table, plan, "seed").swaps.size / size < 220
+}
+
 test "a last resort doesn't use up a row that could change an identifying value" {
   // The blank has no partner for its age, and could swap pets with either of the others.
   table = table_of(["age,pet", ",cat", "30,dog", "31,eel"])

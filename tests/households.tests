@@ -1,5 +1,5 @@
 // Households move whole, and only trade with others of the same make-up.
-import recordswap { Field, Outcome, Plan, Problem, Reason, Table, crowds, protect }
+import recordswap { Field, Outcome, Plan, Problem, RankLimit, Reason, Table, crowds, protect }
 import /src/samples { table_of }
 
 fn town_plan() -> Plan {
@@ -49,6 +49,92 @@ test "a matching column doesn't change the ranks" {
   expect pairs_in(protect(table, plan, "seed")).is_empty()
   wider = Plan { ..plan, bundles: [[Field.number("age", 2)]] }
   expect pairs_in(protect(table, wider, "seed")) == [(0, 2)]
+}
+
+test "a household moves whole, with one of its own size" (seed: u32) {
+  outcome = protect(judge_and_fishers(), home_plan(), "{seed}")
+  expect outcome.crowds == [1, 3, 3, 3, 3, 3, 3]
+  expect outcome.table == table_of([
+    "home,town,job", "A,Wick,judge", "B,Oban,fisher", "A,Wick,fisher", "B,Oban,fisher",
+    "C,Wick,fisher", "D,Oban,fisher", "E,Oban,fisher",
+  ])
+  expect outcome.swaps.map(swap => (swap.first, swap.second)) == [(0, 1), (2, 3)]
+  expect outcome.damage.changed_cells.map(changed => changed.count) == [4]
+}
+
+test "if no other household has its size, just its risky members are listed" (seed: u32) {
+  table = with_cell(judge_and_fishers(), 3, 0, "F")
+  outcome = protect(table, home_plan(), "{seed}")
+  expect outcome.table == table
+  expect risks_in(outcome) == [(0, :no_partner)]
+}
+
+test "a household only trades with one of its make-up, in whatever order its rows are" (seed: u32) {
+  table = table_of([
+    "home,town,stage", "A,Oban,adult", "A,Oban,child", "B,Wick,adult", "B,Wick,adult",
+    "C,Wick,child", "C,Wick,adult",
+  ])
+  plan = Plan { ..home_plan(), identifying: ["town", "stage"], matching: ["stage"] }
+  outcome = protect(table, plan, "{seed}")
+  expect pairs_in(outcome) == [(0, 5), (1, 4)]
+  expect risks_in(outcome) == [(0, :traits_moved), (1, :traits_moved), (4, :traits_moved)]
+}
+
+test "members have to match in all the columns at once" (seed: u32) {
+  table = table_of([
+    "home,town,sex,stage", "A,Oban,F,adult", "A,Oban,M,child", "B,Wick,M,adult", "B,Wick,F,child",
+  ])
+  plan = Plan { ..home_plan(), identifying: ["town"], matching: ["sex", "stage"] }
+  by_both = protect(table, plan, "{seed}")
+  expect by_both.table == table
+  expect risks_in(by_both) == List.filled_by(4, row => (row, Reason.no_partner))
+
+  by_sex = protect(table, Plan { ..plan, matching: ["sex"] }, "{seed}")
+  expect pairs_in(by_sex) == [(0, 3), (1, 2)]
+  expect risks_in(by_sex) == List.filled_by(4, row => (row, Reason.traits_moved))
+}
+
+test "a make-up counts the members of each kind, and like members pair off in order" (seed: u32) {
+  table = table_of([
+    "home,town,job", "A,Oban,vet", "B,Rye,nun", "C,Wick,nun", "A,Oban,nun", "C,Wick,vet",
+    "B,Rye,nun", "B,Rye,vet", "A,Oban,vet", "C,Wick,vet",
+  ])
+  outcome = protect(table, Plan { ..home_plan(), matching: ["job"] }, "{seed}")
+  expect pairs_in(outcome) == [(0, 4), (2, 3), (7, 8)]
+}
+
+test "ranks count households of every size, and each number keeps its spelling" (seed: u32) {
+  table = table_of([
+    "home,town,rent", "A,Oban,100", "A,Oban,100.0", "B,Wick,300", "B,Wick,300", "C,Wick,200",
+  ])
+  near = protect(table, rent_plan(rank_limit: 1), "{seed}")
+  expect near.table == table
+  expect risks_in(near) == [(0, :no_partner), (1, :no_partner)]
+
+  far = protect(table, rent_plan(rank_limit: 2), "{seed}")
+  expect far.table == table_of([
+    "home,town,rent", "A,Wick,300", "A,Wick,300", "B,Oban,100", "B,Oban,100.0", "C,Wick,200",
+  ])
+  expect risks_in(far) == [(0, :traits_moved), (1, :traits_moved)]
+}
+
+fn rent_plan(rank_limit: RankLimit) -> Plan {
+  bundle: List<Field> = [Field.category("town"), Field.number("rent", rank_limit)]
+  Plan { ..home_plan(), identifying: ["town"], bundles: [bundle] }
+}
+
+test "the household with the rarest member gets the only partner" (seed: u32) {
+  // A's scores are 4 and 1, and B's are 2 and 2. Only C is in another town.
+  table = table_of([
+    "home,town,job", "B,Oban,nun", "B,Oban,nun", "A,Oban,vet", "A,Oban,judge", "C,Rye,vet",
+    "C,Rye,vet", "D,Rye,vet", "E,Oban,vet", "F,Oban,vet", "G,Oban,vet",
+  ])
+  expect pairs_in(protect(table, home_plan(), "{seed}")) == [(2, 4), (3, 5)]
+}
+
+test "a table with no rows has no households" {
+  table = table_of(["home,town,job"])
+  expect protect(table, Plan { ..home_plan(), matching: ["job"] }, "seed").table == table
 }
 
 fn expect_refused(table: Table, plan: Plan, problem: Problem) {
