@@ -1,11 +1,11 @@
 // Finds the rows that could still point to their respondents after the swaps.
 import ./plan { Field, Plan }
-import ./survey { Survey, are_comparable }
+import ./survey { Survey, are_comparable, are_households_of }
 import ./swaps { Swap, differs_only_by, has_bundle_from, no_row_is_swapped_twice }
 import ./table { Table }
 import ./terms {
   agree_on, are_crowds_of, crowd_by, crowd_of, exchanged_part, fewer_columns_larger_crowd,
-  kept_part, same_values_same_crowd, same_value,
+  in_same_household, kept_part, same_values_same_crowd, same_value,
 }
 
 part proofs/risk
@@ -33,11 +33,13 @@ pub fn remaining_risks(
 ) -> List<RiskyRow> {
   proved require are_comparable(before, after, table, released, plan),
     are_crowds_of(crowds, table, plan)
+  proved require are_households_of(before.households, table, plan)
   proved require no_row_is_swapped_twice(swaps), differs_only_by(swaps, plan, table, released)
   claim lists_unswapped_risky_rows(result, crowds, plan, swaps)
   claim lists_every_risk(result, swaps, plan, table, released)
 
   partners = partners_in(swaps, crowds.size)
+  suspects = suspects_among(partners, before, after, plan, table, released)
   crowds_after = after.crowds(plan, released)
   rare_parts = rare_parts_in(swaps, after, plan, table, released)
   var risky = List<RiskyRow>()
@@ -50,7 +52,7 @@ pub fn remaining_risks(
     }
 
     prove if partners[row] is none { has_traits(row, table.rows[row], released, plan) }
-    holder = holder_of_traits(row, partners[row], before, after, plan, table, released) else {
+    holder = holder_of_traits(row, suspects[row], before, after, plan, table, released) else {
       if plan.is_risky(crowd) and rare_parts[row] {
         risky.push(RiskyRow { row, reason: :part_rare })
       }
@@ -115,7 +117,7 @@ spec fn risk_to(row: Int, swaps: [Swap], plan: Plan, table: Table, released: Tab
   if was_rare and partner is none { return :no_partner }
 
   are_kept = has_traits(row, traits, released, plan)
-  are_moved = partner is some(other) and has_traits(other, traits, released, plan)
+  are_moved = partner is some(other) and household_has_traits(other, traits, table, released, plan)
   if not are_kept and not are_moved {
     is_part_rare = any swap in swaps {
       swap.involves(row) and has_rare_part(row, swap, plan, table, released)
@@ -134,6 +136,19 @@ spec fn risk_to(row: Int, swaps: [Swap], plan: Plan, table: Table, released: Tab
 spec fn has_traits(row: Int, traits: [Text], table: Table, plan: Plan) -> Bool {
   table.rows.get(row) is some(cells)
     and agree_on(plan.identifying, cells, traits, table.columns, plan)
+}
+
+// Some member of this row's household has the traits in the released table.
+spec fn household_has_traits(
+  row: Int,
+  traits: [Text],
+  table: Table,
+  released: Table,
+  plan: Plan,
+) -> Bool {
+  any member in 0..table.rows.size {
+    in_same_household(member, row, table, plan) and has_traits(member, traits, released, plan)
+  }
 }
 
 // The row's swap divides the identifying columns, and few released rows have its true values in one
@@ -211,6 +226,36 @@ fn partners_in(swaps: [Swap], row_count: Size) -> List<Int?> {
   partners
 }
 
+// For each swapped row, the one row of its partner's household to look for its identifying values
+// on. If any row there has them all, that one does.
+fn suspects_among(
+  partners: [Int?],
+  before: Survey,
+  after: Survey,
+  plan: Plan,
+  table: ProofOnly<Table>,
+  released: ProofOnly<Table>,
+) -> List<Int?> {
+  if plan.household is none { return partners }
+
+  // Searching the household for each member would take quadratic time if it's huge.
+  households = before.households.of_row
+  identifying = List
+    .filled_by(before.columns.size, at => at)
+    .filter(at => plan.identifying.has(before.columns[at].name))
+  var row_with = Map<(Int, List<Int>), Int>()
+  for row, partner in partners {
+    if partner is not none {
+      row_with[(households[row], after.values_of(row, identifying))] = row
+    }
+  }
+
+  List.filled_by(partners.size, row => {
+    partner = try partners[row]
+    row_with.get((households[partner], before.values_of(row, identifying))) else partner
+  })
+}
+
 // For each row, whether its swap divided its identifying values and left one part of them rare.
 fn rare_parts_in(
   swaps: [Swap],
@@ -265,11 +310,11 @@ fn rare_parts_in(
   is_rare
 }
 
-// The released row that has all of this respondent's identifying values. It's none if they were
-// split between two rows.
+// Whichever of `row` and `suspect` has all of this respondent's identifying values after the swaps.
+// It's none if they were split. A row that wasn't swapped has no suspect.
 fn holder_of_traits(
   row: Int,
-  partner: Int?,
+  suspect: Int?,
   before: Survey,
   after: Survey,
   plan: Plan,
@@ -277,18 +322,18 @@ fn holder_of_traits(
   released: ProofOnly<Table>,
 ) -> Int? {
   proved require are_comparable(before, after, table, released, plan), 0 <= row < table.rows.size
-  proved require if partner is some(other) { 0 <= other < table.rows.size }
+  proved require if suspect is some(other) { 0 <= other < table.rows.size }
   claim result
-    == if partner is none or has_traits(row, table.rows[row], released, plan) {
+    == if suspect is none or has_traits(row, table.rows[row], released, plan) {
       row
-    } else if partner is some(other) and has_traits(other, table.rows[row], released, plan) {
+    } else if suspect is some(other) and has_traits(other, table.rows[row], released, plan) {
       other
     } else {
       none
     }
 
-  other = partner else return row
-  var are_on_own_row = true, are_on_partner = true
+  other = suspect else return row
+  var are_on_own_row = true, are_on_suspect = true
   for at, column in before.columns {
     invariant are_on_own_row == every done in 0..at {
       if plan.identifying.has(table.columns[done]) {
@@ -296,7 +341,7 @@ fn holder_of_traits(
       }
     }
 
-    invariant are_on_partner == every done in 0..at {
+    invariant are_on_suspect == every done in 0..at {
       if plan.identifying.has(table.columns[done]) {
         same_value(released.rows[other][done], table.rows[row][done], table.columns[done], plan)
       }
@@ -305,8 +350,8 @@ fn holder_of_traits(
     if not plan.identifying.has(column.name) { continue }
     values = after.columns[at].values.of_row
     if values[row] != column.values.of_row[row] { are_on_own_row = false }
-    if values[other] != column.values.of_row[row] { are_on_partner = false }
+    if values[other] != column.values.of_row[row] { are_on_suspect = false }
   }
 
-  if are_on_own_row { row } else if are_on_partner { other } else { none }
+  if are_on_own_row { row } else if are_on_suspect { other } else { none }
 }

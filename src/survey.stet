@@ -338,6 +338,11 @@ pub fn Survey.classes_by(self, names: [Text]) -> Classes {
   Classes.combined(@row_count, parts)
 }
 
+// The classes of a row's values, in the columns at these positions.
+pub fn Survey.values_of(self, row: Int, positions: [Int]) -> List<Int> {
+  positions.map(at => @columns[at].values.of_row[row])
+}
+
 // Each row's score: how many rows have its identifying values.
 pub fn Survey.crowds(self, plan: Plan, table: ProofOnly<Table>) -> List<Int> {
   proved require @describes(table, plan)

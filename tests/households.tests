@@ -60,6 +60,18 @@ test "a household moves whole, with one of its own size" (seed: u32) {
   ])
   expect outcome.swaps.map(swap => (swap.first, swap.second)) == [(0, 1), (2, 3)]
   expect outcome.damage.changed_cells.map(changed => changed.count) == [4]
+
+  // Row 1's values are now on row 2, which isn't its own partner.
+  expect risks_in(outcome)
+    == [(0, :part_rare), (1, :crowd_shrank), (3, :crowd_shrank), (4, :crowd_shrank)]
+}
+
+test "a respondent's values are looked for on every row of the partner household" (seed: u32) {
+  table =
+    table_of(["home,town,job", "A,Oban,judge", "A,Oban,nurse", "B,Wick,nurse", "B,Wick,judge"])
+  outcome = protect(table, home_plan(), "{seed}")
+  expect pairs_in(outcome) == [(0, 2), (1, 3)]
+  expect risks_in(outcome) == List.filled_by(4, row => (row, Reason.traits_moved))
 }
 
 test "if no other household has its size, just its risky members are listed" (seed: u32) {
