@@ -1,7 +1,7 @@
 // Compares the reported damage with statistics that are worked out from the two tables' text.
 import random
 import recordswap { Plan, Table, protect }
-import ./model { cell, cells, random_plan, random_table, row_numbers, rows_with }
+import ./model { add_households, cell, cells, random_plan, random_table, row_numbers, rows_with }
 
 fn is_close(a: F64, b: F64) -> Bool { (a - b).abs() < 1e-9 }
 
@@ -35,7 +35,10 @@ fn correlation(table: Table, first: Text, second: Text) -> F64? {
 
 fn random_survey(seed: u32) -> (Table, Plan) {
   var rng = random.new(seed)
-  (random_table(edit rng), random_plan(edit rng))
+  var table = random_table(edit rng)
+  var plan = random_plan(edit rng)
+  if each(false, true) { add_households(edit table, edit plan, edit rng) }
+  (table, plan)
 }
 
 test "the changed cells and the counts are as reported" (seed: u32) {

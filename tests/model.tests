@@ -37,6 +37,38 @@ pub fn random_plan(edit rng: random.Rng) -> Plan {
   }
 }
 
+// Adds matching columns to a survey, and usually households, whose rows are scattered.
+pub fn add_households(edit table: Table, edit plan: Plan, edit rng: random.Rng) {
+  table.columns.push("stage")
+  for edit row in table.rows {
+    row.push(if rng.below(2) == 0 { "adult" } else { "child" })
+  }
+
+  choices: List<List<Text>> = [[], [], ["stage"], ["stage"], ["stage", "sex"], ["hours"]]
+  plan.matching = choices[rng.below(choices.size)]
+  if rng.below(8) == 0 { return }
+
+  shared = plan.groups + plan.bundles.flat_map(bundle => bundle).map(field => field.column)
+
+  // Most households are about one size, or few would have the same make-up.
+  home_count = 1 + table.rows.size / (2 + rng.below(3))
+  var homes = row_numbers(table).map(row => if rng.below(10) == 0 { row } else { row % home_count })
+  rng.shuffle(edit homes)
+  var first_in = Map<Int, List<Text>>()
+  for position, edit row in table.rows {
+    home = homes[position]
+    first = first_in.get_or_insert(home, row)
+    for at, name in table.columns {
+      if shared.has(name) { row[at] = first[at] }
+    }
+
+    row.push("{home}")
+  }
+
+  table.columns.push("home")
+  plan.household = "home"
+}
+
 pub fn cell(table: Table, row: Int, name: Str) -> Text {
   table.rows[row][table.columns.find_where(column => column == name) else panic("no such column")]
 }
@@ -50,4 +82,10 @@ pub fn row_numbers(table: Table) -> List<Int> { List.filled_by(table.rows.size, 
 // The rows that have these values in these columns.
 pub fn rows_with(table: Table, names: [Text], values: [Text]) -> List<Int> {
   row_numbers(table).filter(row => cells(table, row, names) == values)
+}
+
+// The rows of this row's household, in order.
+pub fn household_of(table: Table, plan: Plan, row: Int) -> List<Int> {
+  name = plan.household else return [row]
+  rows_with(table, [name], [cell(table, row, name)])
 }
