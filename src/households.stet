@@ -10,15 +10,19 @@ pub data Households {
   // are in order of kind, and then of position. So in two households of one make-up, the members at
   // each place in these lists go together.
   members: List<List<Int>>,
-  // A class for each household, which it shares with those of the same make-up.
-  make_ups: Classes,
+  // A class for each household, which it shares with those of the same group and make-up.
+  peers: Classes,
 }
 
 pub fn Households.of(survey: Survey, plan: Plan) -> Households {
   kinds = survey.classes_by(plan.matching).of_row
   members = line_up(survey.households, kinds)
-  make_ups = Classes.by_key(members.size, household => members[household].map(row => kinds[row]))
-  Households { members, make_ups }
+  peers = Classes.by_key(members.size, household => {
+    rows = members[household]
+    (survey.groups.of_row[rows[0]], rows.map(row => kinds[row]))
+  })
+
+  Households { members, peers }
 }
 
 fn line_up(households: Classes, kinds: [Int]) -> List<List<Int>> {

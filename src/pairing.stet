@@ -1,5 +1,4 @@
 // Decides which households are swapped, and with whom.
-import ./classes { Classes }
 import ./dice { Dice }
 import ./households { Households }
 import ./plan { Field, Plan }
@@ -176,10 +175,8 @@ fn demands(
   // those has to change.
   traits = traits_in(bundle, plan)
   to_change = if traits.is_empty() { bundle.map(field => field.column) } else { traits }
-  groups = Classes { of_row: households.shared(survey.groups.of_row), count: survey.groups.count }
-  peers = Classes.combined(households.members.size, [groups, households.make_ups])
   var axes: List<Axis> = [
-    Axis { values: peers.of_row, demand: :within(0) },
+    Axis { values: households.peers.of_row, demand: :within(0) },
     Axis { values: households.shared(survey.classes_by(to_change).of_row), demand: :different },
   ]
 
