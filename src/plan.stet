@@ -57,6 +57,8 @@ internal fn Plan.check(self, table: Table) fails Problem {
     if not table.columns.has(name) { fail :unknown_column(name) }
   }
 
+  prove every name in swapped { table.columns.has(name) }
+  prove every field in @fields() { table.columns.has(field.column) }
   if @household is some(name) and not table.columns.has(name) { fail :unknown_column(name) }
   if first_repeat(swapped) is some(name) { fail :repeated_field(name) }
   for field in @fields() {

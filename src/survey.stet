@@ -9,6 +9,7 @@ import ./terms {
   adds_to_rank, agree_on, are_crowds_of, are_distinct, crowd_by, has_no_clash, is_acceptable,
   in_same_group, is_in_one_bundle, is_numeric, is_readable, makes_sense, number_in, rank_of,
   same_value, can_live_together, has_whole_households, in_same_household, names_every_household,
+  is_swapped,
 }
 
 part proofs/survey
@@ -138,13 +139,30 @@ fn Survey.check_members_agree(self, table: Table, plan: Plan) fails Problem {
 
   if plan.household is none { return }
 
-  is_swapped = table.columns.map(name => plan.bundle_of(name) is not none)
+  is_moved = table.columns.map(name => plan.bundle_of(name) is not none)
   is_grouping = table.columns.map(name => plan.groups.has(name))
+  prove every at, name in table.columns { is_moved[at] == is_swapped(name, plan) }
   var first_row_of = Map<Int, Int>()
   for row, cells in table.rows {
+    // Each row so far agrees with its household's first.
+    invariant every household, first in first_row_of {
+      0 <= first < row and @households.of_row[first] == household
+    }
+
+    invariant every done in 0..row {
+      first_row_of.get(@households.of_row[done]) is some(first)
+        and can_live_together(table.rows[done], table.rows[first], table.columns, plan)
+    }
+
     first = first_row_of.get_or_insert(@households.of_row[row], row)
     for at, column in @columns {
-      if (is_swapped[at] and column.values.of_row[row] != column.values.of_row[first])
+      invariant every done in 0..at {
+        (if is_moved[done] {
+          same_value(cells[done], table.rows[first][done], table.columns[done], plan)
+        }) and if is_grouping[done] { cells[done] == table.rows[first][done] }
+      }
+
+      if (is_moved[at] and column.values.of_row[row] != column.values.of_row[first])
           or (is_grouping[at] and cells[at] != table.rows[first][at]) {
         fail :household_differs(row, column.name)
       }
