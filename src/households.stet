@@ -1,8 +1,12 @@
 // Lines up the members of each household, so that two households can be compared and paired off.
 import ./classes { Classes }
 import ./plan { Plan }
-import ./survey { Survey }
+import ./survey { Survey, are_households_of }
 import ./swaps { Swap }
+import ./table { Table }
+import ./terms { do_match, have_same_make_up, in_same_group, in_same_household, members_like }
+
+part proofs/households
 
 // Households are numbered in the order of their first rows.
 pub data Households {
@@ -12,25 +16,92 @@ pub data Households {
   members: List<List<Int>>,
   // A class for each household, which it shares with those of the same group and make-up.
   peers: Classes,
+  of_row: ProofOnly<List<Int>>,
 }
 
-pub fn Households.of(survey: Survey, plan: Plan) -> Households {
-  kinds = survey.classes_by(plan.matching).of_row
-  members = line_up(survey.households, kinds)
-  peers = Classes.by_key(members.size, household => {
-    rows = members[household]
-    (survey.groups.of_row[rows[0]], rows.map(row => kinds[row]))
-  })
+pub fn Households.of(survey: Survey, plan: Plan, table: ProofOnly<Table>) -> Households {
+  proved require survey.describes(table, plan), are_households_of(survey.households, table, plan)
+  claim result.describes(table, plan)
 
-  Households { members, peers }
+  kinds = survey.classes_by(plan.matching).of_row
+  prove are_kinds_of(kinds, table, plan)
+  members = line_up(survey.households, kinds)
+  prove every rows in members { is_household(rows, kinds, table, plan) }
+  peers = peers_among(members, survey.groups.of_row, kinds)
+  prove every own in members {
+    every others in members {
+      (kinds_of(own, kinds) == kinds_of(others, kinds))
+        == have_same_make_up(own[0], others[0], table, plan)
+    }
+  } by {
+    same_kinds_same_make_up(own, others, kinds, table, plan)
+  }
+
+  Households { members, peers, of_row: proof_only(survey.households.of_row) }
 }
 
 fn line_up(households: Classes, kinds: [Int]) -> List<List<Int>> {
+  proved require kinds.size == households.of_row.size
+  claim are_members(result, households.of_row)
+  claim every rows in result { is_lined_up(rows, kinds) }
+
   var members = List.filled(households.count, List<Int>())
-  for row, household in households.of_row { members[household].push(row) }
-  for edit rows in members { rows.sort_by_int(row => kinds[row]) }
+  for row, household in households.of_row {
+    invariant every done in 0..row {
+      members.get(households.of_row[done]) is some(rows) and rows.has(done)
+    }
+
+    invariant every at, rows in members {
+      every place, member in rows {
+        0 <= member < row
+          and households.of_row[member] == at
+          and every earlier in 0..place { rows[earlier] < member }
+      }
+    }
+
+    members[household].push(row)
+  }
+
+  spec unsorted = members
+  for done, edit rows in members {
+    invariant members.size == unsorted.size
+    invariant every at, now in members {
+      if at < done {
+        now.size > 0
+          and is_lined_up(now, kinds)
+          and (every row in now { unsorted[at].has(row) })
+          and every row in unsorted[at] { now.has(row) }
+      } else {
+        now == unsorted[at]
+      }
+    }
+
+    if rows.is_empty() { panic("every class has a row") }
+    rows.sort_by_int(row => kinds[row])
+  }
 
   members
+}
+
+// Households are in one class if they share a group, and their members line up kind by kind.
+fn peers_among(members: [List<Int>], groups: [Int], kinds: [Int]) -> Classes {
+  proved require groups.size == kinds.size
+  proved require every rows in members {
+    rows.size > 0 and every row in rows { 0 <= row < kinds.size }
+  }
+
+  claim result.of_row.size == members.size
+  claim every a, own in members {
+    every b, others in members {
+      result.has_together(a, b)
+        == (groups[own[0]] == groups[others[0]] and kinds_of(own, kinds) == kinds_of(others, kinds))
+    }
+  }
+
+  Classes.by_key(members.size, household => {
+    rows = members[household]
+    (groups[rows[0]], rows.map(row => kinds[row]))
+  })
 }
 
 // Each household's score, which is its rarest member's.

@@ -49,7 +49,7 @@ pub fn draw_swaps(
   claim leave_no_partner_unused(result, crowds, table, plan)
   claim plan.extra_rate > 0.0 or are_for_risky_rows(result, crowds, plan)
 
-  households = Households.of(survey, plan)
+  households = Households.of(survey, plan, table)
   scores = households.scores(crowds)
   var pairing = Pairing {
     pools: plan.bundles.map(

@@ -151,6 +151,29 @@ pub spec fn in_same_household(a: Int, b: Int, table: Table, plan: Plan) -> Bool 
     }
 }
 
+// The rows agree in all the matching columns.
+pub spec fn do_match(a: Int, b: Int, table: Table, plan: Plan) -> Bool {
+  table.rows.get(a) is some(first)
+    and table.rows.get(b) is some(second)
+    and agree_on(plan.matching, first, second, table.columns, plan)
+}
+
+// How many members of `row`'s household match the row at `example`.
+pub spec fn members_like(example: Int, row: Int, table: Table, plan: Plan) -> Int {
+  range_list(0, table.rows.size).count(
+    member => in_same_household(member, row, table, plan) and do_match(member, example, table, plan)
+  )
+}
+
+// The two rows' households have as many members of each kind, so they can be paired off to match.
+pub spec fn have_same_make_up(a: Int, b: Int, table: Table, plan: Plan) -> Bool {
+  opaque
+
+  every example in 0..table.rows.size {
+    members_like(example, a, table, plan) == members_like(example, b, table, plan)
+  }
+}
+
 // How many of the table's rows have the values that `cells` has in all the named columns.
 pub spec fn crowd_by(names: [Text], cells: [Text], table: Table, plan: Plan) -> Int {
   table.rows.count(other => agree_on(names, other, cells, table.columns, plan))

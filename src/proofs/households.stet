@@ -1,0 +1,165 @@
+// What the lists of members stand for, and why equal lists of kinds mean one make-up. Nothing here
+// is built.
+part of households
+
+// The member who stands for the household.
+pub spec fn Households.head(self, household: Int) -> Int { @members.get(household)?.get(0) else -1 }
+
+pub spec fn Households.describes(self, table: Table, plan: Plan) -> Bool {
+  @lists_members(table, plan) and @has_peers(table, plan) and @lines_up_peers(table, plan)
+}
+
+// Each household has its own rows, and those that match are in the table's order.
+pub spec fn Households.lists_members(self, table: Table, plan: Plan) -> Bool {
+  @of_row.size == table.rows.size
+    and are_members(@members, @of_row)
+    and (every a in 0..table.rows.size {
+      every b in 0..table.rows.size {
+        (@of_row[a] == @of_row[b]) == in_same_household(a, b, table, plan)
+      }
+    })
+    and every rows in @members {
+      every place, row in rows {
+        every earlier in 0..place {
+          rows[earlier] != row
+            and if do_match(rows[earlier], row, table, plan) { rows[earlier] < row }
+        }
+      }
+    }
+}
+
+pub spec fn Households.has_peers(self, table: Table, plan: Plan) -> Bool {
+  @peers.of_row.size == @members.size and every a in 0..@members.size {
+    every b in 0..@members.size {
+      @peers.has_together(a, b) == are_peers(@head(a), @head(b), table, plan)
+    }
+  }
+}
+
+spec fn Households.lines_up_peers(self, table: Table, plan: Plan) -> Bool {
+  every a, own in @members {
+    every b, others in @members {
+      if @peers.has_together(a, b) {
+        own.size == others.size
+          and every place, row in own { do_match(row, others[place], table, plan) }
+      }
+    }
+  }
+}
+
+// The rows share a group, and their households have one make-up.
+pub spec fn are_peers(a: Int, b: Int, table: Table, plan: Plan) -> Bool {
+  table.rows.get(a) is some(first)
+    and table.rows.get(b) is some(second)
+    and in_same_group(first, second, table.columns, plan)
+    and have_same_make_up(a, b, table, plan)
+}
+
+// Each row is in the list of its household, and in no other.
+spec fn are_members(members: [List<Int>], of_row: [Int]) -> Bool {
+  (every row, household in of_row {
+    0 <= household < members.size and members[household].has(row)
+  })
+    and every household, rows in members {
+      rows.size > 0 and every row in rows { 0 <= row < of_row.size and of_row[row] == household }
+    }
+}
+
+// The rows are in order of kind, and then of position.
+spec fn is_lined_up(rows: [Int], kinds: [Int]) -> Bool {
+  (every row in rows { 0 <= row < kinds.size }) and every place, row in rows {
+    every earlier in 0..place {
+      kinds[rows[earlier]] < kinds[row]
+        or (kinds[rows[earlier]] == kinds[row] and rows[earlier] < row)
+    }
+  }
+}
+
+// Rows are of one kind exactly if they agree in the matching columns.
+spec fn are_kinds_of(kinds: [Int], table: Table, plan: Plan) -> Bool {
+  kinds.size == table.rows.size and every a in 0..kinds.size {
+    every b in 0..kinds.size { (kinds[a] == kinds[b]) == do_match(a, b, table, plan) }
+  }
+}
+
+// The rows are those of the first one's household, lined up.
+spec fn is_household(rows: [Int], kinds: [Int], table: Table, plan: Plan) -> Bool {
+  rows.size > 0 and is_lined_up(rows, kinds) and every row in 0..table.rows.size {
+    rows.has(row) == in_same_household(row, rows[0], table, plan)
+  }
+}
+
+spec fn kinds_of(rows: [Int], kinds: [Int]) -> [Int] { rows.map(row => kinds.get(row) else -1) }
+
+// Two sorted lists of kinds are equal exactly if they have each kind as often.
+proof fn same_kinds_same_make_up(
+  own: [Int],
+  others: [Int],
+  kinds: [Int],
+  table: Table,
+  plan: Plan,
+) {
+  require are_kinds_of(kinds, table, plan)
+  require is_household(own, kinds, table, plan), is_household(others, kinds, table, plan)
+  claim (kinds_of(own, kinds) == kinds_of(others, kinds))
+    == have_same_make_up(own[0], others[0], table, plan)
+
+  a = kinds_of(own, kinds)
+  b = kinds_of(others, kinds)
+  prove every example in 0..table.rows.size {
+    a.count_of(kinds[example]) == members_like(example, own[0], table, plan)
+      and b.count_of(kinds[example]) == members_like(example, others[0], table, plan)
+  } by {
+    kinds_count_members(example, own, kinds, table, plan)
+    kinds_count_members(example, others, kinds, table, plan)
+  }
+
+  if have_same_make_up(own[0], others[0], table, plan) {
+    prove every place, row in own { a.count_of(a[place]) == b.count_of(a[place]) } by {
+      prove a[place] == kinds[row]
+    }
+
+    prove every place, row in others { a.count_of(b[place]) == b.count_of(b[place]) } by {
+      prove b[place] == kinds[row]
+    }
+
+    prove is_permutation(a, b)
+    permutation_sorted(a, b, (x, y) => x < y)
+  }
+}
+
+proof fn kinds_count_members(example: Int, rows: [Int], kinds: [Int], table: Table, plan: Plan) {
+  require are_kinds_of(kinds, table, plan), is_household(rows, kinds, table, plan)
+  require 0 <= example < table.rows.size
+  claim kinds_of(rows, kinds).count_of(kinds[example])
+    == members_like(example, rows[0], table, plan)
+
+  count_distinct_rows(rows, kinds[example], kinds)
+  count_same(
+    range_list(0, table.rows.size),
+    row => rows.has(row) and kinds.get(row) == kinds[example],
+    row => in_same_household(row, rows[0], table, plan) and do_match(row, example, table, plan),
+  )
+}
+
+// Counting along a list of different rows is the same as counting the table's rows that it has.
+proof fn count_distinct_rows(rows: [Int], kind: Int, kinds: [Int]) {
+  require every place, row in rows {
+    0 <= row < kinds.size and every earlier in 0..place { rows[earlier] != row }
+  }
+
+  claim kinds_of(rows, kinds).count_of(kind)
+    == range_list(0, kinds.size).count(row => rows.has(row) and kinds.get(row) == kind)
+
+  last = rows.last() else return
+  rest = rows[..rows.size - 1]
+  count_distinct_rows(rest, kind, kinds)
+  prove rows == rest + [last]
+  prove kinds_of(rows, kinds) == kinds_of(rest, kinds) + [kinds[last]]
+  count_differs_at(
+    range_list(0, kinds.size),
+    last,
+    row => rows.has(row) and kinds.get(row) == kind,
+    row => rest.has(row) and kinds.get(row) == kind,
+  )
+}
