@@ -45,7 +45,8 @@ pub data Outcome {
   damage: Damage,
 }
 
-// Swaps the plan's fields between risky rows and random partners in their groups.
+// Swaps the plan's fields between risky households and random partners in their groups. Unless
+// the plan names a household column, each row is a household of one.
 //
 // The same table, plan and seed give the same outcome. Whoever knows the seed may be able to undo
 // the swaps, so use `Random.bytes(32)`, and keep it secret. An empty seed is refused.
@@ -65,20 +66,28 @@ pub fn protect(table: Table, plan: Plan, seed: [u8]) -> Outcome fails Problem {
   // No row is swapped twice.
   claim if succeeds { swapping.no_row_is_swapped_twice(result.swaps) }
 
-  // Partners share a group, differ where it matters, and are within every rank limit.
+  // A household is never split. All its members exchange one bundle with one other household, or
+  // none is swapped.
+  claim if succeeds { swapping.keep_households_whole(result.swaps, table, plan) }
+
+  // Partners agree in the matching columns, and the earliest of those who agree go together.
+  claim if succeeds { swapping.pair_like_members(result.swaps, table, plan) }
+
+  // Partners are in two households of one make-up. They share a group, differ where it matters, and
+  // are within every rank limit.
   claim if succeeds { swapping.are_suitable(result.swaps, table, plan) }
 
   // No number in the returned table is beyond the rank limit of the true one.
   claim if succeeds { terms.keeps_rank_limits(plan, table, result.table) }
 
-  // A risky row is never left unswapped while a suitable partner is free.
+  // A risky row is never left unswapped while a suitable household is free.
   claim if succeeds {
     pairing.leave_no_partner_unused(result.swaps, result.crowds, table, plan)
   }
 
-  // Unless the plan asks for extra swaps, every swap is for a risky row.
+  // Unless the plan asks for extra swaps, every swap is for a household with a risky row.
   claim if succeeds and plan.extra_rate == 0.0 {
-    pairing.are_for_risky_rows(result.swaps, result.crowds, plan)
+    pairing.are_for_risky_households(result.swaps, result.crowds, table, plan)
   }
 
   // A row's score is the number of rows in the table that have its identifying values.

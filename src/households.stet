@@ -2,7 +2,7 @@
 import ./classes { Classes }
 import ./plan { Plan }
 import ./survey { Survey, are_households_of }
-import ./swaps { Swap }
+import ./swaps { Swap, keep_households_whole, no_row_is_swapped_twice, pair_like_members }
 import ./table { Table }
 import ./terms { do_match, have_same_make_up, in_same_group, in_same_household, members_like }
 
@@ -106,18 +106,52 @@ fn peers_among(members: [List<Int>], groups: [Int], kinds: [Int]) -> Classes {
 
 // Each household's score, which is its rarest member's.
 pub fn Households.scores(self, crowds: [Int]) -> List<Int> {
+  claim @are_scores(result, crowds)
+
   @members.map(rows => crowds[rows.min_by(row => crowds[row]) else panic("no household is empty")])
 }
 
 // Each household's value, given each row's in something that all its members share.
-pub fn Households.shared(self, values: [Int]) -> List<Int> { @members.map(rows => values[rows[0]]) }
+pub fn Households.shared(self, values: [Int]) -> List<Int> {
+  claim result.size == @members.size
+  claim every household, value in result { values.get(@head(household)) == value }
+
+  @members.map(rows => values[rows[0]])
+}
 
 // Turns swaps of households into swaps of their members.
-pub fn Households.pair_off(self, pairs: [Swap]) -> List<Swap> {
+pub fn Households.pair_off(
+  self,
+  pairs: [Swap],
+  plan: ProofOnly<Plan>,
+  table: ProofOnly<Table>,
+) -> List<Swap> {
+  proved require @describes(table, plan), no_row_is_swapped_twice(pairs)
+  proved require every pair in pairs { @peers.has_together(pair.first, pair.second) }
+  claim no_row_is_swapped_twice(result)
+  claim @are_paired_off(result, pairs)
+
   var swaps = List<Swap>()
-  for pair in pairs {
+  for done, pair in pairs {
+    invariant no_row_is_swapped_twice(swaps), @are_paired_off(swaps, pairs[..done])
+
+    prove every swap in swaps {
+      not pair.involves(@of_row[swap.first]) and not pair.involves(@of_row[swap.second])
+    }
+
+    spec earlier = swaps
     for place, first in @members[pair.first] {
+      invariant no_row_is_swapped_twice(swaps)
+      invariant swaps.size == earlier.size + place and earlier.is_prefix_of(swaps)
+      invariant every at in earlier.size..swaps.size {
+        @is_swap_at(at - earlier.size, swaps[at], pair)
+      }
+
       swaps.push(Swap { first, second: @members[pair.second][place], bundle: pair.bundle })
+    }
+
+    prove every place in 0..@members[pair.first].size {
+      @is_swap_at(place, swaps[earlier.size + place], pair)
     }
   }
 

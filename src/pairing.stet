@@ -1,12 +1,17 @@
 // Decides which households are swapped, and with whom.
 import ./dice { Dice }
-import ./households { Households }
+import ./households { Households, are_peers }
 import ./plan { Field, Plan }
 import ./pool { Axis, Pool, are_matched }
-import ./survey { Survey }
-import ./swaps { Swap, are_suitable, no_row_is_swapped_twice }
+import ./survey { Survey, are_households_of }
+import ./swaps {
+  Swap, are_suitable, keep_households_whole, no_row_is_swapped_twice, pair_like_members,
+}
 import ./table { Table }
-import ./terms { agree_on, are_near, are_suited, counts_as_change, in_same_group }
+import ./terms {
+  agree_on, are_near, are_suited, counts_as_change, has_whole_households, in_same_household,
+  members_suit_alike,
+}
 
 part proofs/pairing
 
@@ -44,13 +49,43 @@ pub fn draw_swaps(
   table: ProofOnly<Table>,
 ) -> List<Swap> {
   proved require survey.describes(table, plan), crowds.size == table.rows.size, seed.size > 0
+  proved require are_households_of(survey.households, table, plan),
+    has_whole_households(table, plan)
   claim no_row_is_swapped_twice(result)
   claim are_suitable(result, table, plan)
+  claim keep_households_whole(result, table, plan), pair_like_members(result, table, plan)
   claim leave_no_partner_unused(result, crowds, table, plan)
-  claim plan.extra_rate > 0.0 or are_for_risky_rows(result, crowds, plan)
+  claim plan.extra_rate > 0.0 or are_for_risky_households(result, crowds, table, plan)
 
   households = Households.of(survey, plan, table)
   scores = households.scores(crowds)
+  pairs = pair_households(survey, households, plan, scores, seed, table)
+  prove every pair in pairs { households.peers.has_together(pair.first, pair.second) }
+  swaps = households.pair_off(pairs, proof_only(plan), table)
+  proof households.stay_whole(swaps, pairs, table, plan)
+  proof households.pair_in_order(swaps, pairs, table, plan)
+  proof members_are_suitable(swaps, pairs, households, table, plan)
+  proof members_leave_no_partner(swaps, pairs, scores, crowds, households, table, plan)
+  proof members_are_for_risk(swaps, pairs, scores, crowds, households, table, plan)
+  swaps
+}
+
+// The same draw, as swaps of households. `scores` has each household's.
+fn pair_households(
+  survey: Survey,
+  households: Households,
+  plan: Plan,
+  scores: [Int],
+  seed: [u8],
+  table: ProofOnly<Table>,
+) -> List<Swap> {
+  proved require survey.describes(table, plan), households.describes(table, plan)
+  proved require scores.size == households.members.size, seed.size > 0
+  claim no_row_is_swapped_twice(result)
+  claim are_suitable_pairs(result, households, table, plan)
+  claim leave_no_household_unused(result, scores, households, table, plan)
+  claim plan.extra_rate > 0.0 or are_chosen_by_risky(result, scores, plan)
+
   var pairing = Pairing {
     pools: plan.bundles.map(
       bundle => Pool.new(scores.size, demands(survey, households, plan, bundle, table))
@@ -60,7 +95,9 @@ pub fn draw_swaps(
   }
 
   spec start = pairing
-  prove every at, pool in start.pools { are_demands_of(pool.axes, plan.bundles[at], table, plan) }
+  prove every at, pool in start.pools {
+    are_demands_of(pool.axes, plan.bundles[at], households, table, plan)
+  }
 
   // The rarest households choose first, while there's most choice. Ties go in a random order.
   var choosers = List.filled_by(scores.size, household => household)
@@ -91,7 +128,7 @@ pub fn draw_swaps(
 
   for household in choosers {
     invariant pairing.follows(settled)
-    invariant plan.extra_rate > 0.0 or are_for_risky_rows(pairing.swaps, scores, plan)
+    invariant plan.extra_rate > 0.0 or are_chosen_by_risky(pairing.swaps, scores, plan)
 
     if not plan.is_risky(scores[household]) and pairing.dice.chance(plan.extra_rate) {
       pairing.find_partner(household, bundles)
@@ -114,8 +151,11 @@ pub fn draw_swaps(
     }
   }
 
-  prove every at, pool in pairing.pools { are_demands_of(pool.axes, plan.bundles[at], table, plan) }
-  households.pair_off(pairing.swaps)
+  prove every at, pool in pairing.pools {
+    are_demands_of(pool.axes, plan.bundles[at], households, table, plan)
+  }
+
+  pairing.swaps
 }
 
 fn Pairing.find_partners(edit self, choosers: [Int], bundles: [Int]) {
@@ -168,8 +208,8 @@ fn demands(
   bundle: [Field],
   table: ProofOnly<Table>,
 ) -> List<Axis> {
-  proved require survey.describes(table, plan)
-  claim are_demands_of(result, bundle, table, plan)
+  proved require survey.describes(table, plan), households.describes(table, plan)
+  claim are_demands_of(result, bundle, households, table, plan)
 
   // A swap of equal values would protect nobody. If the bundle has identifying columns, one of
   // those has to change.
@@ -182,13 +222,15 @@ fn demands(
 
   prove every name: Text { to_change.has(name) == counts_as_change(name, bundle, plan) }
   for done, field in bundle {
-    invariant every axis in axes { axis.values.size == table.rows.size }
-    invariant every row, a in table.rows {
-      every other, b in table.rows {
-        are_matched(row, other, axes)
-          == (in_same_group(a, b, table.columns, plan)
-            and not agree_on(to_change, a, b, table.columns, plan)
-            and every earlier in bundle[..done] { are_near(a, b, earlier, table, plan) })
+    invariant every axis in axes { axis.values.size == households.members.size }
+    invariant every own in 0..households.members.size {
+      every other in 0..households.members.size {
+        table.rows.get(households.head(own)) is some(a)
+          and table.rows.get(households.head(other)) is some(b)
+          and are_matched(own, other, axes)
+            == (households.peers.has_together(own, other)
+              and not agree_on(to_change, a, b, table.columns, plan)
+              and every earlier in bundle[..done] { are_near(a, b, earlier, table, plan) })
       }
     }
 
@@ -215,7 +257,7 @@ fn traits_in(bundle: [Field], plan: Plan) -> List<Text> {
   bundle.map(field => field.column).filter(name => plan.identifying.has(name))
 }
 
-// If a row is risky and wasn't swapped, every row that would suit it was taken.
+// If a row is risky and wasn't swapped, every household that would suit its own was taken.
 pub spec fn leave_no_partner_unused(
   swaps: [Swap],
   crowds: [Int],
@@ -235,9 +277,16 @@ pub spec fn leave_no_partner_unused(
   }
 }
 
-// In each pair, the row that chose is risky.
-pub spec fn are_for_risky_rows(swaps: [Swap], crowds: [Int], plan: Plan) -> Bool {
+// In each pair, the household that chose has a risky row.
+pub spec fn are_for_risky_households(
+  swaps: [Swap],
+  crowds: [Int],
+  table: Table,
+  plan: Plan,
+) -> Bool {
   every swap in swaps {
-    crowds.get(swap.first) is some(crowd) and crowd < plan.min_crowd
+    any member, crowd in crowds {
+      in_same_household(member, swap.first, table, plan) and crowd < plan.min_crowd
+    }
   }
 }

@@ -3,8 +3,8 @@
 import ./plan { Field, Plan }
 import ./table { Table }
 import ./terms {
-  adds_to_rank, are_near, are_suited, in_same_group, is_in_one_bundle, keeps_rank_limits,
-  makes_sense, rank_of, suiting_is_mutual,
+  do_match, in_same_household, same_number_same_rank, are_near, are_suited, in_same_group,
+  is_in_one_bundle, keeps_rank_limits, makes_sense, rank_of, suiting_is_mutual,
 }
 
 part proofs/swaps
@@ -99,6 +99,43 @@ pub spec fn are_suitable(swaps: [Swap], table: Table, plan: Plan) -> Bool {
   every swap in swaps {
     plan.bundles.get(swap.bundle) is some(bundle)
       and are_suited(swap.first, swap.second, bundle, table, plan)
+  }
+}
+
+// If a row is swapped, every member of its household exchanges the same bundle with a member of its
+// partner's household.
+pub spec fn keep_households_whole(swaps: [Swap], table: Table, plan: Plan) -> Bool {
+  every swap in swaps {
+    every member in 0..table.rows.size {
+      (if in_same_household(member, swap.first, table, plan) {
+        any other in swaps {
+          other.first == member and other.is_alongside(swap, table, plan)
+        }
+      })
+        and if in_same_household(member, swap.second, table, plan) {
+          any other in swaps {
+            other.second == member and other.is_alongside(swap, table, plan)
+          }
+        }
+    }
+  }
+}
+
+// The two swaps exchange one bundle between the same two households.
+pub spec fn Swap.is_alongside(self, other: Swap, table: Table, plan: Plan) -> Bool {
+  @bundle == other.bundle
+    and in_same_household(@first, other.first, table, plan)
+    and in_same_household(@second, other.second, table, plan)
+}
+
+// Partners agree in the matching columns. Where several members do, the earliest go together.
+pub spec fn pair_like_members(swaps: [Swap], table: Table, plan: Plan) -> Bool {
+  every swap in swaps {
+    do_match(swap.first, swap.second, table, plan) and every other in swaps {
+      if other.is_alongside(swap, table, plan) and do_match(other.first, swap.first, table, plan) {
+        (other.first < swap.first) == (other.second < swap.second)
+      }
+    }
   }
 }
 

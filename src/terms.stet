@@ -220,11 +220,14 @@ pub spec fn adds_to_rank(row: Int, cells: [Text], at: Int, table: Table, plan: P
     }
 }
 
-// Two rows may exchange this bundle: they share a group, the exchange would change them, and no
-// number would move too far.
+// Two rows' households may exchange this bundle: they have one make-up and share a group, the
+// exchange would change them, and no number would move too far. Any member can speak for a
+// household, since they all agree in its group and its swapped fields.
 pub spec fn are_suited(row: Int, partner: Int, bundle: [Field], table: Table, plan: Plan) -> Bool {
   table.rows.get(row) is some(a)
     and table.rows.get(partner) is some(b)
+    and not in_same_household(row, partner, table, plan)
+    and have_same_make_up(row, partner, table, plan)
     and in_same_group(a, b, table.columns, plan)
     and (any at, name in table.columns {
       counts_as_change(name, bundle, plan) and not same_value(a[at], b[at], name, plan)
@@ -232,7 +235,7 @@ pub spec fn are_suited(row: Int, partner: Int, bundle: [Field], table: Table, pl
     and every field in bundle { are_near(a, b, field, table, plan) }
 }
 
-// Some row would suit this one, whether or not it's free.
+// Some household would suit this row's, whether or not it's free.
 pub spec fn has_suitable_partner(row: Int, table: Table, plan: Plan) -> Bool {
   any partner in 0..table.rows.size {
     any bundle in plan.bundles { are_suited(row, partner, bundle, table, plan) }

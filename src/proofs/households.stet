@@ -47,6 +47,162 @@ spec fn Households.lines_up_peers(self, table: Table, plan: Plan) -> Bool {
   }
 }
 
+// Each household's score is the least of its members' crowds.
+pub spec fn Households.are_scores(self, scores: [Int], crowds: [Int]) -> Bool {
+  scores.size == @members.size and every household, rows in @members {
+    (any row in rows { crowds.get(row) == scores[household] }) and every row in rows {
+      crowds.get(row) is some(crowd) and scores[household] <= crowd
+    }
+  }
+}
+
+// The swaps are those of each pair's members, place by place.
+pub spec fn Households.are_paired_off(self, swaps: [Swap], pairs: [Swap]) -> Bool {
+  (every swap in swaps {
+    any pair in pairs { @is_swap_of(swap, pair) }
+  })
+    and every pair in pairs {
+      @members.get(pair.first) is some(rows) and every place in 0..rows.size {
+        any swap in swaps { @is_swap_at(place, swap, pair) }
+      }
+    }
+}
+
+pub spec fn Households.is_swap_of(self, swap: Swap, pair: Swap) -> Bool {
+  @members.get(pair.first) is some(rows)
+    and any place in 0..rows.size { @is_swap_at(place, swap, pair) }
+}
+
+spec fn Households.is_swap_at(self, place: Int, swap: Swap, pair: Swap) -> Bool {
+  @members.get(pair.first)?.get(place) == swap.first
+    and @members.get(pair.second)?.get(place) == swap.second
+    and swap.bundle == pair.bundle
+}
+
+// Each member of a paired household is in one of that pair's swaps.
+pub proof fn Households.members_follow(
+  self,
+  swaps: [Swap],
+  pairs: [Swap],
+  table: Table,
+  plan: Plan,
+) {
+  require @describes(table, plan), @are_paired_off(swaps, pairs)
+  require every pair in pairs { @peers.has_together(pair.first, pair.second) }
+  claim every pair in pairs {
+    every row, household in @of_row {
+      (if household == pair.first {
+        any swap in swaps { swap.first == row and @is_between(swap, pair) }
+      })
+        and if household == pair.second {
+          any swap in swaps { swap.second == row and @is_between(swap, pair) }
+        }
+    }
+  } by {
+    @member_follows(row, pair, swaps, pairs, table, plan)
+  }
+
+  claim every swap in swaps {
+    any pair in pairs { @is_between(swap, pair) }
+  }
+}
+
+proof fn Households.member_follows(
+  self,
+  row: Int,
+  pair: Swap,
+  swaps: [Swap],
+  pairs: [Swap],
+  table: Table,
+  plan: Plan,
+) {
+  require @describes(table, plan), @are_paired_off(swaps, pairs)
+  require pairs.has(pair), @peers.has_together(pair.first, pair.second), 0 <= row < @of_row.size
+  claim if @of_row[row] == pair.first {
+    any swap in swaps { swap.first == row and @is_between(swap, pair) }
+  }
+
+  claim if @of_row[row] == pair.second {
+    any swap in swaps { swap.second == row and @is_between(swap, pair) }
+  }
+
+  if not pair.involves(@of_row[row]) { return }
+  place = @members[@of_row[row]].find(row) else return
+  prove @members[pair.first].size == @members[pair.second].size
+  prove any swap in swaps { @is_swap_at(place, swap, pair) }
+  swap = swaps.first_where(swap => @is_swap_at(place, swap, pair)) else return
+  prove @is_between(swap, pair)
+}
+
+// The swap is of the pair's bundle, between a member of each of its households.
+pub spec fn Households.is_between(self, swap: Swap, pair: Swap) -> Bool {
+  @of_row.get(swap.first) == pair.first
+    and @of_row.get(swap.second) == pair.second
+    and swap.bundle == pair.bundle
+}
+
+pub proof fn Households.stay_whole(self, swaps: [Swap], pairs: [Swap], table: Table, plan: Plan) {
+  require @describes(table, plan), @are_paired_off(swaps, pairs)
+  require every pair in pairs { @peers.has_together(pair.first, pair.second) }
+  claim keep_households_whole(swaps, table, plan)
+
+  @members_follow(swaps, pairs, table, plan)
+}
+
+pub proof fn Households.pair_in_order(
+  self,
+  swaps: [Swap],
+  pairs: [Swap],
+  table: Table,
+  plan: Plan,
+) {
+  require @describes(table, plan), @are_paired_off(swaps, pairs)
+  require every pair in pairs { @peers.has_together(pair.first, pair.second) }
+  claim pair_like_members(swaps, table, plan)
+
+  prove every swap in swaps {
+    every other in swaps {
+      do_match(swap.first, swap.second, table, plan)
+        and if other.is_alongside(swap, table, plan)
+            and do_match(other.first, swap.first, table, plan) {
+              (other.first < swap.first) == (other.second < swap.second)
+            }
+    }
+  } by {
+    @two_swaps_are_in_order(swap, other, pairs, table, plan)
+  }
+}
+
+proof fn Households.two_swaps_are_in_order(
+  self,
+  swap: Swap,
+  other: Swap,
+  pairs: [Swap],
+  table: Table,
+  plan: Plan,
+) {
+  require @describes(table, plan)
+  require every pair in pairs { @peers.has_together(pair.first, pair.second) }
+  require any pair in pairs { @is_swap_of(swap, pair) }
+  require any pair in pairs { @is_swap_of(other, pair) }
+  claim do_match(swap.first, swap.second, table, plan)
+  claim if other.is_alongside(swap, table, plan)
+      and do_match(other.first, swap.first, table, plan) {
+    (other.first < swap.first) == (other.second < swap.second)
+  }
+
+  pair = pairs.first_where(pair => @is_swap_of(swap, pair)) else return
+  same_pair = pairs.first_where(candidate => @is_swap_of(other, candidate)) else return
+  prove do_match(swap.first, swap.second, table, plan)
+  prove do_match(other.first, other.second, table, plan)
+  if other.is_alongside(swap, table, plan) and do_match(other.first, swap.first, table, plan) {
+    prove pair.first == same_pair.first and pair.second == same_pair.second
+    prove do_match(other.second, swap.second, table, plan)
+    prove do_match(swap.second, other.second, table, plan)
+      and do_match(swap.first, other.first, table, plan)
+  }
+}
+
 // The rows share a group, and their households have one make-up.
 pub spec fn are_peers(a: Int, b: Int, table: Table, plan: Plan) -> Bool {
   table.rows.get(a) is some(first)

@@ -83,17 +83,6 @@ proof fn row_keeps_rank_limit(
         and rank_of(released.rows[row], at, table, plan) == rank_of(source, at, table, plan)
     }
   } by {
-    same_cell_same_rank(released.rows[row], source, at, table, plan)
+    same_number_same_rank(released.rows[row], source, at, table, plan)
   }
-}
-
-proof fn same_cell_same_rank(a: [Text], b: [Text], at: Int, table: Table, plan: Plan) {
-  require in_same_group(a, b, table.columns, plan), 0 <= at < a.size, a[at] == b[at]
-  claim rank_of(a, at, table, plan) == rank_of(b, at, table, plan)
-
-  count_same(
-    range_list(0, table.rows.size),
-    row => adds_to_rank(row, a, at, table, plan),
-    row => adds_to_rank(row, b, at, table, plan),
-  )
 }

@@ -22,6 +22,95 @@ pub proof fn suiting_is_mutual(row: Int, partner: Int, bundle: [Field], table: T
   claim are_suited(partner, row, bundle, table, plan)
 }
 
+// It doesn't matter which member speaks for a household.
+pub proof fn members_suit_alike(
+  row: Int,
+  member: Int,
+  partner: Int,
+  bundle: Int,
+  table: Table,
+  plan: Plan,
+) {
+  require has_whole_households(table, plan), 0 <= bundle < plan.bundles.size
+  require in_same_household(row, member, table, plan),
+    are_suited(row, partner, plan.bundles[bundle], table, plan)
+  claim are_suited(member, partner, plan.bundles[bundle], table, plan)
+  claim are_suited(partner, member, plan.bundles[bundle], table, plan)
+
+  own = table.rows[row]
+  cells = table.rows[member]
+  prove can_live_together(own, cells, table.columns, plan)
+  members_share_make_up(row, member, partner, table, plan)
+  prove every field in plan.bundles[bundle] {
+    are_near(cells, table.rows[partner], field, table, plan)
+  } by {
+    members_are_as_near(own, cells, table.rows[partner], field, table, plan)
+  }
+
+  prove every at, name in table.columns {
+    if counts_as_change(name, plan.bundles[bundle], plan) {
+      is_swapped(name, plan) and same_value(own[at], cells[at], name, plan)
+    }
+  }
+
+  prove are_suited(member, partner, plan.bundles[bundle], table, plan)
+  suiting_is_mutual(member, partner, plan.bundles[bundle], table, plan)
+}
+
+proof fn members_share_make_up(row: Int, member: Int, partner: Int, table: Table, plan: Plan) {
+  require in_same_household(row, member, table, plan), have_same_make_up(row, partner, table, plan)
+  claim have_same_make_up(member, partner, table, plan)
+
+  prove every example in 0..table.rows.size {
+    members_like(example, row, table, plan) == members_like(example, member, table, plan)
+  } by {
+    count_same(
+      range_list(0, table.rows.size),
+      other => in_same_household(other, row, table, plan) and do_match(other, example, table, plan),
+      other => in_same_household(other, member, table, plan)
+        and do_match(other, example, table, plan),
+    )
+  }
+}
+
+proof fn members_are_as_near(
+  own: [Text],
+  cells: [Text],
+  other: [Text],
+  field: Field,
+  table: Table,
+  plan: Plan,
+) {
+  require can_live_together(own, cells, table.columns, plan),
+    are_near(own, other, field, table, plan)
+  require any bundle in plan.bundles { bundle.has(field) }
+  claim are_near(cells, other, field, table, plan)
+
+  if field.rank_limit is none { return }
+  prove is_swapped(field.column, plan) and is_numeric(field.column, plan)
+  prove every at, name in table.columns {
+    if name == field.column {
+      number_in(own[at]) == number_in(cells[at])
+        and rank_of(own, at, table, plan) == rank_of(cells, at, table, plan)
+    }
+  } by {
+    same_number_same_rank(own, cells, at, table, plan)
+  }
+}
+
+pub proof fn same_number_same_rank(a: [Text], b: [Text], at: Int, table: Table, plan: Plan) {
+  require in_same_group(a, b, table.columns, plan),
+    0 <= at < a.size,
+    number_in(a[at]) == number_in(b[at])
+  claim rank_of(a, at, table, plan) == rank_of(b, at, table, plan)
+
+  count_same(
+    range_list(0, table.rows.size),
+    row => adds_to_rank(row, a, at, table, plan),
+    row => adds_to_rank(row, b, at, table, plan),
+  )
+}
+
 // Since no field is in the plan twice, a column is in at most one bundle.
 pub proof fn is_in_one_bundle(column: Text, bundles: [List<Field>], first: Int, second: Int) {
   require are_distinct(bundles.flat_map(bundle => bundle).map(field => field.column))
