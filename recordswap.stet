@@ -70,6 +70,13 @@ pub fn protect(table: Table, plan: Plan, seed: [u8]) -> Outcome fails Problem {
   // none is swapped.
   claim if succeeds { swapping.keep_households_whole(result.swaps, table, plan) }
 
+  // So no household ends up in two towns. The returned table has the same households, and their
+  // members still agree in every swapped field.
+  claim if succeeds {
+    terms.keeps_households(plan, table, result.table)
+      and terms.has_whole_households(result.table, plan)
+  }
+
   // Partners agree in the matching columns, and the earliest of those who agree go together.
   claim if succeeds { swapping.pair_like_members(result.swaps, table, plan) }
 
@@ -142,6 +149,7 @@ pub fn protect(table: Table, plan: Plan, seed: [u8]) -> Outcome fails Problem {
   // The code makes this table last, when the rest has stopped needing memory.
   spec released = swapping.exchange(table, plan, swaps)
   proof swapping.suitable_swaps_keep_rank_limits(swaps, plan, table, released)
+  proof swapping.members_still_agree(swaps, plan, table, released)
   after = survey.after(plan, swaps, proof_only(table), proof_only(released))
   risky = risk.remaining_risks(
     survey,

@@ -5,7 +5,8 @@ import ./swaps { Swap, differs_only_by, has_bundle_from, no_row_is_swapped_twice
 import ./table { Table }
 import ./terms {
   agree_on, are_crowds_of, crowd_by, crowd_of, exchanged_part, fewer_columns_larger_crowd,
-  in_same_household, kept_part, same_values_same_crowd, same_value,
+  has_whole_households, in_same_household, is_swapped, keeps_households, kept_part,
+  same_values_same_crowd, same_value,
 }
 
 part proofs/risk
@@ -198,13 +199,13 @@ pub spec fn hides_unlisted_risky_rows(
   }
 }
 
-// The row was swapped, its identifying values were split between it and its partner, and neither
-// part of them is rare in the released table.
+// The row was swapped, its identifying values were split so that no row of either household has
+// them all, and neither part of them is rare in the released table.
 spec fn is_hidden(row: Int, swaps: [Swap], plan: Plan, table: Table, released: Table) -> Bool {
   table.rows.get(row) is some(traits) and any swap in swaps {
     swap.involves(row)
-      and not has_traits(swap.first, traits, released, plan)
-      and not has_traits(swap.second, traits, released, plan)
+      and not household_has_traits(swap.first, traits, table, released, plan)
+      and not household_has_traits(swap.second, traits, table, released, plan)
       and plan.bundles.get(swap.bundle) is some(bundle)
       and crowd_by(exchanged_part(bundle, plan), traits, released, plan) >= plan.min_crowd
       and crowd_by(kept_part(bundle, plan), traits, released, plan) >= plan.min_crowd
@@ -236,6 +237,17 @@ fn suspects_among(
   table: ProofOnly<Table>,
   released: ProofOnly<Table>,
 ) -> List<Int?> {
+  proved require are_comparable(before, after, table, released, plan)
+  proved require are_households_of(before.households, table, plan), partners.size == table.rows.size
+  proved require every partner in partners {
+    if partner is some(other) { 0 <= other < table.rows.size }
+  }
+
+  claim result.size == partners.size
+  claim every row, suspect in result {
+    is_suspect(suspect, row, partners[row], plan, table, released)
+  }
+
   if plan.household is none { return partners }
 
   // Searching the household for each member would take quadratic time if it's huge.
@@ -243,17 +255,50 @@ fn suspects_among(
   identifying = List
     .filled_by(before.columns.size, at => at)
     .filter(at => plan.identifying.has(before.columns[at].name))
+  prove every at, name in table.columns { identifying.has(at) == plan.identifying.has(name) }
   var row_with = Map<(Int, List<Int>), Int>()
-  for row, partner in partners {
-    if partner is not none {
-      row_with[(households[row], after.values_of(row, identifying))] = row
+  for row, household in households {
+    invariant every key, holder in row_with {
+      0 <= holder < row
+        and key.0 == households[holder]
+        and key.1 == after.classes_at(holder, identifying)
     }
+
+    invariant every done in 0..row {
+      any key, _ in row_with {
+        key.0 == households[done] and key.1 == after.classes_at(done, identifying)
+      }
+    }
+
+    row_with[(household, after.values_of(row, identifying))] = row
   }
 
-  List.filled_by(partners.size, row => {
-    partner = try partners[row]
-    row_with.get((households[partner], before.values_of(row, identifying))) else partner
-  })
+  prove every holder in 0..table.rows.size {
+    every row, traits in table.rows {
+      (after.classes_at(holder, identifying) == before.classes_at(row, identifying))
+        == has_traits(holder, traits, released, plan)
+    }
+  } by {
+    same_classes_same_traits(holder, row, identifying, before, after, plan, table, released)
+  }
+
+  var suspects = List<Int?>()
+  for row, partner in partners {
+    invariant suspects.size == row
+    invariant every done, suspect in suspects {
+      is_suspect(suspect, done, partners[done], plan, table, released)
+    }
+
+    suspects.push(
+      if partner is some(other) {
+        row_with.get((households[other], before.values_of(row, identifying))) else other
+      } else {
+        none
+      }
+    )
+  }
+
+  suspects
 }
 
 // For each row, whether its swap divided its identifying values and left one part of them rare.

@@ -358,6 +358,8 @@ pub fn Survey.classes_by(self, names: [Text]) -> Classes {
 
 // The classes of a row's values, in the columns at these positions.
 pub fn Survey.values_of(self, row: Int, positions: [Int]) -> List<Int> {
+  claim result == @classes_at(row, positions)
+
   positions.map(at => @columns[at].values.of_row[row])
 }
 

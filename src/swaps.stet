@@ -3,8 +3,9 @@
 import ./plan { Field, Plan }
 import ./table { Table }
 import ./terms {
-  do_match, in_same_household, same_number_same_rank, are_near, are_suited, in_same_group,
-  is_in_one_bundle, keeps_rank_limits, makes_sense, rank_of, suiting_is_mutual,
+  can_live_together, has_whole_households, keeps_households, do_match, in_same_household,
+  same_number_same_rank, are_near, are_suited, in_same_group, is_in_one_bundle, keeps_rank_limits,
+  makes_sense, rank_of, suiting_is_mutual,
 }
 
 part proofs/swaps

@@ -151,6 +151,15 @@ pub spec fn in_same_household(a: Int, b: Int, table: Table, plan: Plan) -> Bool 
     }
 }
 
+// The same rows live together in both tables.
+pub spec fn keeps_households(plan: Plan, table: Table, released: Table) -> Bool {
+  released.rows.size == table.rows.size and every a in 0..table.rows.size {
+    every b in 0..table.rows.size {
+      in_same_household(a, b, released, plan) == in_same_household(a, b, table, plan)
+    }
+  }
+}
+
 // The rows agree in all the matching columns.
 pub spec fn do_match(a: Int, b: Int, table: Table, plan: Plan) -> Bool {
   table.rows.get(a) is some(first)

@@ -14,6 +14,47 @@ spec fn marks_rare_parts(
     and is_rare.get(swap.second) == has_rare_part(swap.second, swap, plan, table, released)
 }
 
+// Only a swapped row has a suspect, which has the row's traits if any of the partner household
+// does.
+spec fn is_suspect(
+  suspect: Int?,
+  row: Int,
+  partner: Int?,
+  plan: Plan,
+  table: Table,
+  released: Table,
+) -> Bool {
+  other = partner else return suspect is none
+  table.rows.get(row) is some(traits)
+    and suspect is some(holder)
+    and 0 <= holder < table.rows.size
+    and has_traits(holder, traits, released, plan)
+      == household_has_traits(other, traits, table, released, plan)
+}
+
+proof fn same_classes_same_traits(
+  holder: Int,
+  row: Int,
+  positions: [Int],
+  before: Survey,
+  after: Survey,
+  plan: Plan,
+  table: Table,
+  released: Table,
+) {
+  require are_comparable(before, after, table, released, plan)
+  require 0 <= holder < table.rows.size, 0 <= row < table.rows.size
+  require every at in positions { 0 <= at < table.columns.size }
+  require every at, name in table.columns { positions.has(at) == plan.identifying.has(name) }
+  claim (after.classes_at(holder, positions) == before.classes_at(row, positions))
+    == has_traits(holder, table.rows[row], released, plan)
+
+  prove every i, at in positions {
+    (after.classes_at(holder, positions)[i] == before.classes_at(row, positions)[i])
+      == same_value(released.rows[holder][at], table.rows[row][at], table.columns[at], plan)
+  }
+}
+
 // A respondent's kept part is on their own row, and the exchanged part is on their partner's.
 proof fn parts_stay_whole(
   row: Int,
@@ -62,6 +103,7 @@ pub proof fn unlisted_rows_are_hidden(
 ) {
   require differs_only_by(swaps, plan, table, released),
     lists_every_risk(risky, swaps, plan, table, released)
+  require has_whole_households(released, plan), keeps_households(plan, table, released)
   claim hides_unlisted_risky_rows(risky, swaps, plan, table, released)
 
   prove every row, traits in table.rows {
@@ -84,6 +126,7 @@ proof fn row_without_risk_is_hidden(
   released: Table,
 ) {
   require differs_only_by(swaps, plan, table, released), 0 <= row < table.rows.size
+  require has_whole_households(released, plan), keeps_households(plan, table, released)
 
   spec traits = table.rows[row]
 
@@ -98,6 +141,15 @@ proof fn row_without_risk_is_hidden(
   swap = swaps.first_where(swap => swap.involves(row)) else return
   bundle = plan.bundles[swap.bundle]
   parts_stay_whole(row, swap.first + swap.second - row, bundle, plan, table, released)
+
+  // The row lost a swapped value, and so did the rest of its household, who agree with it there.
+  prove any at, name in table.columns {
+    plan.identifying.has(name)
+      and is_swapped(name, plan)
+      and not same_value(released.rows[row][at], traits[at], name, plan)
+  }
+
+  prove not household_has_traits(row, traits, table, released, plan)
   prove not has_rare_part(row, swap, plan, table, released)
   prove every name in plan.identifying {
     crowd_by([name], traits, released, plan) >= plan.min_crowd

@@ -18,6 +18,10 @@ spec fn Column.is_moved_from(self, original: Column, bundle: Int?, swaps: [Swap]
     }
 }
 
+pub spec fn Survey.classes_at(self, row: Int, positions: [Int]) -> [Int] {
+  positions.map(at => @columns.get(at)?.values.of_row.get(row) else -1)
+}
+
 // `source_of` agrees with the released table, if it's given the bundle that has the column.
 proof fn cell_comes_from_source(
   row: Int,

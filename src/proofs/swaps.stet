@@ -86,3 +86,51 @@ proof fn row_keeps_rank_limit(
     same_number_same_rank(released.rows[row], source, at, table, plan)
   }
 }
+
+// Members agreed before the swaps, and took the same bundle from members who agreed too.
+pub proof fn members_still_agree(swaps: [Swap], plan: Plan, table: Table, released: Table) {
+  require makes_sense(plan, table), has_whole_households(table, plan)
+  require keep_households_whole(swaps, table, plan), differs_only_by(swaps, plan, table, released)
+  claim keeps_households(plan, table, released), has_whole_households(released, plan)
+
+  prove every row, cells in table.rows {
+    released.rows[row].size == cells.size and every at, name in table.columns {
+      if plan.household == name or plan.groups.has(name) { released.rows[row][at] == cells[at] }
+    }
+  }
+
+  prove keeps_households(plan, table, released)
+  prove every a, first in released.rows {
+    every b, second in released.rows {
+      if in_same_household(a, b, table, plan) {
+        can_live_together(first, second, table.columns, plan)
+      }
+    }
+  } by {
+    two_members_still_agree(a, b, swaps, plan, table, released)
+  }
+}
+
+proof fn two_members_still_agree(
+  a: Int,
+  b: Int,
+  swaps: [Swap],
+  plan: Plan,
+  table: Table,
+  released: Table,
+) {
+  require has_whole_households(table, plan), in_same_household(a, b, table, plan)
+  require keep_households_whole(swaps, table, plan), differs_only_by(swaps, plan, table, released)
+  claim can_live_together(released.rows[a], released.rows[b], table.columns, plan)
+
+  prove in_same_household(b, a, table, plan)
+  prove can_live_together(table.rows[a], table.rows[b], table.columns, plan)
+
+  swap = swaps.first_where(swap => swap.involves(a)) else return
+  other = swaps.first_where(
+    other => other.is_alongside(swap, table, plan)
+      and if swap.first == a { other.first == b } else { other.second == b }
+  ) else return
+  prove can_live_together(table.rows[other.first], table.rows[swap.first], table.columns, plan)
+  prove can_live_together(table.rows[other.second], table.rows[swap.second], table.columns, plan)
+}
