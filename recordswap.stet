@@ -3,6 +3,7 @@
 
 pub module
 
+import ./src/census
 import ./src/damage as damages
 import ./src/pairing
 import ./src/plan as plans
@@ -77,6 +78,10 @@ pub fn protect(table: Table, plan: Plan, seed: [u8]) -> Outcome fails Problem {
       and terms.has_whole_households(result.table, plan)
   }
 
+  // Within each group, each value of a swapped field keeps its number of households of each
+  // make-up.
+  claim if succeeds { census.is_kept(plan, table, result.table) }
+
   // Partners agree in the matching columns, and the earliest of those who agree go together.
   claim if succeeds { swapping.pair_like_members(result.swaps, table, plan) }
 
@@ -150,6 +155,7 @@ pub fn protect(table: Table, plan: Plan, seed: [u8]) -> Outcome fails Problem {
   spec released = swapping.exchange(table, plan, swaps)
   proof swapping.suitable_swaps_keep_rank_limits(swaps, plan, table, released)
   proof swapping.members_still_agree(swaps, plan, table, released)
+  proof census.survives(swaps, plan, table, released)
   after = survey.after(plan, swaps, proof_only(table), proof_only(released))
   risky = risk.remaining_risks(
     survey,

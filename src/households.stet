@@ -4,7 +4,7 @@ import ./plan { Plan }
 import ./survey { Survey, are_households_of }
 import ./swaps { Swap, keep_households_whole, no_row_is_swapped_twice, pair_like_members }
 import ./table { Table }
-import ./terms { do_match, have_same_make_up, in_same_group, in_same_household, members_like }
+import ./terms { are_peers, do_match, have_same_make_up, in_same_household, members_like }
 
 part proofs/households
 

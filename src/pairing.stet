@@ -1,6 +1,6 @@
 // Decides which households are swapped, and with whom.
 import ./dice { Dice }
-import ./households { Households, are_peers }
+import ./households { Households }
 import ./plan { Field, Plan }
 import ./pool { Axis, Pool, are_matched }
 import ./survey { Survey, are_households_of }

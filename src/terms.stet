@@ -183,6 +183,14 @@ pub spec fn have_same_make_up(a: Int, b: Int, table: Table, plan: Plan) -> Bool 
   }
 }
 
+// The rows share a group, and their households have one make-up.
+pub spec fn are_peers(a: Int, b: Int, table: Table, plan: Plan) -> Bool {
+  table.rows.get(a) is some(first)
+    and table.rows.get(b) is some(second)
+    and in_same_group(first, second, table.columns, plan)
+    and have_same_make_up(a, b, table, plan)
+}
+
 // How many of the table's rows have the values that `cells` has in all the named columns.
 pub spec fn crowd_by(names: [Text], cells: [Text], table: Table, plan: Plan) -> Int {
   table.rows.count(other => agree_on(names, other, cells, table.columns, plan))

@@ -203,14 +203,6 @@ proof fn Households.two_swaps_are_in_order(
   }
 }
 
-// The rows share a group, and their households have one make-up.
-pub spec fn are_peers(a: Int, b: Int, table: Table, plan: Plan) -> Bool {
-  table.rows.get(a) is some(first)
-    and table.rows.get(b) is some(second)
-    and in_same_group(first, second, table.columns, plan)
-    and have_same_make_up(a, b, table, plan)
-}
-
 // Each row is in the list of its household, and in no other.
 spec fn are_members(members: [List<Int>], of_row: [Int]) -> Bool {
   (every row, household in of_row {

@@ -57,7 +57,7 @@ pub proof fn members_suit_alike(
   suiting_is_mutual(member, partner, plan.bundles[bundle], table, plan)
 }
 
-proof fn members_share_make_up(row: Int, member: Int, partner: Int, table: Table, plan: Plan) {
+pub proof fn members_share_make_up(row: Int, member: Int, partner: Int, table: Table, plan: Plan) {
   require in_same_household(row, member, table, plan), have_same_make_up(row, partner, table, plan)
   claim have_same_make_up(member, partner, table, plan)
 
