@@ -16,6 +16,7 @@ pub data Households {
   members: List<List<Int>>,
   // A class for each household, which it shares with those of the same group and make-up.
   peers: Classes,
+  // Each row's household.
   of_row: ProofOnly<List<Int>>,
 }
 
@@ -26,7 +27,6 @@ pub fn Households.of(survey: Survey, plan: Plan, table: ProofOnly<Table>) -> Hou
   kinds = survey.classes_by(plan.matching).of_row
   prove are_kinds_of(kinds, table, plan)
   members = line_up(survey.households, kinds)
-  prove every rows in members { is_household(rows, kinds, table, plan) }
   peers = peers_among(members, survey.groups.of_row, kinds)
   prove every own in members {
     every others in members {
@@ -40,6 +40,7 @@ pub fn Households.of(survey: Survey, plan: Plan, table: ProofOnly<Table>) -> Hou
   Households { members, peers, of_row: proof_only(survey.households.of_row) }
 }
 
+// Each household's rows, in order of kind and then of position.
 fn line_up(households: Classes, kinds: [Int]) -> List<List<Int>> {
   proved require kinds.size == households.of_row.size
   claim are_members(result, households.of_row)
@@ -64,7 +65,6 @@ fn line_up(households: Classes, kinds: [Int]) -> List<List<Int>> {
 
   spec unsorted = members
   for done, edit rows in members {
-    invariant members.size == unsorted.size
     invariant every at, now in members {
       if at < done {
         now.size > 0
@@ -132,26 +132,19 @@ pub fn Households.pair_off(
   claim @are_paired_off(result, pairs)
 
   var swaps = List<Swap>()
-  for done, pair in pairs {
-    invariant no_row_is_swapped_twice(swaps), @are_paired_off(swaps, pairs[..done])
-
+  for pair in pairs {
     prove every swap in swaps {
       not pair.involves(@of_row[swap.first]) and not pair.involves(@of_row[swap.second])
     }
 
     spec earlier = swaps
     for place, first in @members[pair.first] {
-      invariant no_row_is_swapped_twice(swaps)
       invariant swaps.size == earlier.size + place and earlier.is_prefix_of(swaps)
       invariant every at in earlier.size..swaps.size {
         @is_swap_at(at - earlier.size, swaps[at], pair)
       }
 
       swaps.push(Swap { first, second: @members[pair.second][place], bundle: pair.bundle })
-    }
-
-    prove every place in 0..@members[pair.first].size {
-      @is_swap_at(place, swaps[earlier.size + place], pair)
     }
   }
 

@@ -60,6 +60,8 @@ pub fn draw_swaps(
   households = Households.of(survey, plan, table)
   scores = households.scores(crowds)
   pairs = pair_households(survey, households, plan, scores, seed, table)
+
+  // Suitable households have one make-up, so their members line up.
   prove every pair in pairs { households.peers.has_together(pair.first, pair.second) }
   swaps = households.pair_off(pairs, proof_only(plan), table)
   proof households.stay_whole(swaps, pairs, table, plan)
@@ -95,9 +97,6 @@ fn pair_households(
   }
 
   spec start = pairing
-  prove every at, pool in start.pools {
-    are_demands_of(pool.axes, plan.bundles[at], households, table, plan)
-  }
 
   // The rarest households choose first, while there's most choice. Ties go in a random order.
   var choosers = List.filled_by(scores.size, household => household)
@@ -114,22 +113,10 @@ fn pair_households(
     if score < plan.min_crowd { choosers.has(household) and risky.has(household) }
   }
 
-  prove every bundle in 0..plan.bundles.size {
-    bundles[bundle] == bundle and (identifying.has(bundle) or others.has(bundle))
-  }
-
   pairing.find_partners(risky, identifying)
   pairing.find_partners(risky, others)
 
-  spec settled = pairing
-  prove every household in risky {
-    settled.is_settled(household, identifying) and settled.is_settled(household, others)
-  }
-
   for household in choosers {
-    invariant pairing.follows(settled)
-    invariant plan.extra_rate > 0.0 or are_chosen_by_risky(pairing.swaps, scores, plan)
-
     if not plan.is_risky(scores[household]) and pairing.dice.chance(plan.extra_rate) {
       pairing.find_partner(household, bundles)
     }

@@ -10,7 +10,8 @@ import ./terms {
 
 part proofs/swaps
 
-// Two rows that exchange the fields in `plan.bundles[bundle]`. Rows count from 0.
+// Two rows that exchange the fields in `plan.bundles[bundle]`. Rows count from 0. When two
+// households trade, there's one of these for each pair of their members.
 pub data Swap { first: Int, second: Int, bundle: Int }
 
 // Whether `exchange` may be given these swaps.

@@ -155,13 +155,10 @@ proof fn opposite_was_counted(
   if not is_first_member(row, table, plan) or not moves_column(swap, at, plan, table) { return }
   partner = swap.first + swap.second - row
   prove opposite == first_member(partner, table, plan)
-  prove in_same_household(partner, opposite, table, plan)
   prove can_live_together(table.rows[partner], table.rows[opposite], table.columns, plan)
-  prove have_same_make_up(partner, row, table, plan)
   members_share_make_up(partner, opposite, row, table, plan)
   prove are_peers(opposite, row, table, plan)
   prove are_peers(row, example, table, plan) == are_peers(opposite, example, table, plan)
-  prove is_swapped(table.columns[at], plan) and released.rows[row][at] == table.rows[partner][at]
 }
 
 // If the rows pair off so that `f` of one is `g` of the other, then counting the first `done` pairs
@@ -184,10 +181,7 @@ proof fn opposites_keep_count(
       .count(row => if min(row, opposite(row)) < done { g(row) } else { f(row) })
 
   rows = range_list(0, size)
-  if done == 0 {
-    count_same(rows, f, row => if min(row, opposite(row)) < done { g(row) } else { f(row) })
-    return
-  }
+  if done == 0 { return }
 
   last = done - 1
   opposites_keep_count(last, size, opposite, f, g)

@@ -125,13 +125,6 @@ proof fn Households.member_follows(
   claim if @of_row[row] == pair.second {
     any swap in swaps { swap.second == row and @is_between(swap, pair) }
   }
-
-  if not pair.involves(@of_row[row]) { return }
-  place = @members[@of_row[row]].find(row) else return
-  prove @members[pair.first].size == @members[pair.second].size
-  prove any swap in swaps { @is_swap_at(place, swap, pair) }
-  swap = swaps.first_where(swap => @is_swap_at(place, swap, pair)) else return
-  prove @is_between(swap, pair)
 }
 
 // The swap is of the pair's bundle, between a member of each of its households.
@@ -191,12 +184,10 @@ proof fn Households.two_swaps_are_in_order(
     (other.first < swap.first) == (other.second < swap.second)
   }
 
-  pair = pairs.first_where(pair => @is_swap_of(swap, pair)) else return
-  same_pair = pairs.first_where(candidate => @is_swap_of(other, candidate)) else return
   prove do_match(swap.first, swap.second, table, plan)
   prove do_match(other.first, other.second, table, plan)
+
   if other.is_alongside(swap, table, plan) and do_match(other.first, swap.first, table, plan) {
-    prove pair.first == same_pair.first and pair.second == same_pair.second
     prove do_match(other.second, swap.second, table, plan)
     prove do_match(swap.second, other.second, table, plan)
       and do_match(swap.first, other.first, table, plan)
@@ -258,19 +249,16 @@ proof fn same_kinds_same_make_up(
     a.count_of(kinds[example]) == members_like(example, own[0], table, plan)
       and b.count_of(kinds[example]) == members_like(example, others[0], table, plan)
   } by {
+    // Each list has a kind once for each member who is of it.
     kinds_count_members(example, own, kinds, table, plan)
     kinds_count_members(example, others, kinds, table, plan)
   }
 
   if have_same_make_up(own[0], others[0], table, plan) {
-    prove every place, row in own { a.count_of(a[place]) == b.count_of(a[place]) } by {
-      prove a[place] == kinds[row]
-    }
+    prove every place, row in own { a.count_of(a[place]) == b.count_of(a[place]) }
+    prove every place, row in others { a.count_of(b[place]) == b.count_of(b[place]) }
 
-    prove every place, row in others { a.count_of(b[place]) == b.count_of(b[place]) } by {
-      prove b[place] == kinds[row]
-    }
-
+    // The lists have the same kinds, and there's only one way to sort those.
     prove is_permutation(a, b)
     permutation_sorted(a, b, (x, y) => x < y)
   }
@@ -283,11 +271,6 @@ proof fn kinds_count_members(example: Int, rows: [Int], kinds: [Int], table: Tab
     == members_like(example, rows[0], table, plan)
 
   count_distinct_rows(rows, kinds[example], kinds)
-  count_same(
-    range_list(0, table.rows.size),
-    row => rows.has(row) and kinds.get(row) == kinds[example],
-    row => in_same_household(row, rows[0], table, plan) and do_match(row, example, table, plan),
-  )
 }
 
 // Counting along a list of different rows is the same as counting the table's rows that it has.
@@ -302,8 +285,6 @@ proof fn count_distinct_rows(rows: [Int], kind: Int, kinds: [Int]) {
   last = rows.last() else return
   rest = rows[..rows.size - 1]
   count_distinct_rows(rest, kind, kinds)
-  prove rows == rest + [last]
-  prove kinds_of(rows, kinds) == kinds_of(rest, kinds) + [kinds[last]]
   count_differs_at(
     range_list(0, kinds.size),
     last,

@@ -98,9 +98,6 @@ proof fn heads_speak_for(
   claim are_suited(row, partner, plan.bundles[bundle], table, plan)
     == are_suited(own, other, plan.bundles[bundle], table, plan)
 
-  prove in_same_household(row, own, table, plan) and in_same_household(own, row, table, plan)
-  prove in_same_household(partner, other, table, plan)
-    and in_same_household(other, partner, table, plan)
   if are_suited(row, partner, plan.bundles[bundle], table, plan) {
     members_suit_alike(row, own, partner, bundle, table, plan)
     members_suit_alike(partner, other, own, bundle, table, plan)
@@ -121,10 +118,6 @@ proof fn members_are_suitable(
   require households.are_paired_off(swaps, pairs),
     are_suitable_pairs(pairs, households, table, plan)
   claim are_suitable(swaps, table, plan)
-
-  prove every swap in swaps {
-    any pair in pairs { households.is_between(swap, pair) }
-  }
 
   prove every swap in swaps {
     plan.bundles.get(swap.bundle) is some(bundle)
@@ -183,9 +176,5 @@ proof fn members_are_for_risk(
   require households.are_paired_off(swaps, pairs), households.are_scores(scores, crowds)
   claim if are_chosen_by_risky(pairs, scores, plan) {
     are_for_risky_households(swaps, crowds, table, plan)
-  }
-
-  prove every swap in swaps {
-    any pair in pairs { households.is_between(swap, pair) }
   }
 }

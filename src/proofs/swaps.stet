@@ -99,7 +99,6 @@ pub proof fn members_still_agree(swaps: [Swap], plan: Plan, table: Table, releas
     }
   }
 
-  prove keeps_households(plan, table, released)
   prove every a, first in released.rows {
     every b, second in released.rows {
       if in_same_household(a, b, table, plan) {

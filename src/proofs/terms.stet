@@ -39,22 +39,12 @@ pub proof fn members_suit_alike(
 
   own = table.rows[row]
   cells = table.rows[member]
-  prove can_live_together(own, cells, table.columns, plan)
   members_share_make_up(row, member, partner, table, plan)
   prove every field in plan.bundles[bundle] {
     are_near(cells, table.rows[partner], field, table, plan)
   } by {
     members_are_as_near(own, cells, table.rows[partner], field, table, plan)
   }
-
-  prove every at, name in table.columns {
-    if counts_as_change(name, plan.bundles[bundle], plan) {
-      is_swapped(name, plan) and same_value(own[at], cells[at], name, plan)
-    }
-  }
-
-  prove are_suited(member, partner, plan.bundles[bundle], table, plan)
-  suiting_is_mutual(member, partner, plan.bundles[bundle], table, plan)
 }
 
 pub proof fn members_share_make_up(row: Int, member: Int, partner: Int, table: Table, plan: Plan) {
@@ -63,13 +53,6 @@ pub proof fn members_share_make_up(row: Int, member: Int, partner: Int, table: T
 
   prove every example in 0..table.rows.size {
     members_like(example, row, table, plan) == members_like(example, member, table, plan)
-  } by {
-    count_same(
-      range_list(0, table.rows.size),
-      other => in_same_household(other, row, table, plan) and do_match(other, example, table, plan),
-      other => in_same_household(other, member, table, plan)
-        and do_match(other, example, table, plan),
-    )
   }
 }
 
@@ -87,7 +70,6 @@ proof fn members_are_as_near(
   claim are_near(cells, other, field, table, plan)
 
   if field.rank_limit is none { return }
-  prove is_swapped(field.column, plan) and is_numeric(field.column, plan)
   prove every at, name in table.columns {
     if name == field.column {
       number_in(own[at]) == number_in(cells[at])
