@@ -31,11 +31,8 @@ off so that each pair agrees in all the `matching` columns.
 - Pairing is greedy. A row can be listed because an earlier household took its only partner, even if
   another pairing would have served both.
 - A risky household may be another's partner, and is no likelier to be drawn than a common one.
-- A household's score is its rarest member's, and `extra_rate` picks households, whatever their size.
-- Members who agree in the matching columns are paired in the order of their rows.
 - A pair of households' swaps are next to each other, with the one that chose as `first`.
-- A respondent's identifying values count as together on any row of the partner household. The words
-  that explain `:traits_moved` still say "its partner's row".
+- The words that explain `:traits_moved` say "its partner's row" for any row of that household.
 - The damage still has an entry for a matching column against a swapped one, though it can't shift.
 - A partner needn't split a rare combination. If it doesn't, the row is listed.
 - A swapped row is judged alike whether it chose or was chosen. One that wasn't risky is never listed
@@ -53,8 +50,7 @@ off so that each pair agrees in all the `matching` columns.
 - A seed repeats its draw within one version of the package, and may give another in the next.
 - A plan is refused if it has no identifying column or no field to swap, swaps a field twice, swaps a
   column that defines the groups, or swaps one of its `numbers` as a category.
-- A plan is refused if its household column or a matching column is missing, or is in a bundle.
-- A table is refused if a household cell is blank, or if members differ in a swapped field or a
-  column that defines the groups. A cell that isn't a number is reported first, then the first blank,
-  and then the first row that differs from its household's first, with its leftmost such column.
+- A cell that isn't a number is reported before any fault in the households. Next comes the first
+  blank household cell, and then the first row that differs from its household's first, with its
+  leftmost such column.
 - A refusal names the row and the column, and never a cell's value.

@@ -54,11 +54,13 @@ with `stet build demo/main.stet -o tmp/demo`.
 | Field | What it says |
 |-|-|
 | `identifying` | The columns that an outsider could know. They're compared exactly, so put fine-grained numbers in bands first. |
-| `bundles` | The fields to swap. Those in one bundle are linked. A pair of rows exchanges one whole bundle. |
+| `bundles` | The fields to swap. Those in one bundle are linked. Partners exchange one whole bundle. |
 | `groups` | Rows that agree on all these columns form a protected group. With none, the table is one group. |
 | `numbers` | Columns of numbers that aren't swapped, so that their damage is given as means and correlations. |
 | `min_crowd` | A row is risky if its crowd is smaller than this. It's 3 by default. |
-| `extra_rate` | The chance, from 0 to 1, that a row which isn't risky looks for a partner too. It's 0 by default. |
+| `extra_rate` | The chance, from 0 to 1, that a household which isn't risky looks for a partner too, whatever its size. It's 0 by default. |
+| `household` | The column that says which rows live together. Without it, each row is a household of one. |
+| `matching` | Columns that partners have to agree in, member by member. They don't change the groups or the ranks. |
 
 `protect` and `crowds` fail with a `Problem` if the table is malformed, or the plan doesn't fit it.
 `protect` also refuses an empty seed. It accepts any other, however easy it is to guess.
@@ -72,12 +74,71 @@ they're spelled differently, apart from the spaces around them. Both calls refus
 two different whole numbers in plain digits never count as one, but smaller numbers that differ only
 past about 16 digits still do.
 
+## Households
+Rows with the same cell in the `household` column, by exact spelling, form a household, wherever
+they are in the table. It moves whole, and only trades with one of the same *make-up*: their members
+can be paired off so that each pair agrees in all the `matching` columns. With none of those, they
+only need the same size. So each town below keeps its adults and its children.
+
+```stet
+import local/recordswap { Field, Plan, Table }
+
+fn main() {
+  table = Table {
+    columns: ["home", "town", "stage"],
+    rows: [
+      ["A", "Oban", "adult"],
+      ["A", "Oban", "child"],
+      ["B", "Wick", "adult"],
+      ["B", "Wick", "adult"],
+      ["C", "Wick", "child"],
+      ["C", "Wick", "adult"],
+    ],
+  }
+
+  plan = Plan {
+    identifying: ["town", "stage"],
+    bundles: [[Field.category("town")]],
+    groups: [],
+    household: "home",
+    matching: ["stage"],  // So A can trade with C, but not with B.
+  }
+
+  outcome = recordswap.protect(table, plan, seed: Random.bytes(32))
+  for row in outcome.table.rows { Console.print(row.join(",")) }
+  for risky in outcome.risky { Console.print("row {risky.row}: {risky.reason.name}") }
+}
+```
+```text
+A,Wick,adult
+A,Wick,child
+B,Wick,adult
+B,Wick,adult
+C,Oban,child
+C,Oban,adult
+row 0: traits_moved
+row 1: traits_moved
+row 4: traits_moved
+```
+
+**A household's members, taken together, may identify it though no row is rare.** Scores only count
+rows, so a town's only family of nine may be neither swapped nor listed.
+
+**Replace the household numbers before release if they reveal an address.** They're never swapped,
+so they would give away the true town.
+
+Both calls refuse a household or matching column that's in a bundle, a blank household cell, and
+members who differ in a swapped field or in a column that defines the groups. So a plan with
+households can't swap something personal, such as age.
+
 ## How rows are paired
 A row's score is its *crowd*: how many rows in the table have its identifying values, itself
 included. `recordswap.crowds(table, plan)` gives the scores without swapping anything.
 
-The rarest rows choose first. A row tries the bundles in a random order, starting with those that
-have an identifying column, and draws evenly among its *suitable* partners. Those are the rows that:
+A household's score is its rarest member's, and it's risky if any member is. The rarest households
+choose first. Each tries the bundles in a random order, starting with those that have an identifying
+column, and draws evenly among its *suitable* partners. Those are the other households that:
+- have the same make-up
 - are in its group, and haven't been swapped
 - are within the rank limit for every number in the bundle. Ranks count the different numbers in the
   group, so with a limit of 1, a number can become the next one up or down. A blank only pairs with
@@ -85,9 +146,12 @@ have an identifying column, and draws evenly among its *suitable* partners. Thos
 - differ from it in one of the bundle's identifying columns, or in any of its columns if it has none
   of those.
 
-So a bundle with no identifying column is a risky row's last resort. The rows that `extra_rate` picks
-go afterward, and try all the bundles alike. To move a field in every swap, put it in one bundle with
-the rest.
+So a bundle with no identifying column is a risky household's last resort. Those that `extra_rate`
+picks go afterward, and try all the bundles alike. To move a field in every swap, put it in one
+bundle with the rest.
+
+Every member exchanges the same bundle, risky or not, with a member of the other household who
+agrees in the matching columns. Where several agree, the earliest rows go together, then the next.
 
 ## What comes back
 `outcome.risky` lists the rows that are still risky for one of these reasons. Rows count from 0.
@@ -96,7 +160,7 @@ the rest.
 |-|-|
 | `:no_partner` | It's risky, and no suitable partner was left. |
 | `:traits_kept` | It's risky and was swapped, but none of its identifying values changed. |
-| `:traits_moved` | It's risky and was swapped, but its identifying values are all together on its partner's row. |
+| `:traits_moved` | It's risky and was swapped, but its identifying values are all together on its partner's row, or another row of that household. |
 | `:crowd_shrank` | It wasn't risky, but its identifying values are still together, and are now rare. |
 | `:part_rare` | It's risky and was swapped, which split its identifying values, but one part of them is rare by itself. |
 
@@ -117,11 +181,12 @@ all together, and in those two parts. So it doesn't see:
 `outcome.damage` has the number of `changed_cells` in each swapped column. For every two columns
 that the swaps could pull apart, it has the shift in their `counts` (two categories), `means` (a
 number by a category) or `correlations` (two numbers). [src/damage.stet](src/damage.stet) defines
-each measure. `outcome.swaps` has the pairs, and `outcome.crowds` the scores.
+each measure. `outcome.swaps` has the pairs of rows, and `outcome.crowds` the scores.
 
 A million rows of eight columns, nearly all of them risky, took 3 to 20 seconds and under 1 GB. With
 each column identifying and in a bundle of its own, it took 30. Many numbers in one bundle are
 slower: six took up to 50 seconds, and ten unrelated ones with wide limits took minutes.
+Households take about as long as single rows, even if one has half a million members.
 
 ## What's proved, and what isn't
 The claims are on `protect` and `crowds`, in [recordswap.stet](recordswap.stet). They speak of your
@@ -130,20 +195,26 @@ own cells and plan, in words that are defined without any of the package's code,
 
 **Proved,** for every table, plan and seed:
 - A call is refused exactly if the table is malformed, the plan doesn't fit it, a column of numbers
-  has a cell that's neither a number nor blank, two cells clash, or `protect` gets an empty seed.
+  has a cell that's neither a number nor blank, a household cell is blank, members differ in a
+  swapped field or a group's column, two cells clash, or `protect` gets an empty seed.
 - Every column keeps exactly the same values within each protected group.
 - A swapped row has its partner's cells for one whole bundle, and every other cell is unchanged.
 - No row is swapped twice, and every pair is suitable, as it's defined above.
+- A household is never split. Either all its members exchange one bundle with one other household,
+  or none is swapped. In the returned table, they still agree in every swapped field.
+- Partners agree in the matching columns, and where several members do, they're paired in order.
+- Within each group, each value of a swapped field keeps its number of households of each make-up,
+  and its number of people.
 - Each number in the returned table is within its rank limit of the true one, and blanks in a column
   of numbers stay blank.
 - A row's score is the number of rows that have its identifying values.
-- A risky row is never left unswapped while a suitable partner is free. If `extra_rate` is 0, every
-  pair has a risky row in it.
+- A risky row is never left unswapped while a suitable household is free. If `extra_rate` is 0,
+  every pair of households has a risky row in it.
 - `outcome.risky` has just the rows that the five reasons describe, judged by the returned table,
   each once, in order and with its reason. So a risky row with no suitable partner is always listed.
-- A risky row is off the list only if it was swapped, its identifying values were split, and each
-  part is shared by at least `min_crowd` rows of the returned table. Each of its identifying
-  values, taken alone, is then shared by at least as many.
+- A risky row is off the list only if it was swapped, its identifying values were split so that no
+  row of either household has them all, and each part is shared by at least `min_crowd` rows of the
+  returned table. Each of its identifying values, taken alone, is then shared by at least as many.
 - `changed_cells` has every swapped column, with the number of rows whose value there changed.
 
 **Where the proofs stop:**
@@ -160,11 +231,11 @@ own cells and plan, in words that are defined without any of the package's code,
 **Only tested:**
 - The `counts`, `means` and `correlations`, and which pairs of columns get them, mostly on random
   surveys against a plain model.
-- The order of choosing: the rarest rows first, ties at random, and identifying bundles before the
-  others.
-- That draws are even and depend on the whole seed, and how many rows `extra_rate` picks. Nothing
-  shows that a draw can't be predicted without the seed. That rests on SHA-256 and SipHash.
+- The order of choosing: the rarest households first, ties at random, and identifying bundles before
+  the others.
+- That draws are even and depend on the whole seed, and how many households `extra_rate` picks.
+  Nothing shows that a draw can't be predicted without the seed. That rests on SHA-256 and SipHash.
 - That different whole numbers in plain digits never count as one. From 2^53 on, that follows from
   the proved refusal. Below it, it rests on how Stet's library reads a number.
-- The speed, for bundles of up to four numbers.
+- The speed, for bundles of up to four numbers, and for households with one number.
 - Which `Problem` a refusal gives, and its words.
