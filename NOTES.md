@@ -1,7 +1,9 @@
 # Notes
 
 ## Open questions about the spec
-None.
+- Should a rare code make a row risky? All of a column's missing answers count as one value, as its
+  blanks do, but each keeps its spelling. So the only -8 among many -9s in an identifying column
+  scores as common, though a reader of the release can pick it out.
 
 ## Rules that must always hold
 1. Every column keeps exactly the same values within each protected group.
@@ -14,11 +16,16 @@ None.
 8. A risky row is off the list only if it was swapped, its identifying values were split, and each
    part is shared by at least `min_crowd` rows of the returned table.
 9. The list has just the rows that the five reasons describe, each once and in order.
-10. Two different whole numbers in one column, written as plain digits, never count as one.
+10. Two different whole numbers in one column, written as plain digits, never count as one. A
+    code isn't a number, so this only leaves out two that are both among the column's codes.
 11. A household is never split. Either all its members exchange one bundle with one other household,
     or none is swapped.
 12. Within each group, each value of a swapped field keeps its number of households of each make-up,
     and so its number of people.
+13. A real number is never replaced by a missing answer, nor a missing answer by a real number.
+14. A code never counts in a rank, a mean or a correlation.
+
+A missing answer is a cell in a column of numbers that's blank, or matches one of that column's codes.
 
 Without a `household` column, each row is a household of one. A suitable partner is another
 household that meets the conditions for a row, and has the same make-up: their members can be paired
@@ -27,7 +34,11 @@ off so that each pair agrees in all the `matching` columns.
 ## Other rules that a user would notice
 - A pair exchanges one bundle, so unlinked fields never move in the same swap.
 - Equal numbers share a rank, so ranks don't depend on the order of the rows. They ignore distance.
-- A code for a missing answer, such as -9, is a number like any other.
+- A column's missing answers are all one value, in scores, matching columns and households' swapped
+  fields. Exchanging -9 for NA or a blank isn't a change, so it needs a linked field that differs,
+  and isn't among the changed cells.
+- A code of 2^53 or more in size only matches a cell of exactly its value, however that's spelled. A
+  neighbor that rounds to the same float is a real number. A missing answer never clashes.
 - Pairing is greedy. A row can be listed because an earlier household took its only partner, even if
   another pairing would have served both.
 - A risky household may be another's partner, and is no likelier to be drawn than a common one.
@@ -38,10 +49,11 @@ off so that each pair agrees in all the `matching` columns.
 - A swapped row is judged alike whether it chose or was chosen. One that wasn't risky is never listed
   for a rare part.
 - Categories, groups and households go by exact spelling, and a blank category is a value like any
-  other. So does a group's or a household's column that's one of the plan's `numbers`.
+  other. So does a group's or a household's column that's one of the plan's `numbers`, and
+  a code there names a group or a household like any other cell.
 - Numbers are compared by value, so 30 and 30.0 are the same. Spaces around one are ignored, and it
   keeps its spelling when it moves.
-- A column of numbers may have blanks, but any other text, such as NA, is refused.
+- A column of numbers may have blanks and its own codes, but any other text is refused.
 - Long numbers clash even if they're in different groups, or are one number spelled two ways, such as
   1e17 and 100000000000000000. The refusal names the leftmost column with a clash, and its first row
   that clashes with an earlier one. Any other fault in the table or the plan is reported first.
@@ -50,6 +62,8 @@ off so that each pair agrees in all the `matching` columns.
 - A seed repeats its draw within one version of the package, and may give another in the next.
 - A plan is refused if it has no identifying column or no field to swap, swaps a field twice, swaps a
   column that defines the groups, or swaps one of its `numbers` as a category.
+- A column that `missing` names is checked even if its list of codes is empty. A blank code or a
+  repeated one changes nothing.
 - A cell that isn't a number is reported before any fault in the households. Next comes the first
   blank household cell, and then the first row that differs from its household's first, with its
   leftmost such column.
