@@ -18,6 +18,7 @@ import ./src/terms
 pub type Table = tables.Table
 pub type Plan = plans.Plan
 pub type Field = plans.Field
+pub type MissingCodes = plans.MissingCodes
 pub type RankLimit = plans.RankLimit
 pub type CrowdSize = plans.CrowdSize
 pub type Probability = plans.Probability

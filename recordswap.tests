@@ -128,7 +128,7 @@ test "a blank isn't given a number, and is listed" {
   expect risks_of(table, age_plan(Int.max_value())) == [(3, :no_partner)]
 }
 
-test "a code for a missing answer is a number like any other" {
+test "a code that the plan doesn't name is a number like any other" {
   table = table_of(["age", "-9", "18", "18", "18", "19", "19", "19", "", "", ""])
   expect partners_of(0, table, age_plan(1)) == [1, 2, 3]
 }

@@ -15,6 +15,10 @@ pub fn Field.category(column: Str) -> Field { Field { column, rank_limit: none }
 // A field whose numbers may only be replaced by those within `rank_limit` ranks.
 pub fn Field.number(column: Str, rank_limit: RankLimit) -> Field { Field { column, rank_limit } }
 
+// The codes that stand for a missing answer in a column of numbers, such as -9 or NA. A number
+// matches a cell by value, and any other code by spelling. Spaces around either are ignored.
+pub data MissingCodes { column: Text, codes: List<Text> }
+
 pub type CrowdSize = Int where it >= 1
 
 pub type Probability = F64 where 0.0 <= it <= 1.0
@@ -38,6 +42,8 @@ pub data Plan {
   // Two households only trade if their members can be paired off to agree in all these columns.
   // They don't change the groups or the ranks.
   matching: List<Text> = [],
+  // A cell that matches one of its column's codes counts as a blank, but keeps its spelling.
+  missing: List<MissingCodes> = [],
 }
 
 // Fails unless the table is well formed and the plan can be carried out on it.

@@ -1,5 +1,6 @@
 // A table as its plan reads it: with numbers parsed, and rows sorted into classes.
 import ./classes { Classes }
+import ./codes { codes_for }
 import ./plan { Plan }
 import ./problem { Problem }
 import ./ranks { count_below, is_first_below, ranks_in_groups }
@@ -19,9 +20,9 @@ const least_long_number = 9_007_199_254_740_992.0
 
 pub data Column {
   name: Text,
-  // In a column of numbers, 1 and 1.0 are the same value, and so are all blanks.
+  // In a column of numbers, 1 and 1.0 are the same value, and so are all missing answers.
   values: Classes,
-  // Each row's number, or none for a blank. A column of categories has no such list.
+  // Each row's number, or none for a blank or a code. A column of categories has no such list.
   numbers: List<F64?>?,
 }
 
@@ -88,7 +89,7 @@ pub fn Survey.read(table: Table, plan: Plan) -> Survey fails Problem {
 
     columns.push(
       if plan.holds_numbers(name) {
-        numbers = read_numbers(table, at)
+        numbers = read_numbers(table, at, plan)
         Column { name, values: by_value(numbers), numbers }
       } else {
         Column { name, values: by_spelling(table, at), numbers: none }
@@ -300,7 +301,7 @@ fn Column.after(self, bundle: Int?, swaps: [Swap]) -> Column {
   moved
 }
 
-// Each row's rank in a column of numbers, or none for a blank.
+// Each row's rank in a column of numbers, or none for a missing answer.
 pub fn Survey.ranks(
   self,
   name: Text,
@@ -404,7 +405,7 @@ fn by_spelling(table: Table, column: Int) -> Classes {
   Classes.by_key(table.rows.size, row => table.rows[row][column][..])
 }
 
-// Rows are in the same class if their numbers are equal, or both blank.
+// Rows are in the same class if their numbers are equal, or both missing.
 fn by_value(numbers: [F64?]) -> Classes {
   proved require every number in numbers { number == number }  // No number is NaN.
   claim result.of_row.size == numbers.size
@@ -424,7 +425,8 @@ fn by_value(numbers: [F64?]) -> Classes {
 // Adding 0 turns -0 into 0, so that equal numbers have equal bits.
 fn bits_of(number: F64?) -> u64? { number.map(value => (value + 0.0).bits()) }
 
-fn read_numbers(table: Table, column: Int) -> List<F64?> fails Problem {
+// A code is read as a blank is, so no later step can take it for a number.
+fn read_numbers(table: Table, column: Int, plan: Plan) -> List<F64?> fails Problem {
   proved require table.is_rectangular(), 0 <= column < table.columns.size
   claim succeeds == is_readable(column, table)
   claim if succeeds {
@@ -432,12 +434,15 @@ fn read_numbers(table: Table, column: Int) -> List<F64?> fails Problem {
       and every row, cells in table.rows { result[row] == number_in(cells[column]) }
   }
 
+  codes = codes_for(table.columns[column], plan)
   var numbers = List<F64?>()
   for row, cells in table.rows {
-    if cells[column].is_blank() {
+    spelling = cells[column].trim()
+    number = spelling.to_float()
+    if cells[column].is_blank() or codes.any(code => code.matches(spelling, number)) {
       numbers.push(none)
     } else {
-      number = cells[column].trim().to_float() else fail :not_a_number(row, table.columns[column])
+      if number is none { fail :not_a_number(row, table.columns[column]) }
       numbers.push(number)
     }
   }

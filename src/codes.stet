@@ -1,0 +1,19 @@
+// Recognizes the cells that hold a code for a missing answer.
+import ./plan { Plan }
+
+// One of a column's codes, without the spaces around it. It's parsed once, and not for each cell.
+pub type Code { spelling: Text, number: F64? }
+
+// The column's codes, from every entry of the plan that names it.
+pub fn codes_for(column: Text, plan: Plan) -> List<Code> {
+  plan.missing
+    .filter(entry => entry.column == column)
+    .flat_map(entry => entry.codes)
+    .map(code => Code { spelling: code.trim(), number: code.trim().to_float() })
+}
+
+// Whether a cell is this code, given its trimmed spelling and the number that it spells, if any.
+pub fn Code.matches(self, spelling: Str, number: F64?) -> Bool {
+  value = @number else return spelling == @spelling
+  number == value
+}

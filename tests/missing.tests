@@ -1,0 +1,145 @@
+// A cell that matches one of its column's codes is a missing answer, and counts as a blank does.
+import recordswap { Field, MissingCodes, Outcome, Plan, Reason, Table, crowds, protect }
+import /src/samples { table_of }
+
+fn codes(column: Str, list: [Text]) -> MissingCodes { MissingCodes { column, codes: list } }
+
+// The town is linked with a column of numbers, at a rank limit of 1.
+fn linking(column: Str, missing: [MissingCodes]) -> Plan {
+  bundle: List<Field> = [Field.category("town"), Field.number(column, 1)]
+  Plan { identifying: ["town"], bundles: [bundle], groups: [], missing }
+}
+
+fn income_plan() -> Plan { linking("income", [codes("income", ["-9"])]) }
+
+fn risks_in(outcome: Outcome) -> List<(Int, Reason)> {
+  outcome.risky.map(listed => (listed.row, listed.reason))
+}
+
+fn pairs_in(outcome: Outcome) -> List<(Int, Int)> {
+  outcome.swaps.map(swap => (swap.first, swap.second))
+}
+
+fn changes_in(outcome: Outcome) -> List<(Text, Int)> {
+  outcome.damage.changed_cells.map(changed => (changed.column, changed.count))
+}
+
+fn one_coded_income() -> Table {
+  table_of(["town,income", "Oban,-9", "Wick,100", "Wick,200", "Wick,300"])
+}
+
+test "a code isn't swapped with the lowest real number" (seed: u32) {
+  outcome = protect(one_coded_income(), income_plan(), "{seed}")
+  expect outcome.table == one_coded_income()
+  expect risks_in(outcome) == [(0, :no_partner)]
+  expect pairs_in(protect(one_coded_income(), linking("income", []), "{seed}")) == [(0, 1)]
+}
+
+test "a code pairs with any other missing answer, and each keeps its spelling" (seed: u32) {
+  other = each("-9.0", " -9", "NA", "-8", "")
+  var table = one_coded_income()
+  table.rows.push(["Wick", other])
+  plan = if other == "NA" or other == "-8" {
+    linking("income", [codes("income", ["-9", other])])
+  } else {
+    income_plan()
+  }
+
+  outcome = protect(table, plan, "{seed}")
+  expect outcome.table
+    == table_of(["town,income", "Wick,{other}", "Wick,100", "Wick,200", "Wick,300", "Oban,-9"])
+  expect changes_in(outcome) == [("town", 2), ("income", 0)]
+  expect risks_in(outcome) == [(0, :traits_moved)]
+}
+
+test "a code adds nothing to the ranks" (seed: u32) {
+  table = table_of(["town,income", "Oban,50", "Wick,99", "Wick,150", "Wick,200"])
+  outcome = protect(table, linking("income", [codes("income", ["99"])]), "{seed}")
+  expect pairs_in(outcome) == [(0, 2)]
+  expect risks_in(outcome) == [(0, :traits_moved)]
+}
+
+test "a code applies to its own column alone, and is left out of its means" (seed: u32) {
+  table = table_of(["town,age,income", "Oban,99,99", "Wick,30,100", "Wick,40,200", "Wick,50,300"])
+  plan = Plan { ..linking("income", [codes("age", ["99"])]), numbers: ["age"] }
+  outcome = protect(table, plan, "{seed}")
+  expect outcome.table
+    == table_of(["town,age,income", "Wick,99,100", "Oban,30,99", "Wick,40,200", "Wick,50,300"])
+  expect outcome.damage.means is [ages]
+    and ages.incomparable == 1
+    and ages.worst is some(worst)
+    and (worst.value, worst.before, worst.after) == ("Wick", 40.0, 45.0)
+}
+
+fn two_coded_incomes() -> Table {
+  table_of([
+    "town,age,income", "Oban,20,100", "Wick,30,200", "Wick,40,300", "Wick,50,-9", "Wick,60,NA",
+  ])
+}
+
+fn age_plan(income_codes: [Text]) -> Plan {
+  Plan { ..linking("age", [codes("income", income_codes)]), numbers: ["income"] }
+}
+
+test "codes are left out of the correlations and the weights of the means" (seed: u32) {
+  outcome = protect(two_coded_incomes(), age_plan(["-9", "NA"]), "{seed}")
+  expect pairs_in(outcome) == [(0, 1)]
+  expect outcome.damage.correlations is [shift] and (shift.before, shift.after) == (1.0, 0.5)
+  expect outcome.damage.means is [incomes]
+    and (incomes.average_shift - 200.0 / 3.0).abs() < 1e-9
+    and incomes.worst is some(worst)
+    and (worst.value, worst.before, worst.after) == ("Oban", 100.0, 200.0)
+}
+
+test "a household with a code only trades with one that has a missing answer" (seed: u32) {
+  table = table_of([
+    "home,town,income", "A,Oban,-9", "A,Oban,-9", "B,Wick,100", "B,Wick,100", "C,Wick,-9",
+    "C,Wick,-9",
+  ])
+  outcome = protect(table, Plan { ..income_plan(), household: "home" }, "{seed}")
+  expect pairs_in(outcome) == [(0, 4), (1, 5)]
+  expect risks_in(outcome) == [(0, :traits_moved), (1, :traits_moved)]
+}
+
+// The scores of a column of incomes, which identify.
+fn scores_of(cells: [Text], missing: [MissingCodes]) -> List<Int> {
+  table = Table { columns: ["town", "income"], rows: cells.map(cell => ["Oban", cell]) }
+  crowds(table, Plan { ..linking("income", missing), identifying: ["income"] })
+}
+
+test "a number matches by value and other text by spelling, whatever spaces are around them" {
+  missing = [codes("income", [" -9.0 ", "0", " no answer "])]
+  expect scores_of(["-9", "-90e-1 ", "-0", "no answer", "\tno answer", "", "9"], missing)
+    == [6, 6, 6, 6, 6, 6, 1]
+  expect scores_of(["1", each("No answer", "no  answer", "no")], missing) fails :not_a_number(
+    1,
+    "income",
+  )
+}
+
+test "a column that's named twice has all those codes" {
+  missing = [codes("income", ["-9", "NA"]), codes("income", ["99", "-9", ""]), codes("income", [])]
+  expect scores_of(["-9", "NA", "99", "", "1"], missing) == [4, 4, 4, 4, 1]
+}
+
+test "members agree, and partners match, on any two missing answers" {
+  table =
+    table_of(["home,town,age,income", "A,Oban,99,-9", "A,Oban,30,", "B,Wick,30,NA", "B,Wick,,-9"])
+  plan = Plan {
+    ..linking("income", [codes("income", ["-9", "NA"]), codes("age", ["99"])]),
+    numbers: ["age"],
+    household: "home",
+    matching: ["age"],
+  }
+
+  expect protect(table, plan, "seed").table == table_of([
+    "home,town,age,income", "A,Wick,99,-9", "A,Wick,30,NA", "B,Oban,30,", "B,Oban,,-9",
+  ])
+}
+
+test "groups and households go by spelling, even for a code" {
+  table = table_of(["id,town,income", "-9,Oban,1", "-9.0,Wick,1", "NA,Rye,1"])
+  plan = Plan { ..linking("income", [codes("id", ["-9", "NA"])]), numbers: ["id"] }
+  expect protect(table, Plan { ..plan, groups: ["id"] }, "seed").swaps.is_empty()
+  expect protect(table, Plan { ..plan, household: "id" }, "seed").swaps.size == 1
+}
