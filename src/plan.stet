@@ -77,6 +77,11 @@ internal fn Plan.check(self, table: Table) fails Problem {
     if @household == field.column { fail :swaps_household_column(field.column) }
     if @matching.has(field.column) { fail :swaps_matching_column(field.column) }
   }
+
+  for entry in @missing {
+    if not table.columns.has(entry.column) { fail :unknown_column(entry.column) }
+    if not @holds_numbers(entry.column) { fail :codes_for_category(entry.column) }
+  }
 }
 
 internal fn Plan.is_risky(self, crowd: Int) -> Bool { crowd < @min_crowd }

@@ -11,6 +11,7 @@ pub type Problem =
   | swaps_household_column(Text)
   | swaps_matching_column(Text)
   | number_without_limit(Text)
+  | codes_for_category(Text)
   | not_a_number(row: Int, column: Text)
   | blank_household(row: Int, column: Text)
   | household_differs(row: Int, column: Text)
@@ -30,6 +31,8 @@ pub Problem is Shown {
       :swaps_household_column(name) => "{name} defines the households, so it can't be swapped"
       :swaps_matching_column(name) => "{name} is a matching column, so it can't be swapped"
       :number_without_limit(name) => "{name} holds numbers, so it needs a rank limit to be swapped"
+      :codes_for_category(name) =>
+        "{name} has codes for a missing answer, but isn't one of the plan's columns of numbers"
       :not_a_number(row, name) => "{name} is neither a number nor blank in the row at index {row}"
       :blank_household(row, name) =>
         "{name} defines the households, but is blank in the row at index {row}"

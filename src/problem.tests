@@ -10,6 +10,7 @@ test message_for {
   :swaps_household_column("id") => "id defines the households, so it can't be swapped"
   :swaps_matching_column("age") => "age is a matching column, so it can't be swapped"
   :number_without_limit("age")  => "age holds numbers, so it needs a rank limit to be swapped"
+  :codes_for_category("job")    => "job has codes for a missing answer, but isn't one of the plan's columns of numbers"
   :not_a_number(4, "age")       => "age is neither a number nor blank in the row at index 4"
   :blank_household(4, "id")     => "id defines the households, but is blank in the row at index 4"
   :household_differs(4, "age")  => "age in the row at index 4 differs from the first row of its household"

@@ -1,5 +1,5 @@
 // A cell that matches one of its column's codes is a missing answer, and counts as a blank does.
-import recordswap { Field, MissingCodes, Outcome, Plan, Reason, Table, crowds, protect }
+import recordswap { Field, MissingCodes, Outcome, Plan, Problem, Reason, Table, crowds, protect }
 import /src/samples { table_of }
 
 fn codes(column: Str, list: [Text]) -> MissingCodes { MissingCodes { column, codes: list } }
@@ -142,4 +142,28 @@ test "groups and households go by spelling, even for a code" {
   plan = Plan { ..linking("income", [codes("id", ["-9", "NA"])]), numbers: ["id"] }
   expect protect(table, Plan { ..plan, groups: ["id"] }, "seed").swaps.is_empty()
   expect protect(table, Plan { ..plan, household: "id" }, "seed").swaps.size == 1
+}
+
+fn expect_refused(table: Table, plan: Plan, problem: Problem) {
+  expect crowds(table, plan) fails refusal and refusal == problem
+  expect protect(table, plan, "seed") fails other and other == problem
+}
+
+test "text that isn't one of its own column's codes is refused" {
+  expect_refused(two_coded_incomes(), age_plan(["-9", "na"]), :not_a_number(4, "income"))
+  misplaced = Plan { ..age_plan([]), missing: [codes("age", ["-9", "NA"])] }
+  expect_refused(two_coded_incomes(), misplaced, :not_a_number(4, "income"))
+}
+
+test "codes are refused for a category, and for a column that isn't there" {
+  (name, problem) =
+    each(("town", Problem.codes_for_category("town")), ("wage", Problem.unknown_column("wage")))
+
+  entry = each(codes(name, ["-9"]), codes(name, []))
+  expect_refused(one_coded_income(), linking("income", [codes("income", ["-9"]), entry]), problem)
+}
+
+test "codes don't make a column one of numbers" {
+  plan = Plan { ..age_plan(["-9", "NA"]), numbers: [] }
+  expect_refused(two_coded_incomes(), plan, :codes_for_category("income"))
 }
