@@ -1,5 +1,7 @@
 // Recognizes the cells that hold a code for a missing answer.
+import decimal { Unbounded }
 import ./plan { Plan }
+import ./survey { least_long_number }
 
 // One of a column's codes, without the spaces around it. It's parsed once, and not for each cell.
 pub type Code { spelling: Text, number: F64? }
@@ -15,5 +17,8 @@ pub fn codes_for(column: Text, plan: Plan) -> List<Code> {
 // Whether a cell is this code, given its trimmed spelling and the number that it spells, if any.
 pub fn Code.matches(self, spelling: Str, number: F64?) -> Bool {
   value = @number else return spelling == @spelling
-  number == value
+  if number != value { return false }
+
+  // Many long numbers round to one float, and only one of them is the code.
+  value.abs() < least_long_number or Unbounded.read(spelling) == Unbounded.read(@spelling)
 }

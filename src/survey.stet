@@ -16,7 +16,7 @@ import ./terms {
 part proofs/survey
 
 // This is 2^53, the first float that two whole numbers round to.
-const least_long_number = 9_007_199_254_740_992.0
+pub const least_long_number = 9_007_199_254_740_992.0
 
 pub data Column {
   name: Text,

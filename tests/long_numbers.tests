@@ -1,6 +1,6 @@
 // From 2^53 on, a float can't tell every whole number from the next.
 import random
-import recordswap { Field, Plan, Table, crowds, protect }
+import recordswap { Field, MissingCodes, Plan, Table, crowds, protect }
 import /src/samples { table_of }
 
 fn column_of(cells: [Text]) -> Table {
@@ -81,5 +81,39 @@ test "different whole numbers never count as one, and small ones are never refus
     }
 
     expect scores == cells.map(cell => cells.count(other => other == cell))
+  }
+}
+
+fn coded_plan(code: Str) -> Plan {
+  Plan { ..x_plan(), missing: [MissingCodes { column: "x", codes: [code] }] }
+}
+
+test "a long code covers every spelling of its value, and those don't clash" {
+  table = column_of(["100000000000000000", "1e17", " +1.E17", ".1e18", "100000000000000000.0", ""])
+  expect crowds(table, coded_plan("10e16")) == List.filled(6, 6)
+}
+
+test "a long code doesn't cover a real number that rounds to the same float" (seed: u32) {
+  table = column_of(["99999999999999999", "100000000000000000", ""])
+  outcome = protect(table, coded_plan("99999999999999999"), "{seed}")
+  expect outcome.crowds == [2, 1, 2]
+  expect outcome.table == table
+}
+
+test "real numbers still clash beside a long code" {
+  table = column_of(["99999999999999999", "100000000000000000", "100000000000000001"])
+  expect crowds(table, coded_plan("99999999999999999")) fails :long_numbers_clash(2, "x")
+}
+
+test "a smaller code covers all that counts as the same number" {
+  expect crowds(column_of(["99.9", "99.900000000000006", ""]), coded_plan("99.9")) == [3, 3, 3]
+}
+
+test "a whole number is never taken for a code that's another" (seed: u32) {
+  var rng = random.new(seed)
+  for _ in 0..20 {
+    cells = neighbors(edit rng)
+    (code, cell) = (cells[0], cells[cells.size - 1])
+    expect crowds(column_of([code, cell]), coded_plan(code))[0] == if cell == code { 2 } else { 1 }
   }
 }
