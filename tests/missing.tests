@@ -1,6 +1,10 @@
 // A cell that matches one of its column's codes is a missing answer, and counts as a blank does.
+import random
 import recordswap { Field, MissingCodes, Outcome, Plan, Problem, Reason, Table, crowds, protect }
 import /src/samples { table_of }
+import ./model {
+  add_codes, add_households, blanked, cell, is_code, random_plan, random_table, row_numbers,
+}
 
 fn codes(column: Str, list: [Text]) -> MissingCodes { MissingCodes { column, codes: list } }
 
@@ -166,4 +170,58 @@ test "codes are refused for a category, and for a column that isn't there" {
 test "codes don't make a column one of numbers" {
   plan = Plan { ..age_plan(["-9", "NA"]), numbers: [] }
   expect_refused(two_coded_incomes(), plan, :codes_for_category("income"))
+}
+
+fn coded_survey(seed: u32, has_households: Bool) -> (Table, Plan) {
+  var rng = random.new(seed)
+  var table = random_table(edit rng)
+  var plan = random_plan(edit rng)
+  if has_households { add_households(edit table, edit plan, edit rng) }
+  add_codes(edit table, edit plan, edit rng)
+  (table, plan)
+}
+
+// The other tests hold a survey with blanks to the plain model, so this does too for one with
+// codes.
+test "a survey with codes has the outcome that it would with them blanked" (seed: u32) {
+  (table, plan) = coded_survey(seed, has_households: each(false, true))
+  outcome = protect(table, plan, "{seed}")
+  by_hand = protect(blanked(table, plan), Plan { ..plan, missing: [] }, "{seed}")
+  expect Outcome { ..outcome, table: blanked(outcome.table, plan) } == by_hand
+  expect crowds(table, plan) == by_hand.crowds
+}
+
+test "every cell keeps its spelling, and a missing answer stays missing" (seed: u32) {
+  (table, plan) = coded_survey(seed, has_households: each(false, true))
+  outcome = protect(table, plan, "{seed}")
+  var expected = copy table
+  for swap in outcome.swaps {
+    for at, name in table.columns {
+      if not plan.bundles[swap.bundle].any(field => field.column == name) { continue }
+      expected.rows[swap.first][at] = table.rows[swap.second][at]
+      expected.rows[swap.second][at] = table.rows[swap.first][at]
+    }
+  }
+
+  expect outcome.table == expected
+  (before, after) = (blanked(table, plan), blanked(outcome.table, plan))
+  for row in 0..table.rows.size {
+    for name in plan.numbers {
+      expect (cell(before, row, name) == "") == (cell(after, row, name) == "")
+    }
+  }
+}
+
+test "the random surveys often move a code, in place of another spelling" {
+  has_households = each(false, true)
+  moves_code = List.filled_by(100, seed => {
+    (table, plan) = coded_survey(u32(seed), has_households)
+    released = protect(table, plan, "{seed}").table
+    row_numbers(table).any(row => plan.numbers.any(name => {
+      now = cell(released, row, name)
+      is_code(now, name, plan) and now != cell(table, row, name)
+    }))
+  })
+
+  expect moves_code.count(does => does) >= 5
 }

@@ -1,6 +1,6 @@
 // Random surveys, and slow, plain ways to read them. Nothing here calls the package's own code.
 import random
-import recordswap { Field, Plan, Table }
+import recordswap { Field, MissingCodes, Plan, Table }
 
 const columns = ["region", "sex", "town", "code", "job", "age", "income", "hours"]
 
@@ -67,6 +67,42 @@ pub fn add_households(edit table: Table, edit plan: Plan, edit rng: random.Rng) 
 
   table.columns.push("home")
   plan.household = "home"
+}
+
+// Gives the columns of numbers some codes, which are real values in other columns. Some blanks
+// become NA, and some numbers gain a fraction of 0.
+pub fn add_codes(edit table: Table, edit plan: Plan, edit rng: random.Rng) {
+  choices: List<Text> = ["-5", "-4.0", " -1 ", "4", "NA"]
+  for column in plan.numbers + plan.numbers {
+    plan.missing.push(MissingCodes { column, codes: rng.sample(choices, rng.below(4)) })
+  }
+
+  for at, name in table.columns {
+    if not plan.numbers.has(name) { continue }
+    for edit row in table.rows {
+      respelled = if row[at] == "" { "NA" } else { "{row[at]}.0" }
+      if rng.below(2) == 0 and is_code(respelled, name, plan) { row[at] = respelled }
+    }
+  }
+}
+
+// These surveys only have whole numbers, so two are equal if they're the same but for a ".0".
+pub fn is_code(text: Str, name: Str, plan: Plan) -> Bool {
+  plan.missing.any(entry => {
+    entry.column == name
+      and entry.codes.any(code => code.trim().trim_suffix(".0") == text.trim_suffix(".0"))
+  })
+}
+
+// The table with its codes blanked by hand.
+pub fn blanked(take table: Table, plan: Plan) -> Table {
+  for at, name in table.columns {
+    for edit row in table.rows {
+      if is_code(row[at], name, plan) { row[at] = "" }
+    }
+  }
+
+  table
 }
 
 pub fn cell(table: Table, row: Int, name: Str) -> Text {
