@@ -1,7 +1,7 @@
 // Protects large tables, in the shapes that would make a search for partners take quadratic time.
 // It takes the number of rows as an optional argument, and prints how long each shape took.
 import random
-import recordswap { Field, Outcome, Plan, Table }
+import recordswap { Field, MissingCodes, Outcome, Plan, Table }
 
 fn main() {
   row_count = match Env.args() {
@@ -21,6 +21,7 @@ fn main() {
 
   outcome = timed("a usual plan", table, usual)
   ensure(unpaired(outcome) < row_count / 100, "nearly every risky row finds a partner")
+  check_coded_ages(table, Plan { ..usual, bundles: [[town, Field.number("age", 2)]] })
 
   // From here on, every row is unique, and they're all in one group.
   unique = Plan { identifying: ["id", "town"], bundles: [[town]], groups: [] }
@@ -53,6 +54,26 @@ fn main() {
   }
 
   panic("expected that long numbers which clash are refused")
+}
+
+// A twentieth of the ages are missing, under a hundred and one codes.
+fn check_coded_ages(take table: Table, plan: Plan) {
+  var codes = List.filled_by(100, code => "{-1 - code}"), rng = random.new(1)
+  codes.push("NA")
+  for edit row in table.rows {
+    if rng.below(20) == 0 { row[4] = codes[rng.below(codes.size)] }
+  }
+
+  missing = [MissingCodes { column: "age", codes }]
+  released = timed("coded ages", table, Plan { ..plan, missing }).table
+  var moved_codes = 0
+  for row, cells in table.rows {
+    (before, after) = (cells[4], released.rows[row][4])
+    ensure(codes.has(before) == codes.has(after), "a real age and a code never trade places")
+    if codes.has(before) and before != after { moved_codes += 1 }
+  }
+
+  ensure(moved_codes > 0, "codes trade with each other")
 }
 
 fn timed(shape: Str, table: Table, plan: Plan) -> Outcome {
