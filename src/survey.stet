@@ -65,7 +65,7 @@ pub spec fn Column.describes(self, table: Table, at: Int, plan: Plan) -> Bool {
     and (@numbers is not none) == is_numeric(@name, plan)
     and if @numbers is some(numbers) {
       numbers.size == table.rows.size
-        and every row, cells in table.rows { numbers[row] == number_in(cells[at]) }
+        and every row, cells in table.rows { numbers[row] == number_in(cells[at], @name, plan) }
     }
 }
 
@@ -175,7 +175,7 @@ fn Survey.check_members_agree(self, table: Table, plan: Plan) fails Problem {
 // really differ, and would then swell each other's crowd and share a rank.
 fn Column.first_clash(self, table: Table, at: Int, plan: ProofOnly<Plan>) -> Int? {
   proved require @describes(table, at, plan)
-  claim (result is none) == (@numbers is none or has_no_clash(at, table))
+  claim (result is none) == (@numbers is none or has_no_clash(at, @name, table, plan))
 
   numbers = try @numbers
   var first_row_of = Map<Int, Int>()
@@ -313,7 +313,7 @@ pub fn Survey.ranks(
   claim every at, column in table.columns {
     if column == name {
       every row, cells in table.rows {
-        if number_in(cells[at]) is none {
+        if number_in(cells[at], name, plan) is none {
           result[row] is none
         } else {
           result[row] is some(rank) and rank == rank_of(cells, at, table, plan)
@@ -428,10 +428,11 @@ fn bits_of(number: F64?) -> u64? { number.map(value => (value + 0.0).bits()) }
 // A code is read as a blank is, so no later step can take it for a number.
 fn read_numbers(table: Table, column: Int, plan: Plan) -> List<F64?> fails Problem {
   proved require table.is_rectangular(), 0 <= column < table.columns.size
-  claim succeeds == is_readable(column, table)
+  claim succeeds == is_readable(column, table.columns[column], table, plan)
   claim if succeeds {
-    result.size == table.rows.size
-      and every row, cells in table.rows { result[row] == number_in(cells[column]) }
+    result.size == table.rows.size and every row, cells in table.rows {
+      result[row] == number_in(cells[column], table.columns[column], plan)
+    }
   }
 
   codes = codes_for(table.columns[column], plan)

@@ -1,13 +1,38 @@
 // The words that the claims use, defined on the caller's own cells and plan. Nothing here is built,
 // and nothing here calls the package's code, so a slip in that code can't change what they mean.
+import decimal { Unbounded }
 import ./plan { Field, Plan }
 import ./table { Table }
 
 part proofs/terms
 
-// The number that a cell spells, if it does.
-pub spec fn number_in(cell: Text) -> F64? {
-  if cell.is_blank() { none } else { cell.trim().to_float() }
+// The real number that a cell of this column spells, if it does.
+pub spec fn number_in(cell: Text, column: Text, plan: Plan) -> F64? {
+  if is_missing(cell, column, plan) { none } else { cell.trim().to_float() }
+}
+
+pub spec fn is_missing(cell: Text, column: Text, plan: Plan) -> Bool {
+  cell.is_blank() or is_coded(cell, column, plan)
+}
+
+// The cell matches a code in any entry of the plan that names its column.
+pub spec fn is_coded(cell: Text, column: Text, plan: Plan) -> Bool {
+  opaque
+
+  any entry in plan.missing {
+    entry.column == column and any code in entry.codes { matches_code(cell, code) }
+  }
+}
+
+// A number matches by value, which is exact from 2^53 on. Any other code matches by spelling.
+pub spec fn matches_code(cell: Text, code: Text) -> Bool {
+  if code.trim().to_float() is some(number) {
+    cell.trim().to_float() == number
+      and (number.abs() < 9_007_199_254_740_992.0
+        or Unbounded.read(cell.trim()) == Unbounded.read(code.trim()))
+  } else {
+    cell.trim() == code.trim()
+  }
 }
 
 pub spec fn is_numeric(column: Text, plan: Plan) -> Bool {
@@ -39,6 +64,9 @@ pub spec fn makes_sense(plan: Plan, table: Table) -> Bool {
     and (every name in plan.identifying + plan.groups + plan.numbers { table.columns.has(name) })
     and (if plan.household is some(name) { table.columns.has(name) })
     and (every name in plan.matching { table.columns.has(name) })
+    and (every entry in plan.missing {
+      table.columns.has(entry.column) and is_numeric(entry.column, plan)
+    })
     and are_distinct(plan.bundles.flat_map(bundle => bundle).map(field => field.column))
     and every bundle in plan.bundles {
       every field in bundle {
@@ -57,16 +85,17 @@ pub spec fn are_distinct(names: [Text]) -> Bool {
   }
 }
 
-// Each cell in a column of numbers is a number or a blank.
+// Each cell in a column of numbers is a number or a missing answer.
 pub spec fn has_readable_numbers(table: Table, plan: Plan) -> Bool {
   every at, name in table.columns {
-    if is_numeric(name, plan) { is_readable(at, table) }
+    if is_numeric(name, plan) { is_readable(at, name, table, plan) }
   }
 }
 
-pub spec fn is_readable(at: Int, table: Table) -> Bool {
+pub spec fn is_readable(at: Int, name: Text, table: Table, plan: Plan) -> Bool {
   every cells in table.rows {
-    cells.get(at) is some(cell) and (cell.is_blank() or number_in(cell) is not none)
+    cells.get(at) is some(cell)
+      and (is_missing(cell, name, plan) or number_in(cell, name, plan) is not none)
   }
 }
 
@@ -99,29 +128,33 @@ pub spec fn can_live_together(a: [Text], b: [Text], columns: [Text], plan: Plan)
 // In a column of numbers, long ones only count as the same if they're spelled the same.
 pub spec fn tells_long_numbers_apart(table: Table, plan: Plan) -> Bool {
   every at, name in table.columns {
-    if is_numeric(name, plan) { has_no_clash(at, table) }
+    if is_numeric(name, plan) { has_no_clash(at, name, table, plan) }
   }
 }
 
-pub spec fn has_no_clash(at: Int, table: Table) -> Bool {
+pub spec fn has_no_clash(at: Int, name: Text, table: Table, plan: Plan) -> Bool {
   every first in table.rows {
     every second in table.rows {
-      first.get(at) is some(a) and second.get(at) is some(b) and not do_clash(a, b)
+      first.get(at) is some(a) and second.get(at) is some(b) and not do_clash(a, b, name, plan)
     }
   }
 }
 
 // The cells count as one number of at least 2^53 in size, but they're spelled differently.
-spec fn do_clash(a: Text, b: Text) -> Bool {
-  number_in(a) is some(number)
-    and number_in(b) == number
+spec fn do_clash(a: Text, b: Text, column: Text, plan: Plan) -> Bool {
+  number_in(a, column, plan) is some(number)
+    and number_in(b, column, plan) == number
     and number.abs() >= 9_007_199_254_740_992.0
     and a.trim() != b.trim()
 }
 
-// Numbers are compared by value, and categories by spelling.
+// Numbers are compared by value, and categories by spelling. All missing answers are one value.
 pub spec fn same_value(a: Text, b: Text, column: Text, plan: Plan) -> Bool {
-  if is_numeric(column, plan) { number_in(a) == number_in(b) } else { a == b }
+  if is_numeric(column, plan) {
+    number_in(a, column, plan) == number_in(b, column, plan)
+  } else {
+    a == b
+  }
 }
 
 // Two rows have the same values in all the named columns.
@@ -228,12 +261,12 @@ pub spec fn adds_to_rank(row: Int, cells: [Text], at: Int, table: Table, plan: P
     and 0 <= row < table.rows.size
     and 0 <= at < table.columns.size
     and in_same_group(table.rows[row], cells, table.columns, plan)
-    and number_in(cells[at]) is some(own)
-    and number_in(table.rows[row][at]) is some(number)
+    and number_in(cells[at], table.columns[at], plan) is some(own)
+    and number_in(table.rows[row][at], table.columns[at], plan) is some(number)
     and number < own
     and not any earlier in 0..row {
       in_same_group(table.rows[earlier], cells, table.columns, plan)
-        and number_in(table.rows[earlier][at]) == number
+        and number_in(table.rows[earlier][at], table.columns[at], plan) == number
     }
 }
 
@@ -267,13 +300,13 @@ pub spec fn counts_as_change(column: Text, bundle: [Field], plan: Plan) -> Bool 
       or not any field in bundle { plan.identifying.has(field.column) })
 }
 
-// If the field has a rank limit, then both rows are blank there, or both have numbers within it.
+// If the field has a rank limit, then both rows have a missing answer there, or numbers within it.
 pub spec fn are_near(a: [Text], b: [Text], field: Field, table: Table, plan: Plan) -> Bool {
   a.size == table.columns.size
     and b.size == table.columns.size
     and every at, name in table.columns {
       if name == field.column and field.rank_limit is some(limit) {
-        (number_in(a[at]) is none) == (number_in(b[at]) is none)
+        (number_in(a[at], name, plan) is none) == (number_in(b[at], name, plan) is none)
           and -limit <= rank_of(a, at, table, plan) - rank_of(b, at, table, plan) <= limit
       }
     }

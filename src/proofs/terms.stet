@@ -72,7 +72,7 @@ proof fn members_are_as_near(
   if field.rank_limit is none { return }
   prove every at, name in table.columns {
     if name == field.column {
-      number_in(own[at]) == number_in(cells[at])
+      number_in(own[at], name, plan) == number_in(cells[at], name, plan)
         and rank_of(own, at, table, plan) == rank_of(cells, at, table, plan)
     }
   } by {
@@ -83,7 +83,7 @@ proof fn members_are_as_near(
 pub proof fn same_number_same_rank(a: [Text], b: [Text], at: Int, table: Table, plan: Plan) {
   require in_same_group(a, b, table.columns, plan),
     0 <= at < a.size,
-    number_in(a[at]) == number_in(b[at])
+    number_in(a[at], table.columns[at], plan) == number_in(b[at], table.columns[at], plan)
   claim rank_of(a, at, table, plan) == rank_of(b, at, table, plan)
 
   count_same(
