@@ -93,6 +93,9 @@ pub fn protect(table: Table, plan: Plan, seed: [u8]) -> Outcome fails Problem {
   // No number in the returned table is beyond the rank limit of the true one.
   claim if succeeds { terms.keeps_rank_limits(plan, table, result.table) }
 
+  // A real number is never replaced by a missing answer, nor a missing answer by a real number.
+  claim if succeeds { terms.keeps_missing_answers(plan, table, result.table) }
+
   // A risky row is never left unswapped while a suitable household is free.
   claim if succeeds {
     pairing.leave_no_partner_unused(result.swaps, result.crowds, table, plan)
@@ -155,6 +158,7 @@ pub fn protect(table: Table, plan: Plan, seed: [u8]) -> Outcome fails Problem {
   // The code makes this table last, when the rest has stopped needing memory.
   spec released = swapping.exchange(table, plan, swaps)
   proof swapping.suitable_swaps_keep_rank_limits(swaps, plan, table, released)
+  proof swapping.missing_answers_stay(swaps, plan, table, released)
   proof swapping.members_still_agree(swaps, plan, table, released)
   proof census.survives(swaps, plan, table, released)
   after = survey.after(plan, swaps, proof_only(table), proof_only(released))

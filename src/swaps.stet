@@ -5,7 +5,8 @@ import ./table { Table }
 import ./terms {
   can_live_together, has_whole_households, keeps_households, do_match, in_same_household,
   same_number_same_rank, are_near, are_suited, in_same_group, is_in_one_bundle, keeps_rank_limits,
-  makes_sense, rank_of, suiting_is_mutual,
+  makes_sense, rank_of, suiting_is_mutual, has_rank_limit, has_readable_numbers, is_missing,
+  is_numeric, keeps_missing_answers,
 }
 
 part proofs/swaps

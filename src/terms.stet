@@ -320,3 +320,16 @@ pub spec fn keeps_rank_limits(plan: Plan, table: Table, released: Table) -> Bool
     }
   }
 }
+
+// In every column of numbers, the same rows have a missing answer in both tables.
+pub spec fn keeps_missing_answers(plan: Plan, table: Table, released: Table) -> Bool {
+  released.rows.size == table.rows.size and every row, cells in table.rows {
+    every at, name in table.columns {
+      if is_numeric(name, plan) {
+        cells.get(at) is some(before)
+          and released.rows[row].get(at) is some(after)
+          and is_missing(before, name, plan) == is_missing(after, name, plan)
+      }
+    }
+  }
+}

@@ -87,6 +87,46 @@ proof fn row_keeps_rank_limit(
   }
 }
 
+// Every cell in a column of numbers is a number or a missing answer, and partners have the same.
+pub proof fn missing_answers_stay(swaps: [Swap], plan: Plan, table: Table, released: Table) {
+  require makes_sense(plan, table), has_readable_numbers(table, plan)
+  require are_suitable(swaps, table, plan), differs_only_by(swaps, plan, table, released)
+  claim keeps_missing_answers(plan, table, released)
+
+  prove every row, cells in table.rows {
+    every at, name in table.columns {
+      if is_numeric(name, plan) {
+        released.rows[row].get(at) is some(after)
+          and is_missing(cells[at], name, plan) == is_missing(after, name, plan)
+      }
+    }
+  } by {
+    missing_answer_stays(row, at, swaps, plan, table, released)
+  }
+}
+
+proof fn missing_answer_stays(
+  row: Int,
+  at: Int,
+  swaps: [Swap],
+  plan: Plan,
+  table: Table,
+  released: Table,
+) {
+  require makes_sense(plan, table), has_readable_numbers(table, plan)
+  require are_suitable(swaps, table, plan), differs_only_by(swaps, plan, table, released)
+  require 0 <= row < table.rows.size, table.columns.get(at) is some(name) and is_numeric(name, plan)
+  claim released.rows[row].get(at) is some(after)
+    and is_missing(table.rows[row][at], table.columns[at], plan)
+      == is_missing(after, table.columns[at], plan)
+
+  swap = swaps.first_where(swap => swap.involves(row)) else return
+  field =
+    plan.bundles[swap.bundle].first_where(field => field.column == table.columns[at]) else return
+  has_rank_limit(field, swap.bundle, plan, table)
+  prove are_near(table.rows[swap.first], table.rows[swap.second], field, table, plan)
+}
+
 // Members agreed before the swaps, and took the same bundle from members who agreed too.
 pub proof fn members_still_agree(swaps: [Swap], plan: Plan, table: Table, released: Table) {
   require makes_sense(plan, table), has_whole_households(table, plan)

@@ -112,3 +112,18 @@ pub proof fn is_in_one_bundle(column: Text, bundles: [List<Field>], first: Int, 
     prove names[i] == column and names[front.size + j] == column
   }
 }
+
+// A column of numbers is never swapped as a category, since no field is in the plan twice.
+pub proof fn has_rank_limit(field: Field, bundle: Int, plan: Plan, table: Table) {
+  require makes_sense(plan, table), is_numeric(field.column, plan)
+  require 0 <= bundle < plan.bundles.size, plan.bundles[bundle].has(field)
+  claim field.rank_limit is not none
+
+  fields = plan.bundles.flat_map(linked => linked)
+  names = fields.map(other => other.column)
+  if fields.find(field) is some(i)
+      and fields.find_where(other => other.column == field.column and other.rank_limit is not none)
+        is some(j) {
+    prove names[i] == names[j]
+  }
+}
