@@ -118,12 +118,4 @@ pub proof fn has_rank_limit(field: Field, bundle: Int, plan: Plan, table: Table)
   require makes_sense(plan, table), is_numeric(field.column, plan)
   require 0 <= bundle < plan.bundles.size, plan.bundles[bundle].has(field)
   claim field.rank_limit is not none
-
-  fields = plan.bundles.flat_map(linked => linked)
-  names = fields.map(other => other.column)
-  if fields.find(field) is some(i)
-      and fields.find_where(other => other.column == field.column and other.rank_limit is not none)
-        is some(j) {
-    prove names[i] == names[j]
-  }
 }
