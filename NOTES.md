@@ -16,8 +16,8 @@
 8. A risky row is off the list only if it was swapped, its identifying values were split, and each
    part is shared by at least `min_crowd` rows of the returned table.
 9. The list has just the rows that the five reasons describe, each once and in order.
-10. Two different whole numbers in one column, written as plain digits, never count as one. A
-    code isn't a number, so this only leaves out two that are both among the column's codes.
+10. Two different whole numbers in one column, written as plain digits, never count as one. The
+    column's codes are missing answers and not numbers, but no real number is taken for one.
 11. A household is never split. Either all its members exchange one bundle with one other household,
     or none is swapped.
 12. Within each group, each value of a swapped field keeps its number of households of each make-up,

@@ -61,18 +61,60 @@ with `stet build demo/main.stet -o tmp/demo`.
 | `extra_rate` | The chance, from 0 to 1, that a household which isn't risky looks for a partner too, whatever its size. It's 0 by default. |
 | `household` | The column that says which rows live together. Without it, each row is a household of one. |
 | `matching` | Columns that partners have to agree in, member by member. They don't change the groups or the ranks. |
+| `missing` | The codes that stand for a missing answer in each column of numbers, such as -9 or NA. |
 
 `protect` and `crowds` fail with a `Problem` if the table is malformed, or the plan doesn't fit it.
 `protect` also refuses an empty seed. It accepts any other, however easy it is to guess.
 
-**Blank any codes for a missing answer first.** A code such as -9 is a number like any other, so it
-can be swapped with the lowest real answer, and it counts in the means and correlations.
-
-Numbers are read as 64-bit floats, which hold about 16 digits. Two cells in a column of numbers
+Numbers are read as 64-bit floats, which hold about 16 digits. Two real numbers in one column
 *clash* if they count as the same number, it's 9,007,199,254,740,992 (2^53) or more in size, and
 they're spelled differently, apart from the spaces around them. Both calls refuse such a table. So
 two different whole numbers in plain digits never count as one, but smaller numbers that differ only
 past about 16 digits still do.
+
+## Missing answers
+Name your codes for a missing answer in `missing`. Otherwise a code such as -9 is a number like any
+other. Here the -9 can only trade with the NA, and never with the lowest real income.
+
+```stet
+import local/recordswap { Field, MissingCodes, Plan, Table }
+
+fn main() {
+  table = Table {
+    columns: ["town", "income"],
+    rows: [["Oban", "-9"], ["Wick", "100"], ["Wick", "200"], ["Wick", "NA"]],
+  }
+
+  plan = Plan {
+    identifying: ["town"],
+    bundles: [[Field.category("town"), Field.number("income", rank_limit: 1)]],
+    groups: [],
+    missing: [MissingCodes { column: "income", codes: ["-9", "NA"] }],
+  }
+
+  outcome = recordswap.protect(table, plan, seed: Random.bytes(32))
+  for row in outcome.table.rows { Console.print(row.join(",")) }
+}
+```
+```text
+Wick,NA
+Wick,100
+Wick,200
+Oban,-9
+```
+
+A code applies to its own column alone, and a column that's named twice has all those codes. One
+that's a number matches a cell by value, so -9 covers -9.0, and any other by exact spelling. Spaces
+around a code or a cell are ignored. Both calls refuse codes for a column that isn't in the table, or
+isn't one of the plan's columns of numbers, swapped or not.
+
+A cell that matches is a *missing answer*, as a blank is. It has no rank, only pairs with another
+missing answer, and is left out of the means and correlations. It keeps its spelling in the returned
+table. Groups and households still go by exact spelling.
+
+**A rare code doesn't make a row risky.** A column's missing answers all count as one value, so the
+only -8 among many -9s is scored as common, though a reader can see it. In an identifying column,
+merge rare codes first.
 
 ## Households
 Rows with the same cell in the `household` column, by exact spelling, form a household, wherever
@@ -141,8 +183,8 @@ column, and draws evenly among its *suitable* partners. Those are the other hous
 - have the same make-up
 - are in its group, and haven't been swapped
 - are within the rank limit for every number in the bundle. Ranks count the different numbers in the
-  group, so with a limit of 1, a number can become the next one up or down. A blank only pairs with
-  a blank
+  group, so with a limit of 1, a number can become the next one up or down. A missing answer only
+  pairs with another, whether coded or blank
 - differ from it in one of the bundle's identifying columns, or in any of its columns if it has none
   of those.
 
@@ -195,8 +237,8 @@ own cells and plan, in words that are defined without any of the package's code,
 
 **Proved,** for every table, plan and seed:
 - A call is refused exactly if the table is malformed, the plan doesn't fit it, a column of numbers
-  has a cell that's neither a number nor blank, a household cell is blank, members differ in a
-  swapped field or a group's column, two cells clash, or `protect` gets an empty seed.
+  has a cell that's neither a number nor a missing answer, a household cell is blank, members differ
+  in a swapped field or a group's column, two numbers clash, or `protect` gets an empty seed.
 - Every column keeps exactly the same values within each protected group.
 - A swapped row has its partner's cells for one whole bundle, and every other cell is unchanged.
 - No row is swapped twice, and every pair is suitable, as it's defined above.
@@ -205,8 +247,9 @@ own cells and plan, in words that are defined without any of the package's code,
 - Partners agree in the matching columns, and where several members do, they're paired in order.
 - Within each group, each value of a swapped field keeps its number of households of each make-up,
   and its number of people.
-- Each number in the returned table is within its rank limit of the true one, and blanks in a column
-  of numbers stay blank.
+- Each number in the returned table is within its rank limit of the true one, and a code never counts
+  in a rank.
+- A real number is never replaced by a missing answer, nor a missing answer by a real number.
 - A row's score is the number of rows that have its identifying values.
 - A risky row is never left unswapped while a suitable household is free. If `extra_rate` is 0,
   every pair of households has a risky row in it.
@@ -220,22 +263,23 @@ own cells and plan, in words that are defined without any of the package's code,
 **Where the proofs stop:**
 - They cover the calls that return or fail. It's only tested that a call ends, and doesn't panic.
 - The `counts`, `means` and `correlations` are measured on values that are proved to be those of
-  your table and the returned one. The measuring is only tested.
-- They rely on Stet's library to say which cells are blank, and what number a cell spells.
+  your table and the returned one, with no number for a code. The measuring is only tested.
+- They rely on Stet's library to say which cells are blank, and what number a cell or a code spells.
 - They take numbers as 64-bit floats. Below 2^53, two that only differ past about 16 digits count as
-  one number, in scores and in ranks.
+  one number, in scores, in ranks and in matching a code. From 2^53 on, a code's value is exact.
 
 **Checked on every call,** as well as proved: no row is swapped twice, and partners share a group.
 `protect` would panic rather than return a table that broke either.
 
 **Only tested:**
 - The `counts`, `means` and `correlations`, and which pairs of columns get them, mostly on random
-  surveys against a plain model.
+  surveys against a plain model. That includes leaving the missing answers out.
 - The order of choosing: the rarest households first, ties at random, and identifying bundles before
   the others.
 - That draws are even and depend on the whole seed, and how many households `extra_rate` picks.
   Nothing shows that a draw can't be predicted without the seed. That rests on SHA-256 and SipHash.
-- That different whole numbers in plain digits never count as one. From 2^53 on, that follows from
-  the proved refusal. Below it, it rests on how Stet's library reads a number.
+- That different whole numbers in plain digits never count as one, unless both are codes. From 2^53
+  on, that follows from the proved refusal and the exact match of a code. Below it, it rests on how
+  Stet's library reads a number.
 - The speed, for bundles of up to four numbers, and for households with one number.
 - Which `Problem` a refusal gives, and its words.

@@ -27,7 +27,7 @@ pub data CountShift {
   largest_shift: Int,
 }
 
-// The damage to a number's mean within each value of a category. Blank numbers are left out.
+// The damage to a number's mean within each value of a category. Missing answers are left out.
 pub data MeanShift {
   number: Text,
   category: Text,

@@ -224,7 +224,7 @@ fn demands(
     limit = field.rank_limit else continue
     ranks = survey.ranks(field.column, proof_only(plan), table)
 
-    // A blank is near no number, so it only pairs with another blank.
+    // A missing answer is near no number, so it only pairs with another.
     axes.push(Axis {
       values: households.shared(ranks.map(rank => Int(rank is none))),
       demand: :within(0),

@@ -1,7 +1,7 @@
 import ./classes { Classes }
 
 // Returns each row's rank: how many different numbers in its group are smaller than its own. A
-// blank has no rank.
+// missing answer has no rank.
 pub fn ranks_in_groups(numbers: [F64?], groups: Classes) -> List<Int?> {
   proved require groups.of_row.size == numbers.size
   proved require every number in numbers { number == number }  // No number is NaN.
