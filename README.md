@@ -236,15 +236,18 @@ own cells and plan, in words that are defined without any of the package's code,
 [src/terms.stet](src/terms.stet).
 
 **Proved,** for every table, plan and seed:
-- A call is refused exactly if the table is malformed, the plan doesn't fit it, a column of numbers
-  has a cell that's neither a number nor a missing answer, a household cell is blank, members differ
-  in a swapped field or a group's column, two numbers clash, or `protect` gets an empty seed.
-- Every column keeps exactly the same values within each protected group.
+- A call is always refused for these reasons, and never for another:
+  - The table is malformed, or the plan doesn't fit it.
+  - A column of numbers has two that clash, or a cell that's neither a number nor a missing answer.
+  - A household cell is blank, or members differ in a swapped field or a column that defines the
+    groups.
+  - `protect` gets an empty seed.
+- Every column keeps exactly the same cells, with their spellings, within each protected group.
 - A swapped row has its partner's cells for one whole bundle, and every other cell is unchanged.
 - No row is swapped twice, and every pair is suitable, as it's defined above.
 - A household is never split. Either all its members exchange one bundle with one other household,
   or none is swapped. In the returned table, they still agree in every swapped field.
-- Partners agree in the matching columns, and where several members do, they're paired in order.
+- Partners agree in the matching columns. Where several members do, the earliest rows go together.
 - Within each group, each value of a swapped field keeps its number of households of each make-up,
   and its number of people.
 - Each number in the returned table is within its rank limit of the true one, and a code never counts
@@ -255,18 +258,24 @@ own cells and plan, in words that are defined without any of the package's code,
   every pair of households has a risky row in it.
 - `outcome.risky` has just the rows that the five reasons describe, judged by the returned table,
   each once, in order and with its reason. So a risky row with no suitable partner is always listed.
-- A risky row is off the list only if it was swapped, its identifying values were split so that no
-  row of either household has them all, and each part is shared by at least `min_crowd` rows of the
-  returned table. Each of its identifying values, taken alone, is then shared by at least as many.
+- A risky row is off the list only if a swap split its identifying values, so that no row of either
+  household has them all. Each of the two parts, and so each value alone, is then shared by at least
+  `min_crowd` rows of the returned table.
 - `changed_cells` has every swapped column, with the number of rows whose value there changed.
 
 **Where the proofs stop:**
+- They don't show that an unlisted row is safe. [What comes back](#what-comes-back) says how one may
+  still be recognized.
+- Wherever they compare values, all of a column's missing answers count as one. So the only -8 among
+  many -9s counts as common, and may be neither swapped nor listed. Members or partners with -8 and
+  -9 count as agreeing, and a -8 that becomes -9 isn't among the `changed_cells`.
 - They cover the calls that return or fail. It's only tested that a call ends, and doesn't panic.
 - The `counts`, `means` and `correlations` are measured on values that are proved to be those of
   your table and the returned one, with no number for a code. The measuring is only tested.
 - They rely on Stet's library to say which cells are blank, and what number a cell or a code spells.
 - They take numbers as 64-bit floats. Below 2^53, two that only differ past about 16 digits count as
-  one number, in scores, in ranks and in matching a code. From 2^53 on, a code's value is exact.
+  one number, in scores, in ranks and in matching a code. A code of 2^53 or more in size only matches
+  its exact value, so a cell that rounds it to fewer digits is a real number.
 
 **Checked on every call,** as well as proved: no row is swapped twice, and partners share a group.
 `protect` would panic rather than return a table that broke either.
@@ -278,8 +287,7 @@ own cells and plan, in words that are defined without any of the package's code,
   the others.
 - That draws are even and depend on the whole seed, and how many households `extra_rate` picks.
   Nothing shows that a draw can't be predicted without the seed. That rests on SHA-256 and SipHash.
-- That different whole numbers in plain digits never count as one, unless both are codes. From 2^53
-  on, that follows from the proved refusal and the exact match of a code. Below it, it rests on how
-  Stet's library reads a number.
+- That different whole numbers in plain digits never count as one, unless both are codes. That rests
+  on how Stet's library reads a number.
 - The speed, for bundles of up to four numbers, and for households with one number.
 - Which `Problem` a refusal gives, and its words.
