@@ -61,7 +61,7 @@ digit counted as one, and went unlisted.
   codes, blanks, ties, households, matching columns, groups and the largest limits. I compared the
   scores, each group's values, the rank limits, where the missing answers are, and all the damage,
   including the pairs of columns that it leaves out.
-- 33 odd pairs of a code and a cell: other spellings, `NA` with odd spaces, both sides of 2^53, and
+- 34 odd pairs of a code and a cell: other spellings, `NA` with odd spaces, both sides of 2^53, and
   the largest float.
 - 6,000 seeds for one coded row with 300 suitable partners. The draws were even.
 - 18 other shapes at 100,000 and 400,000 rows, none of which took over 5 s. They had many ties, sorted
