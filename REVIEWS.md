@@ -1,5 +1,84 @@
 # Reviews
 
+## 2027-01-09, second review, at 32f7276
+Two new bugs: a program that calls `protect` can't be released, and a very wide bundle takes minutes.
+I saw no wrong answer, lost value or panic. The code hasn't changed since the first review, below, so
+its bug is still open.
+
+### Bug 1: a program that adds the package and calls `protect` can't be released
+**Input.** Follow README.md in a new project, with DIR as this folder. I used stet 20270105-b000e3838.
+
+```sh
+stet new caller tool && cd caller
+stet add DIR local/recordswap
+rm src/main.tests   # Then put README.md's first example in src/main.stet.
+stet release
+```
+
+**The right answer** is a released program in out/. SPEC.md asks for "a package that other programs
+import", and `stet release` is how a Stet program ships. This one has no claim of its own.
+
+**What it did.** It exited with 1 and built nothing. All seven claims that it names are the package's:
+
+```text
+release: FAILED: 7 claims aren't proved (deps/local.recordswap/src/damage.stet:61,
+deps/local.recordswap/src/households.stet:94, deps/local.recordswap/src/proofs/terms.stet:6 and 4 more).
+```
+
+It failed every time, on an idle machine too, and so did `stet prove` and `stet prove --thorough` in
+the caller. These all work, which is why it's easy to miss:
+- In the caller, `stet run`, `stet build` and `stet prove deps`.
+- In this project, `stet prove --thorough`, `stet release`, and a release of the demo or of the same
+  example from a subfolder.
+- A release of a caller that only uses `crowds`, or that adds the sample from `stet new DIR package`.
+
+The example releases with the package as it was at 425e998, and fails with it at b05707a, 845c29e,
+bd53d4e and c60e405. I didn't establish whether the package or the toolchain is at fault.
+
+### Bug 2: linking thousands of columns takes minutes, even for 200 rows
+**Input.** A table has 200 rows, and the columns `town`, `job` and `q0` to `q7499`, as a long panel
+survey or a set of genetic markers might. `town` and `job` identify. The one bundle links `job` with
+every `q`, all as categories. There are no groups, and any seed will do.
+
+```python
+for i in range(200):
+    print(f"t{i % 10}", f"j{i % 67}", *((i * q + i // 3) % 3 for q in range(7500)), sep=",")
+```
+
+**The right answer** is 100 swaps, in about a second. With `town` alone in the bundle, `protect` takes
+0.23 s on this table, and makes as many swaps and as many entries of damage.
+
+**What it did.** It took **315 s**. It took 9 s with 2,500 such columns and 86 s with 5,000, so twice
+the columns take over eight times as long. Unlike the first review's bug, this needs no numbers and no
+search for partners: 5,000 columns still took 86 s with `min_crowd` at 1, when nothing is swapped.
+
+### For the owner to decide
+1. **The order of the rows can undo the swaps, and README.md doesn't warn of it.** The returned table
+   keeps its order, as recordswap.stet says, and survey files are often sorted by place. I sorted
+   20,000 rows by their 50 towns, let town and job identify, and swapped town. Of 767 risky rows, 744
+   came off the list. Taking the commonest town among each row and the three on either side, in
+   `outcome.table` alone, gave back the true town of **742 of those 744**. README.md says to release
+   that table, and warns that household numbers can give away the town, but never says to shuffle.
+2. **The rarest row doesn't always choose first.** Town identifies. One bundle links town with age,
+   and another has pay, both at a rank limit of 1. The rows are `Oban, (blank), 100`, `Wick, 30, 100`
+   twice, `Uig, 31, 200` twice and `Uig, 31, 100`. Row 0 is the rarest, and can only trade pay. For 101
+   of 300 seeds, the Wick rows took both its partners, and it was listed as `:no_partner`. README.md
+   reads as if each household tries all its bundles before a commoner one chooses. In fact, all the
+   risky ones try the identifying bundles first. A test asks for that, so it looks deliberate.
+
+### What I tried, and found right
+- 4,000 random tables with households, matching columns, codes and several bundles. A separate model
+  recomputed the list of risky rows, which the first review didn't, and reached all five reasons. It
+  also replayed the swaps, and found that nobody chose out of turn, given the order in item 2. At an
+  `extra_rate` of 1, no suitable pair was left.
+- 3,000 long codes and cells, spelled with signs, points, exponents and up to 400 zeros of padding.
+  Each matched its own value, and never the next whole number.
+- 511 random shapes of 100,000 rows with one to four linked numbers, none of which took over 1.3 s.
+  They had towns or groups that follow the numbers, heaped and opposed numbers, mixed limits,
+  households and extra swaps.
+- Wide tables with many bundles, which are slow but stayed under a minute. With 50,000 rows, 1,000
+  numbers of which 100 are swapped took 35 s, and 200 identifying columns, each in a bundle, took 50 s.
+
 ## 2027-01-09, at 9445cf0
 One bug, in speed. I saw no wrong answer, lost value or panic.
 
