@@ -1,0 +1,24 @@
+#!/bin/sh
+# Ships a new program that adds the package as README.md says. Its release proves the package's
+# claims again, and takes less for granted than this project's own proof does. That takes over a
+# minute, so the gate leaves it out. Run it after any change to a claim, a proof or proved code.
+set -eu
+package=$(cd "$(dirname "$0")/.." && pwd)
+work=$(mktemp -d)
+trap 'rm -rf "$work"' EXIT
+
+# Prints README.md's first block in this language.
+first_block() {
+  awk -v fence="\`\`\`$1" 'found && /^```/ { exit } found; $0 == fence { found = 1 }' \
+    "$package/README.md"
+}
+
+cd "$work"
+stet new caller tool > /dev/null
+cd caller
+stet add "$package" local/recordswap
+rm src/main.tests
+first_block stet > src/main.stet
+first_block text > "$work/shown"
+stet release
+out/main | diff "$work/shown" -
