@@ -22,3 +22,25 @@ first_block stet > src/main.stet
 first_block text > "$work/shown"
 stet release
 out/main | diff "$work/shown" -
+
+# That release only proved what the package's own `proved require` lines rest on. A caller's claims
+# can rest on any of the others, so this one uses those of both calls.
+cat > src/rules.stet <<'END'
+import local/recordswap { Outcome, Plan, Table }
+
+pub fn protected(table: Table, plan: Plan, seed: [u8]) -> Outcome {
+  claim if succeeds { result.table.rows.size == table.rows.size }
+  claim if succeeds { result.crowds.size == table.rows.size }
+  claim if succeeds { result.risky.all(listed => 0 <= listed.row < table.rows.size) }
+  claim if succeeds { result.swaps.all(swap => swap.first != swap.second) }
+
+  recordswap.protect(table, plan, seed)
+}
+
+pub fn scores(table: Table, plan: Plan) -> List<Int> {
+  claim if succeeds { result.size == table.rows.size }
+
+  recordswap.crowds(table, plan)
+}
+END
+stet prove --thorough
