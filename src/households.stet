@@ -98,10 +98,9 @@ fn peers_among(members: [List<Int>], groups: [Int], kinds: [Int]) -> Classes {
     }
   }
 
-  Classes.by_key(members.size, household => {
-    rows = members[household]
-    (groups[rows[0]], rows.map(row => kinds[row]))
-  })
+  // The keys are made first, since an importer's proof doesn't assume that a closure returns.
+  keys = members.map(rows => (groups[rows[0]], rows.map(row => kinds[row])))
+  Classes.by_key(members.size, household => keys[household])
 }
 
 // Each household's score, which is its rarest member's.

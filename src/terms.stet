@@ -6,13 +6,19 @@ import ./table { Table }
 
 part proofs/terms
 
+// A program could hold this text, as it does every cell and code. A proof's texts can be longer,
+// so each word that hands one to Stet's library asks this first. Otherwise its claims are proved
+// here, but not in a program that adds the package (slow/release.sh).
+spec fn is_storable(text: Text) -> Bool { text.size <= Size.max_items() }
+
 // The real number that a cell of this column spells, if it does.
 pub spec fn number_in(cell: Text, column: Text, plan: Plan) -> F64? {
-  if is_missing(cell, column, plan) { none } else { cell.trim().to_float() }
+  if not is_storable(cell) or is_missing(cell, column, plan) { return none }
+  cell.trim().to_float()
 }
 
 pub spec fn is_missing(cell: Text, column: Text, plan: Plan) -> Bool {
-  cell.is_blank() or is_coded(cell, column, plan)
+  is_storable(cell) and (cell.is_blank() or is_coded(cell, column, plan))
 }
 
 // The cell matches a code in any entry of the plan that names its column.
@@ -26,6 +32,7 @@ pub spec fn is_coded(cell: Text, column: Text, plan: Plan) -> Bool {
 
 // A number matches by value, which is exact from 2^53 on. Any other code matches by spelling.
 pub spec fn matches_code(cell: Text, code: Text) -> Bool {
+  if not is_storable(cell) or not is_storable(code) { return false }
   if code.trim().to_float() is some(number) {
     cell.trim().to_float() == number
       and (number.abs() < 9_007_199_254_740_992.0
