@@ -1,9 +1,10 @@
 // A cell that matches one of its column's codes is a missing answer, and counts as a blank does.
 import random
-import recordswap { Field, MissingCodes, Outcome, Plan, Problem, Reason, Table, crowds, protect }
+import recordswap { Field, MissingCodes, Outcome, Plan, Problem, Table, crowds, protect }
 import /src/samples { table_of }
 import ./model {
-  add_codes, add_households, blanked, cell, is_code, random_plan, random_table, row_numbers,
+  add_codes, add_households, blanked, cell, changes_in, is_code, pairs_in, random_plan,
+  random_table, risks_in, row_numbers,
 }
 
 fn codes(column: Str, list: [Text]) -> MissingCodes { MissingCodes { column, codes: list } }
@@ -15,18 +16,6 @@ fn linking(column: Str, missing: [MissingCodes]) -> Plan {
 }
 
 fn income_plan() -> Plan { linking("income", [codes("income", ["-9"])]) }
-
-fn risks_in(outcome: Outcome) -> List<(Int, Reason)> {
-  outcome.risky.map(listed => (listed.row, listed.reason))
-}
-
-fn pairs_in(outcome: Outcome) -> List<(Int, Int)> {
-  outcome.swaps.map(swap => (swap.first, swap.second))
-}
-
-fn changes_in(outcome: Outcome) -> List<(Text, Int)> {
-  outcome.damage.changed_cells.map(changed => (changed.column, changed.count))
-}
 
 fn one_coded_income() -> Table {
   table_of(["town,income", "Oban,-9", "Wick,100", "Wick,200", "Wick,300"])

@@ -1,6 +1,6 @@
 // Random surveys, and slow, plain ways to read them. Nothing here calls the package's own code.
 import random
-import recordswap { Field, MissingCodes, Plan, Table }
+import recordswap { Field, MissingCodes, Outcome, Plan, Reason, Table }
 
 const columns = ["region", "sex", "town", "code", "job", "age", "income", "hours"]
 
@@ -124,4 +124,16 @@ pub fn rows_with(table: Table, names: [Text], values: [Text]) -> List<Int> {
 pub fn household_of(table: Table, plan: Plan, row: Int) -> List<Int> {
   name = plan.household else return [row]
   rows_with(table, [name], [cell(table, row, name)])
+}
+
+pub fn risks_in(outcome: Outcome) -> List<(Int, Reason)> {
+  outcome.risky.map(listed => (listed.row, listed.reason))
+}
+
+pub fn pairs_in(outcome: Outcome) -> List<(Int, Int)> {
+  outcome.swaps.map(swap => (swap.first, swap.second))
+}
+
+pub fn changes_in(outcome: Outcome) -> List<(Text, Int)> {
+  outcome.damage.changed_cells.map(changed => (changed.column, changed.count))
 }
