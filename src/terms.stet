@@ -30,6 +30,18 @@ pub spec fn is_coded(cell: Text, column: Text, plan: Plan) -> Bool {
   }
 }
 
+// Those of the column's codes that the cell matches. A blank has none, even if a code is blank too.
+pub spec fn codes_in(cell: Text, column: Text, plan: Plan) -> [Text] {
+  opaque
+
+  if not is_storable(cell) or cell.is_blank() { return [] }
+  codes_of(column, plan).filter(code => matches_code(cell, code))
+}
+
+pub spec fn codes_of(column: Text, plan: Plan) -> [Text] {
+  plan.missing.filter(entry => entry.column == column).flat_map(entry => entry.codes)
+}
+
 // A number matches by value, which is exact from 2^53 on. Any other code matches by spelling.
 pub spec fn matches_code(cell: Text, code: Text) -> Bool {
   if not is_storable(cell) or not is_storable(code) { return false }
@@ -155,10 +167,12 @@ spec fn do_clash(a: Text, b: Text, column: Text, plan: Plan) -> Bool {
     and a.trim() != b.trim()
 }
 
-// Numbers are compared by value, and categories by spelling. All missing answers are one value.
+// Numbers are compared by value, and categories by spelling. Each of a column's codes is a value of
+// its own, and a blank is one more.
 pub spec fn same_value(a: Text, b: Text, column: Text, plan: Plan) -> Bool {
   if is_numeric(column, plan) {
     number_in(a, column, plan) == number_in(b, column, plan)
+      and codes_in(a, column, plan) == codes_in(b, column, plan)
   } else {
     a == b
   }

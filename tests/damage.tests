@@ -1,7 +1,10 @@
 // Compares the reported damage with statistics that are worked out from the two tables' text.
 import random
-import recordswap { Plan, Table, protect }
-import ./model { add_households, cell, cells, random_plan, random_table, row_numbers, rows_with }
+import recordswap { Outcome, Plan, Table, protect }
+import ./model {
+  add_codes, add_households, cell, cells, random_plan, random_table, row_numbers, rows_with,
+  with_codes_named,
+}
 
 fn is_close(a: F64, b: F64) -> Bool { (a - b).abs() < 1e-9 }
 
@@ -41,9 +44,18 @@ fn random_survey(seed: u32) -> (Table, Plan) {
   (table, plan)
 }
 
+// A survey, with and without codes, and its outcome. Both tables have their codes named.
+fn random_outcome(seed: u32) -> (Table, Outcome) {
+  var (table, plan) = random_survey(seed)
+  var rng = random.new(seed)
+  if each(false, true) { add_codes(edit table, edit plan, edit rng) }
+  var outcome = protect(table, plan, "{seed}")
+  outcome.table = with_codes_named(outcome.table, plan)
+  (with_codes_named(table, plan), outcome)
+}
+
 test "the changed cells and the counts are as reported" (seed: u32) {
-  (table, plan) = random_survey(seed)
-  outcome = protect(table, plan, "{seed}")
+  (table, outcome) = random_outcome(seed)
   for name in table.columns {
     reported = outcome.damage.changed_cells.first_where(changed => changed.column == name)
     expect (reported?.count else 0)
@@ -58,8 +70,7 @@ test "the changed cells and the counts are as reported" (seed: u32) {
 }
 
 test "the means are as reported" (seed: u32) {
-  (table, plan) = random_survey(seed)
-  outcome = protect(table, plan, "{seed}")
+  (table, outcome) = random_outcome(seed)
   for reported in outcome.damage.means {
     var weighted = 0.0, weight = 0, largest = 0.0, incomparable = 0
     for value in Set.of(row_numbers(table).map(row => cell(table, row, reported.category))) {
@@ -88,8 +99,7 @@ test "the means are as reported" (seed: u32) {
 }
 
 test "the correlations are as reported" (seed: u32) {
-  (table, plan) = random_survey(seed)
-  outcome = protect(table, plan, "{seed}")
+  (table, outcome) = random_outcome(seed)
   for reported in outcome.damage.correlations {
     for (version, given) in [(table, reported.before), (outcome.table, reported.after)] {
       if correlation(version, reported.first, reported.second) is some(expected) {
@@ -102,8 +112,7 @@ test "the correlations are as reported" (seed: u32) {
 }
 
 test "any two columns that the report leaves out are undamaged" (seed: u32) {
-  (table, plan) = random_survey(seed)
-  outcome = protect(table, plan, "{seed}")
+  (table, outcome) = random_outcome(seed)
   reported = outcome.damage.counts.map(shift => (shift.first, shift.second))
     + outcome.damage.means.map(shift => (shift.number, shift.category))
     + outcome.damage.correlations.map(shift => (shift.first, shift.second))

@@ -117,3 +117,18 @@ test "a whole number is never taken for a code that's another" (seed: u32) {
     expect crowds(column_of([code, cell]), coded_plan(code))[0] == if cell == code { 2 } else { 1 }
   }
 }
+
+test "different whole numbers never count as one, whichever of them are codes" (seed: u32) {
+  var rng = random.new(seed)
+  for _ in 0..20 {
+    cells = neighbors(edit rng)
+    codes = cells.filter(_ => rng.below(4) > 0)
+    plan = Plan { ..x_plan(), missing: [MissingCodes { column: "x", codes }] }
+    scores = crowds(column_of(cells), plan) catch :long_numbers_clash(_, _) {
+      expect Set.of(cells.filter(cell => not codes.has(cell))).size >= 2
+      continue
+    }
+
+    expect scores == cells.map(cell => cells.count(other => other == cell))
+  }
+}

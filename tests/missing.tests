@@ -1,6 +1,6 @@
-// A cell that matches one of its column's codes is a missing answer, and counts as a blank does.
+// A cell that matches one of its column's codes is a missing answer, as a blank is.
 import random
-import recordswap { Field, MissingCodes, Outcome, Plan, Problem, Table, crowds, protect }
+import recordswap { Field, MissingCodes, Plan, Problem, Table, crowds, protect }
 import /src/samples { table_of }
 import ./model {
   add_codes, add_households, blanked, cell, changes_in, is_code, pairs_in, random_plan,
@@ -168,16 +168,6 @@ fn coded_survey(seed: u32, has_households: Bool) -> (Table, Plan) {
   if has_households { add_households(edit table, edit plan, edit rng) }
   add_codes(edit table, edit plan, edit rng)
   (table, plan)
-}
-
-// The other tests hold a survey with blanks to the plain model, so this does too for one with
-// codes.
-test "a survey with codes has the outcome that it would with them blanked" (seed: u32) {
-  (table, plan) = coded_survey(seed, has_households: each(false, true))
-  outcome = protect(table, plan, "{seed}")
-  by_hand = protect(blanked(table, plan), Plan { ..plan, missing: [] }, "{seed}")
-  expect Outcome { ..outcome, table: blanked(outcome.table, plan) } == by_hand
-  expect crowds(table, plan) == by_hand.crowds
 }
 
 test "every cell keeps its spelling, and a missing answer stays missing" (seed: u32) {

@@ -69,19 +69,26 @@ pub fn add_households(edit table: Table, edit plan: Plan, edit rng: random.Rng) 
   plan.household = "home"
 }
 
-// Gives the columns of numbers some codes, which are real values in other columns. Some blanks
-// become NA, and some numbers gain a fraction of 0.
+// Gives the columns of numbers some codes, which are real values in other columns. Some households'
+// blanks become NA, and some codes gain a fraction of 0.
 pub fn add_codes(edit table: Table, edit plan: Plan, edit rng: random.Rng) {
   choices: List<Text> = ["-5", "-4.0", " -1 ", "4", "NA"]
   for column in plan.numbers + plan.numbers {
     plan.missing.push(MissingCodes { column, codes: rng.sample(choices, rng.below(4)) })
   }
 
+  heads = row_numbers(table).map(row => household_of(table, plan, row)[0])
   for at, name in table.columns {
     if not plan.numbers.has(name) { continue }
-    for edit row in table.rows {
-      respelled = if row[at] == "" { "NA" } else { "{row[at]}.0" }
-      if rng.below(2) == 0 and is_code(respelled, name, plan) { row[at] = respelled }
+    says_na = row_numbers(table).map(_ => rng.below(2) == 0)
+    for position, edit row in table.rows {
+      (respelled, is_picked) = if row[at] == "" {
+        ("NA", says_na[heads[position]])
+      } else {
+        ("{row[at]}.0", rng.below(2) == 0)
+      }
+
+      if is_picked and is_code(respelled, name, plan) { row[at] = respelled }
     }
   }
 }
@@ -92,6 +99,18 @@ pub fn is_code(text: Str, name: Str, plan: Plan) -> Bool {
     entry.column == name
       and entry.codes.any(code => code.trim().trim_suffix(".0") == text.trim_suffix(".0"))
   })
+}
+
+// The table with each code written in one way, and not as a number. So two cells are the same value
+// just if they're the same text.
+pub fn with_codes_named(take table: Table, plan: Plan) -> Table {
+  for at, name in table.columns {
+    for edit row in table.rows {
+      if is_code(row[at], name, plan) { row[at] = "code {row[at].trim_suffix(".0")}" }
+    }
+  }
+
+  table
 }
 
 // The table with its codes blanked by hand.

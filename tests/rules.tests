@@ -2,22 +2,32 @@
 import random
 import recordswap { Field, Outcome, Plan, Reason, Swap, Table, protect }
 import ./model {
-  add_households, cell, cells, household_of, random_plan, random_table, row_numbers, rows_with,
+  add_codes, add_households, cell, cells, household_of, random_plan, random_table, row_numbers,
+  rows_with, with_codes_named,
 }
 
-// `households` has the rows of each row's household.
+// `households` has the rows of each row's household. Both tables have their codes named.
 data Run { table: Table, plan: Plan, households: List<List<Int>>, outcome: Outcome }
 
-// A test that calls this runs both with and without households.
-fn random_run(seed: u32) -> Run { run_of(seed, has_households: each(false, true)) }
+// A test that calls this runs with and without households, and with and without codes.
+fn random_run(seed: u32) -> Run {
+  run_of(seed, each(false, true), has_codes: each(false, true))
+}
 
-fn run_of(seed: u32, has_households: Bool) -> Run {
+fn household_run(seed: u32) -> Run {
+  run_of(seed, has_households: true, has_codes: each(false, true))
+}
+
+fn run_of(seed: u32, has_households: Bool, has_codes: Bool = false) -> Run {
   var rng = random.new(seed)
   var table = random_table(edit rng)
   var plan = random_plan(edit rng)
   if has_households { add_households(edit table, edit plan, edit rng) }
+  if has_codes { add_codes(edit table, edit plan, edit rng) }
   households = row_numbers(table).map(row => household_of(table, plan, row))
-  Run { table, plan, households, outcome: protect(table, plan, "{seed}") }
+  var outcome = protect(table, plan, "{seed}")
+  outcome.table = with_codes_named(outcome.table, plan)
+  Run { table: with_codes_named(table, plan), plan, households, outcome }
 }
 
 fn Run.kind_of(self, row: Int) -> List<Text> { cells(@table, row, @plan.matching) }
@@ -57,7 +67,7 @@ fn Run.score_of(self, row: Int) -> Int {
 // Whether the row may be given this value in this field.
 fn Run.is_near(self, row: Int, field: Field, value: Str) -> Bool {
   limit = field.rank_limit else return true
-  own = cell(@table, row, field.column).to_int() else return value == ""
+  own = cell(@table, row, field.column).to_int() else return value.to_int() is none
   other = value.to_int() else return false
   in_group = @group_of(row).filter_map(member => cell(@table, member, field.column).to_int())
   Set.of(in_group).count(number => min(own, other) < number <= max(own, other)) <= limit
@@ -145,7 +155,7 @@ test "no risky row is left unswapped while a suitable partner is free" (seed: u3
 }
 
 test "all of a household's members exchange one bundle with one other household" (seed: u32) {
-  run = run_of(seed, has_households: true)
+  run = household_run(seed)
   for swap in run.outcome.swaps {
     for (row, partner) in [(swap.first, swap.second), (swap.second, swap.first)] {
       members = run.households[row]
@@ -157,7 +167,7 @@ test "all of a household's members exchange one bundle with one other household"
 }
 
 test "partners match, and the earliest of those who match go together" (seed: u32) {
-  run = run_of(seed, has_households: true)
+  run = household_run(seed)
   for swap in run.outcome.swaps {
     expect run.kind_of(swap.first) == run.kind_of(swap.second)
     expect run.members_like(swap.first).find(swap.first)
@@ -166,7 +176,7 @@ test "partners match, and the earliest of those who match go together" (seed: u3
 }
 
 test "in each group, a swapped value keeps its households of each make-up" (seed: u32) {
-  run = run_of(seed, has_households: true)
+  run = household_run(seed)
   for field in run.plan.bundles.flat_map(bundle => bundle) {
     names = run.plan.groups + [field.column]
     expect run.census(run.outcome.table, names) == run.census(run.table, names)
