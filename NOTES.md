@@ -1,9 +1,7 @@
 # Notes
 
 ## Open questions about the spec
-- Should a rare code make a row risky? All of a column's missing answers count as one value, as its
-  blanks do, but each keeps its spelling. So the only -8 among many -9s in an identifying column
-  scores as common, though a reader of the release can pick it out.
+None.
 
 ## Rules that must always hold
 1. Every column keeps exactly the same values within each protected group.
@@ -16,14 +14,15 @@
 8. A risky row is off the list only if it was swapped, its identifying values were split, and each
    part is shared by at least `min_crowd` rows of the returned table.
 9. The list has just the rows that the five reasons describe, each once and in order.
-10. Two different whole numbers in one column, written as plain digits, never count as one. The
-    column's codes are missing answers and not numbers, but no real number is taken for one.
+10. Two different whole numbers in one column, written as plain digits, never count as one.
 11. A household is never split. Either all its members exchange one bundle with one other household,
     or none is swapped.
 12. Within each group, each value of a swapped field keeps its number of households of each make-up,
     and so its number of people.
 13. A real number is never replaced by a missing answer, nor a missing answer by a real number.
 14. A code never counts in a rank, a mean or a correlation.
+15. A row's score, its place on the list and the changed cells tell apart any two different codes,
+    and a code from a blank.
 
 A missing answer is a cell in a column of numbers that's blank, or matches one of that column's codes.
 
@@ -34,9 +33,7 @@ off so that each pair agrees in all the `matching` columns.
 ## Other rules that a user would notice
 - A pair exchanges one bundle, so unlinked fields never move in the same swap.
 - Equal numbers share a rank, so ranks don't depend on the order of the rows. They ignore distance.
-- A column's missing answers are all one value, in scores, matching columns and households' swapped
-  fields. Exchanging -9 for NA or a blank isn't a change, so it needs a linked field that differs,
-  and isn't among the changed cells.
+- Two codes that match the same cells, such as -9 and -9.0, are one code. All blanks are one value.
 - A code of 2^53 or more in size only matches a cell of exactly its value, however that's spelled. A
   neighbor that rounds to the same float is a real number. A missing answer never clashes.
 - Pairing is greedy. A row can be listed because an earlier household took its only partner, even if

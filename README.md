@@ -112,9 +112,10 @@ A cell that matches is a *missing answer*, as a blank is. It has no rank, only p
 missing answer, and is left out of the means and correlations. It keeps its spelling in the returned
 table. Groups and households still go by exact spelling.
 
-**A rare code doesn't make a row risky.** A column's missing answers all count as one value, so the
-only -8 among many -9s is scored as common, though a reader can see it. In an identifying column,
-merge rare codes first.
+Each of a column's codes is a value of its own, and a blank is one more. Cells that match the same
+code are one value. So the only -8 among many -9s is rare, and a -8 that becomes -9 is a changed
+cell. Partners with those two differ, and don't agree in a matching column. Nor do a household's
+members agree in a swapped field.
 
 ## Households
 Rows with the same cell in the `household` column, by exact spelling, form a household, wherever
@@ -235,7 +236,8 @@ The claims are on `protect` and `crowds`, in [recordswap.stet](recordswap.stet).
 own cells and plan, in words that are defined without any of the package's code, mostly in
 [src/terms.stet](src/terms.stet).
 
-**Proved,** for every table, plan and seed:
+**Proved,** for every table, plan and seed. Wherever these compare values, they tell apart any two
+different codes, and a code from a blank.
 - A call is always refused for these reasons, and never for another:
   - The table is malformed, or the plan doesn't fit it.
   - A column of numbers has two that clash, or a cell that's neither a number nor a missing answer.
@@ -266,9 +268,6 @@ own cells and plan, in words that are defined without any of the package's code,
 **Where the proofs stop:**
 - They don't show that an unlisted row is safe. [What comes back](#what-comes-back) says how one may
   still be recognized.
-- Wherever they compare values, all of a column's missing answers count as one. So the only -8 among
-  many -9s counts as common, and may be neither swapped nor listed. Members or partners with -8 and
-  -9 count as agreeing, and a -8 that becomes -9 isn't among the `changed_cells`.
 - They cover the calls that return or fail. It's only tested that a call ends, and doesn't panic.
 - The `counts`, `means` and `correlations` are measured on values that are proved to be those of
   your table and the returned one, with no number for a code. The measuring is only tested.
@@ -287,7 +286,7 @@ own cells and plan, in words that are defined without any of the package's code,
   the others.
 - That draws are even and depend on the whole seed, and how many households `extra_rate` picks.
   Nothing shows that a draw can't be predicted without the seed. That rests on SHA-256 and SipHash.
-- That different whole numbers in plain digits never count as one, unless both are codes. That rests
-  on how Stet's library reads a number.
+- That different whole numbers in plain digits never count as one. For real numbers from 2^53 on,
+  that follows from the proved refusal. Otherwise it rests on how Stet's library reads a number.
 - The speed, for bundles of up to four numbers, and for households with one number.
 - Which `Problem` a refusal gives, and its words.

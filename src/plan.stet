@@ -42,7 +42,8 @@ pub data Plan {
   // Two households only trade if their members can be paired off to agree in all these columns.
   // They don't change the groups or the ranks.
   matching: List<Text> = [],
-  // A cell that matches one of its column's codes counts as a blank, but keeps its spelling.
+  // A cell that matches one of its column's codes is a missing answer, as a blank is. Each code is
+  // still a value of its own.
   missing: List<MissingCodes> = [],
 }
 

@@ -1,6 +1,6 @@
 // A table as its plan reads it: with numbers parsed, and rows sorted into classes.
 import ./classes { Classes }
-import ./codes { codes_for }
+import ./codes { codes_for, first_match }
 import ./plan { Plan }
 import ./problem { Problem }
 import ./ranks { count_below, is_first_below, ranks_in_groups }
@@ -10,7 +10,7 @@ import ./terms {
   adds_to_rank, agree_on, are_crowds_of, are_distinct, crowd_by, has_no_clash, is_acceptable,
   in_same_group, is_in_one_bundle, is_numeric, is_readable, makes_sense, number_in, rank_of,
   same_value, can_live_together, has_whole_households, in_same_household, names_every_household,
-  is_swapped,
+  is_swapped, codes_in, first_code_decides, first_code_in, number_has_no_code,
 }
 
 part proofs/survey
@@ -20,7 +20,7 @@ pub const least_long_number = 9_007_199_254_740_992.0
 
 pub data Column {
   name: Text,
-  // In a column of numbers, 1 and 1.0 are the same value, and so are all missing answers.
+  // In a column of numbers, 1 and 1.0 are the same value. Each code is another, and so is a blank.
   values: Classes,
   // Each row's number, or none for a blank or a code. A column of categories has no such list.
   numbers: List<F64?>?,
@@ -89,8 +89,7 @@ pub fn Survey.read(table: Table, plan: Plan) -> Survey fails Problem {
 
     columns.push(
       if plan.holds_numbers(name) {
-        numbers = read_numbers(table, at, plan)
-        Column { name, values: by_value(numbers), numbers }
+        read_numbers(table, at, plan)
       } else {
         Column { name, values: by_spelling(table, at), numbers: none }
       }
@@ -178,6 +177,12 @@ fn Column.first_clash(self, table: Table, at: Int, plan: ProofOnly<Plan>) -> Int
   claim (result is none) == (@numbers is none or has_no_clash(at, @name, table, plan))
 
   numbers = try @numbers
+  prove every row, cells in table.rows {
+    numbers[row] is none or codes_in(cells[at], @name, plan) == []
+  } by {
+    number_has_no_code(cells[at], @name, plan)
+  }
+
   var first_row_of = Map<Int, Int>()
   for row, number in numbers {
     // Each long number so far is spelled as it is in the first row that has it.
@@ -405,12 +410,15 @@ fn by_spelling(table: Table, column: Int) -> Classes {
   Classes.by_key(table.rows.size, row => table.rows[row][column][..])
 }
 
-// Rows are in the same class if their numbers are equal, or both missing.
-fn by_value(numbers: [F64?]) -> Classes {
+// Rows are in the same class if they have the same code or none, and equal numbers or none.
+fn by_value(numbers: [F64?], codes: [Int?]) -> Classes {
+  proved require codes.size == numbers.size
   proved require every number in numbers { number == number }  // No number is NaN.
   claim result.of_row.size == numbers.size
   claim every a, first in numbers {
-    every b, second in numbers { result.has_together(a, b) == (first == second) }
+    every b, second in numbers {
+      result.has_together(a, b) == (first == second and codes[a] == codes[b])
+    }
   }
 
   prove every a in numbers {
@@ -419,34 +427,49 @@ fn by_value(numbers: [F64?]) -> Classes {
     bits_tell_numbers_apart(a, b)
   }
 
-  Classes.by_key(numbers.size, row => bits_of(numbers[row]))
+  Classes.by_key(numbers.size, row => (bits_of(numbers[row]), codes[row]))
 }
 
 // Adding 0 turns -0 into 0, so that equal numbers have equal bits.
 fn bits_of(number: F64?) -> u64? { number.map(value => (value + 0.0).bits()) }
 
-// A code is read as a blank is, so no later step can take it for a number.
-fn read_numbers(table: Table, column: Int, plan: Plan) -> List<F64?> fails Problem {
-  proved require table.is_rectangular(), 0 <= column < table.columns.size
-  claim succeeds == is_readable(column, table.columns[column], table, plan)
-  claim if succeeds {
-    result.size == table.rows.size and every row, cells in table.rows {
-      result[row] == number_in(cells[column], table.columns[column], plan)
-    }
-  }
+// A code has no number, so no later step can take it for one.
+fn read_numbers(table: Table, at: Int, plan: Plan) -> Column fails Problem {
+  proved require table.is_rectangular(), 0 <= at < table.columns.size
+  proved require is_numeric(table.columns[at], plan)
+  claim succeeds == is_readable(at, table.columns[at], table, plan)
+  claim if succeeds { result.describes(table, at, plan) }
 
-  codes = codes_for(table.columns[column], plan)
-  var numbers = List<F64?>()
+  name = table.columns[at]
+  codes = codes_for(name, plan)
+  var numbers = List<F64?>(), matched = List<Int?>()
   for row, cells in table.rows {
-    spelling = cells[column].trim()
-    number = spelling.to_float()
-    if cells[column].is_blank() or codes.any(code => code.matches(spelling, number)) {
+    invariant numbers.size == row and matched.size == row
+    invariant every done in 0..row {
+      numbers[done] == number_in(table.rows[done][at], name, plan)
+        and matched[done] == first_code_in(table.rows[done][at], name, plan)
+    }
+
+    number = cells[at].trim().to_float()
+    code = first_match(cells[at], number, codes, proof_only(name), proof_only(plan))
+    if code is not none or cells[at].is_blank() {
       numbers.push(none)
     } else {
-      if number is none { fail :not_a_number(row, table.columns[column]) }
+      if number is none { fail :not_a_number(row, name) }
       numbers.push(number)
     }
+
+    matched.push(code)
   }
 
-  numbers
+  prove every a, first in table.rows {
+    every b, second in table.rows {
+      (matched[a] == matched[b])
+        == (codes_in(first[at], name, plan) == codes_in(second[at], name, plan))
+    }
+  } by {
+    first_code_decides(first[at], second[at], name, plan)
+  }
+
+  Column { name, values: by_value(numbers, matched), numbers }
 }

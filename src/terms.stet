@@ -21,13 +21,10 @@ pub spec fn is_missing(cell: Text, column: Text, plan: Plan) -> Bool {
   is_storable(cell) and (cell.is_blank() or is_coded(cell, column, plan))
 }
 
-// The cell matches a code in any entry of the plan that names its column.
 pub spec fn is_coded(cell: Text, column: Text, plan: Plan) -> Bool {
   opaque
 
-  any entry in plan.missing {
-    entry.column == column and any code in entry.codes { matches_code(cell, code) }
-  }
+  any code in codes_of(column, plan) { matches_code(cell, code) }
 }
 
 // Those of the column's codes that the cell matches. A blank has none, even if a code is blank too.
@@ -38,6 +35,7 @@ pub spec fn codes_in(cell: Text, column: Text, plan: Plan) -> [Text] {
   codes_of(column, plan).filter(code => matches_code(cell, code))
 }
 
+// The codes in all the entries of the plan that name this column.
 pub spec fn codes_of(column: Text, plan: Plan) -> [Text] {
   plan.missing.filter(entry => entry.column == column).flat_map(entry => entry.codes)
 }

@@ -90,14 +90,14 @@ fn coded_plan(code: Str) -> Plan {
 
 test "a long code covers every spelling of its value, and those don't clash" {
   table = column_of(["100000000000000000", "1e17", " +1.E17", ".1e18", "100000000000000000.0", ""])
-  expect crowds(table, coded_plan("10e16")) == List.filled(6, 6)
+  expect crowds(table, coded_plan("10e16")) == [5, 5, 5, 5, 5, 1]
 }
 
 test "a long code doesn't cover a real number that rounds to the same float" (seed: u32) {
   table = column_of(["99999999999999999", "100000000000000000", ""])
   outcome = protect(table, coded_plan("99999999999999999"), "{seed}")
-  expect outcome.crowds == [2, 1, 2]
-  expect outcome.table == table
+  expect outcome.crowds == [1, 1, 1]
+  expect outcome.table == column_of(["", "100000000000000000", "99999999999999999"])
 }
 
 test "real numbers still clash beside a long code" {
@@ -106,7 +106,7 @@ test "real numbers still clash beside a long code" {
 }
 
 test "a smaller code covers all that counts as the same number" {
-  expect crowds(column_of(["99.9", "99.900000000000006", ""]), coded_plan("99.9")) == [3, 3, 3]
+  expect crowds(column_of(["99.9", "99.900000000000006", ""]), coded_plan("99.9")) == [2, 2, 1]
 }
 
 test "a whole number is never taken for a code that's another" (seed: u32) {

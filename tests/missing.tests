@@ -41,7 +41,8 @@ test "a code pairs with any other missing answer, and each keeps its spelling" (
   outcome = protect(table, plan, "{seed}")
   expect outcome.table
     == table_of(["town,income", "Wick,{other}", "Wick,100", "Wick,200", "Wick,300", "Oban,-9"])
-  expect changes_in(outcome) == [("town", 2), ("income", 0)]
+  is_same_code = other == "-9.0" or other == " -9"
+  expect changes_in(outcome) == [("town", 2), ("income", if is_same_code { 0 } else { 2 })]
   expect risks_in(outcome) == [(0, :traits_moved)]
 }
 
@@ -103,7 +104,7 @@ fn scores_of(cells: [Text], missing: [MissingCodes]) -> List<Int> {
 test "a number matches by value and other text by spelling, whatever spaces are around them" {
   missing = [codes("income", [" -9.0 ", "0", " no answer "])]
   expect scores_of(["-9", "-90e-1 ", "-0", "no answer", "\tno answer", "", "9"], missing)
-    == [6, 6, 6, 6, 6, 6, 1]
+    == [2, 2, 1, 2, 2, 1, 1]
   expect scores_of(["1", each("No answer", "no  answer", "no")], missing) fails :not_a_number(
     1,
     "income",
@@ -112,12 +113,22 @@ test "a number matches by value and other text by spelling, whatever spaces are 
 
 test "a column that's named twice has all those codes" {
   missing = [codes("income", ["-9", "NA"]), codes("income", ["99", "-9", ""]), codes("income", [])]
-  expect scores_of(["-9", "NA", "99", "", "1"], missing) == [4, 4, 4, 4, 1]
+  expect scores_of(["-9", "NA", "99", "", "1"], missing) == [1, 1, 1, 1, 1]
+
+  // As a code, 99 has no rank, so 50 is next to 150.
+  table = table_of(["town,income", "Oban,50", "Wick,99", "Wick,150", "Wick,-9"])
+  expect pairs_in(protect(table, linking("income", missing), "seed")) == [(0, 2)]
 }
 
-test "members agree, and partners match, on any two missing answers" {
-  table =
-    table_of(["home,town,age,income", "A,Oban,99,-9", "A,Oban,30,", "B,Wick,30,NA", "B,Wick,,-9"])
+test "a blank code or a repeated one makes no new value" {
+  missing = [codes("income", ["", "-9", "\u{a0}", "-9.0", " NA", "NA"])]
+  expect scores_of(["", "\u{a0}", " ", "-9", "-9.0", "NA", "NA "], missing) == [3, 3, 3, 2, 2, 2, 2]
+}
+
+test "members agree, and partners match, on any two spellings of a missing answer" {
+  table = table_of([
+    "home,town,age,income", "A,Oban,99,-9", "A,Oban,30,-9.0", "B,Wick,30,NA", "B,Wick,99.0, NA",
+  ])
   plan = Plan {
     ..linking("income", [codes("income", ["-9", "NA"]), codes("age", ["99"])]),
     numbers: ["age"],
@@ -126,7 +137,7 @@ test "members agree, and partners match, on any two missing answers" {
   }
 
   expect protect(table, plan, "seed").table == table_of([
-    "home,town,age,income", "A,Wick,99,-9", "A,Wick,30,NA", "B,Oban,30,", "B,Oban,,-9",
+    "home,town,age,income", "A,Wick,99, NA", "A,Wick,30,NA", "B,Oban,30,-9.0", "B,Oban,99.0,-9",
   ])
 }
 

@@ -119,3 +119,46 @@ pub proof fn has_rank_limit(field: Field, bundle: Int, plan: Plan, table: Table)
   require 0 <= bundle < plan.bundles.size, plan.bundles[bundle].has(field)
   claim field.rank_limit is not none
 }
+
+// Where the first of `codes_in` is among the column's codes.
+pub spec fn first_code_in(cell: Text, column: Text, plan: Plan) -> Int? {
+  opaque
+
+  if not is_storable(cell) or cell.is_blank() { return none }
+  codes_of(column, plan).find_where(code => matches_code(cell, code))
+}
+
+// Two cells that match one code match all the same ones, so the first of them is enough to go by.
+pub proof fn first_code_decides(a: Text, b: Text, column: Text, plan: Plan) {
+  claim (first_code_in(a, column, plan) == first_code_in(b, column, plan))
+    == (codes_in(a, column, plan) == codes_in(b, column, plan))
+
+  codes = codes_of(column, plan)
+  unfold first_code_in(a, column, plan)
+  unfold first_code_in(b, column, plan)
+  unfold codes_in(a, column, plan)
+  unfold codes_in(b, column, plan)
+  prove (first_code_in(a, column, plan) is none) == (codes_in(a, column, plan).size == 0)
+  prove (first_code_in(b, column, plan) is none) == (codes_in(b, column, plan).size == 0)
+  first = first_code_in(a, column, plan) else return
+  other = first_code_in(b, column, plan) else return
+  if first == other {
+    prove every code in codes { matches_code(a, code) == matches_code(b, code) }
+    filter_same(codes, code => matches_code(a, code), code => matches_code(b, code))
+  } else {
+    prove codes_in(a, column, plan).has(codes[first])
+      and codes_in(b, column, plan).has(codes[other])
+    prove if first < other {
+      not codes_in(b, column, plan).has(codes[first])
+    } else {
+      not codes_in(a, column, plan).has(codes[other])
+    }
+  }
+}
+
+pub proof fn number_has_no_code(cell: Text, column: Text, plan: Plan) {
+  claim number_in(cell, column, plan) is none or codes_in(cell, column, plan) == []
+
+  unfold codes_in(cell, column, plan)
+  unfold is_coded(cell, column, plan)
+}
