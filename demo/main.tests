@@ -10,3 +10,13 @@ test "the demo releases every row, and reports the doctor who has no partner" {
   expect released.contains("isles,Uig,IV51,doctor,50,91000")
   expect log.lines.any(line => line.contains("row 15 is still risky"))
 }
+
+test "the demo writes its header, and then the rows in the order of their released cells" {
+  var stdout = FakeStdout.new(), log = FakeLog.new()
+  code = with Console = edit stdout, Log = edit log { main() }
+  expect code == 0
+  released = stdout.out.utf8_lossy()
+  expect released.lines()[..2]
+    == ["region,town,postcode,job,age,income", "isles,Uig,IV51,doctor,50,91000"]
+  expect csv.rows(released, ',')[1..].is_sorted()
+}
