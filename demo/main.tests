@@ -1,3 +1,4 @@
+import random
 import system { FakeLog, FakeStdout }
 
 test "the demo releases every row, and reports the doctor who has no partner" {
@@ -19,4 +20,18 @@ test "the demo writes its header, and then the rows in the order of their releas
   expect released.lines()[..2]
     == ["region,town,postcode,job,age,income", "isles,Uig,IV51,doctor,50,91000"]
   expect csv.rows(released, ',')[1..].is_sorted()
+}
+
+fn written(table: Table) -> Text {
+  var stdout = FakeStdout.new()
+  with Console = edit stdout { print_table(table) }
+  stdout.out.utf8_lossy()
+}
+
+test "what the demo writes says nothing of the rows' order" (rows: List<(Text, Text)>, seed: u32) {
+  var table = Table { columns: ["town", "job"], rows: rows.map(((town, job)) => [town, job]) }
+  before = written(table)
+  var rng = random.new(seed)
+  rng.shuffle(edit table.rows)
+  expect written(table) == before
 }
