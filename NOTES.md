@@ -23,6 +23,8 @@ None.
 14. A code never counts in a rank, a mean or a correlation.
 15. A row's score, its place on the list and the changed cells tell apart any two different codes,
     and a code from a blank.
+16. A program that follows README.md can be shipped, and the order of the rows that it releases says
+    nothing of the input's order.
 
 A missing answer is a cell in a column of numbers that's blank, or matches one of that column's codes.
 

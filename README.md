@@ -31,21 +31,30 @@ fn main() {
   }
 
   outcome = recordswap.protect(table, plan, seed: Random.bytes(32))
-  for row in outcome.table.rows { Console.print(row.join(",")) }
+  for row in outcome.table.rows.sorted() { Console.print(row.join(",")) }
   for risky in outcome.risky { Console.print("row {risky.row}: {risky.reason.explanation}") }
 }
 ```
 ```text
-north,Wick,KW1,judge,120000
-north,Oban,PA34,fisher,27000
 isles,Uig,IV51,doctor,91000
+north,Oban,PA34,fisher,27000
+north,Wick,KW1,judge,120000
 row 0: some of its identifying values are still together, and are rare by themselves
 row 1: some of its identifying values are still together, and are rare by themselves
 row 2: no suitable partner was left, so it's unchanged
 ```
 
-Release only `outcome.table`. The rest of the outcome says which rows to trust, and the seed repeats
-the draw, so keep both secret. Release one draw only, since comparing two shows what was swapped.
+Release only `outcome.table`, with its rows sorted. The rest of the outcome says which rows to trust,
+and the seed repeats the draw, so keep both secret. Release one draw only, since comparing two shows
+what was swapped.
+
+**The order of the rows can undo the swaps.** `outcome.table` keeps your order, and in a file that's
+sorted by place, a row's neighbors give away its true town. So sort the rows by their released cells,
+as text, from the leftmost column on, as `rows.sorted()` does above. The report's row numbers still
+count your input's rows, and not the sorted ones.
+
+**Remove or replace any serial number that follows the old order,** such as a respondent's or a
+household's. A reader could sort by it, and get that order back.
 
 [demo/main.stet](demo/main.stet) does the same for a CSV file, and prints the damage too. Build it
 with `stet build demo/main.stet -o tmp/demo`.
@@ -93,14 +102,16 @@ fn main() {
   }
 
   outcome = recordswap.protect(table, plan, seed: Random.bytes(32))
-  for row in outcome.table.rows { Console.print(row.join(",")) }
+  for row in outcome.table.rows.sorted() { Console.print(row.join(",")) }
+  for swap in outcome.swaps { Console.print("row {swap.first} traded with row {swap.second}") }
 }
 ```
 ```text
-Wick,NA
+Oban,-9
 Wick,100
 Wick,200
-Oban,-9
+Wick,NA
+row 0 traded with row 3
 ```
 
 A code applies to its own column alone, and a column that's named twice has all those codes. One
@@ -148,7 +159,7 @@ fn main() {
   }
 
   outcome = recordswap.protect(table, plan, seed: Random.bytes(32))
-  for row in outcome.table.rows { Console.print(row.join(",")) }
+  for row in outcome.table.rows.sorted() { Console.print(row.join(",")) }
   for risky in outcome.risky { Console.print("row {risky.row}: {risky.reason.name}") }
 }
 ```
@@ -157,8 +168,8 @@ A,Wick,adult
 A,Wick,child
 B,Wick,adult
 B,Wick,adult
-C,Oban,child
 C,Oban,adult
+C,Oban,child
 row 0: traits_moved
 row 1: traits_moved
 row 4: traits_moved
@@ -167,8 +178,8 @@ row 4: traits_moved
 **A household's members, taken together, may identify it though no row is rare.** Scores only count
 rows, so a town's only family of nine may be neither swapped nor listed.
 
-**Replace the household numbers before release if they reveal an address.** They're never swapped,
-so they would give away the true town.
+**Replace the household numbers before release if they reveal an address, or follow the old order.**
+They're never swapped, so they would give away the true town.
 
 Both calls refuse a household or matching column that's in a bundle, a blank household cell, and
 members who differ in a swapped field or in a column that defines the groups. So a plan with
@@ -197,7 +208,8 @@ Every member exchanges the same bundle, risky or not, with a member of the other
 agrees in the matching columns. Where several agree, the earliest rows go together, then the next.
 
 ## What comes back
-`outcome.risky` lists the rows that are still risky for one of these reasons. Rows count from 0.
+`outcome.risky` lists the rows that are still risky for one of these reasons. Rows count from 0, in the
+input's order.
 
 | Reason | What happened |
 |-|-|
@@ -289,4 +301,5 @@ different codes, and a code from a blank.
 - That different whole numbers in plain digits never count as one. For real numbers from 2^53 on,
   that follows from the proved refusal. Otherwise it rests on how Stet's library reads a number.
 - The speed, for bundles of up to four numbers, and for households with one number.
+- That the examples here and the demo release the same lines, whatever the order of the rows.
 - Which `Problem` a refusal gives, and its words.

@@ -35,9 +35,11 @@ pub type MeanShift = damages.MeanShift
 pub type MovedMean = damages.MovedMean
 pub type CorrelationShift = damages.CorrelationShift
 
-// Only `table` is for release. The rest is confidential, since it says which rows to trust.
+// Only `table` is for release, once its rows are sorted. The rest is confidential, since it says
+// which rows to trust.
 pub data Outcome {
-  // The altered table, with its rows and columns in their original order.
+  // The altered table, with its rows and columns in their original order. That order can undo the
+  // swaps, so release `table.rows.sorted()`, and no serial number that follows the old order.
   table: Table,
   // Each row's score in the original table, as `crowds` gives it.
   crowds: List<Int>,

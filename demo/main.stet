@@ -23,10 +23,11 @@ fn main() {
   log_report(outcome)
 }
 
+// The rows are sorted, since in their old order a row's neighbors could give away its true town.
 fn print_table(table: Table) {
   var writer = csv.Writer.for_programs(',', line_ending: :lf)
   writer.write_row(table.columns)
-  for row in table.rows { writer.write_row(row) }
+  for row in table.rows.sorted() { writer.write_row(row) }
   Console.print(writer.take_text().trim_suffix("\n"))
 }
 
