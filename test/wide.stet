@@ -1,7 +1,23 @@
 // Checks that a plan which names thousands of columns takes about as long as reading them does.
-import recordswap { Field, Outcome, Plan, Table }
+import recordswap { Field, MissingCodes, Outcome, Plan, Table }
+
+// A plan may take this many times as long as one that names none of the questions. They take up to
+// about 8.
+const max_ratio = 20.0
+
+// What a plan can make of the questions.
+type Role = linked_categories | linked_numbers | linked_coded_numbers | grouping | matching
 
 fn main() {
+  check_widest()
+  for role in Role.all {
+    for do_identify in [false, true] {
+      for has_households in [false, true] { check_role(role, do_identify, has_households) }
+    }
+  }
+}
+
+fn check_widest() {
   questions = questions_up_to(7500)
   table = table_for(questions)
   var linked = Plan {
@@ -17,6 +33,45 @@ fn main() {
     ensure(fewest <= outcome.swaps.size <= most, "nearly every risky row is swapped, and no other")
     ensure(took < 5s, "it takes under 5 seconds")
   }
+}
+
+// Each plan is timed against an easy one on the same table, so a slow machine passes too.
+fn check_role(role: Role, do_identify: Bool, has_households: Bool) {
+  questions = questions_up_to(2000)
+  var table = table_for(questions)
+  easy = Plan { identifying: ["town", "job"], bundles: [[Field.category("job")]], groups: [] }
+  var plan = copy easy
+  match role {
+    :linked_categories => plan.bundles[0].extend(questions.map(name => Field.category(name)))
+    :linked_numbers | :linked_coded_numbers =>
+      plan.bundles[0].extend(questions.map(name => Field.number(name, 1)))
+    :grouping => plan.groups = questions
+    :matching => plan.matching = questions
+  }
+
+  if role is :linked_coded_numbers {
+    plan.missing = questions.map(column => MissingCodes { column, codes: ["0", "NA"] })
+  }
+
+  if do_identify { plan.identifying.extend(questions) }
+  if has_households {
+    // Each row gets a twin to live with.
+    table.columns.push("home")
+    for home, edit row in table.rows { row.push("{home}") }
+    table.rows.append(copy table.rows)
+    plan.household = "home"
+  }
+
+  (_, usual) = timed(table, easy)
+
+  // These runs are short, so one pause could spoil the first.
+  (outcome, first_try) = timed(table, plan)
+  took = min(first_try, timed(table, plan).1)
+  Console.print(
+    "{role}, identifying: {do_identify}, households: {has_households}: {took}, against {usual}"
+  )
+  ensure(outcome.swaps.size > table.rows.size / 3, "most rows are swapped")
+  ensure(took.float_seconds() < max_ratio * usual.float_seconds(), "it takes about as long")
 }
 
 fn questions_up_to(count: Size) -> List<Text> { List.filled_by(count, k => "q{k}") }
