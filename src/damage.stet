@@ -65,10 +65,13 @@ pub fn measure(
     changed_cells: changed_cells(plan, before, after, proof_only(table), released),
   }
 
-  for at, name in table.columns {
+  bundle_at = table.columns.map(name => plan.bundle_of(name))
+  is_grouping = table.columns.map(name => plan.groups.has(name))
+  for at in 0..table.columns.size {
+    if is_grouping[at] { continue }
     first = Versions { before: before.columns[at], after: after.columns[at], position: at }
     for other in at + 1..table.columns.size {
-      if not can_come_apart(name, table.columns[other], plan) { continue }
+      if is_grouping[other] or bundle_at[other] == bundle_at[at] { continue }
       second = Versions {
         before: before.columns[other],
         after: after.columns[other],
@@ -85,12 +88,6 @@ pub fn measure(
   }
 
   damage
-}
-
-fn can_come_apart(first: Text, second: Text, plan: Plan) -> Bool {
-  plan.bundle_of(first) != plan.bundle_of(second)
-    and not plan.groups.has(first)
-    and not plan.groups.has(second)
 }
 
 // Each swapped column is listed, with the number of rows that have another value there.

@@ -96,7 +96,9 @@ internal fn Plan.holds_numbers(self, column: Text) -> Bool {
   claim result == is_numeric(column, self)
 
   @numbers.has(column)
-    or @fields().any(field => field.column == column and field.rank_limit is not none)
+    or @bundles.any(
+      bundle => bundle.any(field => field.column == column and field.rank_limit is not none)
+    )
 }
 
 // The fields of all the bundles.

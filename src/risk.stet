@@ -43,6 +43,7 @@ pub fn remaining_risks(
   suspects = suspects_among(partners, before, after, plan, table, released)
   crowds_after = after.crowds(plan, released)
   rare_parts = rare_parts_in(swaps, after, plan, table, released)
+  is_trait = before.columns.map(column => plan.identifying.has(column.name))
   var risky = List<RiskyRow>()
   for row, crowd in crowds {
     invariant lists_risks_before(row, risky, swaps, plan, table, released)
@@ -53,7 +54,16 @@ pub fn remaining_risks(
     }
 
     prove if partners[row] is none { has_traits(row, table.rows[row], released, plan) }
-    holder = holder_of_traits(row, suspects[row], before, after, plan, table, released) else {
+    holder = holder_of_traits(
+      row,
+      suspects[row],
+      is_trait,
+      before,
+      after,
+      proof_only(plan),
+      table,
+      released,
+    ) else {
       if plan.is_risky(crowd) and rare_parts[row] {
         risky.push(RiskyRow { row, reason: :part_rare })
       }
@@ -356,18 +366,22 @@ fn rare_parts_in(
 }
 
 // Whichever of `row` and `suspect` has all of this respondent's identifying values after the swaps.
-// It's none if they were split. A row that wasn't swapped has no suspect.
+// It's none if they were split. A row that wasn't swapped has no suspect. `is_trait` says
+// which columns identify.
 fn holder_of_traits(
   row: Int,
   suspect: Int?,
+  is_trait: [Bool],
   before: Survey,
   after: Survey,
-  plan: Plan,
+  plan: ProofOnly<Plan>,
   table: ProofOnly<Table>,
   released: ProofOnly<Table>,
 ) -> Int? {
   proved require are_comparable(before, after, table, released, plan), 0 <= row < table.rows.size
   proved require if suspect is some(other) { 0 <= other < table.rows.size }
+  proved require is_trait.size == table.columns.size
+  proved require every at, name in table.columns { is_trait[at] == plan.identifying.has(name) }
   claim result
     == if suspect is none or has_traits(row, table.rows[row], released, plan) {
       row
@@ -392,7 +406,7 @@ fn holder_of_traits(
       }
     }
 
-    if not plan.identifying.has(column.name) { continue }
+    if not is_trait[at] { continue }
     values = after.columns[at].values.of_row
     if values[row] != column.values.of_row[row] { are_on_own_row = false }
     if values[other] != column.values.of_row[row] { are_on_suspect = false }

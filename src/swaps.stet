@@ -21,6 +21,7 @@ pub fn are_sound(table: Table, plan: Plan, swaps: [Swap]) -> Bool {
   claim result
     == ((every swap in swaps { swap.fits(table, plan) }) and no_row_is_swapped_twice(swaps))
 
+  is_grouping = table.columns.map(name => plan.groups.has(name))
   var swapped = Set<Int>()
   for done, swap in swaps {
     invariant every row: Int {
@@ -31,8 +32,8 @@ pub fn are_sound(table: Table, plan: Plan, swaps: [Swap]) -> Bool {
     second = table.rows.get(swap.second) else return false
     if swap.first == swap.second or plan.bundles.get(swap.bundle) is none { return false }
     if swapped.has(swap.first) or swapped.has(swap.second) { return false }
-    for at, name in table.columns {
-      if plan.groups.has(name) and first[at] != second[at] { return false }
+    for at in 0..table.columns.size {
+      if is_grouping[at] and first[at] != second[at] { return false }
     }
 
     swapped.add(swap.first)
@@ -50,31 +51,32 @@ pub fn exchange(table: Table, plan: Plan, swaps: [Swap]) -> Table {
   claim differs_only_by(swaps, plan, table, result)
   claim keeps_values_in_groups(plan, table, result)
 
+  is_moved_by =
+    plan.bundles.map(bundle => table.columns.map(name => bundle.any(field => field.column == name)))
+
   var released = table
   for done, swap in swaps {
     invariant differs_only_by(swaps[..done], plan, table, released)
     invariant keeps_values_in_groups(plan, table, released)
 
     released.rows.edit_two(swap.first, swap.second, (edit first, edit second) => {
-      exchange_cells(edit first, edit second, table.columns, plan.bundles[swap.bundle])
+      exchange_cells(edit first, edit second, is_moved_by[swap.bundle])
     })
   }
 
   released
 }
 
-fn exchange_cells(
-  edit first: List<Text>,
-  edit second: List<Text>,
-  columns: [Text],
-  bundle: [Field],
-) {
-  require first.size == columns.size, second.size == columns.size
-  claim has_bundle_from(first, old first, old second, columns, bundle)
-  claim has_bundle_from(second, old second, old first, columns, bundle)
+fn exchange_cells(edit first: List<Text>, edit second: List<Text>, is_moved: [Bool]) {
+  require first.size == is_moved.size, second.size == is_moved.size
+  claim first.size == is_moved.size and second.size == is_moved.size
+  claim every at, moves in is_moved {
+    first[at] == (if moves { (old second)[at] } else { (old first)[at] })
+      and second[at] == (if moves { (old first)[at] } else { (old second)[at] })
+  }
 
-  for at, name in columns {
-    if bundle.any(field => field.column == name) { swap(edit first[at], edit second[at]) }
+  for at, moves in is_moved {
+    if moves { swap(edit first[at], edit second[at]) }
   }
 }
 
