@@ -1,4 +1,5 @@
 // Decides which households are swapped, and with whom.
+import ./classes { Classes }
 import ./dice { Dice }
 import ./households { Households }
 import ./plan { Field, Plan }
@@ -209,6 +210,7 @@ fn demands(
 
   prove every name: Text { to_change.has(name) == counts_as_change(name, bundle, plan) }
   for done, field in bundle {
+    invariant axes.size > 0 and axes[0].demand == :within(0)
     invariant every axis in axes { axis.values.size == households.members.size }
     invariant every own in 0..households.members.size {
       every other in 0..households.members.size {
@@ -224,12 +226,10 @@ fn demands(
     limit = field.rank_limit else continue
     ranks = survey.ranks(field.column, proof_only(plan), table)
 
-    // A missing answer is near no number, so it only pairs with another.
-    axes.push(Axis {
-      values: households.shared(ranks.map(rank => Int(rank is none))),
-      demand: :within(0),
-    })
-
+    // A missing answer is near no number, so it only pairs with another. All such demands share the
+    // first axis, which a pool then splits on first.
+    is_missing = households.shared(ranks.map(rank => Int(rank is none)))
+    axes[0].values = classes_by_both(axes[0].values, is_missing)
     axes.push(Axis {
       values: households.shared(ranks.map(rank => rank else 0)),
       demand: :within(limit),
@@ -237,6 +237,19 @@ fn demands(
   }
 
   axes
+}
+
+// Two households are in one class if they agree in both lists.
+fn classes_by_both(first: [Int], second: [Int]) -> List<Int> {
+  proved require first.size == second.size
+  claim result.size == first.size
+  claim every a in 0..first.size {
+    every b in 0..first.size {
+      (result[a] == result[b]) == (first[a] == first[b] and second[a] == second[b])
+    }
+  }
+
+  Classes.by_key(first.size, at => (first[at], second[at])).of_row
 }
 
 // The bundle's identifying columns.

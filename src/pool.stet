@@ -7,7 +7,10 @@
 //
 // A wide rank limit still cuts through many nodes, but then many rows suit. So a draw starts with
 // guesses among a few large nodes, and only searches more finely while those miss.
+//
+// With many axes, finer searches skip next to nothing. Sieves then take over from the tree.
 import ./dice { Dice }
+import ./sieve { Sieve }
 
 part proofs/pool
 
@@ -16,6 +19,17 @@ const max_leaf_size = 16
 // How much finer each search is than the last. Any step above 1 gives a fair draw.
 const grain_step = 16
 
+// These are only for speed. A pool has sieves if it has more axes than four numbers need, and a
+// draw turns to them once a search finds more than a few nodes.
+const max_tree_axes = 6
+const max_tree_finds = 4
+
+// How many rows a sieve is for.
+const sieve_size = 8192
+
+// Sifting is slow if many rows suit, so a draw first spends about as long on guesses.
+const rows_sifted_per_guess = 2048
+
 // How a partner's value has to compare with the row's own.
 pub type Demand = within(Int) | different
 
@@ -23,7 +37,7 @@ pub type Demand = within(Int) | different
 pub data Axis { values: List<Int>, demand: Demand }
 
 // Bounds on the values that some rows have on an axis.
-data Span { low: Size, high: Size }
+pub data Span { low: Size, high: Size }
 
 // The span of no rows.
 const empty_span = Span { low: Size.max_items(), high: 0 }
@@ -38,11 +52,12 @@ pub type Pool {
   position_of: List<Int>,  // Where each row is in `order`.
   is_free_at: List<Bool>,  // By position in `order`.
   nodes: List<Node> = [],
-  spans: List<Span> = [],  // For each node in turn, one for each axis.
+  spans: List<Span> = [],    // For each node in turn, one for each axis.
+  sieves: List<Sieve> = [],  // None, or one for each `sieve_size` rows of `order`.
 }
 
 // How many of some rows meet a demand, as far as their bounds can tell.
-type Fit = no_row | some_rows | every_row
+pub type Fit = no_row | some_rows | every_row
 
 // One row, or all the free rows of a node.
 type Find = row(Int) | node(Int)
@@ -90,7 +105,22 @@ pub fn Pool.new(row_count: Size, take axes: List<Axis>) -> Pool {
     pool.position_of[row] = position
   }
 
+  if pool.axes.size > max_tree_axes { pool.sieves = sieves_for(pool.order, pool.axes) }
   pool
+}
+
+fn sieves_for(order: [Int], axes: [Axis]) -> List<Sieve> {
+  claim are_sieves_of(result, order, axes)
+
+  var sieves = List<Sieve>()
+  for at in 0..order.size.ceil_div(sieve_size) {
+    invariant sieves.size == at
+    invariant every done, sieve in sieves { sieve.is_for(rows_of_sieve(done, order), axes) }
+
+    sieves.push(Sieve.new(order[at * sieve_size..min((at + 1) * sieve_size, order.size)], axes))
+  }
+
+  sieves
 }
 
 // Takes a free row out of the pool.
@@ -183,16 +213,80 @@ pub fn Pool.draw(self, row: Int, edit dice: Dice) -> Int? {
   while grain > max_leaf_size {
     rough = @shortlist(own, grain)
     if rough.finds.is_empty() { return none }
-    for _ in rough.finds {
+
+    will_sift = rough.finds.size > max_tree_finds and not @sieves.is_empty()
+    extra_guesses = if will_sift { rough.size() / rows_sifted_per_guess } else { 0 }
+    for _ in 0..rough.finds.size + extra_guesses {
       guess = @pick(rough, edit dice)
       if @suits(guess, own) { return guess }
     }
 
+    if will_sift { return @draw_from(@sifted(own), own, edit dice) }
     grain /= grain_step
   }
 
   exact = @shortlist(own, 0)
   if exact.finds.is_empty() { none } else { @pick(exact, edit dice) }
+}
+
+// The free rows that pass the sieves, among which are all that suit.
+fn Pool.sifted(self, own: [Int]) -> List<Int> {
+  proved require @is_valid(@size()), @sieves.size > 0, own.size == @axes.size
+  claim every row in result { @is_free(row) }
+  claim every position, row in @order {
+    if @is_free_at[position] and @meets(row, own) { result.has(row) }
+  }
+
+  var rows = List<Int>()
+  for at, sieve in @sieves {
+    invariant every row in rows { @is_free(row) }
+    invariant every position, row in @order {
+      if position < at * sieve_size and @is_free_at[position] and @meets(row, own) { rows.has(row) }
+    }
+
+    places = sieve.sift(own, proof_only(rows_of_sieve(at, @order)), proof_only(@axes))
+    prove every position, row in @order {
+      if at * sieve_size <= position < (at + 1) * sieve_size and @meets(row, own) {
+        rows_of_sieve(at, @order)[position - at * sieve_size] == row
+          and places.has(position - at * sieve_size)
+      }
+    }
+
+    for done, place in places {
+      invariant every row in rows { @is_free(row) }
+      invariant every position, row in @order {
+        if @is_free_at[position]
+            and @meets(row, own)
+            and (position < at * sieve_size or places[..done].has(position - at * sieve_size)) {
+          rows.has(row)
+        }
+      }
+
+      position = at * sieve_size + place
+      if @is_free_at[position] { rows.push(@order[position]) }
+    }
+  }
+
+  rows
+}
+
+// Tries the rows in a random order, so each that suits is as likely to be the first.
+fn Pool.draw_from(self, take rows: List<Int>, own: [Int], edit dice: Dice) -> Int? {
+  proved require own.size == @axes.size
+  claim if result is some(row) { (old rows).has(row) and @meets(row, own) }
+  claim if result is none {
+    every row in old rows { not @meets(row, own) }
+  }
+
+  while not rows.is_empty() {
+    invariant every row in rows { (old rows).has(row) }
+    invariant every row in old rows { rows.has(row) or not @meets(row, own) }
+
+    row = rows.swap_remove(dice.below(rows.size))
+    if @suits(row, own) { return row }
+  }
+
+  none
 }
 
 // The free rows that suit a row whose values are `own`. Unless `grain` is 0, it may have others.
@@ -224,7 +318,7 @@ fn Pool.pick(self, list: Shortlist, edit dice: Dice) -> Int {
 
   claim any find in list.finds { @offers(find, result) }
 
-  drawn = dice.below(list.ends[list.ends.size - 1])
+  drawn = dice.below(list.size())
   at = list.ends.partition_point(end => end <= drawn)
   match list.finds[at] {
     :row(row) => row
@@ -378,6 +472,9 @@ fn Pool.free_row(self, top: Int, skipped: Int) -> Int {
   panic("a node's count is the number of its free rows")
 }
 
+// How many rows the list has. It mustn't be empty.
+fn Shortlist.size(self) -> Int { @ends[@ends.size - 1] }
+
 fn Pool.size_of(self, find: Find) -> Int {
   match find {
     :row(_) => 1
@@ -387,7 +484,7 @@ fn Pool.size_of(self, find: Find) -> Int {
 
 fn Pool.spans_of(self, node: Int) -> [Span] { @spans[node * @axes.size..(node + 1) * @axes.size] }
 
-fn Axis.span_of(self, rows: [Int]) -> Span {
+pub fn Axis.span_of(self, rows: [Int]) -> Span {
   claim every row in rows { result.holds(@values.get(row)) }
 
   var low = @values[rows[0]], high = @values[rows[0]]
@@ -410,7 +507,7 @@ fn Demand.allows(self, own: Size, other: Size) -> Bool {
   }
 }
 
-fn Demand.fit(self, own: Size, span: Span) -> Fit {
+pub fn Demand.fit(self, own: Size, span: Span) -> Fit {
   // A node is only taken or skipped whole if that's right for every value within its bounds.
   claim every other in span.low..=span.high {
     if @is_met(own, other) { result is not :no_row } else { result is not :every_row }

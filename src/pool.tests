@@ -83,3 +83,67 @@ test "once the free rows are all alike, even the roughest search finds nothing" 
 
   expect pool.drawable_rows(1, 1000).is_empty()
 }
+
+// More axes than the tree is left to search alone.
+fn many_axes(size: Size, edit dice: Dice) -> List<Axis> {
+  List.filled_by(max_tree_axes + 1 + dice.below(6), _ => {
+    spread = [1, 2, 5, 33, 1000][dice.below(5)]
+    limits = [0, 1, spread / 3, spread / 2, Int.max_value()]
+    demand = if dice.below(5) == 0 { Demand.different } else { :within(limits[dice.below(5)]) }
+    Axis { values: List.filled_by(size, _ => dice.below(spread)), demand }
+  })
+}
+
+test "the sieves pass each free row that suits once, and no row that's taken" (seed: u32) {
+  var dice = Dice.new("{seed}")
+  size = if dice.below(20) == 0 { 2 * sieve_size + dice.below(3) - 1 } else { 1 + dice.below(600) }
+  axes = many_axes(size, edit dice)
+  var pool = Pool.new(size, axes), is_free = List.filled(size, true)
+  for _ in 0..10 {
+    row = dice.below(size)
+    expected = suitable_rows(axes, is_free, row)
+    sifted = pool.sifted(axes.map(axis => axis.values[row]))
+    passed = Set.of(sifted)
+    expect passed.size == sifted.size and sifted.all(other => is_free[other])
+    expect expected.all(other => passed.has(other))
+    drawn = pool.draw(row, edit dice)
+    expect if drawn is some(partner) { expected.has(partner) } else { expected.is_empty() }
+
+    for other in 0..size {
+      if not is_free[other] or dice.below(4) > 0 { continue }
+      pool.remove(other)
+      is_free[other] = false
+    }
+  }
+}
+
+test "each suitable row is drawn about as often, when the draws end in several sieves" {
+  // So few rows suit that nearly every guess misses. The sieves let a few others through.
+  size = 2 * sieve_size + 500
+  var dice = Dice.new("fair")
+  var axes = List.filled_by(14, _ => {
+    Axis { values: List.filled_by(size, _ => dice.below(5)), demand: :within(1) }
+  })
+
+  axes.push(Axis { values: List.filled_by(size, _ => dice.below(1000)), demand: :within(300) })
+  axes.push(Axis { values: List.filled_by(size, _ => dice.below(3)), demand: :different })
+
+  // Row 0 draws. It's in the middle of the other axes, and some rows are made to be like it.
+  for edit axis in axes[..14] { axis.values[0] = 2 }
+  axes[14].values[0] = 500
+  for edit axis in axes[..12] {
+    for row in 0..size by 400 { axis.values[row] = 2 }
+  }
+
+  pool = Pool.new(size, axes)
+  expected = suitable_rows(axes, List.filled(size, true), 0)
+  own = axes.map(axis => axis.values[0])
+  expect pool.shortlist(own, size / grain_step).finds.size > max_tree_finds
+  expect 5 < expected.size < pool.sifted(own).size
+  expect Set.of(expected.map(row => pool.position_of[row] / sieve_size)).size > 1
+
+  var times_drawn = Map<Int, Int>()
+  for _ in 0..200 * expected.size { times_drawn.increment(pool.draw(0, edit dice) else -1) }
+  expect times_drawn.keys().sorted() == expected
+  expect times_drawn.all((_, times) => 145 < times < 255)
+}

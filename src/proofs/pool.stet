@@ -3,7 +3,7 @@ part of pool
 
 pub spec fn Pool.size(self) -> Int { @order.size }
 
-// Each of the rows has one position, the root has them all, and every node is sound.
+// Each of the rows has one position, the root has them all, and every node and sieve is sound.
 pub spec fn Pool.is_valid(self, row_count: Int) -> Bool {
   @order.size == row_count
     and @position_of.size == row_count
@@ -12,7 +12,21 @@ pub spec fn Pool.is_valid(self, row_count: Int) -> Bool {
     and (every position, row in @order { @position_of.get(row) == position })
     and (every row, position in @position_of { @order.get(position) == row })
     and (row_count == 0 or (@nodes.size > 0 and @nodes[0].from == 0 and @nodes[0].to == row_count))
-    and every node in 0..@nodes.size { @is_sound(node) }
+    and (every node in 0..@nodes.size { @is_sound(node) })
+    and (@sieves.size == 0 or are_sieves_of(@sieves, @order, @axes))
+}
+
+// The sieves share out the rows, in order.
+spec fn are_sieves_of(sieves: [Sieve], order: [Int], axes: [Axis]) -> Bool {
+  opaque
+
+  sieves.size == order.size.ceil_div(sieve_size)
+    and every at, sieve in sieves { sieve.is_for(rows_of_sieve(at, order), axes) }
+}
+
+spec fn rows_of_sieve(at: Int, order: [Int]) -> [Int] {
+  if not 0 <= at * sieve_size < order.size { return [] }
+  order[at * sieve_size..min((at + 1) * sieve_size, order.size)]
 }
 
 // The node's children share out its rows, and its spans and its count miss none that are free.
@@ -60,11 +74,13 @@ spec fn is_bounded(
     }
 }
 
-spec fn Span.holds(self, value: Int?) -> Bool { value is some(it) and @low <= it <= @high }
+pub spec fn Span.holds(self, value: Int?) -> Bool { value is some(it) and @low <= it <= @high }
 
 // The row meets the demands of one whose values are `own`.
-spec fn Pool.meets(self, row: Int, own: [Int]) -> Bool {
-  own.size == @axes.size and every at, axis in @axes {
+spec fn Pool.meets(self, row: Int, own: [Int]) -> Bool { meets_all(row, own, @axes) }
+
+pub spec fn meets_all(row: Int, own: [Int], axes: [Axis]) -> Bool {
+  own.size == axes.size and every at, axis in axes {
     axis.values.get(row) is some(value) and axis.demand.is_met(own[at], value)
   }
 }

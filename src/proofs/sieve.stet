@@ -1,0 +1,48 @@
+// Why a sieve never holds back a row that suits. Nothing here is built.
+part of sieve
+
+pub spec fn Sieve.is_for(self, rows: [Int], axes: [Axis]) -> Bool {
+  (every place: Int { @everyone.has(place) == (0 <= place < rows.size) })
+    and @meshes.size == axes.size
+    and every at, mesh in @meshes { mesh.is_for(rows, axes[at]) }
+}
+
+// The span has each row's value, and the row passes for any value whose demand it meets.
+spec fn Mesh.is_for(self, rows: [Int], axis: Axis) -> Bool {
+  @demand == axis.demand and every place, row in rows {
+    axis.values.get(row) is some(value) and @span.holds(value) and every own: Int {
+      if @demand.is_met(own, value) { @passes(place, own) }
+    }
+  }
+}
+
+spec fn Mesh.passes(self, place: Int, own: Int) -> Bool {
+  match @sets {
+    :near(bands) => bands.get(band_at(own, @span)) is some(set) and set.has(place)
+    :unlike(commonest, others) => own != commonest or others.has(place)
+  }
+}
+
+// The row is in every band that has a value within the limit of its own.
+spec fn is_in_bands(place: Int, value: Int, bands: [BitSet], span: Span, limit: Int) -> Bool {
+  every own: Int {
+    if own - limit <= value <= own + limit {
+      bands.get(band_at(own, span)) is some(set) and set.has(place)
+    }
+  }
+}
+
+spec fn band_at(value: Int, span: Span) -> Int {
+  (min(max(value, span.low), span.high) - span.low) / (max(span.high - span.low, 0) / max_bands + 1)
+}
+
+proof fn near_values_are_in_reach(value: Int, span: Span, limit: Int) {
+  require span.holds(value)
+
+  spec reach = min(limit, span.high - span.low)
+  claim every own: Int {
+    if own - limit <= value <= own + limit {
+      band_at(value - reach, span) <= band_at(own, span) <= band_at(value + reach, span)
+    }
+  }
+}

@@ -1,0 +1,135 @@
+// Rules out most of some rows as partners, 64 at a time.
+//
+// A tree can only split on a few axes before it runs out of rows. So where there are many, and each
+// rules out a few rows, a search visits nearly every node. A sieve keeps the rows that may meet a
+// demand as a set of bits, and intersects those sets.
+import bitset { BitSet }
+import ./pool { Axis, Demand, Span, meets_all }
+
+part proofs/sieve
+
+// An axis with more values than this shares them out among this many bands.
+const max_bands = 32
+
+// A sieve knows its rows by their places in the list that it was given. It has a mesh for each
+// axis.
+pub type Sieve { everyone: BitSet, meshes: List<Mesh> }
+
+data Mesh { demand: Demand, span: Span, sets: Sets }
+
+type Sets =
+  // For each band of the span, the rows that are within the limit of some value in it.
+  | near(List<BitSet>)
+  // The rows that differ from the commonest value. Most rows differ from any other.
+  | unlike(commonest: Int, others: BitSet)
+
+pub fn Sieve.new(rows: [Int], axes: [Axis]) -> Sieve {
+  claim result.is_for(rows, axes)
+
+  Sieve {
+    everyone: BitSet.new().complement(rows.size),
+    meshes: axes.map(axis => Mesh.new(rows, axis)),
+  }
+}
+
+// The places of all the rows that suit a row whose values are `own`, and maybe of others.
+pub fn Sieve.sift(
+  self,
+  own: [Int],
+  rows: ProofOnly<List<Int>>,
+  axes: ProofOnly<List<Axis>>,
+) -> List<Size> {
+  proved require @is_for(rows, axes), rows.size <= Size.max_items(), own.size == axes.size
+  claim every place in result { place < rows.size }
+  claim every place, row in rows {
+    if meets_all(row, own, axes) { result.has(place) }
+  }
+
+  for at, mesh in @meshes {
+    if mesh.demand.fit(own[at], mesh.span) is :no_row { return [] }
+  }
+
+  var left = copy @everyone
+  for at, mesh in @meshes {
+    invariant every place: Int {
+      if left.has(place) { @everyone.has(place) }
+    }
+
+    invariant every place, row in rows {
+      if meets_all(row, own, axes) { left.has(place) }
+    }
+
+    if mesh.demand.fit(own[at], mesh.span) is :some_rows { mesh.narrow(edit left, own[at]) }
+  }
+
+  left.list()
+}
+
+fn Mesh.new(rows: [Int], axis: Axis) -> Mesh {
+  claim result.is_for(rows, axis)
+
+  span = axis.span_of(rows)
+  values = rows.map(row => axis.values[row])
+  sets = match axis.demand {
+    :within(limit) => Sets.near(near_each_band(values, span, limit))
+    :different => unlike_commonest(values)
+  }
+
+  Mesh { demand: axis.demand, span, sets }
+}
+
+// Takes rows out of `left` that don't meet the demand of a row with this value.
+fn Mesh.narrow(self, edit left: BitSet, own: Int) {
+  claim every place: Int {
+    left.has(place) == ((old left).has(place) and @passes(place, own))
+  }
+
+  match @sets {
+    :near(bands) => left.retain_all(bands[band_of(own, @span)])
+    :unlike(commonest, others) => if own == commonest { left.retain_all(others) }
+  }
+}
+
+fn near_each_band(values: [Int], span: Span, limit: Int) -> List<BitSet> {
+  proved require every value in values { span.holds(value) }
+  claim every place, value in values { is_in_bands(place, value, result, span, limit) }
+
+  reach = min(limit, span.high - span.low)
+  var bands = List.filled(band_of(span.high, span) + 1, BitSet.new())
+  for place, value in values {
+    invariant every done in 0..place { is_in_bands(done, values[done], bands, span, limit) }
+
+    proof near_values_are_in_reach(value, span, limit)
+    for band in band_of(value - reach, span)..band_of(value + reach, span) + 1 {
+      invariant every done in 0..place { is_in_bands(done, values[done], bands, span, limit) }
+      invariant every done in band_of(value - reach, span)..band {
+        bands.get(done) is some(set) and set.has(place)
+      }
+
+      bands[band].add(place)
+    }
+  }
+
+  bands
+}
+
+fn unlike_commonest(values: [Int]) -> Sets {
+  claim result is :unlike(commonest, others)
+    and every place, value in values { value == commonest or others.has(place) }
+
+  var counts = Map<Int, Int>(), others = BitSet.new()
+  for value in values { counts.increment(value) }
+  commonest = counts.entry_list().max_by(entry => entry.value)?.key else panic("a sieve has rows")
+  for place, value in values {
+    if value != commonest { others.add(place) }
+  }
+
+  :unlike(commonest, others)
+}
+
+// A value outside the span is in the band at that end.
+fn band_of(value: Int, span: Span) -> Int {
+  claim result == band_at(value, span)
+
+  (value.clamp(span.low, span.high) - span.low) / ((span.high - span.low) / max_bands + 1)
+}
