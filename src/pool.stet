@@ -114,9 +114,6 @@ fn sieves_for(order: [Int], axes: [Axis]) -> List<Sieve> {
 
   var sieves = List<Sieve>()
   for at in 0..order.size.ceil_div(sieve_size) {
-    invariant sieves.size == at
-    invariant every done, sieve in sieves { sieve.is_for(rows_of_sieve(done, order), axes) }
-
     sieves.push(Sieve.new(order[at * sieve_size..min((at + 1) * sieve_size, order.size)], axes))
   }
 
@@ -239,19 +236,7 @@ fn Pool.sifted(self, own: [Int]) -> List<Int> {
 
   var rows = List<Int>()
   for at, sieve in @sieves {
-    invariant every row in rows { @is_free(row) }
-    invariant every position, row in @order {
-      if position < at * sieve_size and @is_free_at[position] and @meets(row, own) { rows.has(row) }
-    }
-
     places = sieve.sift(own, proof_only(rows_of_sieve(at, @order)), proof_only(@axes))
-    prove every position, row in @order {
-      if at * sieve_size <= position < (at + 1) * sieve_size and @meets(row, own) {
-        rows_of_sieve(at, @order)[position - at * sieve_size] == row
-          and places.has(position - at * sieve_size)
-      }
-    }
-
     for done, place in places {
       invariant every row in rows { @is_free(row) }
       invariant every position, row in @order {
@@ -279,7 +264,6 @@ fn Pool.draw_from(self, take rows: List<Int>, own: [Int], edit dice: Dice) -> In
   }
 
   while not rows.is_empty() {
-    invariant every row in rows { (old rows).has(row) }
     invariant every row in old rows { rows.has(row) or not @meets(row, own) }
 
     row = rows.swap_remove(dice.below(rows.size))

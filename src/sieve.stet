@@ -99,7 +99,6 @@ fn near_each_band(values: [Int], span: Span, limit: Int) -> List<BitSet> {
   for place, value in values {
     invariant every done in 0..place { is_in_bands(done, values[done], bands, span, limit) }
 
-    proof near_values_are_in_reach(value, span, limit)
     for band in band_of(value - reach, span)..band_of(value + reach, span) + 1 {
       invariant every done in 0..place { is_in_bands(done, values[done], bands, span, limit) }
       invariant every done in band_of(value - reach, span)..band {

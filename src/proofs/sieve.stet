@@ -35,14 +35,3 @@ spec fn is_in_bands(place: Int, value: Int, bands: [BitSet], span: Span, limit: 
 spec fn band_at(value: Int, span: Span) -> Int {
   (min(max(value, span.low), span.high) - span.low) / (max(span.high - span.low, 0) / max_bands + 1)
 }
-
-proof fn near_values_are_in_reach(value: Int, span: Span, limit: Int) {
-  require span.holds(value)
-
-  spec reach = min(limit, span.high - span.low)
-  claim every own: Int {
-    if own - limit <= value <= own + limit {
-      band_at(value - reach, span) <= band_at(own, span) <= band_at(value + reach, span)
-    }
-  }
-}

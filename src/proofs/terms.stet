@@ -139,20 +139,10 @@ pub proof fn first_code_decides(a: Text, b: Text, column: Text, plan: Plan) {
   unfold codes_in(a, column, plan)
   unfold codes_in(b, column, plan)
   prove (first_code_in(a, column, plan) is none) == (codes_in(a, column, plan).size == 0)
-  prove (first_code_in(b, column, plan) is none) == (codes_in(b, column, plan).size == 0)
   first = first_code_in(a, column, plan) else return
   other = first_code_in(b, column, plan) else return
   if first == other {
-    prove every code in codes { matches_code(a, code) == matches_code(b, code) }
     filter_same(codes, code => matches_code(a, code), code => matches_code(b, code))
-  } else {
-    prove codes_in(a, column, plan).has(codes[first])
-      and codes_in(b, column, plan).has(codes[other])
-    prove if first < other {
-      not codes_in(b, column, plan).has(codes[first])
-    } else {
-      not codes_in(a, column, plan).has(codes[other])
-    }
   }
 }
 
@@ -160,5 +150,4 @@ pub proof fn number_has_no_code(cell: Text, column: Text, plan: Plan) {
   claim number_in(cell, column, plan) is none or codes_in(cell, column, plan) == []
 
   unfold codes_in(cell, column, plan)
-  unfold is_coded(cell, column, plan)
 }
