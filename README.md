@@ -6,7 +6,9 @@ still risky.
 
 **It gives no formal privacy guarantee.** Remove names and other direct identifiers first.
 
-Add it to a Stet program with `stet add DIR local/recordswap`, where DIR is this folder.
+Add it to a Stet program with `stet add DIR local/recordswap`, where DIR is this folder. Ship
+that with `stet release`. The first release takes about a minute, since it proves the package's
+claims again.
 
 ```stet
 import local/recordswap { Field, Plan, Table }
@@ -238,9 +240,11 @@ that the swaps could pull apart, it has the shift in their `counts` (two categor
 number by a category) or `correlations` (two numbers). [src/damage.stet](src/damage.stet) defines
 each measure. `outcome.swaps` has the pairs of rows, and `outcome.crowds` the scores.
 
-A million rows of eight columns, nearly all of them risky, took 3 to 20 seconds and under 1 GB. With
-each column identifying and in a bundle of its own, it took 30. Many numbers in one bundle are
-slower: six took up to 50 seconds, and ten unrelated ones with wide limits took minutes.
+A million rows of eight columns, nearly all of them risky, took 2 to 11 seconds and about 1 GB. With
+each column identifying and in a bundle of its own, it took 23. Many numbers in one bundle are
+slower: six took up to 40 seconds, and ten unrelated ones with wide limits took 75. Linking 20
+answers from 1 to 5 took under a second for 50,000 rows, 4 seconds for 200,000, and about a minute
+and 2 GB for a million. Linking 7,500 columns of 200 rows took half a second.
 Households take about as long as single rows, even if one has half a million members.
 
 ## What's proved, and what isn't
@@ -300,6 +304,9 @@ different codes, and a code from a blank.
   Nothing shows that a draw can't be predicted without the seed. That rests on SHA-256 and SipHash.
 - That different whole numbers in plain digits never count as one. For real numbers from 2^53 on,
   that follows from the proved refusal. Otherwise it rests on how Stet's library reads a number.
-- The speed, for bundles of up to four numbers, and for households with one number.
+- The speed, for bundles of up to four numbers, scales of up to 40 answers, thousands of linked
+  columns, and households with one number.
+- That a program which adds the package can be released. The gate leaves that test out, so run
+  [slow/release.sh](slow/release.sh) after any change to the claims, their proofs or the proved code.
 - That the examples here and the demo release the same lines, whatever the order of the rows.
 - Which `Problem` a refusal gives, and its words.

@@ -1,7 +1,8 @@
 #!/bin/sh
 # Ships a new program that adds the package as README.md says. Its release proves the package's
-# claims again, and takes less for granted than this project's own proof does. That takes over a
-# minute, so the gate leaves it out. Run it after any change to a claim, a proof or proved code.
+# claims again, and takes less for granted than this project's own proof does. The whole script
+# takes over a minute on a cold cache, so the gate leaves it out. Run it after any change to a
+# claim, a proof or proved code.
 set -eu
 package=$(cd "$(dirname "$0")/.." && pwd)
 work=$(mktemp -d)
