@@ -7,8 +7,8 @@ still risky.
 **It gives no formal privacy guarantee.** Remove names and other direct identifiers first.
 
 Add it to a Stet program with `stet add DIR local/recordswap`, where DIR is this folder. Ship
-that with `stet release`. The first release takes about a minute, since it proves the package's
-claims again.
+that with `stet release`. The first release takes about a minute, since it proves many of the
+package's claims again.
 
 ```stet
 import local/recordswap { Field, Plan, Table }
@@ -210,8 +210,8 @@ Every member exchanges the same bundle, risky or not, with a member of the other
 agrees in the matching columns. Where several agree, the earliest rows go together, then the next.
 
 ## What comes back
-`outcome.risky` lists the rows that are still risky for one of these reasons. Rows count from 0, in the
-input's order.
+`outcome.risky` lists the rows that are still risky for one of these reasons. Rows count from 0, in
+the input's order.
 
 | Reason | What happened |
 |-|-|
