@@ -170,3 +170,59 @@ test "the extra rate swaps common rows too, once the risky ones have chosen" {
   swaps = protect(table, Plan { ..plan, extra_rate: 0.1 }, "seed").swaps
   expect swaps[0].first == 0 and 140 < swaps.size < 220
 }
+
+test "a column can have several roles, and be named twice in each" (seed: u32) {
+  table = table_of(["region,town,age", "1,Oban,30", "1,Wick,30.0", "1,Wick,31", "1.0,Wick,30"])
+  plan = Plan {
+    ..town_plan(["region", "town"]),
+    groups: ["region"],
+    numbers: ["region", "age"],
+    matching: ["region", "age"],
+  }
+
+  outcome = protect(table, plan, "{seed}")
+  expect outcome.crowds == [1, 3, 3, 3]
+  expect outcome.swaps == [Swap { first: 0, second: 1, bundle: 0 }]
+  expect outcome.risky == [RiskyRow { row: 0, reason: :traits_moved }]
+
+  doubled = Plan {
+    ..plan,
+    identifying: plan.identifying + plan.identifying,
+    groups: plan.groups + plan.groups,
+    numbers: plan.numbers + plan.numbers,
+    matching: plan.matching + plan.matching,
+  }
+
+  expect protect(table, doubled, "{seed}") == outcome
+}
+
+test "a table of one row comes back listed and undamaged" (seed: u32) {
+  table = table_of(["town,age,pay", "Oban,30,100"])
+  plan = Plan {
+    identifying: ["town"],
+    bundles: [[Field.category("town")], [Field.number("age", 1)]],
+    groups: [],
+    numbers: ["pay"],
+  }
+
+  outcome = protect(table, plan, "{seed}")
+  expect outcome.table == table and outcome.crowds == [1]
+  expect outcome.risky == [RiskyRow { row: 0, reason: :no_partner }]
+
+  unmoved = MeanShift {
+    number: "age",
+    category: "town",
+    average_shift: 0.0,
+    worst: none,
+    incomparable: 0,
+  }
+
+  expect outcome.damage == Damage {
+    changed_cells: [
+      ChangedCells { column: "town", count: 0 },
+      ChangedCells { column: "age", count: 0 },
+    ],
+    means: [unmoved, MeanShift { ..unmoved, number: "pay" }],
+    correlations: [CorrelationShift { first: "age", second: "pay", before: none, after: none }],
+  }
+}

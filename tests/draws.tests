@@ -1,7 +1,8 @@
 // The claims hold however partners are drawn. These test that the draw is as random as README.md
 // says, since a reader who could predict it could undo it.
-import recordswap { Field, Outcome, Plan, Swap, Table, protect }
+import recordswap { Field, MissingCodes, Outcome, Plan, Swap, Table, protect }
 import /src/samples { table_of }
+import ./model { pairs_in, risks_in, row_numbers }
 
 fn plan_swapping(columns: [Text], identifying: [Text]) -> Plan {
   Plan {
@@ -109,4 +110,81 @@ test "an empty seed is refused, since anyone could repeat its draw" {
   plan = plan_swapping(["town"], identifying: ["town"])
   expect protect(table_of(["town"]), plan, []) fails :empty_seed
   expect protect(table_of(["job"]), plan, []) fails :unknown_column("town")
+}
+
+// Row 0 is the rarest, but has no age, so it can only trade its pay.
+fn blank_age_and(others: [Str]) -> Table {
+  table_of(["town,age,pay", "Oban,,100", "Wick,30,200", "Wick,30,200"] + others)
+}
+
+fn town_and_age_or_pay() -> Plan {
+  Plan {
+    identifying: ["town"],
+    bundles: [[Field.category("town"), Field.number("age", 1)], [Field.number("pay", 1)]],
+    groups: [],
+  }
+}
+
+test "all the risky rows try the identifying bundles before the rarest tries another" (seed: u32) {
+  outcome = protect(blank_age_and(["Uig,31,300", "Uig,31,300"]), town_and_age_or_pay(), "{seed}")
+  expect outcome.crowds == [1, 2, 2, 2, 2]
+  expect outcome.table == table_of([
+    "town,age,pay", "Oban,,100", "Uig,31,200", "Uig,31,200", "Wick,30,300", "Wick,30,300",
+  ])
+  expect risks_in(outcome) == [
+    (0, :no_partner),
+    (1, :traits_moved),
+    (2, :traits_moved),
+    (3, :traits_moved),
+    (4, :traits_moved),
+  ]
+}
+
+test "the rarest row trades another bundle if the identifying ones leave it a partner" (seed: u32) {
+  table = blank_age_and(["Wick,31,300", "Wick,31,300", "Wick,31,300"])
+  outcome = protect(table, town_and_age_or_pay(), "{seed}")
+  expect outcome.swaps is [swap] and swap.first == 0 and 1 <= swap.second <= 2 and swap.bundle == 1
+  expect risks_in(outcome) == [(0, :traits_kept)]
+}
+
+// One row in Oban, and then one in Wick for each way to give five answers from 1 to 5.
+fn every_five_answers(first_answer: Str) -> Table {
+  var table = table_of(["town,q0,q1,q2,q3,q4", "Oban,{first_answer},1,1,1,1"])
+  for way in 0..3125 {
+    table.rows.push(["Wick"] + [1, 5, 25, 125, 625].map(place => "{1 + way / place % 5}"))
+  }
+
+  table
+}
+
+fn town_with_five_answers() -> Plan {
+  Plan {
+    identifying: ["town"],
+    bundles: [[Field.category("town")] + List.filled_by(5, k => Field.number("q{k}", 1))],
+    groups: [],
+    missing: [MissingCodes { column: "q0", codes: ["-9"] }],
+  }
+}
+
+test "a row with five linked answers draws evenly among those that are near in them all" {
+  set_time_limit(120s)
+  table = every_five_answers("1")
+  near = row_numbers(table)[1..].filter(row => table.rows[row][1..].all(answer => answer <= "2"))
+  expect near.size == 32
+
+  var times_drawn = Map<Int, Int>()
+  for seed in 0..20 * near.size {
+    outcome = protect(table, town_with_five_answers(), "{seed}")
+    expect pairs_in(outcome) is [(0, _)] and risks_in(outcome) == [(0, :traits_moved)]
+    times_drawn.increment(outcome.swaps[0].second)
+  }
+
+  expect times_drawn.keys().sorted() == near
+  expect times_drawn.all((_, times) => 7 < times < 33)
+}
+
+test "one missing answer among five linked ones leaves a row without a partner" {
+  table = every_five_answers("-9")
+  outcome = protect(table, town_with_five_answers(), "{each(0..5)}")
+  expect outcome.table == table and risks_in(outcome) == [(0, :no_partner)]
 }

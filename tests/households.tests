@@ -1,5 +1,8 @@
 // Households move whole, and only trade with others of the same make-up.
-import recordswap { Field, Outcome, Plan, Problem, RankLimit, Reason, Table, crowds, protect }
+import recordswap {
+  ChangedCells, CountShift, Field, Outcome, Plan, Problem, RankLimit, Reason, Table, crowds,
+  protect,
+}
 import /src/samples { table_of }
 
 fn town_plan() -> Plan {
@@ -90,6 +93,20 @@ test "a household only trades with one of its make-up, in whatever order its row
   outcome = protect(table, plan, "{seed}")
   expect pairs_in(outcome) == [(0, 5), (1, 4)]
   expect risks_in(outcome) == [(0, :traits_moved), (1, :traits_moved), (4, :traits_moved)]
+
+  // A matching column has an entry against a swapped one, though it can't shift.
+  expect outcome.damage.changed_cells == [ChangedCells { column: "town", count: 4 }]
+  expect outcome.damage.counts == [
+    CountShift { first: "home", second: "town", rows_misplaced: 4, largest_shift: 2 },
+    CountShift { first: "town", second: "stage", rows_misplaced: 0, largest_shift: 0 },
+  ]
+}
+
+test "if the household defines the groups too, nothing moves" (seed: u32) {
+  table = table_of(["home,town,job", "A,Oban,vet", "B,Wick,vet", "B,Wick,nun", "C,Rye,nun"])
+  outcome = protect(table, Plan { ..home_plan(), groups: ["home"] }, "{seed}")
+  expect outcome.table == table
+  expect risks_in(outcome) == List.filled_by(4, row => (row, Reason.no_partner))
 }
 
 test "members have to match in all the columns at once" (seed: u32) {
