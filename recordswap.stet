@@ -146,7 +146,7 @@ pub fn protect(table: Table, plan: Plan, seed: [u8]) -> Outcome fails Problem {
   survey = Survey.read(table, plan)
   if seed.is_empty() { fail :empty_seed }
 
-  scores = survey.crowds(plan, proof_only(table))
+  scores = survey.crowds(proof_only(plan), proof_only(table))
   swaps = pairing.draw_swaps(survey, plan, scores, seed, proof_only(table))
   if not swapping.are_sound(table, plan, swaps) { panic("partners are free, and share a group") }
 
@@ -163,7 +163,7 @@ pub fn protect(table: Table, plan: Plan, seed: [u8]) -> Outcome fails Problem {
   proof swapping.missing_answers_stay(swaps, plan, table, released)
   proof swapping.members_still_agree(swaps, plan, table, released)
   proof census.survives(swaps, plan, table, released)
-  after = survey.after(plan, swaps, proof_only(table), proof_only(released))
+  after = survey.after(swaps, proof_only(plan), proof_only(table), proof_only(released))
   risky = risk.remaining_risks(
     survey,
     after,
@@ -174,7 +174,7 @@ pub fn protect(table: Table, plan: Plan, seed: [u8]) -> Outcome fails Problem {
     proof_only(released),
   )
   proof risk.unlisted_rows_are_hidden(risky, swaps, plan, table, released)
-  damage = damages.measure(table, plan, survey, after, proof_only(released))
+  damage = damages.measure(table, survey, after, proof_only(plan), proof_only(released))
   Outcome { table: swapping.exchange(table, plan, swaps), crowds: scores, swaps, risky, damage }
 }
 
@@ -184,5 +184,5 @@ pub fn crowds(table: Table, plan: Plan) -> List<Int> fails Problem {
   claim succeeds == terms.is_acceptable(table, plan)
   claim if succeeds { terms.are_crowds_of(result, table, plan) }
 
-  Survey.read(table, plan).crowds(plan, proof_only(table))
+  Survey.read(table, plan).crowds(proof_only(plan), proof_only(table))
 }

@@ -1,6 +1,7 @@
 // Measures what the swaps did to the statistics that weren't protected.
 import math
 import ./plan { Plan }
+import ./roles { Role }
 import ./survey { Column, Survey, are_comparable }
 import ./table { Table }
 import ./terms { is_swapped, same_value }
@@ -53,25 +54,23 @@ data Mean { value: F64, count: Int }
 // `before` and `after` are the surveys of the original `table` and the `released` one.
 pub fn measure(
   table: Table,
-  plan: Plan,
   before: Survey,
   after: Survey,
+  plan: ProofOnly<Plan>,
   released: ProofOnly<Table>,
 ) -> Damage {
   proved require are_comparable(before, after, table, released, plan)
   claim counts_changed_cells(result.changed_cells, plan, table, released)
 
   var damage = Damage {
-    changed_cells: changed_cells(plan, before, after, proof_only(table), released),
+    changed_cells: changed_cells(before, after, plan, proof_only(table), released),
   }
 
-  bundle_at = table.columns.map(name => plan.bundle_of(name))
-  is_grouping = table.columns.map(name => plan.groups.has(name))
   for at in 0..table.columns.size {
-    if is_grouping[at] { continue }
+    role = before.columns[at].role
     first = Versions { before: before.columns[at], after: after.columns[at], position: at }
     for other in at + 1..table.columns.size {
-      if is_grouping[other] or bundle_at[other] == bundle_at[at] { continue }
+      if not could_come_apart(role, before.columns[other].role) { continue }
       second = Versions {
         before: before.columns[other],
         after: after.columns[other],
@@ -88,6 +87,10 @@ pub fn measure(
   }
 
   damage
+}
+
+fn could_come_apart(first: Role, second: Role) -> Bool {
+  first.bundle != second.bundle and not first.is_grouping and not second.is_grouping
 }
 
 // Each swapped column is listed, with the number of rows that have another value there.
@@ -119,9 +122,9 @@ spec fn has_changed(row: Int, at: Int, plan: Plan, table: Table, released: Table
 }
 
 fn changed_cells(
-  plan: Plan,
   before: Survey,
   after: Survey,
+  plan: ProofOnly<Plan>,
   table: ProofOnly<Table>,
   released: ProofOnly<Table>,
 ) -> List<ChangedCells> {
@@ -142,7 +145,7 @@ fn changed_cells(
       }
     }
 
-    if plan.bundle_of(column.name) is none { continue }
+    if column.role.bundle is none { continue }
     var count = 0
     for row, value in column.values.of_row {
       invariant count

@@ -10,8 +10,8 @@ fn damage_to(lines: [Str], numbers: [Text]) -> Damage {
   survey = Survey.read(table, plan)
   swaps = [Swap { first: 0, second: 1, bundle: 0 }]
   released = exchange(table, plan, swaps)
-  after = survey.after(plan, swaps, proof_only(table), proof_only(released))
-  measure(table, plan, survey, after, proof_only(released))
+  after = survey.after(swaps, proof_only(plan), proof_only(table), proof_only(released))
+  measure(table, survey, after, proof_only(plan), proof_only(released))
 }
 
 test "a swap misplaces two rows in a table of counts, unless they match" {
@@ -90,7 +90,7 @@ test "only columns that could come apart are reported, each pair once" {
   }
 
   survey = Survey.read(table, plan)
-  damage = measure(table, plan, survey, survey, proof_only(table))
+  damage = measure(table, survey, survey, proof_only(plan), proof_only(table))
   expect damage.changed_cells.map(changed => changed.column) == ["town", "code", "age"]
   expect damage.counts.map(shift => "{shift.first} {shift.second}") == ["pet town", "pet code"]
   expect damage.means.map(shift => "{shift.number} {shift.category}")

@@ -20,11 +20,11 @@ pub data Households {
   of_row: ProofOnly<List<Int>>,
 }
 
-pub fn Households.of(survey: Survey, plan: Plan, table: ProofOnly<Table>) -> Households {
+pub fn Households.of(survey: Survey, plan: ProofOnly<Plan>, table: ProofOnly<Table>) -> Households {
   proved require survey.describes(table, plan), are_households_of(survey.households, table, plan)
   claim result.describes(table, plan)
 
-  kinds = survey.classes_by(plan.matching).of_row
+  kinds = survey.classes_by(:matching, plan, table).of_row
   prove are_kinds_of(kinds, table, plan)
   members = line_up(survey.households, kinds)
   peers = peers_among(members, survey.groups.of_row, kinds)

@@ -4,6 +4,7 @@ import ./dice { Dice }
 import ./households { Households }
 import ./plan { Field, Plan }
 import ./pool { Axis, Pool, are_matched }
+import ./roles { Selection }
 import ./survey { Survey, are_households_of }
 import ./swaps {
   Swap, are_suitable, keep_households_whole, no_row_is_swapped_twice, pair_like_members,
@@ -58,7 +59,7 @@ pub fn draw_swaps(
   claim leave_no_partner_unused(result, crowds, table, plan)
   claim plan.extra_rate > 0.0 or are_for_risky_households(result, crowds, table, plan)
 
-  households = Households.of(survey, plan, table)
+  households = Households.of(survey, proof_only(plan), table)
   scores = households.scores(crowds)
   pairs = pair_households(survey, households, plan, scores, seed, table)
 
@@ -89,8 +90,9 @@ fn pair_households(
   claim leave_no_household_unused(result, scores, households, table, plan)
   claim plan.extra_rate > 0.0 or are_chosen_by_risky(result, scores, plan)
 
+  bundles = List.filled_by(plan.bundles.size, bundle => bundle)
   var pairing = Pairing {
-    pools: plan.bundles.map(
+    pools: bundles.map(
       bundle => Pool.new(scores.size, demands(survey, households, plan, bundle, table))
     ),
     is_swapped: List.filled(scores.size, false),
@@ -107,8 +109,7 @@ fn pair_households(
 
   // Only a bundle with an identifying column can break up a rare combination, so every risky
   // household gets to try those before any is used up as a partner for another bundle.
-  bundles = List.filled_by(plan.bundles.size, bundle => bundle)
-  identifying = bundles.filter(bundle => not traits_in(plan.bundles[bundle], plan).is_empty())
+  identifying = bundles.filter(bundle => survey.has_any(:exchanged_traits(bundle)))
   others = bundles.filter(bundle => not identifying.has(bundle))
   prove every household, score in scores {
     if score < plan.min_crowd { choosers.has(household) and risky.has(household) }
@@ -188,27 +189,37 @@ fn Pairing.find_partner(edit self, household: Int, bundles: [Int]) {
   }
 }
 
-// What makes a partner suitable for this bundle.
+// What makes a partner suitable for the bundle at this position.
 fn demands(
   survey: Survey,
   households: Households,
   plan: Plan,
-  bundle: [Field],
+  at: Int,
   table: ProofOnly<Table>,
 ) -> List<Axis> {
   proved require survey.describes(table, plan), households.describes(table, plan)
-  claim are_demands_of(result, bundle, households, table, plan)
+  proved require 0 <= at < plan.bundles.size
+  claim are_demands_of(result, plan.bundles[at], households, table, plan)
+
+  bundle = plan.bundles[at]
 
   // A swap of equal values would protect nobody. If the bundle has identifying columns, one of
   // those has to change.
-  traits = traits_in(bundle, plan)
-  to_change = if traits.is_empty() { bundle.map(field => field.column) } else { traits }
+  traits = Selection.exchanged_traits(at)
+  to_change = if survey.has_any(traits) { traits } else { :fields(at) }
+  proof survey.finds_parts(at, table, plan)
   var axes: List<Axis> = [
     Axis { values: households.peers.of_row, demand: :within(0) },
-    Axis { values: households.shared(survey.classes_by(to_change).of_row), demand: :different },
+    Axis {
+      values: households.shared(survey.classes_by(to_change, proof_only(plan), table).of_row),
+      demand: :different,
+    },
   ]
 
-  prove every name: Text { to_change.has(name) == counts_as_change(name, bundle, plan) }
+  prove every name: Text {
+    to_change.names(plan).has(name) == counts_as_change(name, bundle, plan)
+  }
+
   for done, field in bundle {
     invariant axes.size > 0 and axes[0].demand == :within(0)
     invariant every axis in axes { axis.values.size == households.members.size }
@@ -218,7 +229,7 @@ fn demands(
           and table.rows.get(households.head(other)) is some(b)
           and are_matched(own, other, axes)
             == (households.peers.has_together(own, other)
-              and not agree_on(to_change, a, b, table.columns, plan)
+              and not agree_on(to_change.names(plan), a, b, table.columns, plan)
               and every earlier in bundle[..done] { are_near(a, b, earlier, table, plan) })
       }
     }
@@ -250,11 +261,6 @@ fn classes_by_both(first: [Int], second: [Int]) -> List<Int> {
   }
 
   Classes.by_key(first.size, at => (first[at], second[at])).of_row
-}
-
-// The bundle's identifying columns.
-fn traits_in(bundle: [Field], plan: Plan) -> List<Text> {
-  bundle.map(field => field.column).filter(name => plan.identifying.has(name))
 }
 
 // If a row is risky and wasn't swapped, every household that would suit its own was taken.

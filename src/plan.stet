@@ -87,11 +87,6 @@ internal fn Plan.check(self, table: Table) fails Problem {
 
 internal fn Plan.is_risky(self, crowd: Int) -> Bool { crowd < @min_crowd }
 
-// The position of the bundle that has this column, or none if it isn't swapped.
-internal fn Plan.bundle_of(self, column: Text) -> Int? {
-  @bundles.find_where(bundle => bundle.any(field => field.column == column))
-}
-
 internal fn Plan.holds_numbers(self, column: Text) -> Bool {
   claim result == is_numeric(column, self)
 

@@ -1,5 +1,6 @@
 // Finds the rows that could still point to their respondents after the swaps.
 import ./plan { Field, Plan }
+import ./roles { Selection }
 import ./survey { Survey, are_comparable, are_households_of }
 import ./swaps { Swap, differs_only_by, has_bundle_from, no_row_is_swapped_twice }
 import ./table { Table }
@@ -41,9 +42,8 @@ pub fn remaining_risks(
 
   partners = partners_in(swaps, crowds.size)
   suspects = suspects_among(partners, before, after, plan, table, released)
-  crowds_after = after.crowds(plan, released)
+  crowds_after = after.crowds(proof_only(plan), released)
   rare_parts = rare_parts_in(swaps, after, plan, table, released)
-  is_trait = before.columns.map(column => plan.identifying.has(column.name))
   var risky = List<RiskyRow>()
   for row, crowd in crowds {
     invariant lists_risks_before(row, risky, swaps, plan, table, released)
@@ -57,7 +57,6 @@ pub fn remaining_risks(
     holder = holder_of_traits(
       row,
       suspects[row],
-      is_trait,
       before,
       after,
       proof_only(plan),
@@ -262,9 +261,7 @@ fn suspects_among(
 
   // Searching the household for each member would take quadratic time if it's huge.
   households = before.households.of_row
-  identifying = List
-    .filled_by(before.columns.size, at => at)
-    .filter(at => plan.identifying.has(before.columns[at].name))
+  identifying = before.positions_of(:traits)
   prove every at, name in table.columns { identifying.has(at) == plan.identifying.has(name) }
   var row_with = Map<(Int, List<Int>), Int>()
   for row, household in households {
@@ -335,9 +332,9 @@ fn rare_parts_in(
       }
     }
 
-    exchanged = plan.identifying.filter(name => bundle.any(field => field.column == name))
-    kept = plan.identifying.filter(name => not bundle.any(field => field.column == name))
-    if exchanged.is_empty() or kept.is_empty() { continue }
+    (exchanged, kept) = (Selection.exchanged_traits(at), Selection.kept_traits(at))
+    proof after.finds_parts(at, released, plan)
+    if not after.has_any(exchanged) or not after.has_any(kept) { continue }
 
     // A respondent's kept part is still on their own row, and the other is on their partner's.
     kept_crowds = after.crowds_by(kept, proof_only(plan), released)
@@ -366,12 +363,10 @@ fn rare_parts_in(
 }
 
 // Whichever of `row` and `suspect` has all of this respondent's identifying values after the swaps.
-// It's none if they were split. A row that wasn't swapped has no suspect. `is_trait` says
-// which columns identify.
+// It's none if they were split. A row that wasn't swapped has no suspect.
 fn holder_of_traits(
   row: Int,
   suspect: Int?,
-  is_trait: [Bool],
   before: Survey,
   after: Survey,
   plan: ProofOnly<Plan>,
@@ -380,8 +375,6 @@ fn holder_of_traits(
 ) -> Int? {
   proved require are_comparable(before, after, table, released, plan), 0 <= row < table.rows.size
   proved require if suspect is some(other) { 0 <= other < table.rows.size }
-  proved require is_trait.size == table.columns.size
-  proved require every at, name in table.columns { is_trait[at] == plan.identifying.has(name) }
   claim result
     == if suspect is none or has_traits(row, table.rows[row], released, plan) {
       row
@@ -406,7 +399,7 @@ fn holder_of_traits(
       }
     }
 
-    if not is_trait[at] { continue }
+    if not column.role.is_trait { continue }
     values = after.columns[at].values.of_row
     if values[row] != column.values.of_row[row] { are_on_own_row = false }
     if values[other] != column.values.of_row[row] { are_on_suspect = false }

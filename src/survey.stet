@@ -4,13 +4,15 @@ import ./codes { codes_for, first_match }
 import ./plan { Plan }
 import ./problem { Problem }
 import ./ranks { count_below, is_first_below, ranks_in_groups }
+import ./roles { Role, Selection, is_bundle_of, roles_in }
 import ./swaps { Swap, differs_only_by, no_row_is_swapped_twice, source_is_the_partner, source_of }
 import ./table { Table }
 import ./terms {
   adds_to_rank, agree_on, are_crowds_of, are_distinct, crowd_by, has_no_clash, is_acceptable,
   in_same_group, is_in_one_bundle, is_numeric, is_readable, makes_sense, number_in, rank_of,
   same_value, can_live_together, has_whole_households, in_same_household, names_every_household,
-  is_swapped, codes_in, first_code_decides, first_code_in, number_has_no_code,
+  is_swapped, codes_in, exchanged_part, kept_part, first_code_decides, first_code_in,
+  number_has_no_code,
 }
 
 part proofs/survey
@@ -20,6 +22,7 @@ pub const least_long_number = 9_007_199_254_740_992.0
 
 pub data Column {
   name: Text,
+  role: Role,
   // In a column of numbers, 1 and 1.0 are the same value. Each code is another, and so is a blank.
   values: Classes,
   // Each row's number, or none for a blank or a code. A column of categories has no such list.
@@ -32,6 +35,7 @@ pub data Survey { row_count: Size, columns: List<Column>, groups: Classes, house
 pub spec fn Survey.describes(self, table: Table, plan: Plan) -> Bool {
   table.is_rectangular()
     and are_distinct(table.columns)
+    and (every name in plan.identifying { table.columns.has(name) })
     and @row_count == table.rows.size
     and @columns.size == table.columns.size
     and (every at, column in @columns { column.describes(table, at, plan) })
@@ -52,10 +56,11 @@ pub spec fn are_households_of(households: Classes, table: Table, plan: Plan) -> 
   }
 }
 
-// The column has the name, the values and the numbers of the table's column at `at`.
+// The column has the name, the role, the values and the numbers of the table's column at `at`.
 pub spec fn Column.describes(self, table: Table, at: Int, plan: Plan) -> Bool {
   table.is_rectangular()
     and table.columns.get(at) == @name
+    and @role.describes(@name, plan)
     and @values.of_row.size == table.rows.size
     and (every a, first in table.rows {
       every b, second in table.rows {
@@ -75,6 +80,7 @@ pub fn Survey.read(table: Table, plan: Plan) -> Survey fails Problem {
   claim if succeeds { are_households_of(result.households, table, plan) }
 
   plan.check(table)
+  roles = roles_in(table, plan)
   var columns = List<Column>(), group_parts = List<Classes>()
   for at, name in table.columns {
     invariant columns.size == at
@@ -87,16 +93,17 @@ pub fn Survey.read(table: Table, plan: Plan) -> Survey fails Problem {
       }
     }
 
+    role = roles[at]
     columns.push(
-      if plan.holds_numbers(name) {
-        read_numbers(table, at, plan)
+      if role.holds_numbers {
+        read_numbers(table, at, role, plan)
       } else {
-        Column { name, values: by_spelling(table, at), numbers: none }
+        Column { name, role, values: by_spelling(table, at), numbers: none }
       }
     )
 
     // Groups go by spelling even for numbers, so totals survive whichever way a reader groups them.
-    if plan.groups.has(name) { group_parts.push(by_spelling(table, at)) }
+    if role.is_grouping { group_parts.push(by_spelling(table, at)) }
   }
 
   row_count = table.rows.size
@@ -139,9 +146,6 @@ fn Survey.check_members_agree(self, table: Table, plan: Plan) fails Problem {
 
   if plan.household is none { return }
 
-  is_moved = table.columns.map(name => plan.bundle_of(name) is not none)
-  is_grouping = table.columns.map(name => plan.groups.has(name))
-  prove every at, name in table.columns { is_moved[at] == is_swapped(name, plan) }
   var first_row_of = Map<Int, Int>()
   for row, cells in table.rows {
     // Each row so far agrees with its household's first.
@@ -157,13 +161,14 @@ fn Survey.check_members_agree(self, table: Table, plan: Plan) fails Problem {
     first = first_row_of.get_or_insert(@households.of_row[row], row)
     for at, column in @columns {
       invariant every done in 0..at {
-        (if is_moved[done] {
+        (if is_swapped(table.columns[done], plan) {
           same_value(cells[done], table.rows[first][done], table.columns[done], plan)
-        }) and if is_grouping[done] { cells[done] == table.rows[first][done] }
+        }) and if plan.groups.has(table.columns[done]) { cells[done] == table.rows[first][done] }
       }
 
-      if (is_moved[at] and column.values.of_row[row] != column.values.of_row[first])
-          or (is_grouping[at] and cells[at] != table.rows[first][at]) {
+      if (column.role.bundle is not none
+            and column.values.of_row[row] != column.values.of_row[first])
+          or (column.role.is_grouping and cells[at] != table.rows[first][at]) {
         fail :household_differs(row, column.name)
       }
     }
@@ -250,8 +255,8 @@ pub spec fn Column.shares_classes(
 // it again, and each value keeps its class, so the two surveys can be compared.
 pub fn Survey.after(
   self,
-  plan: Plan,
   swaps: [Swap],
+  plan: ProofOnly<Plan>,
   table: ProofOnly<Table>,
   released: ProofOnly<Table>,
 ) -> Survey {
@@ -267,8 +272,8 @@ pub fn Survey.after(
         and moved.shares_classes(@columns[done], done, released, table, plan)
     }
 
-    bundle = plan.bundle_of(column.name)
-    moved = column.after(bundle, swaps)
+    spec bundle = column.role.bundle
+    moved = column.after(swaps)
     prove column.describes(table, at, plan)
     prove every row in 0..table.rows.size {
       0 <= source_of(row, bundle, swaps) < table.rows.size
@@ -288,12 +293,13 @@ pub fn Survey.after(
   Survey { row_count: @row_count, columns, groups: @groups, households: @households }
 }
 
-// A column of this bundle, with the swaps made.
-fn Column.after(self, bundle: Int?, swaps: [Swap]) -> Column {
+// The column with the swaps made.
+fn Column.after(self, swaps: [Swap]) -> Column {
   proved require no_row_is_swapped_twice(swaps)
   proved require if @numbers is some(numbers) { numbers.size == @values.of_row.size }
-  claim result.is_moved_from(self, bundle, swaps)
+  claim result.is_moved_from(self, @role.bundle, swaps)
 
+  bundle = @role.bundle
   var moved = self
   for done, swap in swaps {
     if swap.bundle != bundle { continue }
@@ -347,19 +353,48 @@ pub fn Survey.ranks(
   ranks_in_groups(numbers, @groups)
 }
 
-// Rows are in the same class if they have the same values in all the named columns.
-pub fn Survey.classes_by(self, names: [Text]) -> Classes {
-  claim result.of_row.size == @row_count
-  claim every a in 0..@row_count {
+// The positions of the selected columns.
+pub fn Survey.positions_of(self, selection: Selection) -> List<Int> {
+  claim every at in result { 0 <= at < @columns.size }
+  claim every at, column in @columns { result.has(at) == column.role.is_in(selection) }
+
+  List.filled_by(@columns.size, at => at).filter(at => @columns[at].role.is_in(selection))
+}
+
+// Whether any column is selected.
+pub fn Survey.has_any(self, selection: Selection) -> Bool {
+  @columns.any(column => column.role.is_in(selection))
+}
+
+// Rows are in the same class if they have the same values in all the selected columns.
+pub fn Survey.classes_by(
+  self,
+  selection: Selection,
+  plan: ProofOnly<Plan>,
+  table: ProofOnly<Table>,
+) -> Classes {
+  proved require @describes(table, plan)
+  claim result.of_row.size == table.rows.size
+  claim every a, first in table.rows {
+    every b, second in table.rows {
+      result.has_together(a, b)
+        == agree_on(selection.names(plan), first, second, table.columns, plan)
+    }
+  }
+
+  proof @selects_by_name(selection, table, plan)
+  parts =
+    @columns.filter_map(column => if column.role.is_in(selection) { column.values } else { none })
+  classes = Classes.combined(@row_count, parts)
+  prove every a in 0..@row_count {
     every b in 0..@row_count {
-      result.has_together(a, b) == every column in @columns {
-        if names.has(column.name) { column.values.has_together(a, b) }
+      classes.has_together(a, b) == every column in @columns {
+        if column.role.is_in(selection) { column.values.has_together(a, b) }
       }
     }
   }
 
-  parts = @columns.filter_map(column => if names.has(column.name) { column.values } else { none })
-  Classes.combined(@row_count, parts)
+  classes
 }
 
 // The classes of a row's values, in the columns at these positions.
@@ -370,32 +405,27 @@ pub fn Survey.values_of(self, row: Int, positions: [Int]) -> List<Int> {
 }
 
 // Each row's score: how many rows have its identifying values.
-pub fn Survey.crowds(self, plan: Plan, table: ProofOnly<Table>) -> List<Int> {
+pub fn Survey.crowds(self, plan: ProofOnly<Plan>, table: ProofOnly<Table>) -> List<Int> {
   proved require @describes(table, plan)
   claim are_crowds_of(result, table, plan)
 
-  @crowds_by(plan.identifying, proof_only(plan), table)
+  @crowds_by(:traits, plan, table)
 }
 
-// For each row, how many rows have its values in all the named columns.
+// For each row, how many rows have its values in all the selected columns.
 pub fn Survey.crowds_by(
   self,
-  names: [Text],
+  selection: Selection,
   plan: ProofOnly<Plan>,
   table: ProofOnly<Table>,
 ) -> List<Int> {
   proved require @describes(table, plan)
   claim result.size == table.rows.size
-  claim every row, cells in table.rows { result[row] == crowd_by(names, cells, table, plan) }
-
-  classes = @classes_by(names)
-  prove every a, first in table.rows {
-    every b, second in table.rows {
-      classes.has_together(a, b) == agree_on(names, first, second, table.columns, plan)
-    }
+  claim every row, cells in table.rows {
+    result[row] == crowd_by(selection.names(plan), cells, table, plan)
   }
 
-  classes.crowds()
+  @classes_by(selection, plan, table).crowds()
 }
 
 fn by_spelling(table: Table, column: Int) -> Classes {
@@ -434,9 +464,9 @@ fn by_value(numbers: [F64?], codes: [Int?]) -> Classes {
 fn bits_of(number: F64?) -> u64? { number.map(value => (value + 0.0).bits()) }
 
 // A code has no number, so no later step can take it for one.
-fn read_numbers(table: Table, at: Int, plan: Plan) -> Column fails Problem {
+fn read_numbers(table: Table, at: Int, role: Role, plan: Plan) -> Column fails Problem {
   proved require table.is_rectangular(), 0 <= at < table.columns.size
-  proved require is_numeric(table.columns[at], plan)
+  proved require role.describes(table.columns[at], plan), role.holds_numbers
   claim succeeds == is_readable(at, table.columns[at], table, plan)
   claim if succeeds { result.describes(table, at, plan) }
 
@@ -471,5 +501,5 @@ fn read_numbers(table: Table, at: Int, plan: Plan) -> Column fails Problem {
     first_code_decides(first[at], second[at], name, plan)
   }
 
-  Column { name, values: by_value(numbers, matched), numbers }
+  Column { name, role, values: by_value(numbers, matched), numbers }
 }

@@ -1,5 +1,6 @@
 // Carries out swaps. This is the only code that writes to a table. It works from the cells and the
-// column names as the caller gave them, so its claims don't depend on how partners were found.
+// column names as the caller gave them, and not from a survey or its roles, so its claims and its
+// check don't depend on how partners were found.
 import ./plan { Field, Plan }
 import ./table { Table }
 import ./terms {

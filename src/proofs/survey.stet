@@ -4,6 +4,7 @@ part of survey
 
 spec fn Column.is_moved_from(self, original: Column, bundle: Int?, swaps: [Swap]) -> Bool {
   @name == original.name
+    and @role == original.role
     and @values.count == original.values.count
     and @values.of_row.size == original.values.of_row.size
     and (every row, class in @values.of_row {
@@ -36,18 +37,12 @@ proof fn cell_comes_from_source(
     no_row_is_swapped_twice(swaps),
     differs_only_by(swaps, plan, table, released)
   require 0 <= row < table.rows.size, 0 <= at < table.columns.size
-  require bundle
-    == plan.bundles.find_where(fields => fields.any(field => field.column == table.columns[at]))
+  require is_bundle_of(bundle, table.columns[at], plan)
   claim 0 <= source_of(row, bundle, swaps) < table.rows.size
     and at < released.rows[row].size
     and released.rows[row][at] == table.rows[source_of(row, bundle, swaps)][at]
 
   source_is_the_partner(row, bundle, swaps)
-  if swaps.first_where(swap => swap.involves(row)) is some(swap)
-      and bundle is some(first)
-      and first < swap.bundle {
-    is_in_one_bundle(table.columns[at], plan.bundles, first, swap.bundle)
-  }
 }
 
 proof fn bits_tell_numbers_apart(a: F64?, b: F64?) {
@@ -55,4 +50,30 @@ proof fn bits_tell_numbers_apart(a: F64?, b: F64?) {
   claim (bits_of(a) == bits_of(b)) == (a == b)
 
   if a is some(x) and b is some(y) { prove ((x + 0.0).bits() == (y + 0.0).bits()) == (x == y) }
+}
+
+// Picking columns by their roles gives the ones that the claims name.
+pub proof fn Survey.selects_by_name(self, selection: Selection, table: Table, plan: Plan) {
+  require @describes(table, plan)
+  claim every at, column in @columns {
+    column.role.is_in(selection) == selection.names(plan).has(table.columns[at])
+  } by {
+    column.role.selects_by_name(table.columns[at], selection, plan)
+  }
+}
+
+// The plan only names columns that the table has, so a part of the traits has names if it has
+// columns.
+pub proof fn Survey.finds_parts(self, bundle: Int, table: Table, plan: Plan) {
+  require @describes(table, plan), 0 <= bundle < plan.bundles.size
+  claim @has_any(:exchanged_traits(bundle)) == (exchanged_part(plan.bundles[bundle], plan).size > 0)
+  claim @has_any(:kept_traits(bundle)) == (kept_part(plan.bundles[bundle], plan).size > 0)
+
+  @selects_by_name(:exchanged_traits(bundle), table, plan)
+  @selects_by_name(:kept_traits(bundle), table, plan)
+  if exchanged_part(plan.bundles[bundle], plan).first() is some(name) {
+    prove table.columns.has(name)
+  }
+
+  if kept_part(plan.bundles[bundle], plan).first() is some(name) { prove table.columns.has(name) }
 }
