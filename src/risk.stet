@@ -41,7 +41,7 @@ pub fn remaining_risks(
   claim lists_every_risk(result, swaps, plan, table, released)
 
   partners = partners_in(swaps, crowds.size)
-  suspects = suspects_among(partners, before, after, plan, table, released)
+  holders = holders_of_traits(partners, before, after, plan, table, released)
   crowds_after = after.crowds(proof_only(plan), released)
   rare_parts = rare_parts_in(swaps, after, plan, table, released)
   var risky = List<RiskyRow>()
@@ -53,16 +53,7 @@ pub fn remaining_risks(
       continue
     }
 
-    prove if partners[row] is none { has_traits(row, table.rows[row], released, plan) }
-    holder = holder_of_traits(
-      row,
-      suspects[row],
-      before,
-      after,
-      proof_only(plan),
-      table,
-      released,
-    ) else {
+    holder = holders[row] else {
       if plan.is_risky(crowd) and rare_parts[row] {
         risky.push(RiskyRow { row, reason: :part_rare })
       }
@@ -236,9 +227,9 @@ fn partners_in(swaps: [Swap], row_count: Size) -> List<Int?> {
   partners
 }
 
-// For each swapped row, the one row of its partner's household to look for its identifying values
-// on. If any row there has them all, that one does.
-fn suspects_among(
+// For each respondent, the row that has all their identifying values after the swaps. That's their
+// own row if it can be, or else one in their partner's household. It's none if they were split.
+fn holders_of_traits(
   partners: [Int?],
   before: Survey,
   after: Survey,
@@ -248,64 +239,89 @@ fn suspects_among(
 ) -> List<Int?> {
   proved require are_comparable(before, after, table, released, plan)
   proved require are_households_of(before.households, table, plan), partners.size == table.rows.size
-  proved require every partner in partners {
-    if partner is some(other) { 0 <= other < table.rows.size }
+  proved require every row, partner in partners {
+    if partner is some(other) {
+      0 <= other < table.rows.size
+    } else {
+      has_traits(row, table.rows[row], released, plan)
+    }
   }
 
   claim result.size == partners.size
-  claim every row, suspect in result {
-    is_suspect(suspect, row, partners[row], plan, table, released)
-  }
+  claim every row, holder in result { is_holder(holder, row, partners[row], plan, table, released) }
 
-  if plan.household is none { return partners }
-
-  // Searching the household for each member would take quadratic time if it's huge.
-  households = before.households.of_row
-  identifying = before.positions_of(:traits)
-  prove every at, name in table.columns { identifying.has(at) == plan.identifying.has(name) }
-  var row_with = Map<(Int, List<Int>), Int>()
-  for row, household in households {
-    invariant every key, holder in row_with {
-      0 <= holder < row
-        and key.0 == households[holder]
-        and key.1 == after.classes_at(holder, identifying)
-    }
-
-    invariant every done in 0..row {
-      any key, _ in row_with {
-        key.0 == households[done] and key.1 == after.classes_at(done, identifying)
-      }
-    }
-
-    row_with[(household, after.values_of(row, identifying))] = row
-  }
-
+  traits = before.positions_of(:traits)
+  prove every at, name in table.columns { traits.has(at) == plan.identifying.has(name) }
   prove every holder in 0..table.rows.size {
-    every row, traits in table.rows {
-      (after.classes_at(holder, identifying) == before.classes_at(row, identifying))
-        == has_traits(holder, traits, released, plan)
+    every row, cells in table.rows {
+      (after.classes_at(holder, traits) == before.classes_at(row, traits))
+        == has_traits(holder, cells, released, plan)
     }
   } by {
-    same_classes_same_traits(holder, row, identifying, before, after, plan, table, released)
+    same_classes_same_traits(holder, row, traits, before, after, plan, table, released)
   }
 
-  var suspects = List<Int?>()
+  // Searching a household for each member would take quadratic time if it's huge. Where every row
+  // lives alone, there's nobody to look up but the partner.
+  households = before.households.of_row
+  members = if plan.household is none { Map() } else { index_members(households, after, traits) }
+  var holders = List<Int?>()
   for row, partner in partners {
-    invariant suspects.size == row
-    invariant every done, suspect in suspects {
-      is_suspect(suspect, done, partners[done], plan, table, released)
+    invariant holders.size == row
+    invariant every done, holder in holders {
+      is_holder(holder, done, partners[done], plan, table, released)
     }
 
-    suspects.push(
-      if partner is some(other) {
-        row_with.get((households[other], before.values_of(row, identifying))) else other
-      } else {
-        none
+    other = partner else {
+      holders.push(row)
+      continue
+    }
+
+    values = before.values_of(row, traits)
+    holder: Int? = if after.values_of(row, traits) == values {
+      row
+    } else if after.values_of(other, traits) == values {
+      other
+    } else {
+      members.get((households[other], values))
+    }
+
+    prove if holder is some(found) {
+      has_traits(found, table.rows[row], released, plan)
+        and (found == row or in_same_household(found, other, table, plan))
+    }
+
+    prove if holder is none {
+      every member in 0..table.rows.size {
+        if households[member] == households[other] {
+          after.classes_at(member, traits) != before.classes_at(row, traits)
+        }
       }
-    )
+    }
+
+    prove is_holder(holder, row, partner, plan, table, released)
+    holders.push(holder)
   }
 
-  suspects
+  holders
+}
+
+// For each household, a member with each of its combinations of values in these columns.
+fn index_members(
+  households: [Int],
+  survey: Survey,
+  positions: [Int],
+) -> Map<(Int, List<Int>), Int> {
+  claim indexes_members_before(households.size, result, households, survey, positions)
+
+  var members = Map<(Int, List<Int>), Int>()
+  for row, household in households {
+    invariant indexes_members_before(row, members, households, survey, positions)
+
+    members[(household, survey.values_of(row, positions))] = row
+  }
+
+  members
 }
 
 // For each row, whether its swap divided its identifying values and left one part of them rare.
@@ -360,50 +376,4 @@ fn rare_parts_in(
   }
 
   is_rare
-}
-
-// Whichever of `row` and `suspect` has all of this respondent's identifying values after the swaps.
-// It's none if they were split. A row that wasn't swapped has no suspect.
-fn holder_of_traits(
-  row: Int,
-  suspect: Int?,
-  before: Survey,
-  after: Survey,
-  plan: ProofOnly<Plan>,
-  table: ProofOnly<Table>,
-  released: ProofOnly<Table>,
-) -> Int? {
-  proved require are_comparable(before, after, table, released, plan), 0 <= row < table.rows.size
-  proved require if suspect is some(other) { 0 <= other < table.rows.size }
-  claim result
-    == if suspect is none or has_traits(row, table.rows[row], released, plan) {
-      row
-    } else if suspect is some(other) and has_traits(other, table.rows[row], released, plan) {
-      other
-    } else {
-      none
-    }
-
-  other = suspect else return row
-  var are_on_own_row = true, are_on_suspect = true
-  for at, column in before.columns {
-    invariant are_on_own_row == every done in 0..at {
-      if plan.identifying.has(table.columns[done]) {
-        same_value(released.rows[row][done], table.rows[row][done], table.columns[done], plan)
-      }
-    }
-
-    invariant are_on_suspect == every done in 0..at {
-      if plan.identifying.has(table.columns[done]) {
-        same_value(released.rows[other][done], table.rows[row][done], table.columns[done], plan)
-      }
-    }
-
-    if not column.role.is_trait { continue }
-    values = after.columns[at].values.of_row
-    if values[row] != column.values.of_row[row] { are_on_own_row = false }
-    if values[other] != column.values.of_row[row] { are_on_suspect = false }
-  }
-
-  if are_on_own_row { row } else if are_on_suspect { other } else { none }
 }

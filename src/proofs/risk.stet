@@ -14,22 +14,42 @@ spec fn marks_rare_parts(
     and is_rare.get(swap.second) == has_rare_part(swap.second, swap, plan, table, released)
 }
 
-// Only a swapped row has a suspect, which has the row's traits if any of the partner household
-// does.
-spec fn is_suspect(
-  suspect: Int?,
+// The holder has the row's traits, and is the row itself if that has them. There's none just if
+// neither the row nor any member of its partner's household has them.
+spec fn is_holder(
+  holder: Int?,
   row: Int,
   partner: Int?,
   plan: Plan,
   table: Table,
   released: Table,
 ) -> Bool {
-  other = partner else return suspect is none
-  table.rows.get(row) is some(traits)
-    and suspect is some(holder)
-    and 0 <= holder < table.rows.size
-    and has_traits(holder, traits, released, plan)
-      == household_has_traits(other, traits, table, released, plan)
+  traits = table.rows.get(row) else return false
+  if has_traits(row, traits, released, plan) { return holder == row }
+  partner is some(other)
+    and (holder is not none) == household_has_traits(other, traits, table, released, plan)
+    and if holder is some(found) { has_traits(found, traits, released, plan) }
+}
+
+// Each entry is the key of one of the first `end` rows, and each of those rows' keys has an entry.
+spec fn indexes_members_before(
+  end: Int,
+  members: Map<(Int, List<Int>), Int>,
+  households: [Int],
+  survey: Survey,
+  positions: [Int],
+) -> Bool {
+  0 <= end <= households.size
+    and (every key, member in members {
+      0 <= member < end
+        and key.0 == households[member]
+        and key.1 == survey.classes_at(member, positions)
+    })
+    and every row in 0..end {
+      any key, _ in members {
+        key.0 == households[row] and key.1 == survey.classes_at(row, positions)
+      }
+    }
 }
 
 proof fn same_classes_same_traits(
