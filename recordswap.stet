@@ -3,11 +3,12 @@
 
 pub module
 
-import ./src/census
 import ./src/damage as damages
 import ./src/pairing
 import ./src/plan as plans
 import ./src/problem
+import ./src/promises
+import ./src/proofs/census
 import ./src/risk
 import ./src/survey { Survey }
 import ./src/swaps as swapping
@@ -25,7 +26,7 @@ pub type Probability = plans.Probability
 
 // What it gets back.
 pub type Problem = problem.Problem
-pub type Swap = swapping.Swap
+pub type Swap = promises.Swap
 pub type RiskyRow = risk.RiskyRow
 pub type Reason = risk.Reason
 pub type Damage = damages.Damage
@@ -60,52 +61,52 @@ pub fn protect(table: Table, plan: Plan, seed: [u8]) -> Outcome fails Problem {
   claim succeeds == (terms.is_acceptable(table, plan) and seed.size > 0)
 
   // Every column keeps exactly the same values within each protected group.
-  claim if succeeds { swapping.keeps_values_in_groups(plan, table, result.table) }
+  claim if succeeds { promises.keeps_values_in_groups(plan, table, result.table) }
 
   // Linked fields move together between two rows of one group, and nothing else moves.
   claim if succeeds {
-    swapping.differs_only_by(result.swaps, plan, table, result.table)
+    promises.differs_only_by(result.swaps, plan, table, result.table)
   }
 
   // No row is swapped twice.
-  claim if succeeds { swapping.no_row_is_swapped_twice(result.swaps) }
+  claim if succeeds { promises.no_row_is_swapped_twice(result.swaps) }
 
   // A household is never split. All its members exchange one bundle with one other household, or
   // none is swapped.
-  claim if succeeds { swapping.keep_households_whole(result.swaps, table, plan) }
+  claim if succeeds { promises.keep_households_whole(result.swaps, table, plan) }
 
   // So no household ends up in two towns. The returned table has the same households, and their
   // members still agree in every swapped field.
   claim if succeeds {
-    terms.keeps_households(plan, table, result.table)
+    promises.keeps_households(plan, table, result.table)
       and terms.has_whole_households(result.table, plan)
   }
 
   // Within each group, each value of a swapped field keeps its number of households of each
   // make-up.
-  claim if succeeds { census.is_kept(plan, table, result.table) }
+  claim if succeeds { promises.keeps_census(plan, table, result.table) }
 
   // Partners agree in the matching columns, and the earliest of those who agree go together.
-  claim if succeeds { swapping.pair_like_members(result.swaps, table, plan) }
+  claim if succeeds { promises.pair_like_members(result.swaps, table, plan) }
 
   // Partners are in two households of one make-up. They share a group, differ where it matters, and
   // are within every rank limit.
-  claim if succeeds { swapping.are_suitable(result.swaps, table, plan) }
+  claim if succeeds { promises.are_suitable(result.swaps, table, plan) }
 
   // No number in the returned table is beyond the rank limit of the true one.
-  claim if succeeds { terms.keeps_rank_limits(plan, table, result.table) }
+  claim if succeeds { promises.keeps_rank_limits(plan, table, result.table) }
 
   // A real number is never replaced by a missing answer, nor a missing answer by a real number.
-  claim if succeeds { terms.keeps_missing_answers(plan, table, result.table) }
+  claim if succeeds { promises.keeps_missing_answers(plan, table, result.table) }
 
   // A risky row is never left unswapped while a suitable household is free.
   claim if succeeds {
-    pairing.leave_no_partner_unused(result.swaps, result.crowds, table, plan)
+    promises.leave_no_partner_unused(result.swaps, result.crowds, table, plan)
   }
 
   // Unless the plan asks for extra swaps, every swap is for a household with a risky row.
   claim if succeeds and plan.extra_rate == 0.0 {
-    pairing.are_for_risky_households(result.swaps, result.crowds, table, plan)
+    promises.are_for_risky_households(result.swaps, result.crowds, table, plan)
   }
 
   // A row's score is the number of rows in the table that have its identifying values.
@@ -128,19 +129,19 @@ pub fn protect(table: Table, plan: Plan, seed: [u8]) -> Outcome fails Problem {
 
   // The rows that are listed are those that a `Reason` describes, judged by the returned table.
   claim if succeeds {
-    risk.lists_every_risk(result.risky, result.swaps, plan, table, result.table)
+    promises.lists_every_risk(result.risky, result.swaps, plan, table, result.table)
   }
 
   // A risky row is only off the list if it was split into two parts that are both common. So
   // none of its identifying values is rare by itself, as the job of the table's only judge is.
   claim if succeeds {
-    risk.hides_unlisted_risky_rows(result.risky, result.swaps, plan, table, result.table)
+    promises.hides_unlisted_risky_rows(result.risky, result.swaps, plan, table, result.table)
   }
 
   // The changed cells are those in which the returned table differs. The rest of the damage is
   // measured on the same two tables, but its arithmetic is only tested.
   claim if succeeds {
-    damages.counts_changed_cells(result.damage.changed_cells, plan, table, result.table)
+    promises.counts_changed_cells(result.damage.changed_cells, plan, table, result.table)
   }
 
   survey = Survey.read(table, plan)

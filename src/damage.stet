@@ -1,10 +1,11 @@
 // Measures what the swaps did to the statistics that weren't protected.
 import math
 import ./plan { Plan }
+import ./promises { changes_in, counts_changed_cells, has_changed }
 import ./roles { Role }
 import ./survey { Column, Survey, are_comparable }
 import ./table { Table }
-import ./terms { is_swapped, same_value }
+import ./terms { is_swapped }
 
 // There's an entry for every two columns that the swaps could pull apart. The others are exact: two
 // that aren't swapped, two in one bundle, and any column against one that defines the groups.
@@ -91,34 +92,6 @@ pub fn measure(
 
 fn could_come_apart(first: Role, second: Role) -> Bool {
   first.bundle != second.bundle and not first.is_grouping and not second.is_grouping
-}
-
-// Each swapped column is listed, with the number of rows that have another value there.
-pub spec fn counts_changed_cells(
-  listed: [ChangedCells],
-  plan: Plan,
-  table: Table,
-  released: Table,
-) -> Bool {
-  (every entry in listed {
-    is_swapped(entry.column, plan) and any at, name in table.columns {
-      entry.column == name and entry.count == changes_in(at, plan, table, released)
-    }
-  })
-    and every name in table.columns {
-      if is_swapped(name, plan) { listed.any(entry => entry.column == name) }
-    }
-}
-
-spec fn changes_in(at: Int, plan: Plan, table: Table, released: Table) -> Int {
-  range_list(0, table.rows.size).count(row => has_changed(row, at, plan, table, released))
-}
-
-spec fn has_changed(row: Int, at: Int, plan: Plan, table: Table, released: Table) -> Bool {
-  table.columns.get(at) is some(name)
-    and table.rows.get(row)?.get(at) is some(before)
-    and released.rows.get(row)?.get(at) is some(after)
-    and not same_value(after, before, name, plan)
 }
 
 fn changed_cells(

@@ -1,6 +1,7 @@
 import ./plan { Field }
+import ./promises { Swap }
 import ./samples { table_of }
-import ./swaps { Swap, exchange }
+import ./swaps { exchange }
 
 // The damage from swapping the towns of the first two rows.
 fn damage_to(lines: [Str], numbers: [Text]) -> Damage {

@@ -1,8 +1,8 @@
 // Lines up the members of each household, so that two households can be compared and paired off.
 import ./classes { Classes }
 import ./plan { Plan }
+import ./promises { Swap, keep_households_whole, no_row_is_swapped_twice, pair_like_members }
 import ./survey { Survey, are_households_of }
-import ./swaps { Swap, keep_households_whole, no_row_is_swapped_twice, pair_like_members }
 import ./table { Table }
 import ./terms { are_peers, do_match, have_same_make_up, in_same_household, members_like }
 

@@ -4,14 +4,15 @@ import ./dice { Dice }
 import ./households { Households }
 import ./plan { Field, Plan }
 import ./pool { Axis, Pool, are_matched }
+import ./promises {
+  Swap, are_for_risky_households, are_suitable, keep_households_whole, leave_no_partner_unused,
+  no_row_is_swapped_twice, pair_like_members,
+}
 import ./roles { Selection }
 import ./survey { Survey, are_households_of }
-import ./swaps {
-  Swap, are_suitable, keep_households_whole, no_row_is_swapped_twice, pair_like_members,
-}
 import ./table { Table }
 import ./terms {
-  agree_on, are_near, are_suited, counts_as_change, has_whole_households, in_same_household,
+  agree_on, are_near, are_suited, counts_as_change, has_whole_households, is_missing, is_swapped,
   members_suit_alike,
 }
 
@@ -261,38 +262,4 @@ fn classes_by_both(first: [Int], second: [Int]) -> List<Int> {
   }
 
   Classes.by_key(first.size, at => (first[at], second[at])).of_row
-}
-
-// If a row is risky and wasn't swapped, every household that would suit its own was taken.
-pub spec fn leave_no_partner_unused(
-  swaps: [Swap],
-  crowds: [Int],
-  table: Table,
-  plan: Plan,
-) -> Bool {
-  every row, crowd in crowds {
-    if crowd < plan.min_crowd and not swaps.any(swap => swap.involves(row)) {
-      every partner in 0..table.rows.size {
-        every bundle in plan.bundles {
-          if are_suited(row, partner, bundle, table, plan) {
-            swaps.any(swap => swap.involves(partner))
-          }
-        }
-      }
-    }
-  }
-}
-
-// In each pair, the household that chose has a risky row.
-pub spec fn are_for_risky_households(
-  swaps: [Swap],
-  crowds: [Int],
-  table: Table,
-  plan: Plan,
-) -> Bool {
-  every swap in swaps {
-    any member, crowd in crowds {
-      in_same_household(member, swap.first, table, plan) and crowd < plan.min_crowd
-    }
-  }
 }

@@ -1,13 +1,17 @@
 // Finds the rows that could still point to their respondents after the swaps.
 import ./plan { Field, Plan }
+import ./promises {
+  Swap, differs_only_by, has_bundle_from, has_rare_part, has_traits, hides_unlisted_risky_rows,
+  household_has_traits, is_hidden, keeps_households, lists_every_risk, lists_risks_before,
+  no_row_is_swapped_twice, partner_of, risk_to,
+}
 import ./roles { Selection }
 import ./survey { Survey, are_comparable, are_households_of }
-import ./swaps { Swap, differs_only_by, has_bundle_from, no_row_is_swapped_twice }
 import ./table { Table }
 import ./terms {
-  agree_on, are_crowds_of, crowd_by, crowd_of, exchanged_part, fewer_columns_larger_crowd,
-  has_whole_households, in_same_household, is_swapped, keeps_households, kept_part,
-  same_values_same_crowd, same_value,
+  are_crowds_of, crowd_by, crowd_of, exchanged_part, fewer_columns_larger_crowd,
+  has_whole_households, in_same_household, is_swapped, kept_part, same_value,
+  same_values_same_crowd,
 }
 
 part proofs/risk
@@ -81,93 +85,6 @@ pub fn remaining_risks(
   risky
 }
 
-// The list has each row that's still at risk, once, in order and with its reason.
-pub spec fn lists_every_risk(
-  risky: [RiskyRow],
-  swaps: [Swap],
-  plan: Plan,
-  table: Table,
-  released: Table,
-) -> Bool {
-  lists_risks_before(table.rows.size, risky, swaps, plan, table, released)
-}
-
-spec fn lists_risks_before(
-  end: Int,
-  risky: [RiskyRow],
-  swaps: [Swap],
-  plan: Plan,
-  table: Table,
-  released: Table,
-) -> Bool {
-  (every at, listed in risky {
-    0 <= listed.row < end
-      and listed.reason == risk_to(listed.row, swaps, plan, table, released)
-      and every earlier in 0..at { risky[earlier].row < listed.row }
-  })
-    and every row in 0..end {
-      risk_to(row, swaps, plan, table, released) is none or risky.any(listed => listed.row == row)
-    }
-}
-
-// Why the released table could still point to this row's respondent, if it could.
-spec fn risk_to(row: Int, swaps: [Swap], plan: Plan, table: Table, released: Table) -> Reason? {
-  traits = table.rows.get(row) else return none
-  partner = partner_of(row, swaps)
-  was_rare = crowd_of(traits, table, plan) < plan.min_crowd
-  if was_rare and partner is none { return :no_partner }
-
-  are_kept = has_traits(row, traits, released, plan)
-  are_moved = partner is some(other) and household_has_traits(other, traits, table, released, plan)
-  if not are_kept and not are_moved {
-    is_part_rare = any swap in swaps {
-      swap.involves(row) and has_rare_part(row, swap, plan, table, released)
-    }
-
-    return if was_rare and is_part_rare { :part_rare } else { none }
-  }
-
-  if was_rare {
-    return if are_kept { :traits_kept } else { :traits_moved }
-  }
-
-  if crowd_of(traits, released, plan) < plan.min_crowd { :crowd_shrank } else { none }
-}
-
-spec fn has_traits(row: Int, traits: [Text], table: Table, plan: Plan) -> Bool {
-  table.rows.get(row) is some(cells)
-    and agree_on(plan.identifying, cells, traits, table.columns, plan)
-}
-
-// Some member of this row's household has the traits in the released table.
-spec fn household_has_traits(
-  row: Int,
-  traits: [Text],
-  table: Table,
-  released: Table,
-  plan: Plan,
-) -> Bool {
-  any member in 0..table.rows.size {
-    in_same_household(member, row, table, plan) and has_traits(member, traits, released, plan)
-  }
-}
-
-// The row's swap divides the identifying columns, and few released rows have its true values in one
-// of the two parts.
-spec fn has_rare_part(row: Int, swap: Swap, plan: Plan, table: Table, released: Table) -> Bool {
-  table.rows.get(row) is some(traits)
-    and plan.bundles.get(swap.bundle) is some(bundle)
-    and exchanged_part(bundle, plan).size > 0
-    and kept_part(bundle, plan).size > 0
-    and (crowd_by(exchanged_part(bundle, plan), traits, released, plan) < plan.min_crowd
-      or crowd_by(kept_part(bundle, plan), traits, released, plan) < plan.min_crowd)
-}
-
-spec fn partner_of(row: Int, swaps: [Swap]) -> Int? {
-  swap = swaps.first_where(swap => swap.involves(row)) else return none
-  if swap.first == row { swap.second } else { swap.first }
-}
-
 // A row is listed as having no partner exactly if its crowd is too small and it's in no swap.
 pub spec fn lists_unswapped_risky_rows(
   risky: [RiskyRow],
@@ -178,37 +95,6 @@ pub spec fn lists_unswapped_risky_rows(
   (every listed in risky { 0 <= listed.row < crowds.size }) and every row, crowd in crowds {
     risky.any(listed => listed.row == row and listed.reason is :no_partner)
       == (crowd < plan.min_crowd and not swaps.any(swap => swap.involves(row)))
-  }
-}
-
-// Each risky row is listed, or else it's hidden, and none of its identifying values is rare alone.
-pub spec fn hides_unlisted_risky_rows(
-  risky: [RiskyRow],
-  swaps: [Swap],
-  plan: Plan,
-  table: Table,
-  released: Table,
-) -> Bool {
-  every row, traits in table.rows {
-    if crowd_of(traits, table, plan) < plan.min_crowd
-        and not risky.any(listed => listed.row == row) {
-      is_hidden(row, swaps, plan, table, released) and every name in plan.identifying {
-        crowd_by([name], traits, released, plan) >= plan.min_crowd
-      }
-    }
-  }
-}
-
-// The row was swapped, its identifying values were split so that no row of either household has
-// them all, and neither part of them is rare in the released table.
-spec fn is_hidden(row: Int, swaps: [Swap], plan: Plan, table: Table, released: Table) -> Bool {
-  table.rows.get(row) is some(traits) and any swap in swaps {
-    swap.involves(row)
-      and not household_has_traits(swap.first, traits, table, released, plan)
-      and not household_has_traits(swap.second, traits, table, released, plan)
-      and plan.bundles.get(swap.bundle) is some(bundle)
-      and crowd_by(exchanged_part(bundle, plan), traits, released, plan) >= plan.min_crowd
-      and crowd_by(kept_part(bundle, plan), traits, released, plan) >= plan.min_crowd
   }
 }
 

@@ -3,16 +3,16 @@ import ./classes { Classes }
 import ./codes { codes_for, first_match }
 import ./plan { Plan }
 import ./problem { Problem }
+import ./promises { Swap, differs_only_by, no_row_is_swapped_twice }
 import ./ranks { count_below, is_first_below, ranks_in_groups }
 import ./roles { Role, Selection, is_bundle_of, roles_in }
-import ./swaps { Swap, differs_only_by, no_row_is_swapped_twice, source_is_the_partner, source_of }
+import ./swaps { source_is_the_partner, source_of }
 import ./table { Table }
 import ./terms {
-  adds_to_rank, agree_on, are_crowds_of, are_distinct, crowd_by, has_no_clash, is_acceptable,
-  in_same_group, is_in_one_bundle, is_numeric, is_readable, makes_sense, number_in, rank_of,
-  same_value, can_live_together, has_whole_households, in_same_household, names_every_household,
-  is_swapped, codes_in, exchanged_part, kept_part, first_code_decides, first_code_in,
-  number_has_no_code,
+  adds_to_rank, agree_on, are_crowds_of, are_distinct, can_live_together, codes_in, crowd_by,
+  exchanged_part, first_code_decides, first_code_in, has_no_clash, has_whole_households,
+  in_same_group, in_same_household, is_acceptable, is_numeric, is_readable, is_swapped, kept_part,
+  makes_sense, names_every_household, number_has_no_code, number_in, rank_of, same_value,
 }
 
 part proofs/survey

@@ -1,5 +1,6 @@
-// The words that the claims use, defined on the caller's own cells and plan. Nothing here is built,
-// and nothing here calls the package's code, so a slip in that code can't change what they mean.
+// The words that the claims use for a table and a plan, defined on the caller's own cells. Those
+// for an outcome are in promises.stet. Nothing here is built, and nothing here calls the package's
+// code, so a slip in that code can't change what they mean.
 import decimal { Unbounded }
 import ./plan { Field, Plan }
 import ./table { Table }
@@ -203,15 +204,6 @@ pub spec fn in_same_household(a: Int, b: Int, table: Table, plan: Plan) -> Bool 
     }
 }
 
-// The same rows live together in both tables.
-pub spec fn keeps_households(plan: Plan, table: Table, released: Table) -> Bool {
-  released.rows.size == table.rows.size and every a in 0..table.rows.size {
-    every b in 0..table.rows.size {
-      in_same_household(a, b, released, plan) == in_same_household(a, b, table, plan)
-    }
-  }
-}
-
 // The rows agree in all the matching columns.
 pub spec fn do_match(a: Int, b: Int, table: Table, plan: Plan) -> Bool {
   table.rows.get(a) is some(first)
@@ -329,26 +321,4 @@ pub spec fn are_near(a: [Text], b: [Text], field: Field, table: Table, plan: Pla
           and -limit <= rank_of(a, at, table, plan) - rank_of(b, at, table, plan) <= limit
       }
     }
-}
-
-// Each number in `released` is within its field's rank limit of the one that the row really has.
-pub spec fn keeps_rank_limits(plan: Plan, table: Table, released: Table) -> Bool {
-  released.rows.size == table.rows.size and every row, cells in table.rows {
-    every bundle in plan.bundles {
-      every field in bundle { are_near(cells, released.rows[row], field, table, plan) }
-    }
-  }
-}
-
-// In every column of numbers, the same rows have a missing answer in both tables.
-pub spec fn keeps_missing_answers(plan: Plan, table: Table, released: Table) -> Bool {
-  released.rows.size == table.rows.size and every row, cells in table.rows {
-    every at, name in table.columns {
-      if is_numeric(name, plan) {
-        cells.get(at) is some(before)
-          and released.rows[row].get(at) is some(after)
-          and is_missing(before, name, plan) == is_missing(after, name, plan)
-      }
-    }
-  }
 }

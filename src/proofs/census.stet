@@ -1,10 +1,18 @@
 // Each household that's counted after the swaps has an opposite that was counted before. Nothing
 // here is built.
-part of census
+import ../plan { Plan }
+import ../promises {
+  Swap, are_suitable, differs_only_by, is_counted, is_first_member, keep_households_whole,
+  keeps_census, no_row_is_swapped_twice,
+}
+import ../table { Table }
+import ../terms {
+  are_peers, can_live_together, has_whole_households, in_same_household, members_share_make_up,
+}
 
 pub proof fn survives(swaps: [Swap], plan: Plan, table: Table, released: Table) {
   require are_lawful(swaps, plan, table, released)
-  claim is_kept(plan, table, released)
+  claim keeps_census(plan, table, released)
 
   prove every example in 0..table.rows.size {
     every at in 0..table.columns.size {
