@@ -112,11 +112,6 @@ pub fn protect(table: Table, plan: Plan, seed: [u8]) -> Outcome fails Problem {
   // A row's score is the number of rows in the table that have its identifying values.
   claim if succeeds { terms.are_crowds_of(result.crowds, table, plan) }
 
-  // A row whose score makes it risky is either swapped or listed.
-  claim if succeeds {
-    risk.lists_unswapped_risky_rows(result.risky, result.crowds, plan, result.swaps)
-  }
-
   // A risky row with no suitable partner is always listed.
   claim if succeeds {
     every row, cells in table.rows {

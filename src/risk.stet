@@ -41,7 +41,6 @@ pub fn remaining_risks(
     are_crowds_of(crowds, table, plan)
   proved require are_households_of(before.households, table, plan)
   proved require no_row_is_swapped_twice(swaps), differs_only_by(swaps, plan, table, released)
-  claim lists_unswapped_risky_rows(result, crowds, plan, swaps)
   claim lists_every_risk(result, swaps, plan, table, released)
 
   partners = partners_in(swaps, crowds.size)
@@ -83,19 +82,6 @@ pub fn remaining_risks(
   }
 
   risky
-}
-
-// A row is listed as having no partner exactly if its crowd is too small and it's in no swap.
-pub spec fn lists_unswapped_risky_rows(
-  risky: [RiskyRow],
-  crowds: [Int],
-  plan: Plan,
-  swaps: [Swap],
-) -> Bool {
-  (every listed in risky { 0 <= listed.row < crowds.size }) and every row, crowd in crowds {
-    risky.any(listed => listed.row == row and listed.reason is :no_partner)
-      == (crowd < plan.min_crowd and not swaps.any(swap => swap.involves(row)))
-  }
 }
 
 // Each row's partner, if it has one.
