@@ -1,9 +1,10 @@
 // Decides which households are swapped, and with whom.
+import ./axes { Axis, are_matched }
 import ./classes { Classes }
 import ./dice { Dice }
 import ./households { Households }
 import ./plan { Field, Plan }
-import ./pool { Axis, Pool, are_matched }
+import ./pool { Pool }
 import ./promises {
   Swap, are_for_risky_households, are_suitable, keep_households_whole, leave_no_partner_unused,
   no_row_is_swapped_twice, pair_like_members,

@@ -1,14 +1,15 @@
-// The rows that are still free to be swapped, and a fair draw among those that suit a given row.
-// To a pool, a whole household is one row.
+// The households that are still free to be swapped, and a fair draw among those that suit a given
+// household.
 //
-// Testing every free row would take quadratic time when most are unsuitable. So each row is a
-// point, with one axis for each demand on a partner, and the points are kept in a k-d tree. A node
-// knows its bounds and how many of its rows are free, so a draw takes or skips most nodes whole.
+// Testing every free household would take quadratic time when most are unsuitable. So they are kept
+// in a k-d tree. A node knows its bounds and how many of its households are free, so a draw takes
+// or skips most nodes whole.
 //
-// A wide rank limit still cuts through many nodes, but then many rows suit. So a draw starts with
-// guesses among a few large nodes, and only searches more finely while those miss.
+// A wide rank limit still cuts through many nodes, but then many households suit. So a draw starts
+// with guesses among a few large nodes, and only searches more finely while those miss.
 //
 // With many axes, finer searches skip next to nothing. Sieves then take over from the tree.
+import ./axes { Axis, Fit, Span, are_matched, empty_span, meets_all }
 import ./dice { Dice }
 import ./sieve { Sieve }
 
@@ -24,85 +25,54 @@ const grain_step = 16
 const max_tree_axes = 6
 const max_tree_finds = 4
 
-// How many rows a sieve is for.
+// How many households a sieve is for.
 const sieve_size = 8192
 
-// Sifting is slow if many rows suit, so a draw first spends about as long on guesses.
-const rows_sifted_per_guess = 2048
+// Sifting is slow if many households suit, so a draw first spends about as long on guesses.
+const sifted_per_guess = 2048
 
-// How a partner's value has to compare with the row's own.
-pub type Demand = within(Int) | different
-
-// A value for each row. None is negative.
-pub data Axis { values: List<Int>, demand: Demand }
-
-// Bounds on the values that some rows have on an axis.
-pub data Span { low: Size, high: Size }
-
-// The span of no rows.
-const empty_span = Span { low: Size.max_items(), high: 0 }
-
-// A node has the rows in `order[from..to]`. Unless it's a leaf, the next node has the first half of
-// them, and the node at `right` has the rest. The root is node 0.
+// A node has the households in `order[from..to]`. Unless it's a leaf, the next node has the first
+// half of them, and the node at `right` has the rest. The root is node 0.
 data Node { from: Int, to: Int, free: Int, right: Int? }
 
 pub type Pool {
   pub readonly axes: List<Axis>,
   order: List<Int>,
-  position_of: List<Int>,  // Where each row is in `order`.
+  position_of: List<Int>,  // Where each household is in `order`.
   is_free_at: List<Bool>,  // By position in `order`.
   nodes: List<Node> = [],
   spans: List<Span> = [],    // For each node in turn, one for each axis.
-  sieves: List<Sieve> = [],  // None, or one for each `sieve_size` rows of `order`.
+  sieves: List<Sieve> = [],  // None, or one for each `sieve_size` households of `order`.
 }
 
-// How many of some rows meet a demand, as far as their bounds can tell.
-pub type Fit = no_row | some_rows | every_row
+// One household, or all the free households of a node.
+type Find = household(Int) | node(Int)
 
-// One row, or all the free rows of a node.
-type Find = row(Int) | node(Int)
-
-// What a search found. `ends` counts the rows up to the end of each find.
+// What a search found. `ends` counts the households up to the end of each find.
 data Shortlist { finds: List<Find>, ends: List<Int> }
 
-// The second row meets every demand that the first makes of a partner.
-pub spec fn are_matched(row: Int, other: Int, axes: [Axis]) -> Bool {
-  every axis in axes {
-    0 <= row < axis.values.size
-      and 0 <= other < axis.values.size
-      and axis.demand.is_met(axis.values[row], axis.values[other])
-  }
+pub spec fn Pool.is_free(self, household: Int) -> Bool {
+  @position_of.get(household) is some(position) and @is_free_at.get(position) == true
 }
 
-pub spec fn Demand.is_met(self, own: Int, other: Int) -> Bool {
-  match self {
-    :within(limit) => own - limit <= other <= own + limit
-    :different => own != other
-  }
-}
-
-pub spec fn Pool.is_free(self, row: Int) -> Bool {
-  @position_of.get(row) is some(position) and @is_free_at.get(position) == true
-}
-
-// Returns a pool in which every row is free.
-pub fn Pool.new(row_count: Size, take axes: List<Axis>) -> Pool {
-  proved require every axis in axes { axis.values.size == row_count }
-  claim result.is_valid(row_count) and result.axes == old axes
-  claim every row in 0..row_count { result.is_free(row) }
+// Returns a pool in which every household is free.
+pub fn Pool.new(count: Size, take axes: List<Axis>) -> Pool {
+  proved require every axis in axes { axis.values.size == count }
+  claim result.is_valid(count) and result.axes == old axes
+  claim every household in 0..count { result.is_free(household) }
 
   var pool = Pool {
     axes,
-    order: List.filled_by(row_count, row => row),
-    position_of: List.filled(row_count, 0),
-    is_free_at: List.filled(row_count, true),
+    order: List.filled_by(count, household => household),
+    position_of: List.filled(count, 0),
+    is_free_at: List.filled(count, true),
   }
 
-  if row_count > 0 { pool.add_node(0, row_count, 0) }
-  for position, row in pool.order {
+  if count > 0 { pool.add_node(0, count, 0) }
+  for position, household in pool.order {
     invariant every done in 0..position { pool.position_of[pool.order[done]] == done }
 
-    pool.position_of[row] = position
+    pool.position_of[household] = position
   }
 
   if pool.axes.size > max_tree_axes { pool.sieves = sieves_for(pool.order, pool.axes) }
@@ -120,22 +90,22 @@ fn sieves_for(order: [Int], axes: [Axis]) -> List<Sieve> {
   sieves
 }
 
-// Takes a free row out of the pool.
-pub fn Pool.remove(edit self, row: Int) {
-  require @is_free_at[@position_of[row]]
+// Takes a free household out of the pool.
+pub fn Pool.remove(edit self, household: Int) {
+  require @is_free_at[@position_of[household]]
   proved require @is_valid(@size())
   claim @is_valid((old self).size()) and @axes == old @axes
   claim every other in 0..@size() {
-    @is_free(other) == (other != row and (old self).is_free(other))
+    @is_free(other) == (other != household and (old self).is_free(other))
   }
 
-  position = @position_of[row]
+  position = @position_of[household]
   @is_free_at[position] = false
   var node = 0, path = List<Int>()
   loop {
     invariant 0 <= node < @nodes.size and @nodes[node].from <= position < @nodes[node].to
 
-    // Only the counts change, and only in nodes that have this row.
+    // Only the counts change, and only in nodes that have this household.
     invariant every at, now in @nodes {
       now.from == (old @nodes)[at].from
         and now.to == (old @nodes)[at].to
@@ -152,14 +122,14 @@ pub fn Pool.remove(edit self, row: Int) {
     node = if position < @nodes[right].from { node + 1 } else { right }
   }
 
-  // The rows that are left over tend to be alike, and a search can only skip those that it knows
-  // are. The other axes gain too little from this to pay for it.
+  // The households that are left over tend to be alike, and a search can only skip those that it
+  // knows are. The other axes gain too little from this to pay for it.
   for at in 0..@axes.size {
     if @axes[at].demand is :different { @tighten(path, at) }
   }
 }
 
-// Fits the spans on one axis to the rows that are still free, from the end of `path` up.
+// Fits the spans on one axis to the households that are still free, from the end of `path` up.
 fn Pool.tighten(edit self, path: [Int], at: Int) {
   proved require @is_valid(@size()), 0 <= at < @axes.size
   proved require every node in path { 0 <= node < @nodes.size }
@@ -173,7 +143,7 @@ fn Pool.tighten(edit self, path: [Int], at: Int) {
   }
 }
 
-// The span of the node's free rows on one axis, given that its children's are up to date.
+// The span of the node's free households on one axis, given that its children's are up to date.
 fn Pool.free_span(self, node: Int, at: Int) -> Span {
   proved require @is_valid(@size()), 0 <= node < @nodes.size, 0 <= at < @axes.size
   claim every position in @nodes[node].from..@nodes[node].to {
@@ -194,25 +164,28 @@ fn Pool.free_span(self, node: Int, at: Int) -> Span {
   span
 }
 
-// Returns a free row that meets every demand, each equally likely, or none if there is no such row.
-pub fn Pool.draw(self, row: Int, edit dice: Dice) -> Int? {
-  proved require @is_valid(@size()), 0 <= row < @size()
-  claim if result is some(partner) { @is_free(partner) and are_matched(row, partner, @axes) }
+// Returns a free household that meets every demand, each equally likely, or none if there is no
+// such household.
+pub fn Pool.draw(self, household: Int, edit dice: Dice) -> Int? {
+  proved require @is_valid(@size()), 0 <= household < @size()
+  claim if result is some(partner) { @is_free(partner) and are_matched(household, partner, @axes) }
   claim if result is none {
-    every other in 0..@size() { not (@is_free(other) and are_matched(row, other, @axes)) }
+    every other in 0..@size() {
+      not (@is_free(other) and are_matched(household, other, @axes))
+    }
   }
 
-  own = @axes.map(axis => axis.values[row])
+  own = @axes.map(axis => axis.values[household])
 
-  // Every suitable row is once among a rough search's rows, so a guess that suits is a fair draw.
-  // Making one guess for each find costs about as much as the search did.
+  // Every suitable household is once among a rough search's households, so a guess that suits is a
+  // fair draw. Making one guess for each find costs about as much as the search did.
   var grain = @order.size / grain_step
   while grain > max_leaf_size {
     rough = @shortlist(own, grain)
     if rough.finds.is_empty() { return none }
 
     will_sift = rough.finds.size > max_tree_finds and not @sieves.is_empty()
-    extra_guesses = if will_sift { rough.size() / rows_sifted_per_guess } else { 0 }
+    extra_guesses = if will_sift { rough.size() / sifted_per_guess } else { 0 }
     for _ in 0..rough.finds.size + extra_guesses {
       guess = @pick(rough, edit dice)
       if @suits(guess, own) { return guess }
@@ -226,54 +199,57 @@ pub fn Pool.draw(self, row: Int, edit dice: Dice) -> Int? {
   if exact.finds.is_empty() { none } else { @pick(exact, edit dice) }
 }
 
-// The free rows that pass the sieves, among which are all that suit.
+// The free households that pass the sieves, among which are all that suit.
 fn Pool.sifted(self, own: [Int]) -> List<Int> {
   proved require @is_valid(@size()), @sieves.size > 0, own.size == @axes.size
-  claim every row in result { @is_free(row) }
-  claim every position, row in @order {
-    if @is_free_at[position] and @meets(row, own) { result.has(row) }
+  claim every household in result { @is_free(household) }
+  claim every position, household in @order {
+    if @is_free_at[position] and @meets(household, own) { result.has(household) }
   }
 
-  var rows = List<Int>()
+  var households = List<Int>()
   for at, sieve in @sieves {
-    places = sieve.sift(own, proof_only(rows_of_sieve(at, @order)), proof_only(@axes))
+    places = sieve.sift(own, proof_only(households_of_sieve(at, @order)), proof_only(@axes))
     for done, place in places {
-      invariant every row in rows { @is_free(row) }
-      invariant every position, row in @order {
+      invariant every household in households { @is_free(household) }
+      invariant every position, household in @order {
         if @is_free_at[position]
-            and @meets(row, own)
+            and @meets(household, own)
             and (position < at * sieve_size or places[..done].has(position - at * sieve_size)) {
-          rows.has(row)
+          households.has(household)
         }
       }
 
       position = at * sieve_size + place
-      if @is_free_at[position] { rows.push(@order[position]) }
+      if @is_free_at[position] { households.push(@order[position]) }
     }
   }
 
-  rows
+  households
 }
 
-// Tries the rows in a random order, so each that suits is as likely to be the first.
-fn Pool.draw_from(self, take rows: List<Int>, own: [Int], edit dice: Dice) -> Int? {
+// Tries the households in a random order, so each that suits is as likely to be the first.
+fn Pool.draw_from(self, take households: List<Int>, own: [Int], edit dice: Dice) -> Int? {
   proved require own.size == @axes.size
-  claim if result is some(row) { (old rows).has(row) and @meets(row, own) }
+  claim if result is some(household) { (old households).has(household) and @meets(household, own) }
   claim if result is none {
-    every row in old rows { not @meets(row, own) }
+    every household in old households { not @meets(household, own) }
   }
 
-  while not rows.is_empty() {
-    invariant every row in old rows { rows.has(row) or not @meets(row, own) }
+  while not households.is_empty() {
+    invariant every household in old households {
+      households.has(household) or not @meets(household, own)
+    }
 
-    row = rows.swap_remove(dice.below(rows.size))
-    if @suits(row, own) { return row }
+    household = households.swap_remove(dice.below(households.size))
+    if @suits(household, own) { return household }
   }
 
   none
 }
 
-// The free rows that suit a row whose values are `own`. Unless `grain` is 0, it may have others.
+// The free households that suit a household whose values are `own`. Unless `grain` is 0, it may
+// have others.
 fn Pool.shortlist(self, own: [Int], grain: Int) -> Shortlist {
   proved require @is_valid(@size()), @size() > 0, own.size == @axes.size
   claim every find in result.finds { @is_good(find, own, grain) }
@@ -293,7 +269,7 @@ fn Pool.shortlist(self, own: [Int], grain: Int) -> Shortlist {
   Shortlist { finds, ends }
 }
 
-// Returns one of the list's rows, each equally likely.
+// Returns one of the list's households, each equally likely.
 fn Pool.pick(self, list: Shortlist, edit dice: Dice) -> Int {
   proved require @is_valid(@size())
   proved require every find in list.finds {
@@ -305,12 +281,12 @@ fn Pool.pick(self, list: Shortlist, edit dice: Dice) -> Int {
   drawn = dice.below(list.size())
   at = list.ends.partition_point(end => end <= drawn)
   match list.finds[at] {
-    :row(row) => row
-    :node(node) => @free_row(node, list.ends[at] - 1 - drawn)
+    :household(household) => household
+    :node(node) => @free_household(node, list.ends[at] - 1 - drawn)
   }
 }
 
-// Adds a node for the rows in `order[from..to]`, and then all the nodes below it.
+// Adds a node for the households in `order[from..to]`, and then all the nodes below it.
 fn Pool.add_node(edit self, from: Int, to: Int, depth: Int) {
   proved require 0 <= from < to <= @order.size, @spans.size == @nodes.size * @axes.size
   proved require @is_free_at.size == @order.size
@@ -331,7 +307,7 @@ fn Pool.add_node(edit self, from: Int, to: Int, depth: Int) {
 
   if @axis_to_split(node, depth) is some(axis) {
     values = @axes[axis].values
-    @order[from..to].sort_by_int(row => values[row])
+    @order[from..to].sort_by_int(household => values[household])
   }
 
   middle = from + (to - from) / 2
@@ -341,7 +317,8 @@ fn Pool.add_node(edit self, from: Int, to: Int, depth: Int) {
 }
 
 // Any choice gives the same partners, so this is only for speed. It cuts a node down to the size of
-// a search's window first, and then lets the axes take turns. It's none if all the rows are alike.
+// a search's window first, and then lets the axes take turns. It's none if all the households are
+// alike.
 fn Pool.axis_to_split(self, node: Int, depth: Int) -> Int? {
   spans = @spans_of(node)
   windows = List.filled_by(@axes.size, at => @axes[at].demand.windows_across(spans[at]))
@@ -352,8 +329,8 @@ fn Pool.axis_to_split(self, node: Int, depth: Int) -> Int? {
   if varying.is_empty() { none } else { varying[depth % varying.size] }
 }
 
-// Adds the node's free rows that suit a row whose values are `own`. Where a node has no more than
-// `grain` free rows and some may suit, it adds them all.
+// Adds the node's free households that suit a household whose values are `own`. Where a node has no
+// more than `grain` free households and some may suit, it adds them all.
 fn Pool.search(self, node: Int, own: [Int], grain: Int, edit finds: List<Find>) {
   proved require @is_valid(@size()), 0 <= node < @nodes.size, own.size == @axes.size
   claim finds.size >= old finds.size
@@ -371,17 +348,17 @@ fn Pool.search(self, node: Int, own: [Int], grain: Int, edit finds: List<Find>) 
   if free == 0 { return }
 
   match @fit_of(node, own) {
-    :no_row => {}
-    :every_row => finds.push(:node(node))
-    :some_rows if free <= grain => finds.push(:node(node))
-    :some_rows => if right is some(second_half) {
-      // allow(may-not-terminate): each level halves the rows, so the tree is under 64 levels deep.
+    :nobody => {}
+    :everybody => finds.push(:node(node))
+    :somebody if free <= grain => finds.push(:node(node))
+    :somebody => if right is some(second_half) {
+      // allow(may-not-terminate): each level halves the households, so the tree is under 64 levels deep.
       @search(node + 1, own, grain, edit finds)
       @search(second_half, own, grain, edit finds)
     } else {
       for position in from..to {
-        row = @order[position]
-        if @is_free_at[position] and @suits(row, own) { finds.push(:row(row)) }
+        household = @order[position]
+        if @is_free_at[position] and @suits(household, own) { finds.push(:household(household)) }
       }
     }
   }
@@ -391,13 +368,13 @@ fn Pool.fit_of(self, node: Int, own: [Int]) -> Fit {
   proved require @is_sound(node), own.size == @axes.size
   claim every position in @nodes[node].from..@nodes[node].to {
     if @is_free_at[position] {
-      if @meets(@order[position], own) { result is not :no_row } else { result is not :every_row }
+      if @meets(@order[position], own) { result is not :nobody } else { result is not :everybody }
     }
   }
 
-  var fit = Fit.every_row
+  var fit = Fit.everybody
   for at, span in @spans_of(node) {
-    invariant if fit is :every_row {
+    invariant if fit is :everybody {
       every position in @nodes[node].from..@nodes[node].to {
         not @is_free_at[position] or every done in 0..at {
           @axes[done].values.get(@order[position]) is some(value)
@@ -407,28 +384,28 @@ fn Pool.fit_of(self, node: Int, own: [Int]) -> Fit {
     }
 
     match @axes[at].demand.fit(own[at], span) {
-      :no_row => return :no_row
-      :some_rows => fit = :some_rows
-      :every_row => {}
+      :nobody => return :nobody
+      :somebody => fit = :somebody
+      :everybody => {}
     }
   }
 
   fit
 }
 
-fn Pool.suits(self, row: Int, own: [Int]) -> Bool {
+fn Pool.suits(self, household: Int, own: [Int]) -> Bool {
   proved require own.size == @axes.size
-  claim result == @meets(row, own)
+  claim result == @meets(household, own)
 
   for at, axis in @axes {
-    if not axis.demand.allows(own[at], axis.values[row]) { return false }
+    if not axis.demand.allows(own[at], axis.values[household]) { return false }
   }
 
   true
 }
 
-// Returns the node's free row that has `skipped` other free rows before it.
-fn Pool.free_row(self, top: Int, skipped: Int) -> Int {
+// Returns the node's free household that has `skipped` other free households before it.
+fn Pool.free_household(self, top: Int, skipped: Int) -> Int {
   proved require @is_valid(@size()), 0 <= top < @nodes.size
   claim any position in @nodes[top].from..@nodes[top].to {
     @is_free_at[position] and @order[position] == result
@@ -453,66 +430,17 @@ fn Pool.free_row(self, top: Int, skipped: Int) -> Int {
     skip -= 1
   }
 
-  panic("a node's count is the number of its free rows")
+  panic("a node's count is the number of its free households")
 }
 
-// How many rows the list has. It mustn't be empty.
+// How many households the list has. It mustn't be empty.
 fn Shortlist.size(self) -> Int { @ends[@ends.size - 1] }
 
 fn Pool.size_of(self, find: Find) -> Int {
   match find {
-    :row(_) => 1
+    :household(_) => 1
     :node(node) => @nodes[node].free
   }
 }
 
 fn Pool.spans_of(self, node: Int) -> [Span] { @spans[node * @axes.size..(node + 1) * @axes.size] }
-
-pub fn Axis.span_of(self, rows: [Int]) -> Span {
-  claim every row in rows { result.holds(@values.get(row)) }
-
-  var low = @values[rows[0]], high = @values[rows[0]]
-  for row in rows {
-    low = min(low, @values[row])
-    high = max(high, @values[row])
-  }
-
-  Span { low, high }
-}
-
-fn Span.joined(self, other: Span) -> Span {
-  Span { low: min(@low, other.low), high: max(@high, other.high) }
-}
-
-fn Demand.allows(self, own: Size, other: Size) -> Bool {
-  match self {
-    :within(limit) => (own - other).abs() <= limit
-    :different => own != other
-  }
-}
-
-pub fn Demand.fit(self, own: Size, span: Span) -> Fit {
-  // A node is only taken or skipped whole if that's right for every value within its bounds.
-  claim every other in span.low..=span.high {
-    if @is_met(own, other) { result is not :no_row } else { result is not :every_row }
-  }
-
-  match self {
-    :within(limit) => {
-      if span.low - own > limit or own - span.high > limit { return :no_row }
-      if own - span.low <= limit and span.high - own <= limit { :every_row } else { :some_rows }
-    }
-    :different => {
-      if own < span.low or own > span.high { return :every_row }
-      if span.low == span.high { :no_row } else { :some_rows }
-    }
-  }
-}
-
-// How many searches' windows fit side by side in the span.
-fn Demand.windows_across(self, span: Span) -> F64 {
-  match self {
-    :within(limit) => F64(span.high - span.low) / (2.0 * F64(limit) + 1.0)
-    :different => 0.0
-  }
-}

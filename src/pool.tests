@@ -1,27 +1,33 @@
-// The plain version, which tests every row.
-fn suitable_rows(axes: [Axis], is_free: [Bool], row: Int) -> List<Int> {
+import ./axes { Demand }
+
+// The plain version, which tests every household.
+fn suitable_for(axes: [Axis], is_free: [Bool], household: Int) -> List<Int> {
   List.filled_by(is_free.size, other => other).filter(other => {
     is_free[other] and axes.all(axis => match axis.demand {
-      :within(limit) => (axis.values[row] - axis.values[other]).abs() <= limit
-      :different => axis.values[row] != axis.values[other]
+      :within(limit) => (axis.values[household] - axis.values[other]).abs() <= limit
+      :different => axis.values[household] != axis.values[other]
     })
   })
 }
 
-// Every row that could be picked after a search at this grain, once for each way of picking it.
-fn Pool.drawable_rows(self, row: Int, grain: Int) -> List<Int> {
-  var rows = List<Int>()
-  for find in @shortlist(@axes.map(axis => axis.values[row]), grain).finds {
+// Every household that could be picked after a search at this grain, once for each way of picking
+// it.
+fn Pool.drawable_by(self, household: Int, grain: Int) -> List<Int> {
+  var households = List<Int>()
+  for find in @shortlist(@axes.map(axis => axis.values[household]), grain).finds {
     match find {
-      :row(other) => rows.push(other)
-      :node(node) => for skip in 0..@size_of(find) { rows.push(@free_row(node, skip)) }
+      :household(other) => households.push(other)
+      :node(node) => for skip in 0..@size_of(find) { households.push(@free_household(node, skip)) }
     }
   }
 
-  rows.sorted()
+  households.sorted()
 }
 
-test "the tree finds just the rows that a scan does, as the pool empties" (seed: u32, size: u8) {
+test "the tree finds just the households that a scan does, as the pool empties" (
+  seed: u32,
+  size: u8,
+) {
   var dice = Dice.new("{seed}"), is_free = List.filled(size, true)
   axes = List.filled_by(1 + dice.below(4), _ => {
     spread = [1, 2, 5, 40, 300][dice.below(5)]
@@ -29,59 +35,59 @@ test "the tree finds just the rows that a scan does, as the pool empties" (seed:
     Axis { values: List.filled_by(size, _ => dice.below(spread)), demand: demands[dice.below(4)] }
   })
 
-  var pool = Pool.new(size, axes), rows = List.filled_by(size, row => row)
-  dice.shuffle(edit rows)
-  for row in rows {
-    expected = suitable_rows(axes, is_free, row)
-    expect pool.drawable_rows(row, 0) == expected
-    rough = pool.drawable_rows(row, dice.below(100))
+  var pool = Pool.new(size, axes), households = List.filled_by(size, household => household)
+  dice.shuffle(edit households)
+  for household in households {
+    expected = suitable_for(axes, is_free, household)
+    expect pool.drawable_by(household, 0) == expected
+    rough = pool.drawable_by(household, dice.below(100))
     expect rough.filter(other => expected.has(other)) == expected
     expect rough.all(other => is_free[other])
-    drawn = pool.draw(row, edit dice)
+    drawn = pool.draw(household, edit dice)
     expect if drawn is some(partner) { expected.has(partner) } else { expected.is_empty() }
-    pool.remove(row)
-    is_free[row] = false
+    pool.remove(household)
+    is_free[household] = false
   }
 }
 
-test "each suitable row is drawn about as often, across several nodes" {
-  values = List.filled_by(200, row => row)
+test "each suitable household is drawn about as often, across several nodes" {
+  values = List.filled_by(200, household => household)
   pool = Pool.new(200, [Axis { values, demand: :within(30) }, Axis { values, demand: :different }])
   var dice = Dice.new("fair"), times_drawn = Map<Int?, Int>()
   for _ in 0..24_000 { times_drawn.increment(pool.draw(90, edit dice)) }
   expect times_drawn.size == 60 and times_drawn.all((_, times) => 320 < times < 480)
 }
 
-test "each suitable row is drawn about as often, when the pool is large enough for guesses" {
+test "each suitable household is drawn about as often, when the pool is large enough for guesses" {
   // With the narrow window most guesses miss, so the draws end at every grain.
   limit = each(4, 150)
-  values = List.filled_by(5000, row => row)
+  values = List.filled_by(5000, household => household)
   axes = [Axis { values, demand: :within(limit) }, Axis { values, demand: :different }]
   var pool = Pool.new(5000, axes), is_free = List.filled(5000, true)
 
-  // Below the row that draws, only one row in four is left.
-  for row in 0..2500 {
-    if row % 4 == 0 { continue }
-    pool.remove(row)
-    is_free[row] = false
+  // Below the household that draws, only one household in four is left.
+  for household in 0..2500 {
+    if household % 4 == 0 { continue }
+    pool.remove(household)
+    is_free[household] = false
   }
 
-  expected = suitable_rows(axes, is_free, 2500)
+  expected = suitable_for(axes, is_free, 2500)
   var dice = Dice.new("fair"), times_drawn = Map<Int, Int>()
   for _ in 0..200 * expected.size { times_drawn.increment(pool.draw(2500, edit dice) else -1) }
   expect times_drawn.keys().sorted() == expected
   expect times_drawn.all((_, times) => 145 < times < 255)
 }
 
-test "once the free rows are all alike, even the roughest search finds nothing" {
-  values = List.filled_by(1000, row => Int(row % 10 == 0))
+test "once the free households are all alike, even the roughest search finds nothing" {
+  values = List.filled_by(1000, household => Int(household % 10 == 0))
   var pool = Pool.new(1000, [Axis { values, demand: :different }])
-  for row in 0..1000 by 10 {
-    expect pool.drawable_rows(1, 1000).has(row)
-    pool.remove(row)
+  for household in 0..1000 by 10 {
+    expect pool.drawable_by(1, 1000).has(household)
+    pool.remove(household)
   }
 
-  expect pool.drawable_rows(1, 1000).is_empty()
+  expect pool.drawable_by(1, 1000).is_empty()
 }
 
 // More axes than the tree is left to search alone.
@@ -94,19 +100,21 @@ fn many_axes(size: Size, edit dice: Dice) -> List<Axis> {
   })
 }
 
-test "the sieves pass each free row that suits once, and no row that's taken" (seed: u32) {
+test "the sieves pass each free household that suits once, and no household that's taken" (
+  seed: u32,
+) {
   var dice = Dice.new("{seed}")
   size = if dice.below(20) == 0 { 2 * sieve_size + dice.below(3) - 1 } else { 1 + dice.below(600) }
   axes = many_axes(size, edit dice)
   var pool = Pool.new(size, axes), is_free = List.filled(size, true)
   for _ in 0..10 {
-    row = dice.below(size)
-    expected = suitable_rows(axes, is_free, row)
-    sifted = pool.sifted(axes.map(axis => axis.values[row]))
+    household = dice.below(size)
+    expected = suitable_for(axes, is_free, household)
+    sifted = pool.sifted(axes.map(axis => axis.values[household]))
     passed = Set.of(sifted)
     expect passed.size == sifted.size and sifted.all(other => is_free[other])
     expect expected.all(other => passed.has(other))
-    drawn = pool.draw(row, edit dice)
+    drawn = pool.draw(household, edit dice)
     expect if drawn is some(partner) { expected.has(partner) } else { expected.is_empty() }
 
     for other in 0..size {
@@ -117,8 +125,8 @@ test "the sieves pass each free row that suits once, and no row that's taken" (s
   }
 }
 
-test "each suitable row is drawn about as often, when the draws end in several sieves" {
-  // So few rows suit that nearly every guess misses. The sieves let a few others through.
+test "each suitable household is drawn about as often, when the draws end in several sieves" {
+  // So few households suit that nearly every guess misses. The sieves let a few others through.
   size = 2 * sieve_size + 500
   var dice = Dice.new("fair")
   var axes = List.filled_by(14, _ => {
@@ -128,19 +136,20 @@ test "each suitable row is drawn about as often, when the draws end in several s
   axes.push(Axis { values: List.filled_by(size, _ => dice.below(1000)), demand: :within(300) })
   axes.push(Axis { values: List.filled_by(size, _ => dice.below(3)), demand: :different })
 
-  // Row 0 draws. It's in the middle of the other axes, and some rows are made to be like it.
+  // Household 0 draws. It's in the middle of the other axes, and some households are made to be
+  // like it.
   for edit axis in axes[..14] { axis.values[0] = 2 }
   axes[14].values[0] = 500
   for edit axis in axes[..12] {
-    for row in 0..size by 400 { axis.values[row] = 2 }
+    for household in 0..size by 400 { axis.values[household] = 2 }
   }
 
   pool = Pool.new(size, axes)
-  expected = suitable_rows(axes, List.filled(size, true), 0)
+  expected = suitable_for(axes, List.filled(size, true), 0)
   own = axes.map(axis => axis.values[0])
   expect pool.shortlist(own, size / grain_step).finds.size > max_tree_finds
   expect 5 < expected.size < pool.sifted(own).size
-  expect Set.of(expected.map(row => pool.position_of[row] / sieve_size)).size > 1
+  expect Set.of(expected.map(household => pool.position_of[household] / sieve_size)).size > 1
 
   var times_drawn = Map<Int, Int>()
   for _ in 0..200 * expected.size { times_drawn.increment(pool.draw(0, edit dice) else -1) }

@@ -1,52 +1,55 @@
-// Rules out most of some rows as partners, 64 at a time.
+// Rules out most of some households as partners, 64 at a time.
 //
-// A tree can only split on a few axes before it runs out of rows. So where there are many, and each
-// rules out a few rows, a search visits nearly every node. A sieve keeps the rows that may meet a
-// demand as a set of bits, and intersects those sets.
+// A tree can only split on a few axes before it runs out of households. So where there are many,
+// and each rules out a few households, a search visits nearly every node. A sieve keeps the
+// households that may meet a demand as a set of bits, and intersects those sets.
 import bitset { BitSet }
-import ./pool { Axis, Demand, Span, meets_all }
+import ./axes { Axis, Demand, Span, meets_all }
 
 part proofs/sieve
 
 // An axis with more values than this shares them out among this many bands.
 const max_bands = 32
 
-// A sieve knows its rows by their places in the list that it was given. It has a mesh for each
-// axis.
+// A sieve knows its households by their places in the list that it was given. It has a mesh for
+// each axis.
 pub type Sieve { everyone: BitSet, meshes: List<Mesh> }
 
 data Mesh { demand: Demand, span: Span, sets: Sets }
 
 type Sets =
-  // For each band of the span, the rows that are within the limit of some value in it.
+  // For each band of the span, the households that are within the limit of some value in it.
   | near(List<BitSet>)
-  // The rows that differ from the commonest value. Most rows differ from any other.
+  // The households that differ from the commonest value. Most households differ from any other.
   | unlike(commonest: Int, others: BitSet)
 
-pub fn Sieve.new(rows: [Int], axes: [Axis]) -> Sieve {
-  claim result.is_for(rows, axes)
+pub fn Sieve.new(households: [Int], axes: [Axis]) -> Sieve {
+  claim result.is_for(households, axes)
 
   Sieve {
-    everyone: BitSet.new().complement(rows.size),
-    meshes: axes.map(axis => Mesh.new(rows, axis)),
+    everyone: BitSet.new().complement(households.size),
+    meshes: axes.map(axis => Mesh.new(households, axis)),
   }
 }
 
-// The places of all the rows that suit a row whose values are `own`, and maybe of others.
+// The places of all the households that suit a household whose values are `own`, and maybe of
+// others.
 pub fn Sieve.sift(
   self,
   own: [Int],
-  rows: ProofOnly<List<Int>>,
+  households: ProofOnly<List<Int>>,
   axes: ProofOnly<List<Axis>>,
 ) -> List<Size> {
-  proved require @is_for(rows, axes), rows.size <= Size.max_items(), own.size == axes.size
-  claim every place in result { place < rows.size }
-  claim every place, row in rows {
-    if meets_all(row, own, axes) { result.has(place) }
+  proved require @is_for(households, axes),
+    households.size <= Size.max_items(),
+    own.size == axes.size
+  claim every place in result { place < households.size }
+  claim every place, household in households {
+    if meets_all(household, own, axes) { result.has(place) }
   }
 
   for at, mesh in @meshes {
-    if mesh.demand.fit(own[at], mesh.span) is :no_row { return [] }
+    if mesh.demand.fit(own[at], mesh.span) is :nobody { return [] }
   }
 
   var left = copy @everyone
@@ -55,21 +58,21 @@ pub fn Sieve.sift(
       if left.has(place) { @everyone.has(place) }
     }
 
-    invariant every place, row in rows {
-      if meets_all(row, own, axes) { left.has(place) }
+    invariant every place, household in households {
+      if meets_all(household, own, axes) { left.has(place) }
     }
 
-    if mesh.demand.fit(own[at], mesh.span) is :some_rows { mesh.narrow(edit left, own[at]) }
+    if mesh.demand.fit(own[at], mesh.span) is :somebody { mesh.narrow(edit left, own[at]) }
   }
 
   left.list()
 }
 
-fn Mesh.new(rows: [Int], axis: Axis) -> Mesh {
-  claim result.is_for(rows, axis)
+fn Mesh.new(households: [Int], axis: Axis) -> Mesh {
+  claim result.is_for(households, axis)
 
-  span = axis.span_of(rows)
-  values = rows.map(row => axis.values[row])
+  span = axis.span_of(households)
+  values = households.map(household => axis.values[household])
   sets = match axis.demand {
     :within(limit) => Sets.near(near_each_band(values, span, limit))
     :different => unlike_commonest(values)
@@ -78,7 +81,7 @@ fn Mesh.new(rows: [Int], axis: Axis) -> Mesh {
   Mesh { demand: axis.demand, span, sets }
 }
 
-// Takes rows out of `left` that don't meet the demand of a row with this value.
+// Takes households out of `left` that don't meet the demand of a household with this value.
 fn Mesh.narrow(self, edit left: BitSet, own: Int) {
   claim every place: Int {
     left.has(place) == ((old left).has(place) and @passes(place, own))
@@ -118,7 +121,8 @@ fn unlike_commonest(values: [Int]) -> Sets {
 
   var counts = Map<Int, Int>(), others = BitSet.new()
   for value in values { counts.increment(value) }
-  commonest = counts.entry_list().max_by(entry => entry.value)?.key else panic("a sieve has rows")
+  commonest =
+    counts.entry_list().max_by(entry => entry.value)?.key else panic("a sieve has households")
   for place, value in values {
     if value != commonest { others.add(place) }
   }

@@ -1,36 +1,37 @@
-// What keeps a pool's tree true to its rows. Nothing here is built.
+// What keeps a pool's tree true to its households. Nothing here is built.
 part of pool
 
 pub spec fn Pool.size(self) -> Int { @order.size }
 
-// Each of the rows has one position, the root has them all, and every node and sieve is sound.
-pub spec fn Pool.is_valid(self, row_count: Int) -> Bool {
-  @order.size == row_count
-    and @position_of.size == row_count
-    and @is_free_at.size == row_count
-    and (every axis in @axes { axis.values.size == row_count })
-    and (every position, row in @order { @position_of.get(row) == position })
-    and (every row, position in @position_of { @order.get(position) == row })
-    and (row_count == 0 or (@nodes.size > 0 and @nodes[0].from == 0 and @nodes[0].to == row_count))
+// Each of the households has one position, the root has them all, and every node and sieve is
+// sound.
+pub spec fn Pool.is_valid(self, count: Int) -> Bool {
+  @order.size == count
+    and @position_of.size == count
+    and @is_free_at.size == count
+    and (every axis in @axes { axis.values.size == count })
+    and (every position, household in @order { @position_of.get(household) == position })
+    and (every household, position in @position_of { @order.get(position) == household })
+    and (count == 0 or (@nodes.size > 0 and @nodes[0].from == 0 and @nodes[0].to == count))
     and (every node in 0..@nodes.size { @is_sound(node) })
     and (@sieves.size == 0 or are_sieves_of(@sieves, @order, @axes))
 }
 
-// The sieves share out the rows, in order.
+// The sieves share out the households, in order.
 spec fn are_sieves_of(sieves: [Sieve], order: [Int], axes: [Axis]) -> Bool {
   opaque
 
   sieves.size == order.size.ceil_div(sieve_size)
-    and every at, sieve in sieves { sieve.is_for(rows_of_sieve(at, order), axes) }
+    and every at, sieve in sieves { sieve.is_for(households_of_sieve(at, order), axes) }
 }
 
-spec fn rows_of_sieve(at: Int, order: [Int]) -> [Int] {
+spec fn households_of_sieve(at: Int, order: [Int]) -> [Int] {
   if not 0 <= at * sieve_size < order.size { return [] }
   order[at * sieve_size..min((at + 1) * sieve_size, order.size)]
 }
 
-// The node's children share out its rows, and its spans and its count miss none that are free.
-// A count that was too high could only cause a panic or an uneven draw.
+// The node's children share out its households, and its spans and its count miss none that are
+// free. A count that was too high could only cause a panic or an uneven draw.
 spec fn Pool.is_sound(self, node: Int) -> Bool {
   0 <= node < @nodes.size
     and 0 <= @nodes[node].from < @nodes[node].to <= @order.size
@@ -74,42 +75,37 @@ spec fn is_bounded(
     }
 }
 
-pub spec fn Span.holds(self, value: Int?) -> Bool { value is some(it) and @low <= it <= @high }
+// The household meets the demands of one whose values are `own`.
+spec fn Pool.meets(self, household: Int, own: [Int]) -> Bool { meets_all(household, own, @axes) }
 
-// The row meets the demands of one whose values are `own`.
-spec fn Pool.meets(self, row: Int, own: [Int]) -> Bool { meets_all(row, own, @axes) }
-
-pub spec fn meets_all(row: Int, own: [Int], axes: [Axis]) -> Bool {
-  own.size == axes.size and every at, axis in axes {
-    axis.values.get(row) is some(value) and axis.demand.is_met(own[at], value)
-  }
-}
-
-// The row could be picked from this find.
-spec fn Pool.offers(self, find: Find, row: Int) -> Bool {
+// The household could be picked from this find.
+spec fn Pool.offers(self, find: Find, household: Int) -> Bool {
   match find {
-    :row(found) => row == found
+    :household(found) => household == found
     :node(node) => 0 <= node < @nodes.size and any position in @nodes[node].from..@nodes[node].to {
-      @is_free_at.get(position) == true and @order.get(position) == row
+      @is_free_at.get(position) == true and @order.get(position) == household
     }
   }
 }
 
-// Any row that's picked from this find is free, and if the search was exact, suitable.
+// Any household that's picked from this find is free, and if the search was exact, suitable.
 spec fn Pool.is_good(self, find: Find, own: [Int], grain: Int) -> Bool {
   match find {
-    :row(row) => @is_free(row) and @meets(row, own)
+    :household(household) => @is_free(household) and @meets(household, own)
     :node(node) => 0 <= node < @nodes.size
       and (grain > 0 or every position in @nodes[node].from..@nodes[node].to {
-        @order.get(position) is some(row) and if @is_free(row) { @meets(row, own) }
+        @order.get(position) is some(household)
+          and if @is_free(household) { @meets(household, own) }
       })
   }
 }
 
-// Only the rows in `from..to` changed places, and only with each other.
+// Only the households in `from..to` changed places, and only with each other.
 spec fn is_reordered_within(from: Int, to: Int, before: [Int], after: [Int]) -> Bool {
   0 <= from <= to <= before.size
     and after.size == before.size
-    and (every position, row in after { from <= position < to or row == before[position] })
+    and (every position, household in after {
+      from <= position < to or household == before[position]
+    })
     and is_permutation(after[from..to], before[from..to])
 }

@@ -1,16 +1,17 @@
-// Why a sieve never holds back a row that suits. Nothing here is built.
+// Why a sieve never holds back a household that suits. Nothing here is built.
 part of sieve
 
-pub spec fn Sieve.is_for(self, rows: [Int], axes: [Axis]) -> Bool {
-  (every place: Int { @everyone.has(place) == (0 <= place < rows.size) })
+pub spec fn Sieve.is_for(self, households: [Int], axes: [Axis]) -> Bool {
+  (every place: Int { @everyone.has(place) == (0 <= place < households.size) })
     and @meshes.size == axes.size
-    and every at, mesh in @meshes { mesh.is_for(rows, axes[at]) }
+    and every at, mesh in @meshes { mesh.is_for(households, axes[at]) }
 }
 
-// The span has each row's value, and the row passes for any value whose demand it meets.
-spec fn Mesh.is_for(self, rows: [Int], axis: Axis) -> Bool {
-  @demand == axis.demand and every place, row in rows {
-    axis.values.get(row) is some(value) and @span.holds(value) and every own: Int {
+// The span has each household's value, and the household passes for any value whose demand it
+// meets.
+spec fn Mesh.is_for(self, households: [Int], axis: Axis) -> Bool {
+  @demand == axis.demand and every place, household in households {
+    axis.values.get(household) is some(value) and @span.holds(value) and every own: Int {
       if @demand.is_met(own, value) { @passes(place, own) }
     }
   }
@@ -23,7 +24,7 @@ spec fn Mesh.passes(self, place: Int, own: Int) -> Bool {
   }
 }
 
-// The row is in every band that has a value within the limit of its own.
+// The household is in every band that has a value within the limit of its own.
 spec fn is_in_bands(place: Int, value: Int, bands: [BitSet], span: Span, limit: Int) -> Bool {
   every own: Int {
     if own - limit <= value <= own + limit {
