@@ -25,7 +25,7 @@ type Pairing { pools: List<Pool>, is_swapped: List<Bool>, swaps: List<Swap> = []
   // The pools, the flags and the swaps agree on which households are free.
   claim every pool in @pools {
     pool.is_valid(@is_swapped.size)
-      and every household, is_swapped in @is_swapped { pool.is_free(household) != is_swapped }
+      and every household, is_swapped in @is_swapped { pool.tree.is_free(household) != is_swapped }
   }
   claim every household, is_swapped in @is_swapped {
     is_swapped == @swaps.any(swap => swap.involves(household))
@@ -35,12 +35,12 @@ type Pairing { pools: List<Pool>, is_swapped: List<Bool>, swaps: List<Swap> = []
     0 <= swap.first < @is_swapped.size
       and 0 <= swap.second < @is_swapped.size
       and 0 <= swap.bundle < @pools.size
-      and are_matched(swap.first, swap.second, @pools[swap.bundle].axes)
+      and are_matched(swap.first, swap.second, @pools[swap.bundle].tree.axes)
   }
   // No household is in two swaps, or can be drawn as its own partner.
   claim no_row_is_swapped_twice(@swaps)
   claim every pool in @pools {
-    every household in 0..@is_swapped.size { not are_matched(household, household, pool.axes) }
+    every household in 0..@is_swapped.size { not are_matched(household, household, pool.tree.axes) }
   }
 
 // Draws a partner for each risky household that has one, and then for the plan's share of the
@@ -135,7 +135,8 @@ fn pair_households(
   prove every household, score in scores {
     every bundle in 0..plan.bundles.size {
       every partner in 0..scores.size {
-        if score < plan.min_crowd and are_matched(household, partner, pairing.pools[bundle].axes) {
+        if score < plan.min_crowd
+            and are_matched(household, partner, pairing.pools[bundle].tree.axes) {
           pairing.is_swapped[household] or pairing.is_swapped[partner]
         }
       }
@@ -143,7 +144,7 @@ fn pair_households(
   }
 
   prove every at, pool in pairing.pools {
-    are_demands_of(pool.axes, plan.bundles[at], households, table, plan)
+    are_demands_of(pool.tree.axes, plan.bundles[at], households, table, plan)
   }
 
   pairing.swaps
@@ -177,9 +178,9 @@ fn Pairing.find_partner(edit self, household: Int, bundles: [Int]) {
     for done, edit pool in @pools {
       invariant every at, now in @pools {
         now.is_valid(@is_swapped.size)
-          and now.axes == (old @pools)[at].axes
+          and now.tree.axes == (old @pools)[at].tree.axes
           and every other, was_swapped in old @is_swapped {
-            now.is_free(other) != if at < done { @is_swapped[other] } else { was_swapped }
+            now.tree.is_free(other) != if at < done { @is_swapped[other] } else { was_swapped }
           }
       }
 

@@ -1,48 +1,19 @@
 import ./axes { Demand }
+import ./scan { few_axes, suitable_for }
+import ./sieve { sieve_size }
 
-// The plain version, which tests every household.
-fn suitable_for(axes: [Axis], is_free: [Bool], household: Int) -> List<Int> {
-  List.filled_by(is_free.size, other => other).filter(other => {
-    is_free[other] and axes.all(axis => match axis.demand {
-      :within(limit) => (axis.values[household] - axis.values[other]).abs() <= limit
-      :different => axis.values[household] != axis.values[other]
-    })
-  })
+fn Pool.sifted(self, own: [Int]) -> List<Int> {
+  sieves = @sieves else panic("the pool has many axes")
+  sieves.sift(@tree, own)
 }
 
-// Every household that could be picked after a search at this grain, once for each way of picking
-// it.
-fn Pool.drawable_by(self, household: Int, grain: Int) -> List<Int> {
-  var households = List<Int>()
-  for find in @shortlist(@axes.map(axis => axis.values[household]), grain).finds {
-    match find {
-      :household(other) => households.push(other)
-      :node(node) => for skip in 0..@size_of(find) { households.push(@free_household(node, skip)) }
-    }
-  }
-
-  households.sorted()
-}
-
-test "the tree finds just the households that a scan does, as the pool empties" (
-  seed: u32,
-  size: u8,
-) {
+test "a draw finds a partner just if a scan does, as the pool empties" (seed: u32, size: u8) {
   var dice = Dice.new("{seed}"), is_free = List.filled(size, true)
-  axes = List.filled_by(1 + dice.below(4), _ => {
-    spread = [1, 2, 5, 40, 300][dice.below(5)]
-    demands: List<Demand> = [:different, :within(0), :within(3), :within(Int.max_value())]
-    Axis { values: List.filled_by(size, _ => dice.below(spread)), demand: demands[dice.below(4)] }
-  })
-
+  axes = few_axes(size, edit dice)
   var pool = Pool.new(size, axes), households = List.filled_by(size, household => household)
   dice.shuffle(edit households)
   for household in households {
     expected = suitable_for(axes, is_free, household)
-    expect pool.drawable_by(household, 0) == expected
-    rough = pool.drawable_by(household, dice.below(100))
-    expect rough.filter(other => expected.has(other)) == expected
-    expect rough.all(other => is_free[other])
     drawn = pool.draw(household, edit dice)
     expect if drawn is some(partner) { expected.has(partner) } else { expected.is_empty() }
     pool.remove(household)
@@ -77,17 +48,6 @@ test "each suitable household is drawn about as often, when the pool is large en
   for _ in 0..200 * expected.size { times_drawn.increment(pool.draw(2500, edit dice) else -1) }
   expect times_drawn.keys().sorted() == expected
   expect times_drawn.all((_, times) => 145 < times < 255)
-}
-
-test "once the free households are all alike, even the roughest search finds nothing" {
-  values = List.filled_by(1000, household => Int(household % 10 == 0))
-  var pool = Pool.new(1000, [Axis { values, demand: :different }])
-  for household in 0..1000 by 10 {
-    expect pool.drawable_by(1, 1000).has(household)
-    pool.remove(household)
-  }
-
-  expect pool.drawable_by(1, 1000).is_empty()
 }
 
 // More axes than the tree is left to search alone.
@@ -147,9 +107,11 @@ test "each suitable household is drawn about as often, when the draws end in sev
   pool = Pool.new(size, axes)
   expected = suitable_for(axes, List.filled(size, true), 0)
   own = axes.map(axis => axis.values[0])
-  expect pool.shortlist(own, size / grain_step).finds.size > max_tree_finds
+  expect pool.tree.shortlist(own, size / grain_step).finds.size > max_tree_finds
   expect 5 < expected.size < pool.sifted(own).size
-  expect Set.of(expected.map(household => pool.position_of[household] / sieve_size)).size > 1
+  expect Set.of(
+    expected.map(household => pool.tree.order.find(household).map(at => at / sieve_size))
+  ).size > 1
 
   var times_drawn = Map<Int, Int>()
   for _ in 0..200 * expected.size { times_drawn.increment(pool.draw(0, edit dice) else -1) }

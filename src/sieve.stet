@@ -5,15 +5,22 @@
 // households that may meet a demand as a set of bits, and intersects those sets.
 import bitset { BitSet }
 import ./axes { Axis, Demand, Span, meets_all }
+import ./tree { Tree }
 
 part proofs/sieve
+
+// How many households a sieve is for.
+pub const sieve_size = 8192
 
 // An axis with more values than this shares them out among this many bands.
 const max_bands = 32
 
+// A sieve for each `sieve_size` households of a tree, in the tree's order.
+pub type Sieves { parts: List<Sieve> }
+
 // A sieve knows its households by their places in the list that it was given. It has a mesh for
 // each axis.
-pub type Sieve { everyone: BitSet, meshes: List<Mesh> }
+type Sieve { everyone: BitSet, meshes: List<Mesh> }
 
 data Mesh { demand: Demand, span: Span, sets: Sets }
 
@@ -23,7 +30,49 @@ type Sets =
   // The households that differ from the commonest value. Most households differ from any other.
   | unlike(commonest: Int, others: BitSet)
 
-pub fn Sieve.new(households: [Int], axes: [Axis]) -> Sieve {
+pub fn Sieves.new(tree: Tree) -> Sieves {
+  claim result.are_for(tree.order, tree.axes)
+
+  var parts = List<Sieve>()
+  for at in 0..tree.order.size.ceil_div(sieve_size) {
+    end = min((at + 1) * sieve_size, tree.order.size)
+    parts.push(Sieve.new(tree.order[at * sieve_size..end], tree.axes))
+  }
+
+  Sieves { parts }
+}
+
+// The tree's free households that pass, among which are all that suit one whose values are `own`.
+pub fn Sieves.sift(self, tree: Tree, own: [Int]) -> List<Int> {
+  proved require tree.is_valid(tree.size()), @are_for(tree.order, tree.axes)
+  proved require own.size == tree.axes.size
+  claim every household in result { tree.is_free(household) }
+  claim every position, household in tree.order {
+    if tree.is_free_at[position] and tree.meets(household, own) { result.has(household) }
+  }
+
+  var passed = List<Int>()
+  for at, sieve in @parts {
+    places = sieve.sift(own, proof_only(households_of_sieve(at, tree.order)), proof_only(tree.axes))
+    for done, place in places {
+      invariant every household in passed { tree.is_free(household) }
+      invariant every position, household in tree.order {
+        if tree.is_free_at[position]
+            and tree.meets(household, own)
+            and (position < at * sieve_size or places[..done].has(position - at * sieve_size)) {
+          passed.has(household)
+        }
+      }
+
+      position = at * sieve_size + place
+      if tree.is_free_at[position] { passed.push(tree.order[position]) }
+    }
+  }
+
+  passed
+}
+
+fn Sieve.new(households: [Int], axes: [Axis]) -> Sieve {
   claim result.is_for(households, axes)
 
   Sieve {
@@ -34,7 +83,7 @@ pub fn Sieve.new(households: [Int], axes: [Axis]) -> Sieve {
 
 // The places of all the households that suit a household whose values are `own`, and maybe of
 // others.
-pub fn Sieve.sift(
+fn Sieve.sift(
   self,
   own: [Int],
   households: ProofOnly<List<Int>>,

@@ -4,7 +4,7 @@ part of pairing
 // The demands are as they were, and a household that was swapped still is.
 spec fn Pairing.follows(self, earlier: Pairing) -> Bool {
   @pools.size == earlier.pools.size
-    and (every at, pool in @pools { pool.axes == earlier.pools[at].axes })
+    and (every at, pool in @pools { pool.tree.axes == earlier.pools[at].tree.axes })
     and @is_swapped.size == earlier.is_swapped.size
     and every household, was_swapped in earlier.is_swapped {
       if was_swapped { @is_swapped[household] }
@@ -16,7 +16,7 @@ spec fn Pairing.is_settled(self, household: Int, bundles: [Int]) -> Bool {
   0 <= household < @is_swapped.size
     and (@is_swapped[household] or every bundle in bundles {
       0 <= bundle < @pools.size and every other, is_swapped in @is_swapped {
-        is_swapped or not are_matched(household, other, @pools[bundle].axes)
+        is_swapped or not are_matched(household, other, @pools[bundle].tree.axes)
       }
     })
 }

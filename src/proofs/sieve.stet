@@ -1,7 +1,20 @@
 // Why a sieve never holds back a household that suits. Nothing here is built.
 part of sieve
 
-pub spec fn Sieve.is_for(self, households: [Int], axes: [Axis]) -> Bool {
+// The sieves share out the households, in order.
+pub spec fn Sieves.are_for(self, order: [Int], axes: [Axis]) -> Bool {
+  opaque
+
+  @parts.size == order.size.ceil_div(sieve_size)
+    and every at, sieve in @parts { sieve.is_for(households_of_sieve(at, order), axes) }
+}
+
+spec fn households_of_sieve(at: Int, order: [Int]) -> [Int] {
+  if not 0 <= at * sieve_size < order.size { return [] }
+  order[at * sieve_size..min((at + 1) * sieve_size, order.size)]
+}
+
+spec fn Sieve.is_for(self, households: [Int], axes: [Axis]) -> Bool {
   (every place: Int { @everyone.has(place) == (0 <= place < households.size) })
     and @meshes.size == axes.size
     and every at, mesh in @meshes { mesh.is_for(households, axes[at]) }

@@ -1,11 +1,11 @@
-// What keeps a pool's tree true to its households. Nothing here is built.
-part of pool
+// What keeps a tree true to its households. Nothing here is built.
+part of tree
 
-pub spec fn Pool.size(self) -> Int { @order.size }
+pub spec fn Tree.size(self) -> Int { @order.size }
 
-// Each of the households has one position, the root has them all, and every node and sieve is
+// Each of the households has one position, the root has them all, and every node is
 // sound.
-pub spec fn Pool.is_valid(self, count: Int) -> Bool {
+pub spec fn Tree.is_valid(self, count: Int) -> Bool {
   @order.size == count
     and @position_of.size == count
     and @is_free_at.size == count
@@ -14,25 +14,11 @@ pub spec fn Pool.is_valid(self, count: Int) -> Bool {
     and (every household, position in @position_of { @order.get(position) == household })
     and (count == 0 or (@nodes.size > 0 and @nodes[0].from == 0 and @nodes[0].to == count))
     and (every node in 0..@nodes.size { @is_sound(node) })
-    and (@sieves.size == 0 or are_sieves_of(@sieves, @order, @axes))
-}
-
-// The sieves share out the households, in order.
-spec fn are_sieves_of(sieves: [Sieve], order: [Int], axes: [Axis]) -> Bool {
-  opaque
-
-  sieves.size == order.size.ceil_div(sieve_size)
-    and every at, sieve in sieves { sieve.is_for(households_of_sieve(at, order), axes) }
-}
-
-spec fn households_of_sieve(at: Int, order: [Int]) -> [Int] {
-  if not 0 <= at * sieve_size < order.size { return [] }
-  order[at * sieve_size..min((at + 1) * sieve_size, order.size)]
 }
 
 // The node's children share out its households, and its spans and its count miss none that are
 // free. A count that was too high could only cause a panic or an uneven draw.
-spec fn Pool.is_sound(self, node: Int) -> Bool {
+spec fn Tree.is_sound(self, node: Int) -> Bool {
   0 <= node < @nodes.size
     and 0 <= @nodes[node].from < @nodes[node].to <= @order.size
     and @is_free_at.size == @order.size
@@ -76,10 +62,12 @@ spec fn is_bounded(
 }
 
 // The household meets the demands of one whose values are `own`.
-spec fn Pool.meets(self, household: Int, own: [Int]) -> Bool { meets_all(household, own, @axes) }
+pub spec fn Tree.meets(self, household: Int, own: [Int]) -> Bool {
+  meets_all(household, own, @axes)
+}
 
 // The household could be picked from this find.
-spec fn Pool.offers(self, find: Find, household: Int) -> Bool {
+pub spec fn Tree.offers(self, find: Find, household: Int) -> Bool {
   match find {
     :household(found) => household == found
     :node(node) => 0 <= node < @nodes.size and any position in @nodes[node].from..@nodes[node].to {
@@ -89,7 +77,7 @@ spec fn Pool.offers(self, find: Find, household: Int) -> Bool {
 }
 
 // Any household that's picked from this find is free, and if the search was exact, suitable.
-spec fn Pool.is_good(self, find: Find, own: [Int], grain: Int) -> Bool {
+pub spec fn Tree.is_good(self, find: Find, own: [Int], grain: Int) -> Bool {
   match find {
     :household(household) => @is_free(household) and @meets(household, own)
     :node(node) => 0 <= node < @nodes.size
