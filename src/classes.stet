@@ -34,6 +34,19 @@ pub fn Classes.by_key<K: Key + Copy>(row_count: Size, key_of: fn(Int) -> K) -> C
   Classes { of_row, count: class_of_key.size }
 }
 
+// Rows stay in the same class if they have the same value too.
+pub fn Classes.split_by(self, values: [Int]) -> Classes {
+  require values.size == @of_row.size
+  claim result.of_row.size == @of_row.size
+  claim every a in 0..values.size {
+    every b in 0..values.size {
+      result.has_together(a, b) == (@has_together(a, b) and values[a] == values[b])
+    }
+  }
+
+  Classes.by_key(values.size, row => (@of_row[row], values[row]))
+}
+
 // Rows are in the same class if they are in each of `parts`. With no parts, all rows are.
 pub fn Classes.combined(row_count: Size, parts: [Classes]) -> Classes {
   claim result.of_row.size == row_count
@@ -51,7 +64,7 @@ pub fn Classes.combined(row_count: Size, parts: [Classes]) -> Classes {
       }
     }
 
-    classes = Classes.by_key(row_count, row => (classes.of_row[row], part.of_row[row]))
+    classes = classes.split_by(part.of_row)
   }
 
   classes

@@ -1,21 +1,17 @@
 // Decides which households are swapped, and with whom.
-import ./axes { Axis, are_matched }
-import ./classes { Classes }
+import ./axes { are_matched }
+import ./demands { are_demands_of, axes_for }
 import ./dice { Dice }
 import ./households { Households }
-import ./plan { Field, Plan }
+import ./plan { Plan }
 import ./pool { Pool }
 import ./promises {
   Swap, are_for_risky_households, are_suitable, keep_households_whole, leave_no_partner_unused,
   no_row_is_swapped_twice, pair_like_members,
 }
-import ./roles { Selection }
 import ./survey { Survey, are_households_of }
 import ./table { Table }
-import ./terms {
-  agree_on, are_near, are_suited, counts_as_change, has_whole_households, is_missing, is_swapped,
-  members_suit_alike,
-}
+import ./terms { are_suited, has_whole_households, is_swapped, members_suit_alike }
 
 part proofs/pairing
 
@@ -95,7 +91,7 @@ fn pair_households(
   bundles = List.filled_by(plan.bundles.size, bundle => bundle)
   var pairing = Pairing {
     pools: bundles.map(
-      bundle => Pool.new(scores.size, demands(survey, households, plan, bundle, table))
+      bundle => Pool.new(scores.size, axes_for(bundle, survey, households, plan, table))
     ),
     is_swapped: List.filled(scores.size, false),
     dice: Dice.new(seed),
@@ -190,78 +186,4 @@ fn Pairing.find_partner(edit self, household: Int, bundles: [Int]) {
 
     return
   }
-}
-
-// What makes a partner suitable for the bundle at this position.
-fn demands(
-  survey: Survey,
-  households: Households,
-  plan: Plan,
-  at: Int,
-  table: ProofOnly<Table>,
-) -> List<Axis> {
-  proved require survey.describes(table, plan), households.describes(table, plan)
-  proved require 0 <= at < plan.bundles.size
-  claim are_demands_of(result, plan.bundles[at], households, table, plan)
-
-  bundle = plan.bundles[at]
-
-  // A swap of equal values would protect nobody. If the bundle has identifying columns, one of
-  // those has to change.
-  traits = Selection.exchanged_traits(at)
-  to_change = if survey.has_any(traits) { traits } else { :fields(at) }
-  proof survey.finds_parts(at, table, plan)
-  var axes: List<Axis> = [
-    Axis { values: households.peers.of_row, demand: :within(0) },
-    Axis {
-      values: households.shared(survey.classes_by(to_change, proof_only(plan), table).of_row),
-      demand: :different,
-    },
-  ]
-
-  prove every name: Text {
-    to_change.names(plan).has(name) == counts_as_change(name, bundle, plan)
-  }
-
-  for done, field in bundle {
-    invariant axes.size > 0 and axes[0].demand == :within(0)
-    invariant every axis in axes { axis.values.size == households.members.size }
-    invariant every own in 0..households.members.size {
-      every other in 0..households.members.size {
-        table.rows.get(households.head(own)) is some(a)
-          and table.rows.get(households.head(other)) is some(b)
-          and are_matched(own, other, axes)
-            == (households.peers.has_together(own, other)
-              and not agree_on(to_change.names(plan), a, b, table.columns, plan)
-              and every earlier in bundle[..done] { are_near(a, b, earlier, table, plan) })
-      }
-    }
-
-    limit = field.rank_limit else continue
-    ranks = survey.ranks(field.column, proof_only(plan), table)
-
-    // A missing answer is near no number, so it only pairs with another. All such demands share the
-    // first axis, which a pool then splits on first.
-    is_missing = households.shared(ranks.map(rank => Int(rank is none)))
-    axes[0].values = classes_by_both(axes[0].values, is_missing)
-    axes.push(Axis {
-      values: households.shared(ranks.map(rank => rank else 0)),
-      demand: :within(limit),
-    })
-  }
-
-  axes
-}
-
-// Two households are in one class if they agree in both lists.
-fn classes_by_both(first: [Int], second: [Int]) -> List<Int> {
-  proved require first.size == second.size
-  claim result.size == first.size
-  claim every a in 0..first.size {
-    every b in 0..first.size {
-      (result[a] == result[b]) == (first[a] == first[b] and second[a] == second[b])
-    }
-  }
-
-  Classes.by_key(first.size, at => (first[at], second[at])).of_row
 }

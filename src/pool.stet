@@ -3,7 +3,7 @@
 // A wide rank limit cuts through many of the tree's nodes, but then many households suit. So a draw
 // starts with guesses among a few large nodes, and only searches more finely while those miss.
 //
-// With many axes, finer searches skip next to nothing. Sieves then take over from the tree.
+// With many rank limits, finer searches skip next to nothing. Sieves then take over from the tree.
 import ./axes { Axis, are_matched }
 import ./dice { Dice }
 import ./sieve { Sieves }
@@ -12,9 +12,9 @@ import ./tree { Tree, max_leaf_size }
 // How much finer each search is than the last. Any step above 1 gives a fair draw.
 const grain_step = 16
 
-// These are only for speed. A pool has sieves if it has more axes than four numbers need, and a
-// draw turns to them once a search finds more than a few nodes.
-const max_tree_axes = 6
+// These are only for speed. A pool has sieves if more than a few of its axes have rank limits, and
+// a draw turns to them once a search finds more than a few nodes.
+const max_tree_limits = 4
 const max_tree_finds = 4
 
 // Sifting is slow if many households suit, so a draw first spends about as long on guesses.
@@ -33,7 +33,8 @@ pub fn Pool.new(count: Size, take axes: List<Axis>) -> Pool {
   claim every household in 0..count { result.tree.is_free(household) }
 
   tree = Tree.new(count, axes)
-  sieves = if tree.axes.size > max_tree_axes { Sieves.new(tree) } else { none }
+  limits = tree.axes.count(axis => axis.demand is :within(limit) and limit > 0)
+  sieves = if limits > max_tree_limits { Sieves.new(tree) } else { none }
   Pool { tree, sieves }
 }
 

@@ -3,7 +3,7 @@ import ./scan { few_axes, suitable_for }
 import ./sieve { sieve_size }
 
 fn Pool.sifted(self, own: [Int]) -> List<Int> {
-  sieves = @sieves else panic("the pool has many axes")
+  sieves = @sieves else panic("the pool has sieves")
   sieves.sift(@tree, own)
 }
 
@@ -50,9 +50,8 @@ test "each suitable household is drawn about as often, when the pool is large en
   expect times_drawn.all((_, times) => 145 < times < 255)
 }
 
-// More axes than the tree is left to search alone.
 fn many_axes(size: Size, edit dice: Dice) -> List<Axis> {
-  List.filled_by(max_tree_axes + 1 + dice.below(6), _ => {
+  List.filled_by(7 + dice.below(6), _ => {
     spread = [1, 2, 5, 33, 1000][dice.below(5)]
     limits = [0, 1, spread / 3, spread / 2, Int.max_value()]
     demand = if dice.below(5) == 0 { Demand.different } else { :within(limits[dice.below(5)]) }
@@ -66,7 +65,10 @@ test "the sieves pass each free household that suits once, and no household that
   var dice = Dice.new("{seed}")
   size = if dice.below(20) == 0 { 2 * sieve_size + dice.below(3) - 1 } else { 1 + dice.below(600) }
   axes = many_axes(size, edit dice)
-  var pool = Pool.new(size, axes), is_free = List.filled(size, true)
+
+  // The pool gets sieves however few of these axes have rank limits.
+  tree = Tree.new(size, axes)
+  var pool = Pool { sieves: Sieves.new(tree), tree }, is_free = List.filled(size, true)
   for _ in 0..10 {
     household = dice.below(size)
     expected = suitable_for(axes, is_free, household)
@@ -117,4 +119,13 @@ test "each suitable household is drawn about as often, when the draws end in sev
   for _ in 0..200 * expected.size { times_drawn.increment(pool.draw(0, edit dice) else -1) }
   expect times_drawn.keys().sorted() == expected
   expect times_drawn.all((_, times) => 145 < times < 255)
+}
+
+test "a pool has sieves from five rank limits on, whatever its other axes" {
+  (limits, others) = (each(4, 5), each(0, 9))
+  demands = List.filled(limits, Demand.within(1))
+    + List.filled(others, Demand.within(0))
+    + List.filled(others, Demand.different)
+  pool = Pool.new(2, demands.map(demand => Axis { values: [0, 1], demand }))
+  expect (pool.sieves is not none) == (limits == 5)
 }

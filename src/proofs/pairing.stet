@@ -21,23 +21,6 @@ spec fn Pairing.is_settled(self, household: Int, bundles: [Int]) -> Bool {
     })
 }
 
-// Two households match on these axes exactly if they suit each other for the bundle.
-spec fn are_demands_of(
-  axes: [Axis],
-  bundle: [Field],
-  households: Households,
-  table: Table,
-  plan: Plan,
-) -> Bool {
-  (every axis in axes { axis.values.size == households.members.size })
-    and every own in 0..households.members.size {
-      every other in 0..households.members.size {
-        are_matched(own, other, axes)
-          == are_suited(households.head(own), households.head(other), bundle, table, plan)
-      }
-    }
-}
-
 // These three say of pairs of households what `draw_swaps` claims of their members.
 spec fn are_suitable_pairs(
   pairs: [Swap],
