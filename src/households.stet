@@ -20,6 +20,9 @@ pub data Households {
   of_row: ProofOnly<List<Int>>,
 }
 
+// Two households that exchange the fields in `plan.bundles[bundle]`. A `Swap` is of two rows.
+pub data Pair { chooser: Int, partner: Int, bundle: Int }
+
 pub fn Households.of(survey: Survey, plan: ProofOnly<Plan>, table: ProofOnly<Table>) -> Households {
   proved require survey.describes(table, plan), are_households_of(survey.households, table, plan)
   claim result.describes(table, plan)
@@ -118,15 +121,15 @@ pub fn Households.shared(self, values: [Int]) -> List<Int> {
   @members.map(rows => values[rows[0]])
 }
 
-// Turns swaps of households into swaps of their members.
+// Turns pairs of households into swaps of their members.
 pub fn Households.pair_off(
   self,
-  pairs: [Swap],
+  pairs: [Pair],
   plan: ProofOnly<Plan>,
   table: ProofOnly<Table>,
 ) -> List<Swap> {
-  proved require @describes(table, plan), no_row_is_swapped_twice(pairs)
-  proved require every pair in pairs { @peers.has_together(pair.first, pair.second) }
+  proved require @describes(table, plan), no_household_is_paired_twice(pairs)
+  proved require every pair in pairs { @peers.has_together(pair.chooser, pair.partner) }
   claim no_row_is_swapped_twice(result)
   claim @are_paired_off(result, pairs)
 
@@ -137,13 +140,13 @@ pub fn Households.pair_off(
     }
 
     spec earlier = swaps
-    for place, first in @members[pair.first] {
+    for place, first in @members[pair.chooser] {
       invariant swaps.size == earlier.size + place and earlier.is_prefix_of(swaps)
       invariant every at in earlier.size..swaps.size {
         @is_swap_at(at - earlier.size, swaps[at], pair)
       }
 
-      swaps.push(Swap { first, second: @members[pair.second][place], bundle: pair.bundle })
+      swaps.push(Swap { first, second: @members[pair.partner][place], bundle: pair.bundle })
     }
   }
 

@@ -2,7 +2,7 @@
 import ./axes { are_matched }
 import ./demands { are_demands_of, axes_for }
 import ./dice { Dice }
-import ./households { Households }
+import ./households { Households, Pair, no_household_is_paired_twice }
 import ./plan { Plan }
 import ./pool { Pool }
 import ./promises {
@@ -11,32 +11,31 @@ import ./promises {
 }
 import ./survey { Survey, are_households_of }
 import ./table { Table }
-import ./terms { are_suited, has_whole_households, is_swapped, members_suit_alike }
+import ./terms { are_suited, has_whole_households, members_suit_alike }
 
 part proofs/pairing
 
-// There's a pool for each bundle, and a household that's swapped leaves them all. The pools and
-// the swaps here number households, and not rows.
-type Pairing { pools: List<Pool>, is_swapped: List<Bool>, swaps: List<Swap> = [], dice: Dice }
-  // The pools, the flags and the swaps agree on which households are free.
+// There's a pool for each bundle, and a household that's paired leaves them all.
+type Pairing { pools: List<Pool>, is_paired: List<Bool>, pairs: List<Pair> = [], dice: Dice }
+  // The pools, the flags and the pairs agree on which households are free.
   claim every pool in @pools {
-    pool.is_valid(@is_swapped.size)
-      and every household, is_swapped in @is_swapped { pool.tree.is_free(household) != is_swapped }
+    pool.is_valid(@is_paired.size)
+      and every household, is_paired in @is_paired { pool.tree.is_free(household) != is_paired }
   }
-  claim every household, is_swapped in @is_swapped {
-    is_swapped == @swaps.any(swap => swap.involves(household))
+  claim every household, is_paired in @is_paired {
+    is_paired == @pairs.any(pair => pair.involves(household))
   }
   // Each pair met the demands of its bundle.
-  claim every swap in @swaps {
-    0 <= swap.first < @is_swapped.size
-      and 0 <= swap.second < @is_swapped.size
-      and 0 <= swap.bundle < @pools.size
-      and are_matched(swap.first, swap.second, @pools[swap.bundle].tree.axes)
+  claim every pair in @pairs {
+    0 <= pair.chooser < @is_paired.size
+      and 0 <= pair.partner < @is_paired.size
+      and 0 <= pair.bundle < @pools.size
+      and are_matched(pair.chooser, pair.partner, @pools[pair.bundle].tree.axes)
   }
-  // No household is in two swaps, or can be drawn as its own partner.
-  claim no_row_is_swapped_twice(@swaps)
+  // No household is in two pairs, or can be drawn as its own partner.
+  claim no_household_is_paired_twice(@pairs)
   claim every pool in @pools {
-    every household in 0..@is_swapped.size { not are_matched(household, household, pool.tree.axes) }
+    every household in 0..@is_paired.size { not are_matched(household, household, pool.tree.axes) }
   }
 
 // Draws a partner for each risky household that has one, and then for the plan's share of the
@@ -62,7 +61,7 @@ pub fn draw_swaps(
   pairs = pair_households(survey, households, plan, scores, seed, table)
 
   // Suitable households have one make-up, so their members line up.
-  prove every pair in pairs { households.peers.has_together(pair.first, pair.second) }
+  prove every pair in pairs { households.peers.has_together(pair.chooser, pair.partner) }
   swaps = households.pair_off(pairs, proof_only(plan), table)
   proof households.stay_whole(swaps, pairs, table, plan)
   proof households.pair_in_order(swaps, pairs, table, plan)
@@ -72,7 +71,7 @@ pub fn draw_swaps(
   swaps
 }
 
-// The same draw, as swaps of households. `scores` has each household's.
+// The same draw, as pairs of households. `scores` has each household's.
 fn pair_households(
   survey: Survey,
   households: Households,
@@ -80,10 +79,10 @@ fn pair_households(
   scores: [Int],
   seed: [u8],
   table: ProofOnly<Table>,
-) -> List<Swap> {
+) -> List<Pair> {
   proved require survey.describes(table, plan), households.describes(table, plan)
   proved require scores.size == households.members.size, seed.size > 0
-  claim no_row_is_swapped_twice(result)
+  claim no_household_is_paired_twice(result)
   claim are_suitable_pairs(result, households, table, plan)
   claim leave_no_household_unused(result, scores, households, table, plan)
   claim plan.extra_rate > 0.0 or are_chosen_by_risky(result, scores, plan)
@@ -93,7 +92,7 @@ fn pair_households(
     pools: bundles.map(
       bundle => Pool.new(scores.size, axes_for(bundle, survey, households, plan, table))
     ),
-    is_swapped: List.filled(scores.size, false),
+    is_paired: List.filled(scores.size, false),
     dice: Dice.new(seed),
   }
 
@@ -133,7 +132,7 @@ fn pair_households(
       every partner in 0..scores.size {
         if score < plan.min_crowd
             and are_matched(household, partner, pairing.pools[bundle].tree.axes) {
-          pairing.is_swapped[household] or pairing.is_swapped[partner]
+          pairing.is_paired[household] or pairing.is_paired[partner]
         }
       }
     }
@@ -143,13 +142,30 @@ fn pair_households(
     are_demands_of(pool.tree.axes, plan.bundles[at], households, table, plan)
   }
 
-  pairing.swaps
+  prove every household, score in scores {
+    every bundle in plan.bundles {
+      every partner in 0..scores.size {
+        if score < plan.min_crowd
+            and are_suited(
+              households.head(household),
+              households.head(partner),
+              bundle,
+              table,
+              plan,
+            ) {
+          pairing.is_paired[household] or pairing.is_paired[partner]
+        }
+      }
+    }
+  }
+
+  pairing.pairs
 }
 
 fn Pairing.find_partners(edit self, choosers: [Int], bundles: [Int]) {
   claim @follows(old self)
   claim every household in choosers { @is_settled(household, bundles) }
-  claim every swap in @swaps { (old @swaps).has(swap) or choosers.has(swap.first) }
+  claim every pair in @pairs { (old @pairs).has(pair) or choosers.has(pair.chooser) }
 
   for household in choosers { @find_partner(household, bundles) }
 }
@@ -157,10 +173,10 @@ fn Pairing.find_partners(edit self, choosers: [Int], bundles: [Int]) {
 // Tries the bundles in a random order, and pairs the household by the first that offers a partner.
 fn Pairing.find_partner(edit self, household: Int, bundles: [Int]) {
   claim @is_settled(household, bundles)
-  claim every swap in @swaps { (old @swaps).has(swap) or swap.first == household }
+  claim every pair in @pairs { (old @pairs).has(pair) or pair.chooser == household }
   claim @follows(old self)
 
-  if @is_swapped[household] { return }
+  if @is_paired[household] { return }
 
   var shuffled = copy bundles
   @dice.shuffle(edit shuffled)
@@ -168,15 +184,15 @@ fn Pairing.find_partner(edit self, household: Int, bundles: [Int]) {
     invariant @is_settled(household, shuffled[..tried])
 
     partner = @pools[bundle].draw(household, edit @dice) else continue
-    @swaps.push(Swap { first: household, second: partner, bundle })
-    @is_swapped[household] = true
-    @is_swapped[partner] = true
+    @pairs.push(Pair { chooser: household, partner, bundle })
+    @is_paired[household] = true
+    @is_paired[partner] = true
     for done, edit pool in @pools {
       invariant every at, now in @pools {
-        now.is_valid(@is_swapped.size)
+        now.is_valid(@is_paired.size)
           and now.tree.axes == (old @pools)[at].tree.axes
-          and every other, was_swapped in old @is_swapped {
-            now.tree.is_free(other) != if at < done { @is_swapped[other] } else { was_swapped }
+          and every other, was_paired in old @is_paired {
+            now.tree.is_free(other) != if at < done { @is_paired[other] } else { was_paired }
           }
       }
 

@@ -2,6 +2,18 @@
 // is built.
 part of households
 
+pub spec fn Pair.involves(self, household: Int) -> Bool {
+  household == @chooser or household == @partner
+}
+
+pub spec fn no_household_is_paired_twice(pairs: [Pair]) -> Bool {
+  every i, pair in pairs {
+    pair.chooser != pair.partner and every j in 0..i {
+      not pairs[j].involves(pair.chooser) and not pairs[j].involves(pair.partner)
+    }
+  }
+}
+
 // The member who stands for the household.
 pub spec fn Households.head(self, household: Int) -> Int { @members.get(household)?.get(0) else -1 }
 
@@ -57,25 +69,25 @@ pub spec fn Households.are_scores(self, scores: [Int], crowds: [Int]) -> Bool {
 }
 
 // The swaps are those of each pair's members, place by place.
-pub spec fn Households.are_paired_off(self, swaps: [Swap], pairs: [Swap]) -> Bool {
+pub spec fn Households.are_paired_off(self, swaps: [Swap], pairs: [Pair]) -> Bool {
   (every swap in swaps {
     any pair in pairs { @is_swap_of(swap, pair) }
   })
     and every pair in pairs {
-      @members.get(pair.first) is some(rows) and every place in 0..rows.size {
+      @members.get(pair.chooser) is some(rows) and every place in 0..rows.size {
         any swap in swaps { @is_swap_at(place, swap, pair) }
       }
     }
 }
 
-pub spec fn Households.is_swap_of(self, swap: Swap, pair: Swap) -> Bool {
-  @members.get(pair.first) is some(rows)
+pub spec fn Households.is_swap_of(self, swap: Swap, pair: Pair) -> Bool {
+  @members.get(pair.chooser) is some(rows)
     and any place in 0..rows.size { @is_swap_at(place, swap, pair) }
 }
 
-spec fn Households.is_swap_at(self, place: Int, swap: Swap, pair: Swap) -> Bool {
-  @members.get(pair.first)?.get(place) == swap.first
-    and @members.get(pair.second)?.get(place) == swap.second
+spec fn Households.is_swap_at(self, place: Int, swap: Swap, pair: Pair) -> Bool {
+  @members.get(pair.chooser)?.get(place) == swap.first
+    and @members.get(pair.partner)?.get(place) == swap.second
     and swap.bundle == pair.bundle
 }
 
@@ -83,18 +95,18 @@ spec fn Households.is_swap_at(self, place: Int, swap: Swap, pair: Swap) -> Bool 
 pub proof fn Households.members_follow(
   self,
   swaps: [Swap],
-  pairs: [Swap],
+  pairs: [Pair],
   table: Table,
   plan: Plan,
 ) {
   require @describes(table, plan), @are_paired_off(swaps, pairs)
-  require every pair in pairs { @peers.has_together(pair.first, pair.second) }
+  require every pair in pairs { @peers.has_together(pair.chooser, pair.partner) }
   claim every pair in pairs {
     every row, household in @of_row {
-      (if household == pair.first {
+      (if household == pair.chooser {
         any swap in swaps { swap.first == row and @is_between(swap, pair) }
       })
-        and if household == pair.second {
+        and if household == pair.partner {
           any swap in swaps { swap.second == row and @is_between(swap, pair) }
         }
     }
@@ -110,33 +122,33 @@ pub proof fn Households.members_follow(
 proof fn Households.member_follows(
   self,
   row: Int,
-  pair: Swap,
+  pair: Pair,
   swaps: [Swap],
-  pairs: [Swap],
+  pairs: [Pair],
   table: Table,
   plan: Plan,
 ) {
   require @describes(table, plan), @are_paired_off(swaps, pairs)
-  require pairs.has(pair), @peers.has_together(pair.first, pair.second), 0 <= row < @of_row.size
-  claim if @of_row[row] == pair.first {
+  require pairs.has(pair), @peers.has_together(pair.chooser, pair.partner), 0 <= row < @of_row.size
+  claim if @of_row[row] == pair.chooser {
     any swap in swaps { swap.first == row and @is_between(swap, pair) }
   }
 
-  claim if @of_row[row] == pair.second {
+  claim if @of_row[row] == pair.partner {
     any swap in swaps { swap.second == row and @is_between(swap, pair) }
   }
 }
 
 // The swap is of the pair's bundle, between a member of each of its households.
-pub spec fn Households.is_between(self, swap: Swap, pair: Swap) -> Bool {
-  @of_row.get(swap.first) == pair.first
-    and @of_row.get(swap.second) == pair.second
+pub spec fn Households.is_between(self, swap: Swap, pair: Pair) -> Bool {
+  @of_row.get(swap.first) == pair.chooser
+    and @of_row.get(swap.second) == pair.partner
     and swap.bundle == pair.bundle
 }
 
-pub proof fn Households.stay_whole(self, swaps: [Swap], pairs: [Swap], table: Table, plan: Plan) {
+pub proof fn Households.stay_whole(self, swaps: [Swap], pairs: [Pair], table: Table, plan: Plan) {
   require @describes(table, plan), @are_paired_off(swaps, pairs)
-  require every pair in pairs { @peers.has_together(pair.first, pair.second) }
+  require every pair in pairs { @peers.has_together(pair.chooser, pair.partner) }
   claim keep_households_whole(swaps, table, plan)
 
   @members_follow(swaps, pairs, table, plan)
@@ -145,12 +157,12 @@ pub proof fn Households.stay_whole(self, swaps: [Swap], pairs: [Swap], table: Ta
 pub proof fn Households.pair_in_order(
   self,
   swaps: [Swap],
-  pairs: [Swap],
+  pairs: [Pair],
   table: Table,
   plan: Plan,
 ) {
   require @describes(table, plan), @are_paired_off(swaps, pairs)
-  require every pair in pairs { @peers.has_together(pair.first, pair.second) }
+  require every pair in pairs { @peers.has_together(pair.chooser, pair.partner) }
   claim pair_like_members(swaps, table, plan)
 
   prove every swap in swaps {
@@ -170,12 +182,12 @@ proof fn Households.two_swaps_are_in_order(
   self,
   swap: Swap,
   other: Swap,
-  pairs: [Swap],
+  pairs: [Pair],
   table: Table,
   plan: Plan,
 ) {
   require @describes(table, plan)
-  require every pair in pairs { @peers.has_together(pair.first, pair.second) }
+  require every pair in pairs { @peers.has_together(pair.chooser, pair.partner) }
   require any pair in pairs { @is_swap_of(swap, pair) }
   require any pair in pairs { @is_swap_of(other, pair) }
   claim do_match(swap.first, swap.second, table, plan)

@@ -1,43 +1,49 @@
 // What a pairing has settled so far, and what its pools stand for. Nothing here is built.
 part of pairing
 
-// The demands are as they were, and a household that was swapped still is.
+// The demands are as they were, and a household that was paired still is.
 spec fn Pairing.follows(self, earlier: Pairing) -> Bool {
   @pools.size == earlier.pools.size
     and (every at, pool in @pools { pool.tree.axes == earlier.pools[at].tree.axes })
-    and @is_swapped.size == earlier.is_swapped.size
-    and every household, was_swapped in earlier.is_swapped {
-      if was_swapped { @is_swapped[household] }
+    and @is_paired.size == earlier.is_paired.size
+    and every household, was_paired in earlier.is_paired {
+      if was_paired { @is_paired[household] }
     }
 }
 
-// The household is swapped, or none of these bundles has a free partner for it.
+// The household is paired, or none of these bundles has a free partner for it.
 spec fn Pairing.is_settled(self, household: Int, bundles: [Int]) -> Bool {
-  0 <= household < @is_swapped.size
-    and (@is_swapped[household] or every bundle in bundles {
-      0 <= bundle < @pools.size and every other, is_swapped in @is_swapped {
-        is_swapped or not are_matched(household, other, @pools[bundle].tree.axes)
+  0 <= household < @is_paired.size
+    and (@is_paired[household] or every bundle in bundles {
+      0 <= bundle < @pools.size and every other, is_paired in @is_paired {
+        is_paired or not are_matched(household, other, @pools[bundle].tree.axes)
       }
     })
 }
 
 // These three say of pairs of households what `draw_swaps` claims of their members.
 spec fn are_suitable_pairs(
-  pairs: [Swap],
+  pairs: [Pair],
   households: Households,
   table: Table,
   plan: Plan,
 ) -> Bool {
   every pair in pairs {
-    0 <= pair.first < households.members.size
-      and 0 <= pair.second < households.members.size
+    0 <= pair.chooser < households.members.size
+      and 0 <= pair.partner < households.members.size
       and plan.bundles.get(pair.bundle) is some(bundle)
-      and are_suited(households.head(pair.first), households.head(pair.second), bundle, table, plan)
+      and are_suited(
+        households.head(pair.chooser),
+        households.head(pair.partner),
+        bundle,
+        table,
+        plan,
+      )
   }
 }
 
 spec fn leave_no_household_unused(
-  pairs: [Swap],
+  pairs: [Pair],
   scores: [Int],
   households: Households,
   table: Table,
@@ -56,9 +62,9 @@ spec fn leave_no_household_unused(
   }
 }
 
-spec fn are_chosen_by_risky(pairs: [Swap], scores: [Int], plan: Plan) -> Bool {
+spec fn are_chosen_by_risky(pairs: [Pair], scores: [Int], plan: Plan) -> Bool {
   every pair in pairs {
-    scores.get(pair.first) is some(score) and score < plan.min_crowd
+    scores.get(pair.chooser) is some(score) and score < plan.min_crowd
   }
 }
 
@@ -92,7 +98,7 @@ proof fn heads_speak_for(
 
 proof fn members_are_suitable(
   swaps: [Swap],
-  pairs: [Swap],
+  pairs: [Pair],
   households: Households,
   table: Table,
   plan: Plan,
@@ -112,7 +118,7 @@ proof fn members_are_suitable(
 
 proof fn members_leave_no_partner(
   swaps: [Swap],
-  pairs: [Swap],
+  pairs: [Pair],
   scores: [Int],
   crowds: [Int],
   households: Households,
@@ -123,7 +129,7 @@ proof fn members_leave_no_partner(
   require households.are_paired_off(swaps, pairs),
     households.are_scores(scores, crowds),
     crowds.size == table.rows.size
-  require every pair in pairs { households.peers.has_together(pair.first, pair.second) }
+  require every pair in pairs { households.peers.has_together(pair.chooser, pair.partner) }
   require leave_no_household_unused(pairs, scores, households, table, plan)
   claim leave_no_partner_unused(swaps, crowds, table, plan)
 
@@ -148,7 +154,7 @@ proof fn members_leave_no_partner(
 
 proof fn members_are_for_risk(
   swaps: [Swap],
-  pairs: [Swap],
+  pairs: [Pair],
   scores: [Int],
   crowds: [Int],
   households: Households,
