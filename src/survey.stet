@@ -1,6 +1,6 @@
 // A table as its plan reads it: with numbers parsed, and rows sorted into classes.
 import ./classes { Classes }
-import ./codes { codes_for, first_match }
+import ./numbers { is_long, read_numbers }
 import ./plan { Plan }
 import ./problem { Problem }
 import ./promises { Swap, differs_only_by, no_row_is_swapped_twice }
@@ -10,15 +10,12 @@ import ./swaps { source_is_the_partner, source_of }
 import ./table { Table }
 import ./terms {
   adds_to_rank, agree_on, are_crowds_of, are_distinct, can_live_together, codes_in, crowd_by,
-  exchanged_part, first_code_decides, first_code_in, has_no_clash, has_whole_households,
-  in_same_group, in_same_household, is_acceptable, is_numeric, is_readable, is_swapped, kept_part,
-  makes_sense, names_every_household, number_has_no_code, number_in, rank_of, same_value,
+  exchanged_part, has_no_clash, has_whole_households, in_same_group, in_same_household,
+  is_acceptable, is_numeric, is_swapped, kept_part, makes_sense, names_every_household,
+  number_has_no_code, number_in, rank_of, same_value,
 }
 
 part proofs/survey
-
-// This is 2^53, the first float that two whole numbers round to.
-pub const least_long_number = 9_007_199_254_740_992.0
 
 pub data Column {
   name: Text,
@@ -196,13 +193,13 @@ fn Column.first_clash(self, table: Table, at: Int, plan: ProofOnly<Plan>) -> Int
     }
 
     invariant every done in 0..row {
-      if numbers[done] is some(value) and value.abs() >= least_long_number {
+      if numbers[done] is some(value) and is_long(value) {
         first_row_of.get(@values.of_row[done]) is some(first)
           and table.rows[first][at].trim() == table.rows[done][at].trim()
       }
     }
 
-    if number is some(value) and value.abs() >= least_long_number {
+    if number is some(value) and is_long(value) {
       first = first_row_of.get_or_insert(@values.of_row[row], row)
       if table.rows[first][at].trim() != table.rows[row][at].trim() { return row }
     }
@@ -438,68 +435,4 @@ fn by_spelling(table: Table, column: Int) -> Classes {
   }
 
   Classes.by_key(table.rows.size, row => table.rows[row][column][..])
-}
-
-// Rows are in the same class if they have the same code or none, and equal numbers or none.
-fn by_value(numbers: [F64?], codes: [Int?]) -> Classes {
-  proved require codes.size == numbers.size
-  proved require every number in numbers { number == number }  // No number is NaN.
-  claim result.of_row.size == numbers.size
-  claim every a, first in numbers {
-    every b, second in numbers {
-      result.has_together(a, b) == (first == second and codes[a] == codes[b])
-    }
-  }
-
-  prove every a in numbers {
-    every b in numbers { (bits_of(a) == bits_of(b)) == (a == b) }
-  } by {
-    bits_tell_numbers_apart(a, b)
-  }
-
-  Classes.by_key(numbers.size, row => (bits_of(numbers[row]), codes[row]))
-}
-
-// Adding 0 turns -0 into 0, so that equal numbers have equal bits.
-fn bits_of(number: F64?) -> u64? { number.map(value => (value + 0.0).bits()) }
-
-// A code has no number, so no later step can take it for one.
-fn read_numbers(table: Table, at: Int, role: Role, plan: Plan) -> Column fails Problem {
-  proved require table.is_rectangular(), 0 <= at < table.columns.size
-  proved require role.describes(table.columns[at], plan), role.holds_numbers
-  claim succeeds == is_readable(at, table.columns[at], table, plan)
-  claim if succeeds { result.describes(table, at, plan) }
-
-  name = table.columns[at]
-  codes = codes_for(name, plan)
-  var numbers = List<F64?>(), matched = List<Int?>()
-  for row, cells in table.rows {
-    invariant numbers.size == row and matched.size == row
-    invariant every done in 0..row {
-      numbers[done] == number_in(table.rows[done][at], name, plan)
-        and matched[done] == first_code_in(table.rows[done][at], name, plan)
-    }
-
-    number = cells[at].trim().to_float()
-    code = first_match(cells[at], number, codes, proof_only(name), proof_only(plan))
-    if code is not none or cells[at].is_blank() {
-      numbers.push(none)
-    } else {
-      if number is none { fail :not_a_number(row, name) }
-      numbers.push(number)
-    }
-
-    matched.push(code)
-  }
-
-  prove every a, first in table.rows {
-    every b, second in table.rows {
-      (matched[a] == matched[b])
-        == (codes_in(first[at], name, plan) == codes_in(second[at], name, plan))
-    }
-  } by {
-    first_code_decides(first[at], second[at], name, plan)
-  }
-
-  Column { name, role, values: by_value(numbers, matched), numbers }
 }

@@ -1,4 +1,4 @@
-// Why a survey still matches its table after the swaps, and why bits can stand for numbers. Nothing
+// Why a survey still matches its table after the swaps, and why roles can stand for names. Nothing
 // here is built.
 part of survey
 
@@ -43,13 +43,6 @@ proof fn cell_comes_from_source(
     and released.rows[row][at] == table.rows[source_of(row, bundle, swaps)][at]
 
   source_is_the_partner(row, bundle, swaps)
-}
-
-proof fn bits_tell_numbers_apart(a: F64?, b: F64?) {
-  require a == a, b == b
-  claim (bits_of(a) == bits_of(b)) == (a == b)
-
-  if a is some(x) and b is some(y) { prove ((x + 0.0).bits() == (y + 0.0).bits()) == (x == y) }
 }
 
 // Picking columns by their roles gives the ones that the claims name.
