@@ -9,8 +9,8 @@ import ./src/plan as plans
 import ./src/problem
 import ./src/promises
 import ./src/proofs/census
+import ./src/reading
 import ./src/risk
-import ./src/survey { Survey }
 import ./src/swaps as swapping
 import ./src/table as tables
 import ./src/terms
@@ -139,7 +139,7 @@ pub fn protect(table: Table, plan: Plan, seed: [u8]) -> Outcome fails Problem {
     promises.counts_changed_cells(result.damage.changed_cells, plan, table, result.table)
   }
 
-  survey = Survey.read(table, plan)
+  survey = reading.read_survey(table, plan)
   if seed.is_empty() { fail :empty_seed }
 
   scores = survey.crowds(proof_only(plan), proof_only(table))
@@ -180,5 +180,5 @@ pub fn crowds(table: Table, plan: Plan) -> List<Int> fails Problem {
   claim succeeds == terms.is_acceptable(table, plan)
   claim if succeeds { terms.are_crowds_of(result, table, plan) }
 
-  Survey.read(table, plan).crowds(proof_only(plan), proof_only(table))
+  reading.read_survey(table, plan).crowds(proof_only(plan), proof_only(table))
 }

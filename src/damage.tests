@@ -1,5 +1,6 @@
 import ./plan { Field }
 import ./promises { Swap }
+import ./reading { read_survey }
 import ./samples { table_of }
 import ./swaps { exchange }
 
@@ -8,7 +9,7 @@ fn damage_to(lines: [Str], numbers: [Text]) -> Damage {
   table = table_of(lines)
   town = if numbers.has("town") { Field.number("town", 9) } else { Field.category("town") }
   plan = Plan { identifying: ["town"], bundles: [[town]], groups: [], numbers }
-  survey = Survey.read(table, plan)
+  survey = read_survey(table, plan)
   swaps = [Swap { first: 0, second: 1, bundle: 0 }]
   released = exchange(table, plan, swaps)
   after = survey.after(swaps, proof_only(plan), proof_only(table), proof_only(released))
@@ -90,7 +91,7 @@ test "only columns that could come apart are reported, each pair once" {
     numbers: ["pay"],
   }
 
-  survey = Survey.read(table, plan)
+  survey = read_survey(table, plan)
   damage = measure(table, survey, survey, proof_only(plan), proof_only(table))
   expect damage.changed_cells.map(changed => changed.column) == ["town", "code", "age"]
   expect damage.counts.map(shift => "{shift.first} {shift.second}") == ["pet town", "pet code"]

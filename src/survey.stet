@@ -1,18 +1,14 @@
 // A table as its plan reads it: with numbers parsed, and rows sorted into classes.
 import ./classes { Classes }
-import ./numbers { is_long, read_numbers }
 import ./plan { Plan }
-import ./problem { Problem }
 import ./promises { Swap, differs_only_by, no_row_is_swapped_twice }
 import ./ranks { count_below, is_first_below, ranks_in_groups }
-import ./roles { Role, Selection, is_bundle_of, roles_in }
+import ./roles { Role, Selection, is_bundle_of }
 import ./swaps { source_is_the_partner, source_of }
 import ./table { Table }
 import ./terms {
-  adds_to_rank, agree_on, are_crowds_of, are_distinct, can_live_together, codes_in, crowd_by,
-  exchanged_part, has_no_clash, has_whole_households, in_same_group, in_same_household,
-  is_acceptable, is_numeric, is_swapped, kept_part, makes_sense, names_every_household,
-  number_has_no_code, number_in, rank_of, same_value,
+  adds_to_rank, agree_on, are_crowds_of, are_distinct, crowd_by, exchanged_part, in_same_group,
+  in_same_household, is_numeric, kept_part, makes_sense, number_in, rank_of, same_value,
 }
 
 part proofs/survey
@@ -69,143 +65,6 @@ pub spec fn Column.describes(self, table: Table, at: Int, plan: Plan) -> Bool {
       numbers.size == table.rows.size
         and every row, cells in table.rows { numbers[row] == number_in(cells[at], @name, plan) }
     }
-}
-
-pub fn Survey.read(table: Table, plan: Plan) -> Survey fails Problem {
-  claim succeeds == is_acceptable(table, plan)
-  claim if succeeds { result.describes(table, plan) }
-  claim if succeeds { are_households_of(result.households, table, plan) }
-
-  plan.check(table)
-  roles = roles_in(table, plan)
-  var columns = List<Column>(), group_parts = List<Classes>()
-  for at, name in table.columns {
-    invariant columns.size == at
-      and every done, column in columns { column.describes(table, done, plan) }
-    invariant every a, first in table.rows {
-      every b, second in table.rows {
-        (every part in group_parts { part.has_together(a, b) }) == every done in 0..at {
-          if plan.groups.has(table.columns[done]) { first[done] == second[done] }
-        }
-      }
-    }
-
-    role = roles[at]
-    columns.push(
-      if role.holds_numbers {
-        read_numbers(table, at, role, plan)
-      } else {
-        Column { name, role, values: by_spelling(table, at), numbers: none }
-      }
-    )
-
-    // Groups go by spelling even for numbers, so totals survive whichever way a reader groups them.
-    if role.is_grouping { group_parts.push(by_spelling(table, at)) }
-  }
-
-  row_count = table.rows.size
-  groups = Classes.combined(row_count, group_parts)
-  survey = Survey { row_count, columns, groups, households: read_households(table, plan) }
-  survey.check_members_agree(table, plan)
-  for at, column in survey.columns {
-    if column.first_clash(table, at, proof_only(plan)) is some(row) {
-      fail :long_numbers_clash(row, column.name)
-    }
-  }
-
-  survey
-}
-
-// Each row's household. Fails at the first row that doesn't say.
-fn read_households(table: Table, plan: Plan) -> Classes fails Problem {
-  proved require makes_sense(plan, table)
-  claim succeeds == names_every_household(table, plan)
-  claim if succeeds { are_households_of(result, table, plan) }
-
-  name = plan.household else return Classes {
-    of_row: List.filled_by(table.rows.size, row => row),
-    count: table.rows.size,
-  }
-
-  at = table.columns.find(name) else panic("the plan's names were checked")
-  if table.rows.find_where(cells => cells[at].is_blank()) is some(row) {
-    fail :blank_household(row, name)
-  }
-
-  by_spelling(table, at)
-}
-
-// Fails at the first row that differs from its household's first, in a swapped field or in a column
-// that defines the groups. Such a household couldn't trade as one.
-fn Survey.check_members_agree(self, table: Table, plan: Plan) fails Problem {
-  proved require @describes(table, plan), are_households_of(@households, table, plan)
-  claim succeeds == has_whole_households(table, plan)
-
-  if plan.household is none { return }
-
-  var first_row_of = Map<Int, Int>()
-  for row, cells in table.rows {
-    // Each row so far agrees with its household's first.
-    invariant every household, first in first_row_of {
-      0 <= first < row and @households.of_row[first] == household
-    }
-
-    invariant every done in 0..row {
-      first_row_of.get(@households.of_row[done]) is some(first)
-        and can_live_together(table.rows[done], table.rows[first], table.columns, plan)
-    }
-
-    first = first_row_of.get_or_insert(@households.of_row[row], row)
-    for at, column in @columns {
-      invariant every done in 0..at {
-        (if is_swapped(table.columns[done], plan) {
-          same_value(cells[done], table.rows[first][done], table.columns[done], plan)
-        }) and if plan.groups.has(table.columns[done]) { cells[done] == table.rows[first][done] }
-      }
-
-      if (column.role.bundle is not none
-            and column.values.of_row[row] != column.values.of_row[first])
-          or (column.role.is_grouping and cells[at] != table.rows[first][at]) {
-        fail :household_differs(row, column.name)
-      }
-    }
-  }
-}
-
-// The first row whose long number counts as an earlier row's, but is spelled differently. They may
-// really differ, and would then swell each other's crowd and share a rank.
-fn Column.first_clash(self, table: Table, at: Int, plan: ProofOnly<Plan>) -> Int? {
-  proved require @describes(table, at, plan)
-  claim (result is none) == (@numbers is none or has_no_clash(at, @name, table, plan))
-
-  numbers = try @numbers
-  prove every row, cells in table.rows {
-    numbers[row] is none or codes_in(cells[at], @name, plan) == []
-  } by {
-    number_has_no_code(cells[at], @name, plan)
-  }
-
-  var first_row_of = Map<Int, Int>()
-  for row, number in numbers {
-    // Each long number so far is spelled as it is in the first row that has it.
-    invariant every class, first in first_row_of {
-      0 <= first < row and @values.of_row[first] == class
-    }
-
-    invariant every done in 0..row {
-      if numbers[done] is some(value) and is_long(value) {
-        first_row_of.get(@values.of_row[done]) is some(first)
-          and table.rows[first][at].trim() == table.rows[done][at].trim()
-      }
-    }
-
-    if number is some(value) and is_long(value) {
-      first = first_row_of.get_or_insert(@values.of_row[row], row)
-      if table.rows[first][at].trim() != table.rows[row][at].trim() { return row }
-    }
-  }
-
-  none
 }
 
 // `after` describes the released table, and a value has the same class in both surveys.
@@ -423,16 +282,4 @@ pub fn Survey.crowds_by(
   }
 
   @classes_by(selection, plan, table).crowds()
-}
-
-fn by_spelling(table: Table, column: Int) -> Classes {
-  proved require table.is_rectangular(), 0 <= column < table.columns.size
-  claim result.of_row.size == table.rows.size
-  claim every a, first in table.rows {
-    every b, second in table.rows {
-      result.has_together(a, b) == (first[column] == second[column])
-    }
-  }
-
-  Classes.by_key(table.rows.size, row => table.rows[row][column][..])
 }
