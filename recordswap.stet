@@ -4,6 +4,7 @@
 pub module
 
 import ./src/damage as damages
+import ./src/following
 import ./src/pairing
 import ./src/plan as plans
 import ./src/problem
@@ -11,6 +12,7 @@ import ./src/promises
 import ./src/proofs/census
 import ./src/reading
 import ./src/risk
+import ./src/scoring
 import ./src/swaps as swapping
 import ./src/table as tables
 import ./src/terms
@@ -142,7 +144,7 @@ pub fn protect(table: Table, plan: Plan, seed: [u8]) -> Outcome fails Problem {
   survey = reading.read_survey(table, plan)
   if seed.is_empty() { fail :empty_seed }
 
-  scores = survey.crowds(proof_only(plan), proof_only(table))
+  scores = scoring.scores_in(survey, proof_only(plan), proof_only(table))
   swaps = pairing.draw_swaps(survey, plan, scores, seed, proof_only(table))
   if not swapping.are_sound(table, plan, swaps) { panic("partners are free, and share a group") }
 
@@ -159,7 +161,8 @@ pub fn protect(table: Table, plan: Plan, seed: [u8]) -> Outcome fails Problem {
   proof swapping.missing_answers_stay(swaps, plan, table, released)
   proof swapping.members_still_agree(swaps, plan, table, released)
   proof census.survives(swaps, plan, table, released)
-  after = survey.after(swaps, proof_only(plan), proof_only(table), proof_only(released))
+  after =
+    following.survey_after(survey, swaps, proof_only(plan), proof_only(table), proof_only(released))
   risky = risk.remaining_risks(
     survey,
     after,
@@ -180,5 +183,5 @@ pub fn crowds(table: Table, plan: Plan) -> List<Int> fails Problem {
   claim succeeds == terms.is_acceptable(table, plan)
   claim if succeeds { terms.are_crowds_of(result, table, plan) }
 
-  reading.read_survey(table, plan).crowds(proof_only(plan), proof_only(table))
+  scoring.scores_in(reading.read_survey(table, plan), proof_only(plan), proof_only(table))
 }

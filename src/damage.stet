@@ -1,9 +1,10 @@
 // Measures what the swaps did to the statistics that weren't protected.
 import math
+import ./following { are_comparable }
 import ./plan { Plan }
 import ./promises { changes_in, counts_changed_cells, has_changed }
 import ./roles { Role }
-import ./survey { Column, Survey, are_comparable }
+import ./survey { Column, Survey }
 import ./table { Table }
 import ./terms { is_swapped }
 

@@ -1,3 +1,4 @@
+import ./following { survey_after }
 import ./plan { Field }
 import ./promises { Swap }
 import ./reading { read_survey }
@@ -12,7 +13,7 @@ fn damage_to(lines: [Str], numbers: [Text]) -> Damage {
   survey = read_survey(table, plan)
   swaps = [Swap { first: 0, second: 1, bundle: 0 }]
   released = exchange(table, plan, swaps)
-  after = survey.after(swaps, proof_only(plan), proof_only(table), proof_only(released))
+  after = survey_after(survey, swaps, proof_only(plan), proof_only(table), proof_only(released))
   measure(table, survey, after, proof_only(plan), proof_only(released))
 }
 

@@ -3,6 +3,7 @@ import ./axes { Axis, are_matched }
 import ./classes { Classes }
 import ./households { Households }
 import ./plan { Field, Plan }
+import ./ranks { ranks_of }
 import ./roles { Selection }
 import ./survey { Survey }
 import ./table { Table }
@@ -60,7 +61,7 @@ fn rank_demands(
     invariant are_rank_demands_of(alike, axes, fields[..done], households, table, plan)
 
     limit = field.rank_limit else continue
-    ranks = survey.ranks(field.column, plan, table)
+    ranks = ranks_of(survey, field.column, plan, table)
     alike = alike.split_by(households.shared(ranks.map(rank => Int(rank is none))))
     axes.push(Axis {
       values: households.shared(ranks.map(rank => rank else 0)),

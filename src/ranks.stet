@@ -1,8 +1,60 @@
+// Ranks the numbers of a column within each protected group.
 import ./classes { Classes }
+import ./plan { Plan }
+import ./survey { Survey }
+import ./table { Table }
+import ./terms { adds_to_rank, number_in, rank_of }
+
+// Each row's rank in a column of numbers, or none for a missing answer.
+pub fn ranks_of(
+  survey: Survey,
+  name: Text,
+  plan: ProofOnly<Plan>,
+  table: ProofOnly<Table>,
+) -> List<Int?> {
+  proved require survey.describes(table, plan)
+  claim table.columns.has(name) and result.size == table.rows.size
+  claim every at, column in table.columns {
+    if column == name {
+      every row, cells in table.rows {
+        if number_in(cells[at], name, plan) is none {
+          result[row] is none
+        } else {
+          result[row] is some(rank) and rank == rank_of(cells, at, table, plan)
+        }
+      }
+    }
+  }
+
+  at = survey.columns.find_where(column => column.name == name)
+    else panic("the plan's names were checked")
+  numbers = survey.columns[at].numbers else panic("a field with a limit holds numbers")
+  prove survey.columns[at].describes(table, at, plan)
+  prove every row in 0..table.rows.size {
+    if numbers[row] is some(value) {
+      count_below(value, survey.groups.of_row[row], numbers, survey.groups)
+        == rank_of(table.rows[row], at, table, plan)
+    }
+  } by {
+    count_same(
+      range_list(0, numbers.size),
+      other => is_first_below(
+        other,
+        numbers[row] else 0.0,
+        survey.groups.of_row[row],
+        numbers,
+        survey.groups,
+      ),
+      other => adds_to_rank(other, table.rows[row], at, table, plan),
+    )
+  }
+
+  ranks_in_groups(numbers, survey.groups)
+}
 
 // Returns each row's rank: how many different numbers in its group are smaller than its own. A
 // missing answer has no rank.
-pub fn ranks_in_groups(numbers: [F64?], groups: Classes) -> List<Int?> {
+fn ranks_in_groups(numbers: [F64?], groups: Classes) -> List<Int?> {
   proved require groups.of_row.size == numbers.size
   proved require every number in numbers { number == number }  // No number is NaN.
   claim result.size == numbers.size
@@ -101,18 +153,12 @@ fn in_ascending_order(numbers: [F64?]) -> List<(F64, Int)> {
 }
 
 // How many different numbers in the group are less than `value`.
-pub spec fn count_below(value: F64, group: Int, numbers: [F64?], groups: Classes) -> Int {
+spec fn count_below(value: F64, group: Int, numbers: [F64?], groups: Classes) -> Int {
   range_list(0, numbers.size).count(row => is_first_below(row, value, group, numbers, groups))
 }
 
 // The row is the first in the group to have its number, and that's less than `value`.
-pub spec fn is_first_below(
-  row: Int,
-  value: F64,
-  group: Int,
-  numbers: [F64?],
-  groups: Classes,
-) -> Bool {
+spec fn is_first_below(row: Int, value: F64, group: Int, numbers: [F64?], groups: Classes) -> Bool {
   0 <= row < numbers.size
     and numbers[row] is some(number)
     and number < value

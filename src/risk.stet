@@ -1,4 +1,5 @@
 // Finds the rows that could still point to their respondents after the swaps.
+import ./following { are_comparable }
 import ./plan { Field, Plan }
 import ./promises {
   Swap, differs_only_by, has_bundle_from, has_rare_part, has_traits, hides_unlisted_risky_rows,
@@ -6,7 +7,8 @@ import ./promises {
   no_row_is_swapped_twice, partner_of, risk_to,
 }
 import ./roles { Selection }
-import ./survey { Survey, are_comparable, are_households_of }
+import ./scoring { crowds_by, scores_in }
+import ./survey { Survey, are_households_of }
 import ./table { Table }
 import ./terms {
   are_crowds_of, crowd_by, crowd_of, exchanged_part, fewer_columns_larger_crowd,
@@ -45,7 +47,7 @@ pub fn remaining_risks(
 
   partners = partners_in(swaps, crowds.size)
   holders = holders_of_traits(partners, before, after, plan, table, released)
-  crowds_after = after.crowds(proof_only(plan), released)
+  crowds_after = scores_in(after, proof_only(plan), released)
   rare_parts = rare_parts_in(swaps, after, plan, table, released)
   var risky = List<RiskyRow>()
   for row, crowd in crowds {
@@ -225,8 +227,8 @@ fn rare_parts_in(
     if not after.has_any(exchanged) or not after.has_any(kept) { continue }
 
     // A respondent's kept part is still on their own row, and the other is on their partner's.
-    kept_crowds = after.crowds_by(kept, proof_only(plan), released)
-    exchanged_crowds = after.crowds_by(exchanged, proof_only(plan), released)
+    kept_crowds = crowds_by(after, kept, proof_only(plan), released)
+    exchanged_crowds = crowds_by(after, exchanged, proof_only(plan), released)
     for done, swap in swaps {
       invariant is_rare.size == table.rows.size
       invariant every i, other in swaps {

@@ -1,27 +1,6 @@
-// Where each cell of a released table came from. Nothing here is built.
+// Why suitable swaps keep the rank limits, the missing answers and the households. Nothing here is
+// built.
 part of swaps
-
-// The row whose cell ends up in `row`, in a column of this bundle.
-pub spec fn source_of(row: Int, bundle: Int?, swaps: [Swap]) -> Int {
-  swap = swaps.last() else return row
-  if swap.bundle == bundle and swap.involves(row) { return swap.first + swap.second - row }
-  source_of(row, bundle, swaps[..swaps.size - 1])
-}
-
-// With no row in two swaps, that is the partner if they exchanged this bundle, and else the row.
-pub proof fn source_is_the_partner(row: Int, bundle: Int?, swaps: [Swap]) {
-  require no_row_is_swapped_twice(swaps)
-  claim every swap in swaps {
-    if swap.involves(row) {
-      source_of(row, bundle, swaps)
-        == if swap.bundle == bundle { swap.first + swap.second - row } else { row }
-    }
-  }
-
-  claim swaps.any(swap => swap.involves(row)) or source_of(row, bundle, swaps) == row
-
-  if swaps.size > 0 { source_is_the_partner(row, bundle, swaps[..swaps.size - 1]) }
-}
 
 // A number only moves with its own bundle, and partners are near each other for that one.
 pub proof fn suitable_swaps_keep_rank_limits(
