@@ -1,8 +1,5 @@
 import ./src/samples { table_of }
-
-fn town_plan(identifying: [Text]) -> Plan {
-  Plan { identifying, bundles: [[Field.category("town")]], groups: [] }
-}
+import ./tests/helpers { risks_in, town_plan }
 
 test "a row's crowd is the rows that share all its identifying values" {
   table = table_of(["town,job,pet", "Ayr,vet,cat", "Ayr,vet,dog", "Ayr,cook,cat", "Rye,vet,cat"])
@@ -113,19 +110,16 @@ test "a table with no rows, or no risky ones, comes back as it was" {
   expect protect(table, town_plan(["town"]), "seed").table == table
 }
 
-fn risks_of(table: Table, plan: Plan) -> List<(Int, Reason)> {
-  protect(table, plan, "seed").risky.map(risky => (risky.row, risky.reason))
-}
-
 test "a risky row is listed if it's alone in its group, or the others have its value" {
   table = table_of(["region,town,job", "isles,Uig,vet", "north,Ayr,cook", "north,Ayr,vet"])
   plan = Plan { ..town_plan(["town", "job"]), groups: ["region"] }
-  expect risks_of(table, plan) == [(0, :no_partner), (1, :no_partner), (2, :no_partner)]
+  expect risks_in(protect(table, plan, "seed"))
+    == [(0, :no_partner), (1, :no_partner), (2, :no_partner)]
 }
 
 test "a blank isn't given a number, and is listed" {
   table = table_of(["age", "1", "1", "1", ""])
-  expect risks_of(table, age_plan(Int.max_value())) == [(3, :no_partner)]
+  expect risks_in(protect(table, age_plan(Int.max_value()), "seed")) == [(3, :no_partner)]
 }
 
 test "a code that the plan doesn't name is a number like any other" {
@@ -135,29 +129,33 @@ test "a code that the plan doesn't name is a number like any other" {
 
 test "a risky row is listed if its only partner was taken" {
   table = table_of(["town,job", "Ayr,vet", "Rye,cook", "Ely,nun"])
-  reasons = risks_of(table, town_plan(["town", "job"])).map(listed => listed.1)
+  reasons = risks_in(protect(table, town_plan(["town", "job"]), "seed")).map(listed => listed.1)
   expect reasons.sorted_by(reason => Int(reason)) == [:no_partner, :part_rare, :part_rare]
 }
 
 test "a swapped row is listed unless its identifying values were split into common parts" {
   table = table_of(["town,job", "Ayr,vet", "Rye,cook"])
-  expect risks_of(table, town_plan(["town", "job"])) == [(0, :part_rare), (1, :part_rare)]
-  expect risks_of(table, town_plan(["job"])) == [(0, :traits_kept), (1, :traits_kept)]
-  expect risks_of(table, town_plan(["town"])) == [(0, :traits_moved), (1, :traits_moved)]
+  expect risks_in(protect(table, town_plan(["town", "job"]), "seed"))
+    == [(0, :part_rare), (1, :part_rare)]
+  expect risks_in(protect(table, town_plan(["job"]), "seed"))
+    == [(0, :traits_kept), (1, :traits_kept)]
+  expect risks_in(protect(table, town_plan(["town"]), "seed"))
+    == [(0, :traits_moved), (1, :traits_moved)]
 
   common = table_of([
     "region,town,job", "a,Ayr,vet", "a,Rye,cook", "b,Ayr,cook", "b,Ayr,cook", "c,Rye,vet",
     "c,Rye,vet",
   ])
   plan = Plan { ..town_plan(["town", "job"]), groups: ["region"], min_crowd: 2 }
-  expect risks_of(common, plan).is_empty()
+  expect risks_in(protect(common, plan, "seed")).is_empty()
 }
 
 test "a common row is listed if the swaps leave it too few look-alikes" {
   table = table_of(["region,town,job", "a,Ayr,vet", "a,Rye,cook", "b,Rye,cook", "b,Rye,cook"])
   plan = Plan { ..town_plan(["town", "job"]), groups: ["region"] }
-  expect risks_of(table, plan) == [(0, :part_rare), (2, :crowd_shrank), (3, :crowd_shrank)]
-  expect risks_of(table, Plan { ..plan, min_crowd: 2 }) == [(0, :part_rare)]
+  expect risks_in(protect(table, plan, "seed"))
+    == [(0, :part_rare), (2, :crowd_shrank), (3, :crowd_shrank)]
+  expect risks_in(protect(table, Plan { ..plan, min_crowd: 2 }, "seed")) == [(0, :part_rare)]
 }
 
 test "the extra rate swaps common rows too, once the risky ones have chosen" {

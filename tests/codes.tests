@@ -1,7 +1,7 @@
 // Each of a column's codes is a value of its own, and a blank is one more.
 import recordswap { Field, MissingCodes, Plan, Reason, Table, crowds, protect }
 import /src/samples { table_of }
-import ./model { changes_in, pairs_in, risks_in }
+import ./helpers { changes_in, pairs_in, risks_in }
 
 fn age_plan(identifying: [Text], bundle: [Field]) -> Plan {
   Plan {

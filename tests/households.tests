@@ -4,12 +4,9 @@ import recordswap {
   protect,
 }
 import /src/samples { table_of }
+import ./helpers { expect_refused, pairs_in, risks_in, sorted_pairs_in, town_plan }
 
-fn town_plan() -> Plan {
-  Plan { identifying: ["town", "job"], bundles: [[Field.category("town")]], groups: [] }
-}
-
-fn home_plan() -> Plan { Plan { ..town_plan(), household: "home" } }
+fn home_plan() -> Plan { Plan { ..town_plan(["town", "job"]), household: "home" } }
 
 fn judge_and_fishers() -> Table {
   table_of([
@@ -18,26 +15,18 @@ fn judge_and_fishers() -> Table {
   ])
 }
 
-fn risks_in(outcome: Outcome) -> List<(Int, Reason)> {
-  outcome.risky.map(listed => (listed.row, listed.reason))
-}
-
-// The pairs of rows in order, whichever of them chose.
-fn pairs_in(outcome: Outcome) -> List<(Int, Int)> {
-  outcome.swaps.map(swap => (min(swap.first, swap.second), max(swap.first, swap.second))).sorted()
-}
-
 test "a row that nobody matches stays where it is" (seed: u32) {
-  outcome = protect(judge_and_fishers(), Plan { ..town_plan(), matching: ["job"] }, "{seed}")
+  outcome =
+    protect(judge_and_fishers(), Plan { ..town_plan(["town", "job"]), matching: ["job"] }, "{seed}")
   expect outcome.table == judge_and_fishers()
   expect risks_in(outcome) == [(0, :no_partner)]
 }
 
 test "matching numbers are compared by value, and categories by spelling" {
   table = table_of(["town,job,age", "Oban,judge,30", "Wick,nurse,31", "Wick,nurse,30.0"])
-  plan = Plan { ..town_plan(), matching: ["age"] }
-  expect pairs_in(protect(table, plan, "seed")).is_empty()
-  expect pairs_in(protect(table, Plan { ..plan, numbers: ["age"] }, "seed")) == [(0, 2)]
+  plan = Plan { ..town_plan(["town", "job"]), matching: ["age"] }
+  expect sorted_pairs_in(protect(table, plan, "seed")).is_empty()
+  expect sorted_pairs_in(protect(table, Plan { ..plan, numbers: ["age"] }, "seed")) == [(0, 2)]
 }
 
 test "a matching column doesn't change the ranks" {
@@ -49,9 +38,9 @@ test "a matching column doesn't change the ranks" {
     matching: ["job"],
   }
 
-  expect pairs_in(protect(table, plan, "seed")).is_empty()
+  expect sorted_pairs_in(protect(table, plan, "seed")).is_empty()
   wider = Plan { ..plan, bundles: [[Field.number("age", 2)]] }
-  expect pairs_in(protect(table, wider, "seed")) == [(0, 2)]
+  expect sorted_pairs_in(protect(table, wider, "seed")) == [(0, 2)]
 }
 
 test "a household moves whole, with one of its own size" (seed: u32) {
@@ -61,7 +50,7 @@ test "a household moves whole, with one of its own size" (seed: u32) {
     "home,town,job", "A,Wick,judge", "B,Oban,fisher", "A,Wick,fisher", "B,Oban,fisher",
     "C,Wick,fisher", "D,Oban,fisher", "E,Oban,fisher",
   ])
-  expect outcome.swaps.map(swap => (swap.first, swap.second)) == [(0, 1), (2, 3)]
+  expect pairs_in(outcome) == [(0, 1), (2, 3)]
   expect outcome.damage.changed_cells.map(changed => changed.count) == [4]
 
   // Row 1's values are now on row 2, which isn't its own partner.
@@ -73,7 +62,7 @@ test "a respondent's values are looked for on every row of the partner household
   table =
     table_of(["home,town,job", "A,Oban,judge", "A,Oban,nurse", "B,Wick,nurse", "B,Wick,judge"])
   outcome = protect(table, home_plan(), "{seed}")
-  expect pairs_in(outcome) == [(0, 2), (1, 3)]
+  expect sorted_pairs_in(outcome) == [(0, 2), (1, 3)]
   expect risks_in(outcome) == List.filled_by(4, row => (row, Reason.traits_moved))
 }
 
@@ -91,7 +80,7 @@ test "a household only trades with one of its make-up, in whatever order its row
   ])
   plan = Plan { ..home_plan(), identifying: ["town", "stage"], matching: ["stage"] }
   outcome = protect(table, plan, "{seed}")
-  expect pairs_in(outcome) == [(0, 5), (1, 4)]
+  expect sorted_pairs_in(outcome) == [(0, 5), (1, 4)]
   expect risks_in(outcome) == [(0, :traits_moved), (1, :traits_moved), (4, :traits_moved)]
 
   // A matching column has an entry against a swapped one, though it can't shift.
@@ -119,7 +108,7 @@ test "members have to match in all the columns at once" (seed: u32) {
   expect risks_in(by_both) == List.filled_by(4, row => (row, Reason.no_partner))
 
   by_sex = protect(table, Plan { ..plan, matching: ["sex"] }, "{seed}")
-  expect pairs_in(by_sex) == [(0, 3), (1, 2)]
+  expect sorted_pairs_in(by_sex) == [(0, 3), (1, 2)]
   expect risks_in(by_sex) == List.filled_by(4, row => (row, Reason.traits_moved))
 }
 
@@ -129,7 +118,7 @@ test "a make-up counts the members of each kind, and like members pair off in or
     "B,Rye,nun", "B,Rye,vet", "A,Oban,vet", "C,Wick,vet",
   ])
   outcome = protect(table, Plan { ..home_plan(), matching: ["job"] }, "{seed}")
-  expect pairs_in(outcome) == [(0, 4), (2, 3), (7, 8)]
+  expect sorted_pairs_in(outcome) == [(0, 4), (2, 3), (7, 8)]
 }
 
 test "ranks count households of every size, and each number keeps its spelling" (seed: u32) {
@@ -158,17 +147,12 @@ test "the household with the rarest member gets the only partner" (seed: u32) {
     "home,town,job", "B,Oban,nun", "B,Oban,nun", "A,Oban,vet", "A,Oban,judge", "C,Rye,vet",
     "C,Rye,vet", "D,Rye,vet", "E,Oban,vet", "F,Oban,vet", "G,Oban,vet",
   ])
-  expect pairs_in(protect(table, home_plan(), "{seed}")) == [(2, 4), (3, 5)]
+  expect sorted_pairs_in(protect(table, home_plan(), "{seed}")) == [(2, 4), (3, 5)]
 }
 
 test "a table with no rows has no households" {
   table = table_of(["home,town,job"])
   expect protect(table, Plan { ..home_plan(), matching: ["job"] }, "seed").table == table
-}
-
-fn expect_refused(table: Table, plan: Plan, problem: Problem) {
-  expect crowds(table, plan) fails refusal and refusal == problem
-  expect protect(table, plan, "seed") fails other and other == problem
 }
 
 fn with_cell(take table: Table, row: Int, at: Int, cell: Str) -> Table {
@@ -189,7 +173,7 @@ test "the first row with a blank household is named" {
   table = with_cell(judge_and_fishers(), 4, 0, each("", "  "))
   expect_refused(table, home_plan(), :blank_household(4, "home"))
   expect_refused(with_cell(table, 6, 0, ""), home_plan(), :blank_household(4, "home"))
-  expect crowds(table, town_plan()) == [1, 3, 3, 3, 3, 3, 3]
+  expect crowds(table, town_plan(["town", "job"])) == [1, 3, 3, 3, 3, 3, 3]
 }
 
 test "members can't differ in a swapped field, or in a column that defines the groups" {

@@ -2,9 +2,9 @@
 import random
 import recordswap { Field, MissingCodes, Plan, Problem, Table, crowds, protect }
 import /src/samples { table_of }
+import ./helpers { changes_in, expect_refused, pairs_in, risks_in }
 import ./model {
-  add_codes, add_households, blanked, cell, changes_in, is_code, pairs_in, random_plan,
-  random_table, risks_in, row_numbers,
+  add_codes, add_households, blanked, cell, is_code, random_plan, random_table, row_numbers,
 }
 
 fn codes(column: Str, list: [Text]) -> MissingCodes { MissingCodes { column, codes: list } }
@@ -146,11 +146,6 @@ test "groups and households go by spelling, even for a code" {
   plan = Plan { ..linking("income", [codes("id", ["-9", "NA"])]), numbers: ["id"] }
   expect protect(table, Plan { ..plan, groups: ["id"] }, "seed").swaps.is_empty()
   expect protect(table, Plan { ..plan, household: "id" }, "seed").swaps.size == 1
-}
-
-fn expect_refused(table: Table, plan: Plan, problem: Problem) {
-  expect crowds(table, plan) fails refusal and refusal == problem
-  expect protect(table, plan, "seed") fails other and other == problem
 }
 
 test "text that isn't one of its own column's codes is refused" {

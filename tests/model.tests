@@ -144,15 +144,3 @@ pub fn household_of(table: Table, plan: Plan, row: Int) -> List<Int> {
   name = plan.household else return [row]
   rows_with(table, [name], [cell(table, row, name)])
 }
-
-pub fn risks_in(outcome: Outcome) -> List<(Int, Reason)> {
-  outcome.risky.map(listed => (listed.row, listed.reason))
-}
-
-pub fn pairs_in(outcome: Outcome) -> List<(Int, Int)> {
-  outcome.swaps.map(swap => (swap.first, swap.second))
-}
-
-pub fn changes_in(outcome: Outcome) -> List<(Text, Int)> {
-  outcome.damage.changed_cells.map(changed => (changed.column, changed.count))
-}

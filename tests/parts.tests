@@ -1,10 +1,7 @@
 // A swap divides a row's identifying values into two parts, and either may be rare by itself.
 import recordswap { Field, Outcome, Plan, Reason, Table, protect }
 import /src/samples { table_of }
-
-fn town_plan() -> Plan {
-  Plan { identifying: ["town", "job"], bundles: [[Field.category("town")]], groups: [] }
-}
+import ./helpers { risks_in, town_plan }
 
 fn judge_among_fishers() -> Table {
   table_of([
@@ -14,20 +11,16 @@ fn judge_among_fishers() -> Table {
   ])
 }
 
-fn risks_in(outcome: Outcome) -> List<(Int, Reason)> {
-  outcome.risky.map(listed => (listed.row, listed.reason))
-}
-
 test "the only judge is listed, though her town was swapped" {
-  outcome = protect(judge_among_fishers(), town_plan(), "{each(0..20)}")
+  outcome = protect(judge_among_fishers(), town_plan(["town", "job"]), "{each(0..20)}")
   expect outcome.table.rows[0] == ["Wick", "judge", "120000"]
   expect risks_in(outcome) == [(0, :part_rare)]
 }
 
 test "the judge is listed for any seed but an empty one" (first: u8, rest: List<u8>) {
-  expect protect(judge_among_fishers(), town_plan(), []) fails :empty_seed
+  expect protect(judge_among_fishers(), town_plan(["town", "job"]), []) fails :empty_seed
   seed = each(List.filled(1, u8(0)), List.filled(1, first) + rest)
-  outcome = protect(judge_among_fishers(), town_plan(), seed)
+  outcome = protect(judge_among_fishers(), town_plan(["town", "job"]), seed)
   [swap] = outcome.swaps else panic("only row 0 is risky")
   expect swap.first == 0 and 1 <= swap.second <= 4
   expect risks_in(outcome) == [(0, :part_rare)]
@@ -37,7 +30,7 @@ test "a part's crowd is counted in the whole table, and not just in its group" {
   var table = judge_among_fishers()
   table.columns.push("region")
   for edit row in table.rows { row.push("north") }
-  plan = Plan { ..town_plan(), groups: ["region"] }
+  plan = Plan { ..town_plan(["town", "job"]), groups: ["region"] }
   seed = "{each(0..20)}"
 
   table.rows.push(["Rye", "judge", "110000", "south"])
@@ -65,7 +58,8 @@ test "a row is listed if its rare part is now on its partner's row" {
 test "a row whose values all moved together is listed for that, though a part is rare too" {
   table =
     table_of(["town,job", "Oban,judge", "Wick,judge", "Wick,judge", "Wick,judge", "Wick,judge"])
-  expect risks_in(protect(table, town_plan(), "{each(0..20)}")) == [(0, :traits_moved)]
+  expect risks_in(protect(table, town_plan(["town", "job"]), "{each(0..20)}"))
+    == [(0, :traits_moved)]
 }
 
 test "README's example lists both the row that chose and the one that was chosen" {
@@ -99,8 +93,7 @@ test "a part is judged by all its columns together, and its numbers by value" {
     "south,Oban,41,vet",
   ]
   plan = Plan {
-    ..town_plan(),
-    identifying: ["town", "age", "job"],
+    ..town_plan(["town", "age", "job"]),
     groups: ["region"],
     numbers: ["age"],
     min_crowd: 2,

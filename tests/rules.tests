@@ -1,6 +1,7 @@
 // Holds the outcomes of random surveys to the rules in NOTES.md.
 import random
 import recordswap { Field, Outcome, Plan, Reason, Swap, Table, protect }
+import ./helpers { risks_in }
 import ./model {
   add_codes, add_households, cell, cells, household_of, random_plan, random_table, row_numbers,
   rows_with, with_codes_named,
@@ -194,7 +195,7 @@ test "the scores and the risky rows are those that a plain count gives" (seed: u
   run = random_run(seed)
   rows = row_numbers(run.table)
   expect run.outcome.crowds == rows.map(row => run.crowd_in(run.table, row))
-  expect run.outcome.risky.map(listed => (listed.row, listed.reason))
+  expect risks_in(run.outcome)
     == rows.filter_map(row => run.expected_reason(row).map(reason => (row, reason)))
 }
 
