@@ -1,10 +1,9 @@
 // Compares the reported damage with statistics that are worked out from the two tables' text.
 import random
-import recordswap { Outcome, Plan, Table, protect }
-import ./model {
-  add_codes, add_households, cell, cells, random_plan, random_table, row_numbers, rows_with,
-  with_codes_named,
-}
+import recordswap { Table, protect }
+import ./cells { cell, cells, row_numbers, rows_with }
+import ./model { Run, random_run }
+import ./surveys { random_survey }
 
 fn is_close(a: F64, b: F64) -> Bool { (a - b).abs() < 1e-9 }
 
@@ -36,26 +35,8 @@ fn correlation(table: Table, first: Text, second: Text) -> F64? {
   if xx == 0 or yy == 0 { none } else { F64(xy) / (F64(xx) * F64(yy)).sqrt() }
 }
 
-fn random_survey(seed: u32) -> (Table, Plan) {
-  var rng = random.new(seed)
-  var table = random_table(edit rng)
-  var plan = random_plan(edit rng)
-  if each(false, true) { add_households(edit table, edit plan, edit rng) }
-  (table, plan)
-}
-
-// A survey, with and without codes, and its outcome. Both tables have their codes named.
-fn random_outcome(seed: u32) -> (Table, Outcome) {
-  var (table, plan) = random_survey(seed)
-  var rng = random.new(seed)
-  if each(false, true) { add_codes(edit table, edit plan, edit rng) }
-  var outcome = protect(table, plan, "{seed}")
-  outcome.table = with_codes_named(outcome.table, plan)
-  (with_codes_named(table, plan), outcome)
-}
-
 test "the changed cells and the counts are as reported" (seed: u32) {
-  (table, outcome) = random_outcome(seed)
+  Run { table, outcome, .. } = random_run(seed)
   for name in table.columns {
     reported = outcome.damage.changed_cells.first_where(changed => changed.column == name)
     expect (reported?.count else 0)
@@ -70,7 +51,7 @@ test "the changed cells and the counts are as reported" (seed: u32) {
 }
 
 test "the means are as reported" (seed: u32) {
-  (table, outcome) = random_outcome(seed)
+  Run { table, outcome, .. } = random_run(seed)
   for reported in outcome.damage.means {
     var weighted = 0.0, weight = 0, largest = 0.0, incomparable = 0
     for value in Set.of(row_numbers(table).map(row => cell(table, row, reported.category))) {
@@ -99,7 +80,7 @@ test "the means are as reported" (seed: u32) {
 }
 
 test "the correlations are as reported" (seed: u32) {
-  (table, outcome) = random_outcome(seed)
+  Run { table, outcome, .. } = random_run(seed)
   for reported in outcome.damage.correlations {
     for (version, given) in [(table, reported.before), (outcome.table, reported.after)] {
       if correlation(version, reported.first, reported.second) is some(expected) {
@@ -112,7 +93,7 @@ test "the correlations are as reported" (seed: u32) {
 }
 
 test "any two columns that the report leaves out are undamaged" (seed: u32) {
-  (table, outcome) = random_outcome(seed)
+  Run { table, outcome, .. } = random_run(seed)
   reported = outcome.damage.counts.map(shift => (shift.first, shift.second))
     + outcome.damage.means.map(shift => (shift.number, shift.category))
     + outcome.damage.correlations.map(shift => (shift.first, shift.second))
@@ -125,7 +106,7 @@ test "any two columns that the report leaves out are undamaged" (seed: u32) {
 }
 
 test "how numbers are spelled changes neither the swaps nor the damage" (seed: u32) {
-  (table, plan) = random_survey(seed)
+  (table, plan) = random_survey(seed, has_households: each(false, true), has_codes: false)
   var rng = random.new(seed), respelled = copy table
   for at, name in table.columns {
     if not plan.numbers.has(name) { continue }

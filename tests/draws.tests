@@ -2,8 +2,8 @@
 // says, since a reader who could predict it could undo it.
 import recordswap { Field, MissingCodes, Outcome, Plan, Swap, Table, protect }
 import /src/samples { table_of }
+import ./cells { row_numbers }
 import ./helpers { pairs_in, risks_in }
-import ./model { row_numbers }
 
 fn plan_swapping(columns: [Text], identifying: [Text]) -> Plan {
   Plan {

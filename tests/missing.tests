@@ -1,11 +1,9 @@
 // A cell that matches one of its column's codes is a missing answer, as a blank is.
-import random
 import recordswap { Field, MissingCodes, Plan, Problem, Table, crowds, protect }
 import /src/samples { table_of }
+import ./cells { blanked, cell, is_code, row_numbers }
 import ./helpers { changes_in, expect_refused, pairs_in, risks_in }
-import ./model {
-  add_codes, add_households, blanked, cell, is_code, random_plan, random_table, row_numbers,
-}
+import ./surveys { random_survey }
 
 fn codes(column: Str, list: [Text]) -> MissingCodes { MissingCodes { column, codes: list } }
 
@@ -167,17 +165,8 @@ test "codes don't make a column one of numbers" {
   expect_refused(two_coded_incomes(), plan, :codes_for_category("income"))
 }
 
-fn coded_survey(seed: u32, has_households: Bool) -> (Table, Plan) {
-  var rng = random.new(seed)
-  var table = random_table(edit rng)
-  var plan = random_plan(edit rng)
-  if has_households { add_households(edit table, edit plan, edit rng) }
-  add_codes(edit table, edit plan, edit rng)
-  (table, plan)
-}
-
 test "every cell keeps its spelling, and a missing answer stays missing" (seed: u32) {
-  (table, plan) = coded_survey(seed, has_households: each(false, true))
+  (table, plan) = random_survey(seed, has_households: each(false, true), has_codes: true)
   outcome = protect(table, plan, "{seed}")
   var expected = copy table
   for swap in outcome.swaps {
@@ -200,7 +189,7 @@ test "every cell keeps its spelling, and a missing answer stays missing" (seed: 
 test "the random surveys often move a code, in place of another spelling" {
   has_households = each(false, true)
   moves_code = List.filled_by(100, seed => {
-    (table, plan) = coded_survey(u32(seed), has_households)
+    (table, plan) = random_survey(u32(seed), has_households, has_codes: true)
     released = protect(table, plan, "{seed}").table
     row_numbers(table).any(row => plan.numbers.any(name => {
       now = cell(released, row, name)

@@ -1,146 +1,111 @@
-// Random surveys, and slow, plain ways to read them. Nothing here calls the package's own code.
-import random
-import recordswap { Field, MissingCodes, Outcome, Plan, Reason, Table }
+// A slow, plain model of the rules. It only calls the package to get an outcome to judge.
+import recordswap { Field, Outcome, Plan, Reason, Swap, Table, protect }
+import ./cells { cell, cells, household_of, row_numbers, rows_with, with_codes_named }
+import ./surveys { random_survey }
 
-const columns = ["region", "sex", "town", "code", "job", "age", "income", "hours"]
+// `households` has the rows of each row's household. Both tables have their codes named.
+pub data Run { table: Table, plan: Plan, households: List<List<Int>>, outcome: Outcome }
 
-// Up to 63 rows, with few enough values that rows often tie. Some numbers are blank.
-pub fn random_table(edit rng: random.Rng) -> Table {
-  spreads = columns.map(_ => [1, 2, 3, 3, 6, 30][rng.below(6)])
-  rows = List.filled_by(rng.below(64), _ => {
-    List.filled_by(columns.size, at => {
-      value = rng.below(if at < 2 { min(spreads[at], 2) } else { spreads[at] })
-      if rng.below(12) == 0 { "" } else { "{value * value - 5}" }
-    })
-  })
-
-  Table { columns: columns.map(name => "{name}"), rows }
+// A test that calls this runs with and without households, and with and without codes.
+pub fn random_run(seed: u32) -> Run {
+  run_of(seed, each(false, true), has_codes: each(false, true))
 }
 
-pub fn random_plan(edit rng: random.Rng) -> Plan {
-  fields = [
-    Field.category("town"),
-    Field.category("code"),
-    Field.number("age", 1 + rng.below(3)),
-    Field.number("income", 1 + rng.below(8)),
-  ]
-
-  names: List<Text> = ["region", "town", "job", "age", "hours"]
-  group_names: List<Text> = ["region", "sex"]
-  Plan {
-    identifying: rng.sample(names, 1 + rng.below(4)),
-    bundles: rng.sample(fields, 1 + rng.below(4)).group_by(_ => rng.below(3)).values(),
-    groups: rng.sample(group_names, rng.below(3)),
-    numbers: ["age", "income", "hours"],
-    min_crowd: 1 + rng.below(4),
-    extra_rate: [0.0, 0.0, 0.2, 1.0][rng.below(4)],
-  }
+pub fn run_of(seed: u32, has_households: Bool, has_codes: Bool = false) -> Run {
+  (table, plan) = random_survey(seed, has_households, has_codes)
+  households = row_numbers(table).map(row => household_of(table, plan, row))
+  var outcome = protect(table, plan, "{seed}")
+  outcome.table = with_codes_named(outcome.table, plan)
+  Run { table: with_codes_named(table, plan), plan, households, outcome }
 }
 
-// Adds matching columns to a survey, and usually households, whose rows are scattered.
-pub fn add_households(edit table: Table, edit plan: Plan, edit rng: random.Rng) {
-  table.columns.push("stage")
-  for edit row in table.rows {
-    row.push(if rng.below(2) == 0 { "adult" } else { "child" })
-  }
+pub fn Run.kind_of(self, row: Int) -> List<Text> { cells(@table, row, @plan.matching) }
 
-  choices: List<List<Text>> = [[], [], ["stage"], ["stage"], ["stage", "sex"], ["hours"]]
-  plan.matching = choices[rng.below(choices.size)]
-  if rng.below(8) == 0 { return }
-
-  shared = plan.groups + plan.bundles.flat_map(bundle => bundle).map(field => field.column)
-
-  // Most households are about one size, or few would have the same make-up.
-  home_count = 1 + table.rows.size / (2 + rng.below(3))
-  var homes = row_numbers(table).map(row => if rng.below(10) == 0 { row } else { row % home_count })
-  rng.shuffle(edit homes)
-  var first_in = Map<Int, List<Text>>()
-  for position, edit row in table.rows {
-    home = homes[position]
-    first = first_in.get_or_insert(home, row)
-    for at, name in table.columns {
-      if shared.has(name) { row[at] = first[at] }
-    }
-
-    row.push("{home}")
-  }
-
-  table.columns.push("home")
-  plan.household = "home"
+pub fn Run.make_up_of(self, row: Int) -> List<List<Text>> {
+  @households[row].map(member => @kind_of(member)).sorted()
 }
 
-// Gives the columns of numbers some codes, which are real values in other columns. Some households'
-// blanks become NA, and some codes gain a fraction of 0.
-pub fn add_codes(edit table: Table, edit plan: Plan, edit rng: random.Rng) {
-  choices: List<Text> = ["-5", "-4.0", " -1 ", "4", "NA"]
-  for column in plan.numbers + plan.numbers {
-    plan.missing.push(MissingCodes { column, codes: rng.sample(choices, rng.below(4)) })
-  }
-
-  heads = row_numbers(table).map(row => household_of(table, plan, row)[0])
-  for at, name in table.columns {
-    if not plan.numbers.has(name) { continue }
-    says_na = row_numbers(table).map(_ => rng.below(2) == 0)
-    for position, edit row in table.rows {
-      (respelled, is_picked) = if row[at] == "" {
-        ("NA", says_na[heads[position]])
-      } else {
-        ("{row[at]}.0", rng.below(2) == 0)
-      }
-
-      if is_picked and is_code(respelled, name, plan) { row[at] = respelled }
-    }
-  }
+// The members of the row's household who agree with it in the matching columns, in order.
+pub fn Run.members_like(self, row: Int) -> List<Int> {
+  @households[row].filter(member => @kind_of(member) == @kind_of(row))
 }
 
-// These surveys only have whole numbers, so two are equal if they're the same but for a ".0".
-pub fn is_code(text: Str, name: Str, plan: Plan) -> Bool {
-  plan.missing.any(entry => {
-    entry.column == name
-      and entry.codes.any(code => code.trim().trim_suffix(".0") == text.trim_suffix(".0"))
+fn Run.group_of(self, row: Int) -> List<Int> {
+  rows_with(@table, @plan.groups, cells(@table, row, @plan.groups))
+}
+
+pub fn Run.swap_of(self, row: Int) -> Swap? {
+  @outcome.swaps.first_where(swap => swap.first == row or swap.second == row)
+}
+
+pub fn Run.partner_of(self, row: Int) -> Int? {
+  swap = try @swap_of(row)
+  if swap.first == row { swap.second } else { swap.first }
+}
+
+// How many rows of `table` have the identifying values that this respondent really has.
+pub fn Run.crowd_in(self, table: Table, row: Int) -> Int {
+  rows_with(table, @plan.identifying, cells(@table, row, @plan.identifying)).size
+}
+
+// A household's score is its rarest member's.
+pub fn Run.score_of(self, row: Int) -> Int {
+  @households[row].map(member => @crowd_in(@table, member)).min() else panic("it has this row")
+}
+
+// Whether the row may be given this value in this field.
+pub fn Run.is_near(self, row: Int, field: Field, value: Str) -> Bool {
+  limit = field.rank_limit else return true
+  own = cell(@table, row, field.column).to_int() else return value.to_int() is none
+  other = value.to_int() else return false
+  in_group = @group_of(row).filter_map(member => cell(@table, member, field.column).to_int())
+  Set.of(in_group).count(number => min(own, other) < number <= max(own, other)) <= limit
+}
+
+pub fn Run.is_suitable(self, row: Int, partner: Int, bundle: [Field]) -> Bool {
+  names = bundle.map(field => field.column)
+  traits = names.filter(name => @plan.identifying.has(name))
+  to_change = if traits.is_empty() { names } else { traits }
+  cells(@table, row, @plan.groups) == cells(@table, partner, @plan.groups)
+    and cells(@table, row, to_change) != cells(@table, partner, to_change)
+    and bundle.all(field => @is_near(row, field, cell(@table, partner, field.column)))
+    and not @households[row].has(partner)
+    and @make_up_of(row) == @make_up_of(partner)
+}
+
+// Whether few released rows have the respondent's true values in the bundle's identifying columns,
+// or in the other identifying columns.
+fn Run.has_rare_part(self, row: Int) -> Bool {
+  swap = @swap_of(row) else return false
+  in_bundle = @plan.bundles[swap.bundle].map(field => field.column)
+  [true, false].any(is_exchanged => {
+    names = @plan.identifying.filter(name => in_bundle.has(name) == is_exchanged)
+    not names.is_empty()
+      and rows_with(@outcome.table, names, cells(@table, row, names)).size < @plan.min_crowd
   })
 }
 
-// The table with each code written in one way, and not as a number. So two cells are the same value
-// just if they're the same text.
-pub fn with_codes_named(take table: Table, plan: Plan) -> Table {
-  for at, name in table.columns {
-    for edit row in table.rows {
-      if is_code(row[at], name, plan) { row[at] = "code {row[at].trim_suffix(".0")}" }
-    }
+pub fn Run.expected_reason(self, row: Int) -> Reason? {
+  traits = cells(@table, row, @plan.identifying)
+  is_kept = cells(@outcome.table, row, @plan.identifying) == traits
+  partner = @partner_of(row)
+  is_moved = partner is some(other)
+    and @households[other].any(member => cells(@outcome.table, member, @plan.identifying) == traits)
+  if not is_kept and not is_moved {
+    was_risky = @crowd_in(@table, row) < @plan.min_crowd
+    return if was_risky and @has_rare_part(row) { :part_rare } else { none }
   }
 
-  table
-}
-
-// The table with its codes blanked by hand.
-pub fn blanked(take table: Table, plan: Plan) -> Table {
-  for at, name in table.columns {
-    for edit row in table.rows {
-      if is_code(row[at], name, plan) { row[at] = "" }
-    }
+  if @crowd_in(@table, row) >= @plan.min_crowd {
+    return if @crowd_in(@outcome.table, row) < @plan.min_crowd { :crowd_shrank } else { none }
   }
 
-  table
+  if partner is none { :no_partner } else if is_kept { :traits_kept } else { :traits_moved }
 }
 
-pub fn cell(table: Table, row: Int, name: Str) -> Text {
-  table.rows[row][table.columns.find_where(column => column == name) else panic("no such column")]
-}
-
-pub fn cells(table: Table, row: Int, names: [Text]) -> List<Text> {
-  names.map(name => cell(table, row, name))
-}
-
-pub fn row_numbers(table: Table) -> List<Int> { List.filled_by(table.rows.size, row => row) }
-
-// The rows that have these values in these columns.
-pub fn rows_with(table: Table, names: [Text], values: [Text]) -> List<Int> {
-  row_numbers(table).filter(row => cells(table, row, names) == values)
-}
-
-// The rows of this row's household, in order.
-pub fn household_of(table: Table, plan: Plan, row: Int) -> List<Int> {
-  name = plan.household else return [row]
-  rows_with(table, [name], [cell(table, row, name)])
+// Each household's make-up, with its members' values in these columns.
+pub fn Run.census(self, table: Table, names: [Text]) -> List<(List<List<Text>>, List<List<Text>>)> {
+  Set.of(@households)
+    .map(members => (@make_up_of(members[0]), members.map(member => cells(table, member, names))))
+    .sorted()
 }
