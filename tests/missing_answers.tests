@@ -1,5 +1,6 @@
-// A cell that matches one of its column's codes is a missing answer, as a blank is.
-import recordswap { Field, MissingCodes, Plan, Problem, Table, crowds, protect }
+// A cell that matches one of its column's codes is a missing answer, as a blank is. Each
+// code is still a value of its own, and a blank is one more.
+import recordswap { Field, MissingCodes, Plan, Problem, Reason, Table, crowds, protect }
 import /src/samples { table_of }
 import ./cells { blanked, cell, is_code, row_numbers }
 import ./helpers { changes_in, expect_refused, pairs_in, risks_in }
@@ -18,6 +19,8 @@ fn income_plan() -> Plan { linking("income", [codes("income", ["-9"])]) }
 fn one_coded_income() -> Table {
   table_of(["town,income", "Oban,-9", "Wick,100", "Wick,200", "Wick,300"])
 }
+
+// A code is never taken for a real number
 
 test "a code isn't swapped with the lowest real number" (seed: u32) {
   outcome = protect(one_coded_income(), income_plan(), "{seed}")
@@ -69,12 +72,12 @@ fn two_coded_incomes() -> Table {
   ])
 }
 
-fn age_plan(income_codes: [Text]) -> Plan {
+fn linked_age_plan(income_codes: [Text]) -> Plan {
   Plan { ..linking("age", [codes("income", income_codes)]), numbers: ["income"] }
 }
 
 test "codes are left out of the correlations and the weights of the means" (seed: u32) {
-  outcome = protect(two_coded_incomes(), age_plan(["-9", "NA"]), "{seed}")
+  outcome = protect(two_coded_incomes(), linked_age_plan(["-9", "NA"]), "{seed}")
   expect pairs_in(outcome) == [(0, 1)]
   expect outcome.damage.correlations is [shift] and (shift.before, shift.after) == (1.0, 0.5)
   expect outcome.damage.means is [incomes]
@@ -92,6 +95,8 @@ test "a household with a code only trades with one that has a missing answer" (s
   expect pairs_in(outcome) == [(0, 4), (1, 5)]
   expect risks_in(outcome) == [(0, :traits_moved), (1, :traits_moved)]
 }
+
+// Which cells match a code
 
 // The scores of a column of incomes, which identify.
 fn scores_of(cells: [Text], missing: [MissingCodes]) -> List<Int> {
@@ -118,12 +123,123 @@ test "a column that's named twice has all those codes" {
   expect pairs_in(protect(table, linking("income", missing), "seed")) == [(0, 2)]
 }
 
+test "groups and households go by spelling, even for a code" {
+  table = table_of(["id,town,income", "-9,Oban,1", "-9.0,Wick,1", "NA,Rye,1"])
+  plan = Plan { ..linking("income", [codes("id", ["-9", "NA"])]), numbers: ["id"] }
+  expect protect(table, Plan { ..plan, groups: ["id"] }, "seed").swaps.is_empty()
+  expect protect(table, Plan { ..plan, household: "id" }, "seed").swaps.size == 1
+}
+
+// Each code is a value of its own
+
+fn coded_age_plan(identifying: [Text], bundle: [Field]) -> Plan {
+  Plan {
+    identifying,
+    bundles: [bundle],
+    groups: [],
+    numbers: ["age"],
+    missing: [codes("age", ["-9", "-8", "NA"])],
+  }
+}
+
+fn town_with_age() -> Plan {
+  coded_age_plan(["town"], [Field.category("town"), Field.number("age", 1)])
+}
+
+fn one_among_many(one: Str, many: Str) -> Table {
+  table_of([
+    "town,age",
+    "Oban,{one}",
+    "Oban,{many}",
+    "Oban,{many}",
+    "Oban,{many}",
+    "Wick,{many}",
+    "Wick,{many}",
+    "Wick,{many}",
+  ])
+}
+
+test "a rare code makes a row risky" (seed: u32) {
+  (rare, common) =
+    each(("-8", "-9"), ("", "-9"), ("NA", "-9"), ("99999999999999998", "99999999999999999"))
+
+  var plan = coded_age_plan(["town", "age"], [Field.category("town")])
+  if common != "-9" { plan.missing[0].codes = [common, rare, "NA"] }
+  outcome = protect(one_among_many(rare, common), plan, "{seed}")
+  expect outcome.crowds == [1, 3, 3, 3, 3, 3, 3]
+  expect outcome.table.rows[0] == ["Wick", rare]
+  expect outcome.swaps is [swap] and swap.first == 0 and swap.second >= 4
+
+  var expected: List<(Int, Reason)> = [(0, :part_rare)]
+  for row in 4..7 {
+    if row != outcome.swaps[0].second { expected.push((row, :crowd_shrank)) }
+  }
+
+  expect risks_in(outcome) == expected
+}
+
+test "another spelling of a common code isn't rare" (seed: u32) {
+  table = one_among_many("-9.0", "-9")
+  outcome = protect(table, coded_age_plan(["town", "age"], [Field.category("town")]), "{seed}")
+  expect outcome.crowds == [4, 4, 4, 4, 3, 3, 3]
+  expect outcome.table == table and outcome.risky.is_empty()
+}
+
+fn two_codes(second: Str) -> Table {
+  table_of(["town,age", "Oban,-9", "Wick,{second}", "Wick,30", "Wick,40"])
+}
+
+test "a code that's replaced by another is a changed cell" (seed: u32) {
+  (second, changed) = each(("-8", 2), ("-9.0", 0))
+  outcome = protect(two_codes(second), town_with_age(), "{seed}")
+  expect pairs_in(outcome) == [(0, 1)]
+  expect changes_in(outcome) == [("town", 2), ("age", changed)]
+  expect risks_in(outcome) == [(0, :traits_moved)]
+}
+
+test "partners differ if their codes do" (seed: u32) {
+  plan = coded_age_plan(["town"], [Field.number("age", 1)])
+  outcome = protect(two_codes("-8"), plan, "{seed}")
+  expect pairs_in(outcome) == [(0, 1)]
+  expect changes_in(outcome) == [("age", 2)]
+  expect risks_in(outcome) == [(0, :traits_kept)]
+
+  respelled = protect(two_codes("-9.0"), plan, "{seed}")
+  expect respelled.table == two_codes("-9.0")
+  expect risks_in(respelled) == [(0, :no_partner)]
+}
+
+test "partners only match on the same code" (seed: u32) {
+  plan = Plan { ..coded_age_plan(["town"], [Field.category("town")]), matching: ["age"] }
+  var table = two_codes("-8")
+  unmatched = protect(table, plan, "{seed}")
+  expect unmatched.table == table
+  expect risks_in(unmatched) == [(0, :no_partner)]
+
+  table.rows.push(["Wick", "-9.0"])
+  matched = protect(table, plan, "{seed}")
+  expect pairs_in(matched) == [(0, 4)]
+  expect risks_in(matched) == [(0, :traits_moved)]
+}
+
+fn homes_with(second: Str) -> Table {
+  table_of(["home,town,age", "A,Oban,-9", "A,Oban,{second}", "B,Wick,-9", "B,Wick,-9", "C,Wick,30"])
+}
+
+test "members only agree on the same code" (seed: u32) {
+  plan = Plan { ..town_with_age(), household: "home" }
+  differing = homes_with(each("-8", "NA", ""))
+  expect crowds(differing, plan) fails :household_differs(1, "age")
+  expect protect(differing, plan, "{seed}") fails :household_differs(1, "age")
+  expect pairs_in(protect(homes_with("-9.0"), plan, "{seed}")) == [(0, 2), (1, 3)]
+}
+
 test "a blank code or a repeated one makes no new value" {
   missing = [codes("income", ["", "-9", "\u{a0}", "-9.0", " NA", "NA"])]
   expect scores_of(["", "\u{a0}", " ", "-9", "-9.0", "NA", "NA "], missing) == [3, 3, 3, 2, 2, 2, 2]
 }
 
-test "members agree, and partners match, on any two spellings of a missing answer" {
+test "members agree, and partners match, on any two spellings of one code" {
   table = table_of([
     "home,town,age,income", "A,Oban,99,-9", "A,Oban,30,-9.0", "B,Wick,30,NA", "B,Wick,99.0, NA",
   ])
@@ -139,16 +255,11 @@ test "members agree, and partners match, on any two spellings of a missing answe
   ])
 }
 
-test "groups and households go by spelling, even for a code" {
-  table = table_of(["id,town,income", "-9,Oban,1", "-9.0,Wick,1", "NA,Rye,1"])
-  plan = Plan { ..linking("income", [codes("id", ["-9", "NA"])]), numbers: ["id"] }
-  expect protect(table, Plan { ..plan, groups: ["id"] }, "seed").swaps.is_empty()
-  expect protect(table, Plan { ..plan, household: "id" }, "seed").swaps.size == 1
-}
+// What is refused
 
 test "text that isn't one of its own column's codes is refused" {
-  expect_refused(two_coded_incomes(), age_plan(["-9", "na"]), :not_a_number(4, "income"))
-  misplaced = Plan { ..age_plan([]), missing: [codes("age", ["-9", "NA"])] }
+  expect_refused(two_coded_incomes(), linked_age_plan(["-9", "na"]), :not_a_number(4, "income"))
+  misplaced = Plan { ..linked_age_plan([]), missing: [codes("age", ["-9", "NA"])] }
   expect_refused(two_coded_incomes(), misplaced, :not_a_number(4, "income"))
 }
 
@@ -161,9 +272,11 @@ test "codes are refused for a category, and for a column that isn't there" {
 }
 
 test "codes don't make a column one of numbers" {
-  plan = Plan { ..age_plan(["-9", "NA"]), numbers: [] }
+  plan = Plan { ..linked_age_plan(["-9", "NA"]), numbers: [] }
   expect_refused(two_coded_incomes(), plan, :codes_for_category("income"))
 }
+
+// Random surveys
 
 test "every cell keeps its spelling, and a missing answer stays missing" (seed: u32) {
   (table, plan) = random_survey(seed, has_households: each(false, true), has_codes: true)
