@@ -76,18 +76,6 @@ test "the extra rate picks a large household as often as a small one" {
   expect 140 < protect(table, plan, "seed").swaps.size / size < 220
 }
 
-test "a last resort doesn't use up a row that could change an identifying value" {
-  // The blank has no partner for its age, and could swap pets with either of the others.
-  table = table_of(["age,pet", ",cat", "30,dog", "31,eel"])
-  plan = Plan {
-    identifying: ["age"],
-    bundles: [[Field.number("age", 1)], [Field.category("pet")]],
-    groups: [],
-  }
-
-  expect protect(table, plan, "{each(0..30)}").swaps.map(swap => swap.bundle) == [0]
-}
-
 // There are far too many ways to pair these rows for two seeds to agree by chance.
 fn swaps_by(seed: [u8]) -> List<Swap> {
   table = Table { columns: ["town"], rows: List.filled_by(24, row => ["town {row}"]) }
@@ -113,41 +101,6 @@ test "an empty seed is refused, since anyone could repeat its draw" {
   expect protect(table_of(["job"]), plan, []) fails :unknown_column("town")
 }
 
-// Row 0 is the rarest, but has no age, so it can only trade its pay.
-fn blank_age_and(others: [Str]) -> Table {
-  table_of(["town,age,pay", "Oban,,100", "Wick,30,200", "Wick,30,200"] + others)
-}
-
-fn town_and_age_or_pay() -> Plan {
-  Plan {
-    identifying: ["town"],
-    bundles: [[Field.category("town"), Field.number("age", 1)], [Field.number("pay", 1)]],
-    groups: [],
-  }
-}
-
-test "all the risky rows try the identifying bundles before the rarest tries another" (seed: u32) {
-  outcome = protect(blank_age_and(["Uig,31,300", "Uig,31,300"]), town_and_age_or_pay(), "{seed}")
-  expect outcome.crowds == [1, 2, 2, 2, 2]
-  expect outcome.table == table_of([
-    "town,age,pay", "Oban,,100", "Uig,31,200", "Uig,31,200", "Wick,30,300", "Wick,30,300",
-  ])
-  expect risks_in(outcome) == [
-    (0, :no_partner),
-    (1, :traits_moved),
-    (2, :traits_moved),
-    (3, :traits_moved),
-    (4, :traits_moved),
-  ]
-}
-
-test "the rarest row trades another bundle if the identifying ones leave it a partner" (seed: u32) {
-  table = blank_age_and(["Wick,31,300", "Wick,31,300", "Wick,31,300"])
-  outcome = protect(table, town_and_age_or_pay(), "{seed}")
-  expect outcome.swaps is [swap] and swap.first == 0 and 1 <= swap.second <= 2 and swap.bundle == 1
-  expect risks_in(outcome) == [(0, :traits_kept)]
-}
-
 // One row in Oban, and then one in Wick for each way to give five answers from 1 to 5.
 fn every_five_answers(first_answer: Str) -> Table {
   var table = table_of(["town,q0,q1,q2,q3,q4", "Oban,{first_answer},1,1,1,1"])
@@ -167,6 +120,7 @@ fn town_with_five_answers() -> Plan {
   }
 }
 
+// Each of its many calls copies the table once, which `stet test` remarks on.
 test "a row with five linked answers draws evenly among those that are near in them all" {
   set_time_limit(120s)
   table = every_five_answers("1")

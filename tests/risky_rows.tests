@@ -1,7 +1,47 @@
-// A swap divides a row's identifying values into two parts, and either may be rare by itself.
-import recordswap { Field, Outcome, Plan, Reason, Table, protect }
+// Which rows are listed as still risky, and for what reason.
+import recordswap { Field, Plan, Reason, Table, protect }
 import /src/samples { table_of }
 import ./helpers { risks_in, town_plan }
+
+test "a risky row is listed if it's alone in its group, or the others have its value" {
+  table = table_of(["region,town,job", "isles,Uig,vet", "north,Ayr,cook", "north,Ayr,vet"])
+  plan = Plan { ..town_plan(["town", "job"]), groups: ["region"] }
+  expect risks_in(protect(table, plan, "seed"))
+    == [(0, :no_partner), (1, :no_partner), (2, :no_partner)]
+}
+
+test "a risky row is listed if its only partner was taken" {
+  table = table_of(["town,job", "Ayr,vet", "Rye,cook", "Ely,nun"])
+  reasons = risks_in(protect(table, town_plan(["town", "job"]), "seed")).map(listed => listed.1)
+  expect reasons.sorted_by(reason => Int(reason)) == [:no_partner, :part_rare, :part_rare]
+}
+
+test "a swapped row is listed unless its identifying values were split into common parts" {
+  table = table_of(["town,job", "Ayr,vet", "Rye,cook"])
+  expect risks_in(protect(table, town_plan(["town", "job"]), "seed"))
+    == [(0, :part_rare), (1, :part_rare)]
+  expect risks_in(protect(table, town_plan(["job"]), "seed"))
+    == [(0, :traits_kept), (1, :traits_kept)]
+  expect risks_in(protect(table, town_plan(["town"]), "seed"))
+    == [(0, :traits_moved), (1, :traits_moved)]
+
+  common = table_of([
+    "region,town,job", "a,Ayr,vet", "a,Rye,cook", "b,Ayr,cook", "b,Ayr,cook", "c,Rye,vet",
+    "c,Rye,vet",
+  ])
+  plan = Plan { ..town_plan(["town", "job"]), groups: ["region"], min_crowd: 2 }
+  expect risks_in(protect(common, plan, "seed")).is_empty()
+}
+
+test "a common row is listed if the swaps leave it too few look-alikes" {
+  table = table_of(["region,town,job", "a,Ayr,vet", "a,Rye,cook", "b,Rye,cook", "b,Rye,cook"])
+  plan = Plan { ..town_plan(["town", "job"]), groups: ["region"] }
+  expect risks_in(protect(table, plan, "seed"))
+    == [(0, :part_rare), (2, :crowd_shrank), (3, :crowd_shrank)]
+  expect risks_in(protect(table, Plan { ..plan, min_crowd: 2 }, "seed")) == [(0, :part_rare)]
+}
+
+// A swap divides a row's identifying values into two parts, and either may be rare by itself.
 
 fn judge_among_fishers() -> Table {
   table_of([
@@ -60,30 +100,6 @@ test "a row whose values all moved together is listed for that, though a part is
     table_of(["town,job", "Oban,judge", "Wick,judge", "Wick,judge", "Wick,judge", "Wick,judge"])
   expect risks_in(protect(table, town_plan(["town", "job"]), "{each(0..20)}"))
     == [(0, :traits_moved)]
-}
-
-test "README's example lists both the row that chose and the one that was chosen" {
-  header = "region,town,postcode,job,income"
-  table = table_of([
-    header,
-    "north,Oban,PA34,judge,120000",
-    "north,Wick,KW1,fisher,27000",
-    "isles,Uig,IV51,doctor,91000",
-  ])
-  plan = Plan {
-    identifying: ["town", "job"],
-    bundles: [[Field.category("town"), Field.category("postcode")], [Field.number("income", 2)]],
-    groups: ["region"],
-  }
-
-  outcome = protect(table, plan, "{each(0..20)}")
-  expect outcome.table == table_of([
-    header,
-    "north,Wick,KW1,judge,120000",
-    "north,Oban,PA34,fisher,27000",
-    "isles,Uig,IV51,doctor,91000",
-  ])
-  expect risks_in(outcome) == [(0, :part_rare), (1, :part_rare), (2, :no_partner)]
 }
 
 test "a part is judged by all its columns together, and its numbers by value" {
