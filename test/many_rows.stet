@@ -1,14 +1,12 @@
-// Protects large tables, in the shapes that would make a search for partners take quadratic time.
-// It takes the number of rows as an optional argument, and prints how long each shape took.
+// Checks the outcomes for a table of many rows, under plans that would make a search for partners
+// take quadratic time. It takes the number of rows as an optional argument, and prints how long
+// each plan took.
 import random
 import recordswap { Field, MissingCodes, Outcome, Plan, Table }
+import ./shared/timing { ensure, requested_row_count, timed }
 
 fn main() {
-  row_count = match Env.args() {
-    [count] => count.to_int() else panic("the argument is a number of rows")
-    else => 200_000
-  }
-
+  row_count = requested_row_count()
   table = large_table(row_count)
   town = Field.category("town")
   usual = Plan {
@@ -19,13 +17,13 @@ fn main() {
     extra_rate: 0.05,
   }
 
-  outcome = timed("a usual plan", table, usual)
+  outcome = run("a usual plan", table, usual)
   ensure(unpaired(outcome) < row_count / 100, "nearly every risky row finds a partner")
   check_coded_ages(table, Plan { ..usual, bundles: [[town, Field.number("age", 2)]] })
 
   // From here on, every row is unique, and they're all in one group.
   unique = Plan { identifying: ["id", "town"], bundles: [[town]], groups: [] }
-  anyone = timed("any partner will do", table, unique)
+  anyone = run("any partner will do", table, unique)
   ensure(unpaired(anyone) < row_count / 100, "most are paired")
   ensure(
     anyone.risky.count(risky => risky.reason is :part_rare) == 2 * anyone.swaps.size,
@@ -39,7 +37,7 @@ fn main() {
   }
 
   abroad = table.rows.count(row => row[7] == "yes")
-  swaps = timed("few rows differ, in a wide window", table, lopsided).swaps
+  swaps = run("few rows differ, in a wide window", table, lopsided).swaps
   ensure(swaps.size == abroad, "each swap uses up one row that's abroad")
 
   var long_ids = table
@@ -65,7 +63,7 @@ fn check_coded_ages(take table: Table, plan: Plan) {
   }
 
   missing = [MissingCodes { column: "age", codes }]
-  released = timed("coded ages", table, Plan { ..plan, missing }).table
+  released = run("coded ages", table, Plan { ..plan, missing }).table
   var moved_codes = 0
   for row, cells in table.rows {
     (before, after) = (cells[4], released.rows[row][4])
@@ -76,11 +74,9 @@ fn check_coded_ages(take table: Table, plan: Plan) {
   ensure(moved_codes > 0, "codes trade with each other")
 }
 
-fn timed(shape: Str, table: Table, plan: Plan) -> Outcome {
-  start = Clock.monotonic()
-  outcome = recordswap.protect(table, plan, "a seed for a test")
-  took = Clock.monotonic() - start
-  Console.print("{shape}: {outcome.swaps.size} swaps, {unpaired(outcome)} unpaired, in {took}")
+fn run(name: Str, table: Table, plan: Plan) -> Outcome {
+  (outcome, took) = timed(table, plan)
+  Console.print("{name}: {outcome.swaps.size} swaps, {unpaired(outcome)} unpaired, in {took}")
   ensure(income_totals(outcome.table, plan) == income_totals(table, plan), "the totals survive")
   outcome
 }
@@ -95,10 +91,6 @@ fn income_totals(table: Table, plan: Plan) -> Map<Text, Int> {
   }
 
   totals
-}
-
-fn ensure(holds: Bool, rule: Str) {
-  if not holds { panic("expected that {rule}") }
 }
 
 fn large_table(row_count: Int) -> Table {

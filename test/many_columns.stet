@@ -1,5 +1,6 @@
 // Checks that a plan which names thousands of columns takes about as long as reading them does.
-import recordswap { Field, MissingCodes, Outcome, Plan, Table }
+import recordswap { Field, MissingCodes, Plan, Table }
+import ./shared/timing { ensure, timed, timed_against }
 
 // A plan may take this many times as long as one that names none of the questions. They take up to
 // about 8.
@@ -35,7 +36,6 @@ fn check_widest() {
   }
 }
 
-// Each plan is timed against an easy one on the same table, so a slow machine passes too.
 fn check_role(role: Role, do_identify: Bool, has_households: Bool) {
   questions = questions_up_to(2000)
   var table = table_for(questions)
@@ -62,16 +62,10 @@ fn check_role(role: Role, do_identify: Bool, has_households: Bool) {
     plan.household = "home"
   }
 
-  (_, usual) = timed(table, easy)
-
-  // These runs are short, so one pause could spoil the first.
-  (outcome, first_try) = timed(table, plan)
-  took = min(first_try, timed(table, plan).1)
-  Console.print(
-    "{role}, identifying: {do_identify}, households: {has_households}: {took}, against {usual}"
-  )
+  // These runs are short, so one pause could spoil the first try.
+  name = "{role}, identifying: {do_identify}, households: {has_households}"
+  outcome = timed_against(name, table, plan, easy, max_ratio, tries: 2)
   ensure(outcome.swaps.size > table.rows.size / 3, "most rows are swapped")
-  ensure(took.float_seconds() < max_ratio * usual.float_seconds(), "it takes about as long")
 }
 
 fn questions_up_to(count: Size) -> List<Text> { List.filled_by(count, k => "q{k}") }
@@ -83,14 +77,4 @@ fn table_for(questions: [Text]) -> Table {
       ["{i % 10}", "{i % 67}"] + List.filled_by(questions.size, k => "{(i * k + i / 3) % 3}")
     }),
   }
-}
-
-fn timed(table: Table, plan: Plan) -> (Outcome, Duration) {
-  start = Clock.monotonic()
-  outcome = recordswap.protect(table, plan, "a seed for a test")
-  (outcome, Clock.monotonic() - start)
-}
-
-fn ensure(holds: Bool, rule: Str) {
-  if not holds { panic("expected that {rule}") }
 }

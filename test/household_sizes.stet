@@ -2,17 +2,14 @@
 // timed against single rows in the same table, so a slow machine passes too. It takes the number of
 // rows as an optional argument.
 import random
-import recordswap { Field, Outcome, Plan, Table }
+import recordswap { Field, Plan, Table }
+import ./shared/timing { ensure, requested_row_count, timed_against }
 
 // Households may take this many times as long as single rows. They take about as long.
 const max_ratio = 5.0
 
 fn main() {
-  row_count = match Env.args() {
-    [count] => count.to_int() else panic("the argument is a number of rows")
-    else => 200_000
-  }
-
+  row_count = requested_row_count()
   var rng = random.new(1), sizes = List<Int>(), total = 0
   while total < row_count {
     size = min(1 + rng.below(2) + rng.below(3), row_count - total)
@@ -39,24 +36,11 @@ fn compare(shape: Str, sizes: [Int], matching: [Text]) -> Int {
     groups: [],
   }
 
-  (_, usual) = timed(table, by_rows)
-  (outcome, took) = timed(table, Plan { ..by_rows, household: "home", matching })
-  Console.print("{shape}: {outcome.swaps.size} swaps in {took}, against {usual} for single rows")
-  ensure(took.float_seconds() < max_ratio * usual.float_seconds(), "it takes about as long")
-
+  by_homes = Plan { ..by_rows, household: "home", matching }
+  outcome = timed_against(shape, table, by_homes, easy: by_rows, max_ratio)
   addresses = Set.of(outcome.table.rows.map(row => (row[1], row[2], row[3])))
   ensure(addresses.size == sizes.size, "each household still has one town and one rent")
   outcome.swaps.size
-}
-
-fn timed(table: Table, plan: Plan) -> (Outcome, Duration) {
-  start = Clock.monotonic()
-  outcome = recordswap.protect(table, plan, "a seed for a test")
-  (outcome, Clock.monotonic() - start)
-}
-
-fn ensure(holds: Bool, rule: Str) {
-  if not holds { panic("expected that {rule}") }
 }
 
 // Every row is unique, and a household's rows are scattered through the table.
