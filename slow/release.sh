@@ -4,23 +4,9 @@
 # takes over a minute on a cold cache, so the gate leaves it out. Run it after any change to a
 # claim, a proof or proved code.
 set -eu
-package=$(cd "$(dirname "$0")/.." && pwd)
-work=$(mktemp -d)
-trap 'rm -rf "$work"' EXIT
+. "$(dirname "$0")/../test/shared/caller.sh"
 
-# Prints README.md's first block in this language.
-first_block() {
-  awk -v fence="\`\`\`$1" 'found && /^```/ { exit } found; $0 == fence { found = 1 }' \
-    "$package/README.md"
-}
-
-cd "$work"
-stet new caller tool > /dev/null
-cd caller
-stet add "$package" local/recordswap
-rm src/main.tests
-first_block stet > src/main.stet
-first_block text > "$work/shown"
+use_example 1
 stet release
 out/main | diff "$work/shown" -
 
