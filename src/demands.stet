@@ -26,7 +26,6 @@ pub fn axes_for(
   fields = plan.bundles[bundle]
   traits = Selection.exchanged_traits(bundle)
   to_change = if survey.has_any(traits) { traits } else { :fields(bundle) }
-  proof survey.finds_parts(bundle, table, plan)
   prove every name: Text {
     to_change.names(plan).has(name) == counts_as_change(name, fields, plan)
   }

@@ -31,7 +31,6 @@ pub fn survey_after(
 
     spec bundle = column.role.bundle
     moved = column_after(column, swaps)
-    prove column.describes(table, at, plan)
     prove every row in 0..table.rows.size {
       0 <= source_of(row, bundle, swaps) < table.rows.size
         and released.rows[row][at] == table.rows[source_of(row, bundle, swaps)][at]

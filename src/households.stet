@@ -28,7 +28,6 @@ pub fn Households.of(survey: Survey, plan: ProofOnly<Plan>, table: ProofOnly<Tab
   claim result.describes(table, plan)
 
   kinds = survey.classes_by(:matching, plan, table).of_row
-  prove are_kinds_of(kinds, table, plan)
   members = line_up(survey.households, kinds)
   peers = peers_among(members, survey.groups.of_row, kinds)
   prove every own in members {

@@ -125,7 +125,6 @@ fn holders_of_traits(
   claim every row, holder in result { is_holder(holder, row, partners[row], plan, table, released) }
 
   traits = before.positions_of(:traits)
-  prove every at, name in table.columns { traits.has(at) == plan.identifying.has(name) }
   prove every holder in 0..table.rows.size {
     every row, cells in table.rows {
       (after.classes_at(holder, traits) == before.classes_at(row, traits))
@@ -141,8 +140,8 @@ fn holders_of_traits(
   members = if plan.household is none { Map() } else { index_members(households, after, traits) }
   var holders = List<Int?>()
   for row, partner in partners {
-    invariant holders.size == row
-    invariant every done, holder in holders {
+    // Each row so far has its holder.
+    invariant holders.size == row and every done, holder in holders {
       is_holder(holder, done, partners[done], plan, table, released)
     }
 
@@ -189,11 +188,7 @@ fn index_members(
   claim indexes_members_before(households.size, result, households, survey, positions)
 
   var members = Map<(Int, List<Int>), Int>()
-  for row, household in households {
-    invariant indexes_members_before(row, members, households, survey, positions)
-
-    members[(household, survey.values_of(row, positions))] = row
-  }
+  for row, household in households { members[(household, survey.values_of(row, positions))] = row }
 
   members
 }
@@ -213,15 +208,6 @@ fn rare_parts_in(
 
   var is_rare = List.filled(after.row_count, false)
   for at, bundle in plan.bundles {
-    invariant is_rare.size == table.rows.size
-    invariant every swap in swaps {
-      if swap.bundle < at {
-        marks_rare_parts(is_rare, swap, plan, table, released)
-      } else {
-        not is_rare[swap.first] and not is_rare[swap.second]
-      }
-    }
-
     (exchanged, kept) = (Selection.exchanged_traits(at), Selection.kept_traits(at))
     proof after.finds_parts(at, released, plan)
     if not after.has_any(exchanged) or not after.has_any(kept) { continue }
@@ -230,7 +216,6 @@ fn rare_parts_in(
     kept_crowds = crowds_by(after, kept, proof_only(plan), released)
     exchanged_crowds = crowds_by(after, exchanged, proof_only(plan), released)
     for done, swap in swaps {
-      invariant is_rare.size == table.rows.size
       invariant every i, other in swaps {
         if other.bundle < at or (other.bundle == at and i < done) {
           marks_rare_parts(is_rare, other, plan, table, released)

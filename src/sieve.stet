@@ -149,8 +149,6 @@ fn near_each_band(values: [Int], span: Span, limit: Int) -> List<BitSet> {
   reach = min(limit, span.high - span.low)
   var bands = List.filled(band_of(span.high, span) + 1, BitSet.new())
   for place, value in values {
-    invariant every done in 0..place { is_in_bands(done, values[done], bands, span, limit) }
-
     for band in band_of(value - reach, span)..band_of(value + reach, span) + 1 {
       invariant every done in 0..place { is_in_bands(done, values[done], bands, span, limit) }
       invariant every done in band_of(value - reach, span)..band {

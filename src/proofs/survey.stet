@@ -24,9 +24,4 @@ pub proof fn Survey.finds_parts(self, bundle: Int, table: Table, plan: Plan) {
 
   @selects_by_name(:exchanged_traits(bundle), table, plan)
   @selects_by_name(:kept_traits(bundle), table, plan)
-  if exchanged_part(plan.bundles[bundle], plan).first() is some(name) {
-    prove table.columns.has(name)
-  }
-
-  if kept_part(plan.bundles[bundle], plan).first() is some(name) { prove table.columns.has(name) }
 }
