@@ -56,7 +56,7 @@ pub fn Classes.combined(row_count: Size, parts: [Classes]) -> Classes {
     }
   }
 
-  var classes = Classes.by_key(row_count, _ => 0)
+  var classes = Classes { of_row: List.filled(row_count, 0), count: min(row_count, 1) }
   for done, part in parts {
     invariant every a in 0..row_count {
       every b in 0..row_count {
