@@ -126,6 +126,8 @@ pub spec fn keeps_households(plan: Plan, table: Table, released: Table) -> Bool 
 // Within each group, each value of a swapped field keeps its number of households of each make-up.
 // The row at `example` stands for a group and a make-up.
 pub spec fn keeps_census(plan: Plan, table: Table, released: Table) -> Bool {
+  opaque
+
   every example in 0..table.rows.size {
     every at, name in table.columns {
       every value: Text {
